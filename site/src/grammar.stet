@@ -1,0 +1,160 @@
+// A sentence runs along three tracks: who acts, what they do, and to whom. A comma keeps the next
+// word on the same track, a blank drops it to the next track, and a period starts over.
+import ./script { Token }
+import ./words { Thing, Verb, Word }
+
+pub table Track | label: Str {
+  doers         | "who"
+  actions       | "does"
+  targets       | "to whom"
+  derailed      | "off the rails"
+}
+
+// The track of the word at `at` in a sentence.
+pub fn track_of(sentence: [Token], at: Size) -> Track {
+  match sentence[..at].count(token => token.mark == :blank) {
+    0 => :doers
+    1 => :actions
+    2 => :targets
+    else => :derailed
+  }
+}
+
+pub data Clause { doers: List<Thing>, actions: List<Verb>, targets: List<Thing> }
+
+pub type Flaw =
+  | not_a_thing
+  | not_an_action
+  | no_action
+  | needs_one_doer
+  | needs_several_doers
+  | needs_a_target
+  | takes_no_target
+  | repeated
+  | runs_on
+
+// Why a sentence can't be read. `at` is the position in it of the word that's to blame.
+pub data Nonsense { at: Int, word: Word, flaw: Flaw }
+
+spec fn words_of(clause: Clause) -> [Word] {
+  clause.doers.map(thing => thing.word())
+    + clause.actions.map(verb => verb.word)
+    + clause.targets.map(thing => thing.word())
+}
+
+pub fn parse(sentence: [Token]) -> Clause {
+  require sentence.size > 0
+
+  // The clause uses every word of the sentence once, in its order, and no other.
+  claim if succeeds { words_of(result) == sentence.map(token => token.word) }
+
+  // The lists change at blanks, and only commas are passed over inside them.
+  claim if succeeds {
+    every at in 0..sentence.size - 1 {
+      (sentence[at].mark != :comma)
+        == (at + 1 == result.doers.size or at + 1 == result.doers.size + result.actions.size)
+    }
+  }
+
+  doers_end = list_end(sentence, 0)
+  actions_end = list_end(sentence, doers_end)
+  targets_end = list_end(sentence, actions_end)
+
+  doers = read_things(sentence, 0, doers_end)
+  if doers_end == sentence.size { fail blame(sentence, doers_end - 1, :no_action) }
+  actions = read_actions(sentence, doers_end, actions_end, are_several(doers))
+  check_for_targets(sentence, doers_end, actions, has_targets: actions_end < sentence.size)
+  targets = read_things(sentence, actions_end, targets_end)
+  if targets_end < sentence.size { fail blame(sentence, targets_end, :runs_on) }
+  Clause { doers, actions, targets }
+}
+
+pub fn are_several(things: [Thing]) -> Bool {
+  things.size > 1 or things.any(thing => thing.is_plural())
+}
+
+// Where the list of words that begins at `from`, and is joined by commas, ends.
+fn list_end(sentence: [Token], from: Size) -> Size {
+  require from <= sentence.size
+  claim result <= sentence.size and (from < result or from == sentence.size)
+  claim every at in from..result - 1 { sentence[at].mark == :comma }
+  claim result == sentence.size or sentence[result - 1].mark != :comma
+
+  for at in from..sentence.size {
+    if sentence[at].mark != :comma { return at + 1 }
+  }
+
+  sentence.size
+}
+
+fn read_things(sentence: [Token], from: Size, to: Size) -> List<Thing> {
+  require from <= to <= sentence.size
+  claim if succeeds { result.size == to - from }
+  claim if succeeds {
+    result.map(thing => thing.word()) == sentence[from..to].map(token => token.word)
+  }
+
+  var things = List<Thing>()
+  for at in from..to {
+    thing = sentence[at].word.thing else fail blame(sentence, at, :not_a_thing)
+    if things.has(thing) { fail blame(sentence, at, :repeated) }
+    things.push(thing)
+  }
+
+  things
+}
+
+fn read_actions(sentence: [Token], from: Size, to: Size, by_several: Bool) -> List<Verb> {
+  require from <= to <= sentence.size
+  claim if succeeds { result.size == to - from }
+  claim if succeeds {
+    result.map(verb => verb.word) == sentence[from..to].map(token => token.word)
+  }
+
+  var actions = List<Verb>()
+  for at in from..to {
+    verb = sentence[at].word.verb else fail blame(sentence, at, :not_an_action)
+    if verb.is_plural and not by_several { fail blame(sentence, at, :needs_several_doers) }
+    if by_several and not verb.is_plural { fail blame(sentence, at, :needs_one_doer) }
+    if actions.has(verb) { fail blame(sentence, at, :repeated) }
+    actions.push(verb)
+  }
+
+  actions
+}
+
+// Targets are shared by all the actions that take one, and the action next to them has to.
+fn check_for_targets(sentence: [Token], from: Size, actions: [Verb], has_targets: Bool) {
+  for offset, verb in actions {
+    if verb.takes_target and not has_targets {
+      fail blame(sentence, from + offset, :needs_a_target)
+    }
+
+    if has_targets and offset == actions.size - 1 and not verb.takes_target {
+      fail blame(sentence, from + offset, :takes_no_target)
+    }
+  }
+}
+
+fn blame(sentence: [Token], at: Int, flaw: Flaw) -> Nonsense {
+  Nonsense { at, word: sentence[at].word, flaw }
+}
+
+// One action by all of a clause's doers, to at most one of its targets.
+pub data Deed { doers: List<Thing>, verb: Verb, target: Thing? }
+
+// The actions are taken in turn, and each is done to the targets in turn.
+pub fn Clause.deeds(self) -> List<Deed> {
+  claim every deed in result {
+    deed.doers == @doers
+      and @actions.has(deed.verb)
+      and (if deed.target is some(target) { @targets.has(target) })
+  }
+
+  @actions.flat_map(verb => @deeds_of(verb))
+}
+
+fn Clause.deeds_of(self, verb: Verb) -> List<Deed> {
+  if not verb.takes_target { return [Deed { doers: @doers, verb, target: none }] }
+  @targets.map(target => Deed { doers: @doers, verb, target })
+}
