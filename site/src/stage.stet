@@ -1,0 +1,276 @@
+// Where everyone is, and what each action does to that.
+import ./grammar { Deed }
+import ./words { Actor, Prop, Thing, Verb }
+
+// An actor on the boards is free. The others can't act, except to fool their way out of the cage
+// or the pot.
+pub type Place = boards | cage | pot | wings
+
+// Something that may be true of a stage. A play's opening and an audience's wishes are made of
+// these.
+pub type Fact = is_in(actor: Actor, place: Place) | has(actor: Actor, prop: Prop)
+
+// Why a deed is impossible.
+pub type Obstacle =
+  | prop_cant_act(Prop)
+  | doer_is_stuck(Actor, Place)
+  | no_target
+  | aimed_at_self(Actor)
+  | offstage(Thing)
+  | needs_an_actor(Prop)
+  | needs_a_prop(Actor)
+  | already_in(Actor, Place)
+  | already_has(Actor, Prop)
+  | nothing_to_trade
+
+// What comes of a deed that's possible. The last two are tries that come to nothing.
+pub type Effect =
+  | ducked(actors: List<Actor>)
+  | rang(returning: List<Actor>)
+  | guarded(guardian: Actor, ward: Thing)
+  | gave(prop: Prop, to: Actor)
+  | sent(actor: Actor, to: Place)
+  | traded(Actor, Actor)
+  | blocked(guardian: Actor, ward: Thing)
+  | missed(Actor)
+
+pub type Stage {
+  places: Map<Actor, Place> = Map(),
+  holders: Map<Prop, Actor> = Map(),
+  guardians: Map<Thing, Actor> = Map(),
+  ducking: Set<Actor> = Set(),
+}
+
+// Unless the facts say otherwise, the actors are on the boards and the props are on their shelves.
+pub fn set_up(facts: [Fact]) -> Stage {
+  var stage = Stage {}
+  for fact in facts {
+    match fact {
+      :is_in(actor, place) => stage.places[actor] = place
+      :has(actor, prop) => stage.holders[prop] = actor
+    }
+  }
+
+  stage
+}
+
+pub fn Stage.place_of(self, actor: Actor) -> Place { @places.get(actor) else :boards }
+
+pub fn Stage.holder_of(self, prop: Prop) -> Actor? { @holders.get(prop) }
+
+pub fn Stage.is_ducking(self, actor: Actor) -> Bool { @ducking.has(actor) }
+
+// A guardian counts only while free.
+pub fn Stage.guardian_of(self, ward: Thing) -> Actor? {
+  guardian = try @guardians.get(ward)
+  if @place_of(guardian) == :boards { guardian } else { none }
+}
+
+pub fn Stage.shows(self, fact: Fact) -> Bool {
+  match fact {
+    :is_in(actor, place) => @place_of(actor) == place
+    :has(actor, prop) => @holder_of(prop) == some(actor)
+  }
+}
+
+spec fn names(deed: Deed, actor: Actor) -> Bool {
+  deed.doers.has(:actor(actor)) or deed.target == some(:actor(actor))
+}
+
+// Does a deed, or fails with the Obstacle that makes it impossible.
+pub fn Stage.act(edit self, deed: Deed) -> Effect {
+  require deed.doers.size > 0
+
+  claim if fails { identical(self, old self) }
+
+  // Props never act. Nor does anyone in the wings, and all that a prisoner can do is fool someone.
+  claim if succeeds {
+    every doer in deed.doers {
+      match doer {
+        :prop(_) => false
+        :actor(actor) => (old self).place_of(actor) == :boards
+          or (deed.verb == :fool and (old self).place_of(actor) != :wings)
+      }
+    }
+  }
+
+  // Unless it's foiled, a deed does to its target what it says.
+  claim if succeeds
+      and result is not (:blocked(_, _) | :missed(_))
+      and deed.target is some(:actor(target)) {
+    match deed.verb {
+      :cook => @place_of(target) == :pot
+      :seal => @place_of(target) == :cage
+      :hound => @place_of(target) == :wings
+      :free => @place_of(target) == :boards
+      :crown => @holder_of(:crown) == some(target)
+      else => true
+    }
+  }
+
+  // An actor is moved only by a deed that says so.
+  claim every actor: Actor { is_fair_move(old self, self, deed, actor) }
+
+  // A prop changes hands only by being crowned, borne or traded, and goes to someone who's named.
+  claim every prop: Prop {
+    if @holder_of(prop) != (old self).holder_of(prop) {
+      deed.verb is :crown | :bear | :fool
+        and (if @holder_of(prop) is some(holder) { names(deed, holder) } else { false })
+    }
+  }
+
+  // Whoever is ducking, or is guarded by someone other than the doers, comes to no harm.
+  claim if deed.verb.takes_target
+      and deed.target is some(:actor(target))
+      and is_safe(old self, deed, target) {
+    @place_of(target) == (old self).place_of(target)
+  }
+
+  effect = @effect_of(deed)
+  @apply(effect)
+  effect
+}
+
+spec fn is_fair_move(before: Stage, after: Stage, deed: Deed, actor: Actor) -> Bool {
+  is_target = deed.target == some(:actor(actor))
+  (from, to) = (before.place_of(actor), after.place_of(actor))
+  from == to or match deed.verb {
+    :cook => is_target and to == :pot
+    :seal => is_target and to == :cage
+    :hound => is_target and to == :wings
+    :free => is_target and to == :boards
+    :ring => from == :wings and to == :boards
+    :fool => names(deed, actor)
+    :duck | :crown | :guard | :bear => false
+  }
+}
+
+spec fn is_safe(stage: Stage, deed: Deed, actor: Actor) -> Bool {
+  stage.is_ducking(actor)
+    or (if stage.guardian_of(:actor(actor)) is some(guardian) {
+      not deed.doers.has(:actor(guardian))
+    } else {
+      false
+    })
+}
+
+fn Stage.effect_of(self, deed: Deed) -> Effect {
+  doers = @able_actors(deed)
+  if deed.verb == :duck { return :ducked(doers) }
+  if deed.verb == :ring {
+    return :rang(Actor.all.filter(actor => @place_of(actor) == :wings))
+  }
+
+  target = deed.target else fail Obstacle.no_target
+  if target is :actor(actor) and deed.doers.has(target) { fail Obstacle.aimed_at_self(actor) }
+  if @is_offstage(target) { fail Obstacle.offstage(target) }
+  intended = @intent(doers[0], deed.verb, target)
+  @foil(deed, target) else intended
+}
+
+fn Stage.able_actors(self, deed: Deed) -> List<Actor> {
+  claim if succeeds { result.map(actor => Thing.actor(actor)) == deed.doers }
+
+  var actors = List<Actor>()
+  for doer in deed.doers {
+    match doer {
+      :prop(prop) => fail Obstacle.prop_cant_act(prop)
+      :actor(actor) => {
+        place = @place_of(actor)
+        if not can_act(place, deed.verb) { fail Obstacle.doer_is_stuck(actor, place) }
+        actors.push(actor)
+      }
+    }
+  }
+
+  actors
+}
+
+table can_act(place: Place, verb: Verb) -> Bool {
+  :boards       | _     => true
+  :cage or :pot | :fool => true
+  _             | _     => false
+}
+
+// A prop leaves the stage with whoever has it.
+fn Stage.is_offstage(self, thing: Thing) -> Bool {
+  match thing {
+    :actor(actor) => @place_of(actor) == :wings
+    :prop(prop) => @holder_of(prop) is some(holder) and @place_of(holder) == :wings
+  }
+}
+
+// What an action will do to its target if nothing foils it. The leader is the first of the doers.
+fn Stage.intent(self, leader: Actor, verb: Verb, target: Thing) -> Effect {
+  match (verb, target) {
+    (:guard, _) => :guarded(leader, target)
+    (:bear, :prop(prop)) => @give(prop, leader)
+    (:bear, :actor(actor)) => fail Obstacle.needs_a_prop(actor)
+    (_, :prop(prop)) => fail Obstacle.needs_an_actor(prop)
+    (:crown, :actor(actor)) => @give(:crown, actor)
+    (:cook, :actor(actor)) => @banish(actor, :pot)
+    (:seal, :actor(actor)) => @banish(actor, :cage)
+    (:hound, :actor(actor)) => @banish(actor, :wings)
+    (:free, :actor(actor)) => @release(actor)
+    (:fool, :actor(actor)) => @trade(leader, actor)
+    (:duck | :ring, _) => panic("{verb.name} takes no target")
+  }
+}
+
+fn Stage.give(self, prop: Prop, actor: Actor) -> Effect {
+  if @is_offstage(:prop(prop)) { fail Obstacle.offstage(:prop(prop)) }
+  if @holder_of(prop) == some(actor) { fail Obstacle.already_has(actor, prop) }
+  :gave(prop, actor)
+}
+
+fn Stage.banish(self, actor: Actor, place: Place) -> Effect {
+  if @place_of(actor) != :boards { fail Obstacle.already_in(actor, @place_of(actor)) }
+  :sent(actor, place)
+}
+
+fn Stage.release(self, actor: Actor) -> Effect {
+  if @place_of(actor) == :boards { fail Obstacle.already_in(actor, :boards) }
+  :sent(actor, :boards)
+}
+
+fn Stage.trade(self, one: Actor, other: Actor) -> Effect {
+  has_props = Prop.all.any(prop => @holder_of(prop) == some(one) or @holder_of(prop) == some(other))
+  if @place_of(one) == @place_of(other) and not has_props { fail Obstacle.nothing_to_trade }
+  :traded(one, other)
+}
+
+// A guardian steps in before the target has to duck. To crown someone takes the crown too.
+fn Stage.foil(self, deed: Deed, target: Thing) -> Effect? {
+  if @block(deed, target) is some(block) { return block }
+  if deed.verb == :crown and @block(deed, :prop(:crown)) is some(block) { return block }
+  if target is :actor(actor) and @is_ducking(actor) { return :missed(actor) }
+  none
+}
+
+fn Stage.block(self, deed: Deed, ward: Thing) -> Effect? {
+  guardian = try @guardian_of(ward)
+  if deed.doers.has(:actor(guardian)) { none } else { :blocked(guardian, ward) }
+}
+
+fn Stage.apply(edit self, effect: Effect) {
+  match effect {
+    :ducked(actors) => for actor in actors { @ducking.add(actor) }
+    :rang(returning) => for actor in returning { @places[actor] = :boards }
+    :guarded(guardian, ward) => @guardians[ward] = guardian
+    :gave(prop, actor) => @holders[prop] = actor
+    :sent(actor, place) => @places[actor] = place
+    :traded(one, other) => {
+      (@places[one], @places[other]) = (@place_of(other), @place_of(one))
+      @trade_prop(:crown, one, other)
+      @trade_prop(:rings, one, other)
+    }
+    :blocked(_, _) => {}
+    :missed(actor) => @ducking.swap_remove(actor)
+  }
+}
+
+fn Stage.trade_prop(edit self, prop: Prop, one: Actor, other: Actor) {
+  holder = @holder_of(prop) else return
+  if holder == one { @holders[prop] = other }
+  if holder == other { @holders[prop] = one }
+}

@@ -1,0 +1,69 @@
+import ./grammar
+import ./helpers { written }
+
+// Acts out some sentences, and returns the stage after them, with the last deed's effect.
+fn play(opening: [Fact], text: Str) -> (Stage, Effect) {
+  var stage = set_up(opening), effect = Effect.rang([])
+  for sentence in written(text).sentences() {
+    for deed in grammar.parse(sentence.tokens).deeds() { effect = stage.act(deed) }
+  }
+
+  (stage, effect)
+}
+
+test "cooking, sealing, hounding and freeing move their targets" {
+  (stage, _) = play(
+    [:is_in(:cook, :cage)],
+    "guards cook duck. guards seal king. queen hounds seal. guards free cook.",
+  )
+  expect [Actor.duck, :king, :seal, :cook, :guards].map(it => stage.place_of(it))
+    == [:pot, :cage, :wings, :boards, :boards]
+}
+
+test "the bell calls everyone back from the wings, and nobody out of the cage" {
+  (stage, effect) = play([:is_in(:cook, :cage)], "king hounds duck, seal. king rings.")
+  expect effect == :rang([:duck, :seal])
+  expect [Actor.duck, :seal, :cook].map(it => stage.place_of(it)) == [:boards, :boards, :cage]
+}
+
+test "props are taken from whoever has them" {
+  (stage, _) =
+    play([:has(:king, :crown), :has(:king, :rings)], "guards crown duck. seal bears rings.")
+  expect stage.holder_of(:crown) == some(:duck) and stage.holder_of(:rings) == some(:seal)
+}
+
+test "a prisoner who fools the king gets his place and his crown, and he gets the rings" {
+  (stage, _) =
+    play([:has(:king, :crown), :has(:duck, :rings), :is_in(:duck, :pot)], "duck fools king.")
+  expect stage.place_of(:duck) == :boards and stage.place_of(:king) == :pot
+  expect stage.holder_of(:crown) == some(:duck) and stage.holder_of(:rings) == some(:king)
+}
+
+test "ducking dodges one deed, whether it's kind or cruel" {
+  expect play([], "king, cook duck. guards crown king.").1 == :missed(:king)
+  expect play([], "king, cook duck. guards crown king. guards seal cook.").1 == :missed(:cook)
+  expect play([], "king, cook duck. guards crown, seal king.").1 == :sent(:king, :cage)
+}
+
+test "a guardian blocks everyone else, for as long as the guardian is free" {
+  expect play([], "king guards duck. guards cook, seal duck.").1 == :blocked(:king, :actor(:duck))
+  expect play([], "king guards crown. guards crown duck.").1 == :blocked(:king, :prop(:crown))
+  expect play([], "king guards crown. king, guards crown duck.").1 == :gave(:crown, :duck)
+  expect play([], "king guards duck. guards cook king, duck.").1 == :sent(:duck, :pot)
+}
+
+test "each impossible deed has its reason" {
+  gone: List<Fact> = [:is_in(:king, :wings), :has(:king, :crown)]
+  expect play([], "crown guards duck.") fails Obstacle.prop_cant_act(:crown)
+  expect play([:is_in(:cook, :pot)], "guards, cook duck.") fails Obstacle.doer_is_stuck(:cook, :pot)
+  expect play(gone, "king fools duck.") fails Obstacle.doer_is_stuck(:king, :wings)
+  expect play([], "king, guards crown king.") fails Obstacle.aimed_at_self(:king)
+  expect play(gone, "guards free king.") fails Obstacle.offstage(:actor(:king))
+  expect play(gone, "guards crown duck.") fails Obstacle.offstage(:prop(:crown))
+  expect play([], "guards cook crown.") fails Obstacle.needs_an_actor(:crown)
+  expect play([], "king bears duck.") fails Obstacle.needs_a_prop(:duck)
+  expect play([], "guards seal, cook duck.") fails Obstacle.already_in(:duck, :cage)
+  expect play([], "guards free duck.") fails Obstacle.already_in(:duck, :boards)
+  expect play([:has(:king, :crown)], "guards crown king.") fails Obstacle.already_has(:king, :crown)
+  expect play([], "king fools duck.") fails Obstacle.nothing_to_trade
+}
