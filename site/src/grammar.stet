@@ -21,6 +21,7 @@ pub fn track_of(sentence: [Token], at: Size) -> Track {
 }
 
 pub data Clause { doers: List<Thing>, actions: List<Verb>, targets: List<Thing> }
+  where doers.size > 0
 
 pub type Flaw =
   | not_a_thing
@@ -141,7 +142,7 @@ fn blame(sentence: [Token], at: Int, flaw: Flaw) -> Nonsense {
 }
 
 // One action by all of a clause's doers, to at most one of its targets.
-pub data Deed { doers: List<Thing>, verb: Verb, target: Thing? }
+pub data Deed { doers: List<Thing>, verb: Verb, target: Thing? } where doers.size > 0
 
 // The actions are taken in turn, and each is done to the targets in turn.
 pub fn Clause.deeds(self) -> List<Deed> {

@@ -79,8 +79,6 @@ spec fn names(deed: Deed, actor: Actor) -> Bool {
 
 // Does a deed, or fails with the Obstacle that makes it impossible.
 pub fn Stage.act(edit self, deed: Deed) -> Effect {
-  require deed.doers.size > 0
-
   claim if fails { identical(self, old self) }
 
   // Props never act. Nor does anyone in the wings, and all that a prisoner can do is fool someone.
