@@ -1,6 +1,6 @@
 // Works out a whole performance in advance. The page only plays it back.
 import ./grammar { Deed, Nonsense }
-import ./script { Script, Sentence }
+import ./script { Script, Token }
 import ./stage { Effect, Fact, Obstacle, Stage }
 
 pub type Direction = deed(Deed) | nonsense(Nonsense)
@@ -19,18 +19,19 @@ pub data Performance { opening: Stage, beats: List<Beat>, stop: Stop? }
 
 // All that the script's sentences say to do, in order.
 pub fn cues_of(script: Script) -> List<Cue> {
-  claim result.map(cue => cue.direction) == script.sentences().flat_map(directions_of)
+  claim result.map(cue => cue.direction)
+    == script.sentences().flat_map(sentence => directions_of(sentence.tokens))
 
   var cues = List<Cue>()
   for line, sentence in script.sentences() {
-    cues.append(directions_of(sentence).map(direction => Cue { line, direction }))
+    cues.append(directions_of(sentence.tokens).map(direction => Cue { line, direction }))
   }
 
   cues
 }
 
-fn directions_of(sentence: Sentence) -> List<Direction> {
-  clause = grammar.parse(sentence.tokens) catch nonsense { return [:nonsense(nonsense)] }
+fn directions_of(sentence: [Token]) -> List<Direction> {
+  clause = grammar.parse(sentence) catch nonsense { return [:nonsense(nonsense)] }
   clause.deeds().map(deed => Direction.deed(deed))
 }
 
@@ -119,6 +120,17 @@ fn follow(opening: Stage, cues: [Cue]) -> Performance {
 }
 
 pub fn perform(opening: Stage, script: Script) -> Performance { follow(opening, cues_of(script)) }
+
+// The stage after one sentence, or none if the play would stop there.
+pub fn rehearse(before: Stage, sentence: [Token]) -> Stage? {
+  clause = grammar.parse(sentence) catch _ { return none }
+  var stage = before
+  for deed in clause.deeds() {
+    _ = stage.act(deed) catch _ { return none }
+  }
+
+  stage
+}
 
 // The stage after the first `count` beats.
 pub fn Performance.stage_at(self, count: Size) -> Stage { stage_after(@opening, @beats, count) }

@@ -1,0 +1,84 @@
+// Searches a play for every way to punctuate it, which gives its endings and the prompter's hints.
+import ./performance
+import ./script { Mark, Script }
+import ./season { Play }
+import ./stage { Fact, Stage }
+import ./words { Actor, Prop }
+
+// Who isn't free when the curtain falls, and who has the props.
+pub type Ending = List<Fact>
+
+pub fn ending_of(stage: Stage) -> Ending {
+  places = Actor.all
+    .filter(actor => stage.place_of(actor) != :boards)
+    .map(actor => Fact.is_in(actor, stage.place_of(actor)))
+  props = Prop.all.filter_map(prop => stage.holder_of(prop).map(holder => Fact.has(holder, prop)))
+  places + props
+}
+
+// A punctuation with which the play runs to its end.
+pub data Reading { script: Script, ending: Ending }
+
+pub fn readings_of(play: Play) -> List<Reading> {
+  var script = copy play.draft, found = List<Reading>()
+  search(edit script, 0, stage.set_up(play.opening), edit found)
+  found
+}
+
+// The words before `start` have been punctuated and performed, and have left the stage as `before`.
+fn search(edit script: Script, start: Int, before: Stage, edit found: List<Reading>) {
+  if start == script.tokens.size {
+    found.push(Reading { script, ending: ending_of(before) })
+    return
+  }
+
+  for actions in start + 1..script.tokens.size {
+    for targets in actions + 1..=script.tokens.size {
+      for end in targets..=script.tokens.size {
+        punctuate(edit script, start, actions, targets, end)
+        after = performance.rehearse(before, script.tokens[start..end]) else continue
+        search(edit script, end, after, edit found)
+      }
+    }
+  }
+}
+
+// Makes one sentence of the words from `start` to `end`, whose lists begin at the given words.
+fn punctuate(edit script: Script, start: Int, actions: Int, targets: Int, end: Int) {
+  for gap in start..end { script.set_mark(gap, :comma) }
+  script.set_mark(actions - 1, :blank)
+  script.set_mark(targets - 1, :blank)
+  script.set_mark(end - 1, :period)
+}
+
+pub fn distinct_endings(readings: [Reading]) -> List<Ending> {
+  var endings = List<Ending>()
+  for reading in readings {
+    if not endings.has(reading.ending) { endings.push(reading.ending) }
+  }
+
+  endings
+}
+
+pub data Hint { gap: Int, mark: Mark }
+
+// The first change on the shortest way to granting the wishes, or none if the script grants them.
+pub fn hint(script: Script, readings: [Reading], wishes: [Fact]) -> Hint? {
+  winners = readings.filter(reading => {
+    ending = stage.set_up(reading.ending)
+    wishes.all(wish => ending.shows(wish))
+  })
+
+  routes = winners.map(winner => changes(script, winner.script))
+  shortest = routes.min_by(route => route.size) else panic("nothing grants these wishes")
+  shortest.first()
+}
+
+fn changes(from: Script, to: Script) -> List<Hint> {
+  var hints = List<Hint>()
+  for gap, token in to.tokens {
+    if token.mark != from.tokens[gap].mark { hints.push(Hint { gap, mark: token.mark }) }
+  }
+
+  hints
+}

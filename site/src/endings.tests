@@ -1,0 +1,59 @@
+import ./season { nights, plays }
+
+// These were counted by a separate program, with which the scripts were designed.
+expect plays.map(play => distinct_endings(readings_of(play)).size) == [5, 5, 10, 16, 16]
+
+// Tries every mark in every gap, by counting in base 3.
+fn every_reading(play: Play) -> List<Text> {
+  gaps = play.draft.tokens.size - 1
+  var found = List<Text>()
+  for number in 0..3.pow(gaps) {
+    var script = play.draft
+    for gap in 0..gaps { script.set_mark(gap, Mark.all[number / 3.pow(gap) % 3]) }
+    show = play.perform(script)
+    if show.stop is none {
+      found.push(describe(Reading { script, ending: ending_of(show.last_stage()) }))
+    }
+  }
+
+  found
+}
+
+fn describe(reading: Reading) -> Text {
+  facts = reading.ending.map(fact => match fact {
+    :is_in(actor, place) => "{actor.name} in {place.name}"
+    :has(actor, prop) => "{actor.name} has {prop.name}"
+  })
+
+  "{reading.script.text()} {facts.join(", ")}"
+}
+
+test "the search finds just what trying every punctuation finds" {
+  set_time_limit(120s)
+  for play in plays[..3] {
+    expect readings_of(play).map(describe).sorted() == every_reading(play).sorted()
+  }
+}
+
+const readings_by_play = plays.map(readings_of)
+
+test "from any punctuation, the hints lead to the wished-for ending" (
+  night_number: u8,
+  marks: [Mark; 12],
+) {
+  night = nights[Int(night_number) % nights.size]
+  play = plays[night.play]
+  var script = play.draft
+  for gap, mark in marks { script.set_mark(gap, mark) }
+  var hints_taken = 0
+  while hint(script, readings_by_play[night.play], night.wishes) is some(next) {
+    script.set_mark(next.gap, next.mark)
+    hints_taken += 1
+    expect hints_taken < script.tokens.size
+  }
+
+  expect play.perform(script).grants(night.wishes)
+}
+
+expect hint(plays[0].draft, readings_by_play[0], nights[0].wishes)
+  == some(Hint { gap: 0, mark: :comma })
