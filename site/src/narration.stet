@@ -1,0 +1,146 @@
+// Puts the rules' values into plain English.
+import ./grammar { Clause, Deed, Nonsense }
+import ./performance { Beat, Reason }
+import ./stage { Fact, Obstacle, Place }
+import ./words { Actor, Thing, Verb, Word }
+
+pub fn capitals(word: Word) -> Text { word.name.upper_ascii() }
+
+fn sentence(text: Str) -> Text { "{text[..1].upper_ascii()}{text[1..]}." }
+
+fn the(thing: Thing) -> Text { "the {thing.word().name}" }
+
+fn the_actor(actor: Actor) -> Text { the(:actor(actor)) }
+
+fn listed(items: [Text]) -> Text {
+  if items.size < 2 { return items.join("") }
+  "{items[..items.size - 1].join(", ")} and {items[items.size - 1]}"
+}
+
+fn is_or_are(is_plural: Bool) -> Str {
+  if is_plural { "are" } else { "is" }
+}
+
+fn has_or_have(is_plural: Bool) -> Str {
+  if is_plural { "have" } else { "has" }
+}
+
+table whereabouts(place: Place) -> Str {
+  :boards => "free"
+  :cage   => "in the cage"
+  :pot    => "in the pot"
+  :wings  => "in the wings"
+}
+
+// What the doers of an action do, such as "seal the king in the cage".
+fn predicate(verb: Verb, targets: [Thing]) -> Text {
+  whom = listed(targets.map(the))
+  match verb {
+    :duck => "duck down"
+    :ring => "rings the bell"
+    :seal => "seal {whom} in the cage"
+    :hound => "hounds {whom} off the stage"
+    :bear => "bears {whom} away"
+    :cook | :crown | :free | :guard | :fool => "{verb.word.name} {whom}"
+  }
+}
+
+pub fn of_clause(clause: Clause) -> Text {
+  predicates = clause.actions.map(verb => predicate(verb, clause.targets))
+  sentence("{listed(clause.doers.map(the))} {predicates.join(", then ")}")
+}
+
+fn of_deed(deed: Deed) -> Text {
+  targets: List<Thing> = if deed.target is some(target) { [target] } else { [] }
+  of_clause(Clause { doers: deed.doers, actions: [deed.verb], targets })
+}
+
+fn of_attempt(deed: Deed) -> Text {
+  tries = if deed.verb.is_plural { "try" } else { "tries" }
+  whom = if deed.target is some(target) { " {the(target)}" } else { " down" }
+  action = if deed.verb == :ring { "ring the bell" } else { "{deed.verb.name}{whom}" }
+  "{listed(deed.doers.map(the))} {tries} to {action}"
+}
+
+pub fn of_beat(beat: Beat) -> Text {
+  match beat.effect {
+    :blocked(guardian, ward) => {
+      guarding = "{the_actor(guardian)} {is_or_are(guardian.is_plural)} guarding {the(ward)}"
+      sentence("{of_attempt(beat.deed)}, but {guarding}")
+    }
+    :missed(actor) => {
+      sentence("{of_attempt(beat.deed)}, but {the_actor(actor)} ducked in time")
+    }
+    :rang(returning) if not returning.is_empty() => {
+      "{of_deed(beat.deed)} Enter {listed(returning.map(the_actor))}."
+    }
+    :traded(_, _) => "{of_deed(beat.deed)} They trade everything."
+    else => of_deed(beat.deed)
+  }
+}
+
+pub fn of_nonsense(nonsense: Nonsense) -> Text {
+  word = capitals(nonsense.word)
+  match nonsense.flaw {
+    :not_a_thing => "{word} is only an action, and a thing has to go here."
+    :not_an_action => "{word} is only a thing, and an action has to go here."
+    :no_action => "The sentence ends at {word}, before anyone does anything."
+    :needs_one_doer => "As an action, {word} needs just one doer, as in KING {word}."
+    :needs_several_doers => "As an action, {word} needs several doers, as in GUARDS {word}."
+    :needs_a_target => "As an action, {word} needs someone or something to be done to."
+    :takes_no_target => "As an action, {word} isn’t done to anyone, so nothing can follow it."
+    :repeated => "{word} is in the same list twice."
+    :runs_on => "The sentence runs off the rails at {word}. It needs a mark before that."
+  }
+}
+
+fn of_obstacle(obstacle: Obstacle) -> Text {
+  match obstacle {
+    :prop_cant_act(_) => "props can’t act"
+    :doer_is_stuck(actor, place) => fact_clause(:is_in(actor, place))
+    :no_target => "there’s nobody to do it to"
+    :aimed_at_self(actor) => "{the_actor(actor)} can’t be on both ends of that"
+    :offstage(thing) => "{the(thing)} {is_or_are(thing.is_plural())} off in the wings"
+    :needs_an_actor(_) => "that can’t be done to a prop"
+    :needs_a_prop(_) => "only a prop can be carried"
+    :already_in(actor, place) =>
+      "{the_actor(actor)} {is_or_are(actor.is_plural)} already {whereabouts(place)}"
+    :already_has(actor, prop) =>
+      "{the_actor(actor)} already {has_or_have(actor.is_plural)} {the(:prop(prop))}"
+    :nothing_to_trade => "they have nothing to trade"
+  }
+}
+
+pub fn of_reason(reason: Reason) -> Text {
+  match reason {
+    :nonsense(nonsense) => of_nonsense(nonsense)
+    :impossible(deed, obstacle) => sentence("{of_attempt(deed)}, but {of_obstacle(obstacle)}")
+  }
+}
+
+fn fact_clause(fact: Fact) -> Text {
+  match fact {
+    :is_in(actor, place) => "{the_actor(actor)} {is_or_are(actor.is_plural)} {whereabouts(place)}"
+    :has(actor, prop) => "{the_actor(actor)} {has_or_have(actor.is_plural)} {the(:prop(prop))}"
+  }
+}
+
+pub fn of_fact(fact: Fact) -> Text { sentence(fact_clause(fact)) }
+
+pub fn of_ending(facts: [Fact]) -> Text {
+  if facts.is_empty() { return "Everyone is free and empty-handed." }
+  facts.map(of_fact).join(" ")
+}
+
+pub table meaning(verb: Verb) -> Str {
+  :cook  => "Puts someone in the pot."
+  :seal  => "Shuts someone in the cage."
+  :free  => "Lets someone out of the cage or the pot."
+  :crown => "Puts the crown on someone, wherever it was before."
+  :duck  => "The doers crouch, and the next thing that’s done to each of them misses."
+  :guard => "While the doer is free, nobody else can touch what’s guarded, even to help."
+  :hound => "Chases someone off into the wings."
+  :ring  => "Rings the bell, which calls everyone back from the wings."
+  :fool  => "Trades places and props with someone. It’s the one thing that a prisoner can do."
+  :bear  => "Takes a prop, wherever it was before."
+}
