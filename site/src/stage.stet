@@ -41,7 +41,7 @@ pub type Stage {
   ducking: Set<Actor> = Set(),
 }
 
-// Unless the facts say otherwise, the actors are on the boards and the props are on their shelves.
+// Unless the facts say otherwise, the actors are on the boards and nobody has the props.
 pub fn set_up(facts: [Fact]) -> Stage {
   var stage = Stage {}
   for fact in facts {
