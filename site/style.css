@@ -4,4 +4,5 @@
 
 :root {
   --ink: #2e1f1c;
+  --font-heading: "Iowan Old Style", "Palatino Linotype", Palatino, Georgia, "Liberation Serif", serif;
 }

@@ -1,16 +1,13 @@
-import ./cutouts
-import ./words { Actor, Prop }
+import ./blocking { Scene }
+import ./season
+import ./stage
+import ./theater { Theater }
 
 view Page() {
   <main>
     <h1>"Tonight’s Ending"</h1>
-    <svg viewBox="0 0 1000 200" role="img" aria-label="The company">
-      for at, actor in Actor.all key at {
-        <g transform="translate({60 + 100 * at} 190)"><cutouts.Cutout actor={actor}/></g>
-      }
-      for at, prop in Prop.all key at {
-        <g transform="translate(960 {100 + 60 * at})"><cutouts.PropCutout prop={prop}/></g>
-      }
-    </svg>
+    for at, play in season.plays key at {
+      <Theater play={play} scene={Scene { cast: play.cast(), stage: stage.set_up(play.opening) }}/>
+    }
   </main>
 }

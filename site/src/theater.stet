@@ -1,0 +1,86 @@
+// Draws a scene in the toy theater.
+import ./blocking { Pose, Scene }
+import ./cutouts { Spot }
+import ./endings
+import ./narration
+import ./scenery
+import ./season { Play }
+import ./words { Actor, Prop, Thing }
+
+pub view Theater(play: Play, scene: Scene) {
+  <svg
+    class="theater"
+    viewBox="0 0 1000 480"
+    role="img"
+    aria-label="The stage. {narration.of_ending(endings.ending_of(scene.stage))}"
+  >
+    <Tableau play={play} scene={scene}/>
+    <scenery.Curtains/>
+    <scenery.Proscenium title={play.title}/>
+    <scenery.Audience is_cheering={false}/>
+  </svg>
+}
+
+// All that's behind the curtains.
+pub view Tableau(play: Play, scene: Scene, is_ringing: Bool = false) {
+  <scenery.Backcloth backdrop={play.backdrop}/>
+  if play.props().has(:rings) { <scenery.Bell is_ringing={is_ringing}/> }
+  <scenery.CageBack/>
+  <scenery.PotBack/>
+  for actor in scene.cast key actor { <StagedActor actor={actor} scene={scene}/> }
+  for prop in play.props() key prop { <StagedProp prop={prop} scene={scene}/> }
+  <scenery.CageBars/>
+  <scenery.PotFront/>
+}
+
+view StagedActor(actor: Actor, scene: Scene) {
+  <g id="actor-{actor.name}" class="in-{scene.stage.place_of(actor).name}">
+    <Puppet scene={scene} pose={scene.pose_of(actor)} actor={actor}>
+      <g class="paper"><cutouts.Cutout actor={actor}/></g>
+      <g transform="translate(-20 -26)"><Shield scene={scene} ward={:actor(actor)}/></g>
+    </Puppet>
+  </g>
+}
+
+// A prop takes the pose of whoever has it, so the two move as one.
+view StagedProp(prop: Prop, scene: Scene) {
+  holder = scene.stage.holder_of(prop)
+  grip = grip_of(prop, holder)
+  hook = blocking.hook_of(prop)
+
+  if holder is none { <path class="thread" d="M{hook.x} 60 V{hook.y - 30.0}"/> }
+  <Puppet scene={scene} pose={scene.pose_of_thing(:prop(prop))} actor={holder}>
+    <g class="glide" style.transform="translate({grip.x}px, {grip.y}px)">
+      <g class="paper"><cutouts.PropCutout prop={prop}/></g>
+      <g transform="translate(-34 -16) scale(0.8)"><Shield scene={scene} ward={:prop(prop)}/></g>
+    </g>
+  </Puppet>
+}
+
+fn grip_of(prop: Prop, holder: Actor?) -> Spot {
+  top = cutouts.top_of(holder else return Spot { x: 0.0, y: 0.0 })
+  if prop == :crown { top } else { Spot { x: 24.0, y: top.y * 0.3 } }
+}
+
+// Moves its children as if by a rod. `actor` is whom they crouch and jiggle with.
+view Puppet(scene: Scene, pose: Pose, actor: Actor?, children: view()) {
+  is_ducking = actor is some(ducker) and scene.stage.is_ducking(ducker)
+  width = pose.scale * (if pose.faces_left { -1.0 } else { 1.0 })
+  height = pose.scale * (if is_ducking { 0.62 } else { 1.0 })
+
+  <g class="glide" style.transform="translate({pose.x}px, {pose.y}px) rotate({pose.tilt}deg)">
+    <g class="turn" class.ducking={is_ducking} style.transform="scale({width}, {height})">
+      <g class.acting={actor is some(doer) and scene.is_doer(doer)}>children()</g>
+    </g>
+  </g>
+}
+
+// Whatever is guarded bears a shield with its guardian's face on it.
+view Shield(scene: Scene, ward: Thing) {
+  guardian = scene.stage.guardian_of(ward) else return
+
+  <g class="shield" data-guardian={guardian.name} data-ward={ward.word().name}>
+    <path d="M0 -24 Q10 -19 20 -20 V2 Q18 18 0 26 Q-18 18 -20 2 V-20 Q-10 -19 0 -24 Z"/>
+    <svg x="-15" y="-16" width="30" height="30"><cutouts.Portrait thing={:actor(guardian)}/></svg>
+  </g>
+}
