@@ -4,5 +4,54 @@
 
 :root {
   --ink: #2e1f1c;
+  --faded-ink: #735f4c;
+  --paper: #fbf3de;
+  --gold: #f2c14e;
+  --alarm: #b81d1a;
+  --leaf: #26703f;
   --font-heading: "Iowan Old Style", "Palatino Linotype", Palatino, Georgia, "Liberation Serif", serif;
+}
+
+body { background: #1d1016 radial-gradient(ellipse 70% 60% at 40% 25%, #4a2230, #1d1016) no-repeat; min-height: 100dvh; }
+
+[data-track="doers"] { --track-color: #27568f; }
+[data-track="actions"] { --track-color: #8a3d8f; }
+[data-track="targets"] { --track-color: #1f6b55; }
+[data-track="derailed"] { --track-color: #735f4c; }
+
+/* The theater is as large as leaves room for the script under it. */
+.house {
+  --theater-width: clamp(620px, (100dvh - 385px) / 0.48, 1100px);
+  max-width: max(1240px, var(--theater-width) + 410px);
+  margin-inline: auto;
+  padding: 0 16px 12px;
+  background: none;
+}
+
+main {
+  display: grid;
+  grid-template-columns: minmax(0, var(--theater-width)) minmax(320px, 1fr);
+  gap: 12px 16px;
+}
+
+main > :last-child { grid-column: 1 / -1; }
+
+.masthead { display: flex; flex-wrap: wrap; align-items: center; gap: 0.2rem 1rem; padding: 8px 0; color: var(--paper); }
+.masthead h1 { color: var(--gold); font-size: 1.75rem; font-style: italic; letter-spacing: 0; }
+
+/* The papers take their height from the theater, so the gaps never move under the pointer. */
+.papers { display: flex; flex-direction: column; gap: 12px; contain: size; }
+
+.sheet { padding: 0.8rem 1rem; border-radius: 6px; background: var(--paper); color: var(--ink); box-shadow: 0 3px 14px #0007; }
+.sheet h2 { color: var(--faded-ink); font: 700 0.72rem var(--font-sans); letter-spacing: 0.09em; text-transform: uppercase; }
+
+@media (width < 960px) {
+  .house { max-width: 760px; padding-inline: 8px; }
+  main { grid-template-columns: minmax(0, 1fr); gap: 8px; }
+  .papers { display: contents; }
+  .reading { order: 1; }
+}
+
+@media (prefers-reduced-motion: reduce) {
+  *, ::before, ::after { animation: none !important; transition: none !important; }
 }

@@ -1,13 +1,21 @@
-import ./blocking { Scene }
-import ./season
-import ./stage
+import ./desk { Desk }
+import ./house
+import ./reading { Reading }
 import ./theater { Theater }
 
 view Page() {
-  <main>
-    <h1>"Tonight’s Ending"</h1>
-    for at, play in season.plays key at {
-      <Theater play={play} scene={Scene { cast: play.cast(), stage: stage.set_up(play.opening) }}/>
-    }
-  </main>
+  <div class="house light">
+    <header class="masthead">
+      <h1>"Tonight’s Ending"</h1>
+    </header>
+    <main>
+      <div class="auditorium">
+        <Theater play={house.play} scene={house.scene}/>
+      </div>
+      <div class="papers">
+        <Reading/>
+      </div>
+      <Desk/>
+    </main>
+  </div>
 }

@@ -23,7 +23,7 @@ table portrait_box(thing: Thing) -> Str {
   :actor(:cook)   => "-42 -166 84 84"
   :actor(:duck)   => "-16 -102 66 66"
   :actor(:seal)   => "-18 -112 66 66"
-  :actor(:guards) => "-43 -164 86 86"
+  :actor(:guards) => "-42 -152 84 84"
   :actor(:fools)  => "-46 -146 92 92"
   :actor(:hounds) => "-32 -108 88 88"
   :actor(:bears)  => "-44 -142 88 88"

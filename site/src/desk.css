@@ -1,0 +1,47 @@
+.desk {
+  --track-height: 30px;
+  --station-size: 38px;
+  container-type: inline-size;
+  display: grid;
+  grid-template-columns: auto 1fr;
+  gap: 0.8rem 0.6rem;
+}
+
+/* The type is as large as lets the whole script fit on one line. */
+.script {
+  display: flex;
+  flex-wrap: wrap;
+  row-gap: 1.1rem;
+  font: 700 clamp(14px, 88cqw / var(--words) / 5.9, 30px) var(--font-heading);
+}
+
+.cell { display: grid; flex: auto; grid-template-columns: 1fr max(28px, 1.5em); row-gap: 9px; align-items: center; }
+.word { padding-inline: 0.18em; color: var(--track-color); letter-spacing: 0.02em; text-align: center; }
+.word.blamed { text-decoration: underline wavy var(--alarm); text-underline-offset: 0.25em; }
+
+.gap, .last-period, .sample {
+  display: block;
+  height: 42px;
+  padding: 0;
+  border-radius: 8px;
+  color: var(--ink);
+  font: 700 40px/26px var(--font-heading);
+  text-align: center;
+}
+
+.last-period { line-height: 32px; text-align: start; }
+.gap, .sample { border: 2px dashed #ad9763; background: #fffdf6; }
+.gap { width: 100%; padding-bottom: 12px; cursor: pointer; user-select: none; transition: scale 0.12s; }
+.gap:hover { border-color: var(--ink); scale: 1.1; }
+.filled { border: 2px solid var(--ink); background: var(--gold); box-shadow: 0 2px var(--ink); }
+
+footer { grid-column: 1 / -1; display: flex; flex-wrap: wrap; align-items: center; gap: 0.5rem; }
+.legend { display: flex; flex: auto; flex-wrap: wrap; gap: 0.4rem 1.4rem; margin: 0; padding: 0; font-size: 0.86rem; }
+.legend li { display: flex; align-items: center; gap: 0.45rem; margin: 0; }
+.sample { width: 18px; height: 23px; border-radius: 5px; box-shadow: none; font-size: 22px; line-height: 8px; }
+
+@media (width < 960px) {
+  .desk { --track-height: 22px; --station-size: 32px; grid-template-columns: 1fr; }
+  .script { font-size: 15px; }
+  .cell { grid-template-columns: 1fr 34px; max-width: 9rem; }
+}

@@ -1,0 +1,99 @@
+// The script, where the player changes the marks.
+import icons { Icon }
+import ./grammar { Track }
+import ./house
+import ./narration
+import ./script { Mark, Sentence, Token }
+import ./tracks
+
+table next_mark(mark: Mark) -> Mark {
+  :blank  => :comma
+  :comma  => :period
+  :period => :blank
+}
+
+// A word of the script, and how it's being read.
+data Cell { token: Token, track: Track, is_blamed: Bool }
+
+fn cells_of(sentence: Sentence) -> List<Cell> {
+  blamed = blamed_word(sentence)
+  List.filled_by(sentence.tokens.size, at => Cell {
+    token: sentence.tokens[at],
+    track: grammar.track_of(sentence.tokens, at),
+    is_blamed: blamed == some(at),
+  })
+}
+
+fn blamed_word(sentence: Sentence) -> Int? {
+  _ = grammar.parse(sentence.tokens) catch nonsense { return nonsense.at }
+  none
+}
+
+pub view Desk() {
+  live cells = house.script.sentences().flat_map(cells_of)
+
+  <section class="desk sheet" aria-label="The script">
+    <tracks.Labels/>
+    <div class="script" style.--words={@cells.size}>
+      for at, cell in @cells key at {
+        <div class="cell">
+          <span class="word" class.blamed={cell.is_blamed} data-track={cell.track.name}>
+            {narration.capitals(cell.token.word)}
+          </span>
+          if house.script.has_gap(at) {
+            <Gap gap={at} token={cell.token}/>
+          } else {
+            <span class="last-period">"."</span>
+          }
+          <tracks.Station word={cell.token.word} track={cell.track} is_blamed={cell.is_blamed}/>
+          <tracks.Points track={cell.track} mark={cell.token.mark}/>
+        </div>
+      }
+    </div>
+    <footer>
+      <ul class="legend">
+        <li><span class="sample"></span>"drops to the next track"</li>
+        <li><span class="sample filled">","</span>"stays on it, like “and”"</li>
+        <li><span class="sample filled">"."</span>"starts over at the top"</li>
+      </ul>
+      <button
+        class="small"
+        disabled={house.script == house.play.draft}
+        on.click={house.restore_draft()}
+      >
+        <Icon name={icons.rotate_ccw}/>"Reset"
+      </button>
+    </footer>
+  </section>
+}
+
+view Gap(gap: Int, token: Token) {
+  <button
+    id="gap-{gap}"
+    class="plain gap"
+    class.filled={token.mark != :blank}
+    aria-label="After word {gap + 1}, {narration.capitals(token.word)}: {token.mark.name}"
+    on.click={house.set_mark(gap, next_mark(token.mark))}
+    on.keydown={press_key(gap, event)}
+  >
+    {token.mark.symbol}
+  </button>
+}
+
+fn press_key(gap: Int, key: KeyEvent) {
+  if key.ctrl or key.alt or key.meta { return }
+  match key.key {
+    "," => house.set_mark(gap, :comma)
+    "." => house.set_mark(gap, :period)
+    "Backspace" | "Delete" => house.set_mark(gap, :blank)
+    "ArrowLeft" => focus_gap(gap - 1)
+    "ArrowRight" => focus_gap(gap + 1)
+    else => return
+  }
+
+  key.prevent_default()
+}
+
+fn focus_gap(gap: Int) {
+  if house.script.has_gap(gap) { Window.focus("gap-{gap}") }
+}

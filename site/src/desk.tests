@@ -1,0 +1,55 @@
+import test_tabs { BrowserTab, css, open_tab }
+import ./player { gap, punctuate, shown_script }
+
+with test_tabs
+
+fn shown_tracks(tab: BrowserTab) -> Text {
+  words = List.filled_by(7, at => css(".cell:nth-child({at + 1}) div.stretch"))
+  words.map(word => tab.attribute(word, "data-track") else "none").join(" ")
+}
+
+test "a click steps a gap through comma, period and blank" {
+  tab = open_tab("/")
+  expect shown_script(tab) == "guards cook duck. king guards crown, duck."
+  for mark in [",", ".", ""] {
+    tab.click(gap(0))
+    expect shown_script(tab) == "guards{mark} cook duck. king guards crown, duck."
+  }
+}
+
+test "a comma switches the words onto other tracks, and changes the reading" {
+  tab = open_tab("/")
+  expect shown_tracks(tab) == "doers actions targets doers actions targets targets"
+  expect tab.texts(css(".reading li"))
+    == ["The guards cook the duck.", "The king guards the crown and the duck."]
+  tab.click("After word 1, GUARDS: blank")
+  expect shown_tracks(tab) == "doers doers actions doers actions targets targets"
+  expect tab.texts(css(".reading li"))[0] == "The guards and the cook duck down."
+}
+
+test "nonsense is explained, and its word is underlined" {
+  tab = open_tab("/")
+  expect tab.count(css(".word.blamed")) == 0
+  punctuate(tab, "guards cook duck. king guards crown duck.")
+  expect tab.texts(css(".nonsense"))
+    == ["The sentence runs off the rails at DUCK. It needs a mark before that."]
+  expect tab.count(css(".word.blamed")) == 1
+    and tab.count(css(".cell:nth-child(7) .word.blamed")) == 1
+}
+
+test "the arrow keys go from gap to gap, and stop at the ends" {
+  tab = open_tab("/")
+  tab.press_in(gap(0), "left")
+  expect tab.is_focused(gap(0))
+  for _ in 0..7 { tab.press("right") }
+  tab.press(".")
+  expect shown_script(tab) == "guards cook duck. king guards crown. duck."
+}
+
+test "Reset brings back the draft" {
+  tab = open_tab("/")
+  expect tab.is_disabled("Reset")
+  punctuate(tab, "guards. cook, duck king. guards crown duck.")
+  tab.click("Reset")
+  expect shown_script(tab) == "guards cook duck. king guards crown, duck."
+}

@@ -1,0 +1,20 @@
+// What the page tests do and read, as a player would.
+import test_tabs { BrowserTab, css }
+import ./helpers { written }
+
+pub fn gap(number: Int) -> Text { css("#gap-{number}") }
+
+// The script as the page shows it.
+pub fn shown_script(tab: BrowserTab) -> Text {
+  marks = tab.texts(css(".gap, .last-period"))
+  words = tab.texts(css(".script .word"))
+  List.filled_by(words.size, at => words[at].lower_ascii() + marks[at]).join(" ")
+}
+
+// Types each mark of `text` into its gap.
+pub fn punctuate(tab: BrowserTab, text: Str) {
+  tokens = written(text).tokens
+  for at, token in tokens[..tokens.size - 1] {
+    tab.press_in(gap(at), if token.mark == :blank { "backspace" } else { token.mark.symbol })
+  }
+}

@@ -1,0 +1,26 @@
+// The script's sentences, as the actors understand them.
+import ./grammar
+import ./house
+import ./narration
+import ./script { Sentence }
+
+// Returns the sentence's meaning, or else what's wrong with it, and which of those that is.
+fn gloss(sentence: Sentence) -> (Text, Bool) {
+  clause = grammar.parse(sentence.tokens) catch nonsense {
+    return (narration.of_nonsense(nonsense), true)
+  }
+
+  (narration.of_clause(clause), false)
+}
+
+pub view Reading() {
+  <section class="reading sheet">
+    <h2>"The actors read it as"</h2>
+    <ol tabindex="0" aria-label="The script’s sentences">
+      for line, sentence in house.script.sentences() key line {
+        (text, is_nonsense) = gloss(sentence)
+        <li class.nonsense={is_nonsense}>{text}</li>
+      }
+    </ol>
+  </section>
+}
