@@ -1,6 +1,8 @@
 import ./desk { Desk }
 import ./house
 import ./reading { Reading }
+import ./request { Request }
+import ./surtitle { Surtitle }
 import ./theater { Theater }
 
 view Page() {
@@ -10,9 +12,16 @@ view Page() {
     </header>
     <main>
       <div class="auditorium">
-        <Theater play={house.play} scene={house.scene}/>
+        <Theater
+          play={house.play}
+          scene={house.scene}
+          effect={house.effect}
+          verdict={house.verdict}
+        />
+        <Surtitle/>
       </div>
       <div class="papers">
+        <Request/>
         <Reading/>
       </div>
       <Desk/>

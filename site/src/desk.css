@@ -16,6 +16,7 @@
 }
 
 .cell { display: grid; flex: auto; grid-template-columns: 1fr max(28px, 1.5em); row-gap: 9px; align-items: center; }
+.cell.current { background: #f7dd90; box-shadow: 0 -6px #f7dd90, 0 6px #f7dd90; }
 .word { padding-inline: 0.18em; color: var(--track-color); letter-spacing: 0.02em; text-align: center; }
 .word.blamed { text-decoration: underline wavy var(--alarm); text-underline-offset: 0.25em; }
 

@@ -13,11 +13,12 @@ table next_mark(mark: Mark) -> Mark {
 }
 
 // A word of the script, and how it's being read.
-data Cell { token: Token, track: Track, is_blamed: Bool }
+data Cell { line: Int, token: Token, track: Track, is_blamed: Bool }
 
-fn cells_of(sentence: Sentence) -> List<Cell> {
+fn cells_of(line: Int, sentence: Sentence) -> List<Cell> {
   blamed = blamed_word(sentence)
   List.filled_by(sentence.tokens.size, at => Cell {
+    line,
     token: sentence.tokens[at],
     track: grammar.track_of(sentence.tokens, at),
     is_blamed: blamed == some(at),
@@ -30,13 +31,15 @@ fn blamed_word(sentence: Sentence) -> Int? {
 }
 
 pub view Desk() {
-  live cells = house.script.sentences().flat_map(cells_of)
+  live sentences = house.script.sentences()
+  live cells =
+    List.filled_by(@sentences.size, line => cells_of(line, @sentences[line])).flat_map(row => row)
 
   <section class="desk sheet" aria-label="The script">
     <tracks.Labels/>
     <div class="script" style.--words={@cells.size}>
       for at, cell in @cells key at {
-        <div class="cell">
+        <div class="cell" class.current={house.current_line == some(cell.line)}>
           <span class="word" class.blamed={cell.is_blamed} data-track={cell.track.name}>
             {narration.capitals(cell.token.word)}
           </span>

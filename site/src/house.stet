@@ -1,15 +1,83 @@
-// The page's state: which night it is, and how its script is punctuated.
+// The page's state: which night it is, how its script is punctuated, and how far the play has got.
 import ./blocking { Scene }
+import ./performance { Beat, Verdict }
 import ./script { Mark }
 import ./season { nights, plays }
-import ./stage
+import ./stage { Effect }
+
+const time_to_take_places = 700ms
+const time_to_approach = 800ms
+const time_to_land = 1400ms
+
+// A beat is acted in two halves: the doers approach, and then its effect lands.
+pub type Phase = writing | taking_places | approaching(beat: Size) | landing(beat: Size) | over
 
 pub live night = nights[0]
 pub live play = plays[@night.play]
 pub var script = plays[0].draft
+pub var phase = Phase.writing
 
-pub live scene = Scene { cast: @play.cast(), stage: stage.set_up(@play.opening) }
+// Any change to the script sets the phase back to writing, so a phase's beat is one of these.
+pub live show = @play.perform(@script)
 
-pub fn set_mark(gap: Int, mark: Mark) { @script.set_mark(gap, mark) }
+pub live is_playing = @phase is not (:writing | :over)
 
-pub fn restore_draft() { @script = @play.draft }
+pub live verdict: Verdict? = if @phase == :over { @show.verdict(@night.wishes) } else { none }
+
+pub live beat: Beat? = match @phase {
+  :approaching(at) | :landing(at) => @show.beats.get(at)
+  else => none
+}
+
+pub live effect: Effect? = if @phase is :landing(_) { @beat?.effect } else { none }
+
+pub live scene = Scene { cast: @play.cast(), stage: @show.stage_at(beats_landed()), beat: @beat }
+
+// The sentence that's being acted, or at which the play stopped.
+pub live current_line: Int? = if @phase == :over { @show.stop?.line } else { @beat?.line }
+
+fn beats_landed() -> Size {
+  match @phase {
+    :writing | :taking_places => 0
+    :approaching(at) => at
+    :landing(at) => at + 1
+    :over => @show.beats.size
+  }
+}
+
+pub action perform() {
+  restart if running
+
+  @phase = :taking_places
+  await sleep(time_to_take_places)
+  for at in 0..@show.beats.size {
+    @phase = :approaching(at)
+    await sleep(time_to_approach)
+    @phase = :landing(at)
+    await sleep(time_to_land)
+  }
+
+  finish()
+}
+
+pub fn skip_to_end() {
+  perform.stop()
+  finish()
+}
+
+fn finish() { @phase = :over }
+
+fn clear_stage() {
+  perform.stop()
+  @phase = :writing
+}
+
+pub fn set_mark(gap: Int, mark: Mark) {
+  clear_stage()
+  @script.set_mark(gap, mark)
+}
+
+pub fn restore_draft() {
+  clear_stage()
+  @script = @play.draft
+}

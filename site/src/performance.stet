@@ -142,3 +142,14 @@ pub fn Performance.grants(self, wishes: [Fact]) -> Bool {
   ending = @last_stage()
   @stop is none and wishes.all(wish => ending.shows(wish))
 }
+
+pub type Verdict = triumph | wrong_ending | stopped(Reason)
+
+pub fn Performance.verdict(self, wishes: [Fact]) -> Verdict {
+  claim (result == :triumph)
+    == (@stop is none and every wish in wishes { @last_stage().shows(wish) })
+  claim (result is :stopped(_)) == (@stop is not none)
+
+  if @stop is some(stop) { return :stopped(stop.reason) }
+  if @grants(wishes) { :triumph } else { :wrong_ending }
+}

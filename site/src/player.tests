@@ -18,3 +18,11 @@ pub fn punctuate(tab: BrowserTab, text: Str) {
     tab.press_in(gap(at), if token.mark == :blank { "backspace" } else { token.mark.symbol })
   }
 }
+
+pub fn surtitle(tab: BrowserTab) -> Text { tab.texts(css(".surtitle p")).join("") }
+
+pub fn perform_at_once(tab: BrowserTab, text: Str) {
+  punctuate(tab, text)
+  tab.click("Perform")
+  tab.click("Skip to the end")
+}

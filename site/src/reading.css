@@ -13,3 +13,4 @@ li {
 
 li::before { content: counter(line); color: var(--faded-ink); font-weight: 700; }
 .nonsense { color: var(--alarm); font-style: italic; }
+.current { background: #f7dd90; }

@@ -19,7 +19,9 @@ pub view Reading() {
     <ol tabindex="0" aria-label="The script’s sentences">
       for line, sentence in house.script.sentences() key line {
         (text, is_nonsense) = gloss(sentence)
-        <li class.nonsense={is_nonsense}>{text}</li>
+        <li class.nonsense={is_nonsense} class.current={house.current_line == some(line)}>
+          {text}
+        </li>
       }
     </ol>
   </section>

@@ -2,22 +2,30 @@
 import ./blocking { Pose, Scene }
 import ./cutouts { Spot }
 import ./endings
+import ./flourishes
 import ./narration
+import ./performance { Verdict }
 import ./scenery
 import ./season { Play }
+import ./stage { Effect }
 import ./words { Actor, Prop, Thing }
 
-pub view Theater(play: Play, scene: Scene) {
+// `effect` is one that has just landed.
+pub view Theater(play: Play, scene: Scene, effect: Effect?, verdict: Verdict?) {
   <svg
     class="theater"
     viewBox="0 0 1000 480"
     role="img"
     aria-label="The stage. {narration.of_ending(endings.ending_of(scene.stage))}"
   >
-    <Tableau play={play} scene={scene}/>
+    <Tableau play={play} scene={scene} is_ringing={effect is some(:rang(_))}/>
+    if verdict is some(:stopped(_)) { <flourishes.Placard/> }
     <scenery.Curtains/>
     <scenery.Proscenium title={play.title}/>
-    <scenery.Audience is_cheering={false}/>
+    if effect is some(landed) { <flourishes.Noise scene={scene} effect={landed}/> }
+    if verdict is some(:triumph) { <flourishes.Roses/> }
+    if verdict is some(:wrong_ending) { <flourishes.Tomatoes/> }
+    <scenery.Audience is_cheering={verdict is some(:triumph)}/>
   </svg>
 }
 
@@ -37,7 +45,9 @@ view StagedActor(actor: Actor, scene: Scene) {
   <g id="actor-{actor.name}" class="in-{scene.stage.place_of(actor).name}">
     <Puppet scene={scene} pose={scene.pose_of(actor)} actor={actor}>
       <g class="paper"><cutouts.Cutout actor={actor}/></g>
-      <g transform="translate(-20 -26)"><Shield scene={scene} ward={:actor(actor)}/></g>
+      <g transform="translate(-26 {cutouts.top_of(actor).y * 0.3 - 30.0})">
+        <Shield scene={scene} ward={:actor(actor)}/>
+      </g>
     </Puppet>
   </g>
 }

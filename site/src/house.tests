@@ -1,0 +1,72 @@
+import test_tabs { BrowserTab, css, open_tab, wait }
+import ./player { gap, perform_at_once, punctuate, surtitle }
+
+with test_tabs
+
+fn stage_label(tab: BrowserTab) -> Text { tab.attribute(css(".theater"), "aria-label") else "" }
+
+test "the actors perform each deed in turn, and nothing happens before its time" {
+  tab = open_tab("/")
+  tab.click("Perform")
+  wait(1s)
+  expect surtitle(tab) == "The guards cook the duck."
+  expect tab.texts(css(".cell.current .word")) == ["GUARDS", "COOK", "DUCK"]
+  expect tab.count(css("#actor-duck.in-boards")) == 1
+    and tab.count(css("#actor-guards .acting")) == 1
+  wait(1s)
+  expect tab.count(css("#actor-duck.in-pot")) == 1 and tab.texts(css(".noise")) == ["Splash!"]
+  wait(2s)
+  expect surtitle(tab) == "The king guards the crown."
+  expect tab.texts(css(".reading .current")) == ["The king guards the crown and the duck."]
+  expect tab.count(css(".shield[data-guardian=king][data-ward=crown]")) == 1
+  expect tab.count(css(".shield")) == 1
+  wait(4s)
+  expect surtitle(tab)
+    == "Not the ending they wanted. The duck is in the pot. The king has the crown."
+  expect tab.texts(css(".request .denied")) == ["No"]
+    and tab.count(css("li:last-child .granted")) == 1
+  expect tab.count(css(".tomato")) > 0 and tab.count(css(".rose")) == 0
+}
+
+test "one comma saves the duck, and pleases the first audience" {
+  tab = open_tab("/")
+  expect tab.texts(css(".wish")) == ["The duck is free.", "The king has the crown."]
+  tab.click(gap(0))
+  tab.click("Perform")
+  wait(8s)
+  expect surtitle(tab) == "Bravo! “Never has so much been owed to one comma.”"
+  expect tab.count(css("#actor-cook .ducking")) == 1 and tab.count(css("#actor-duck .ducking")) == 0
+  expect tab.count(css(".granted")) == 2 and tab.count(css(".rose")) > 0
+}
+
+test "an impossible action stops the play, and says why" {
+  tab = open_tab("/")
+  perform_at_once(tab, "guards cook duck, king, guards, crown, duck.")
+  expect surtitle(tab) == "The play stops. DUCK is in the same list twice."
+  perform_at_once(tab, "guards cook duck, king, guards. crown, duck.")
+  expect surtitle(tab)
+    == "The play stops. The guards try to cook the guards, but the guards can’t be on both ends of that."
+  expect stage_label(tab)
+    == "The stage. The king is in the pot. The duck is in the pot. The king has the crown."
+  expect tab.count(css(".placard")) == 1 and tab.count(css(".granted, .denied")) == 0
+}
+
+test "changing a mark in the middle of the play sets the stage back, and the play doesn't go on" {
+  tab = open_tab("/")
+  tab.click("Perform")
+  wait(5s)
+  tab.click(gap(0))
+  tab.click(gap(0))
+  wait(20s)
+  expect stage_label(tab) == "The stage. The king has the crown."
+  expect tab.is_visible("Perform") and tab.count(css(".placard, .shield, .current")) == 0
+}
+
+test "a second performance starts from the opening, and a skipped one stays over" {
+  tab = open_tab("/")
+  perform_at_once(tab, "guards cook duck. king, guards crown duck.")
+  wait(2s)
+  expect stage_label(tab) == "The stage. The duck is in the pot. The duck has the crown."
+  tab.click("Perform")
+  expect stage_label(tab) == "The stage. The king has the crown."
+}

@@ -1,0 +1,34 @@
+// What tonight's audience wants, and once the play is over, which of that it got.
+import icons { Icon }
+import ./cutouts { Portrait }
+import ./house
+import ./narration
+import ./stage { Fact }
+
+pub view Request() {
+  <section class="request sheet">
+    <h2>"In the audience tonight"</h2>
+    <h3>{house.night.audience}</h3>
+    <blockquote>"“{house.night.request}”"</blockquote>
+    <ul aria-label="The ending that they want">
+      for at, wish in house.night.wishes key at { <Wish wish={wish}/> }
+    </ul>
+  </section>
+}
+
+view Wish(wish: Fact) {
+  (:is_in(actor, _) | :has(actor, _)) = wish
+  is_judged = house.verdict is some(:triumph | :wrong_ending)
+
+  <li>
+    <span class="face"><Portrait thing={:actor(actor)}/></span>
+    <span class="wish">{narration.of_fact(wish)}</span>
+    if is_judged {
+      if house.scene.stage.shows(wish) {
+        <span class="granted"><Icon name={icons.check}/>"Yes"</span>
+      } else {
+        <span class="denied"><Icon name={icons.x}/>"No"</span>
+      }
+    }
+  </li>
+}
