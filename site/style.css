@@ -38,6 +38,14 @@ main > :last-child { grid-column: 1 / -1; }
 
 .masthead { display: flex; flex-wrap: wrap; align-items: center; gap: 0.2rem 1rem; padding: 8px 0; color: var(--paper); }
 .masthead h1 { color: var(--gold); font-size: 1.75rem; font-style: italic; letter-spacing: 0; }
+.masthead nav, .tools { display: flex; align-items: center; }
+.masthead nav { flex: 1; }
+.masthead button { color: inherit; }
+.masthead button:hover { background: #ffffff22; }
+.night { font: 700 1.05rem var(--font-heading); white-space: nowrap; }
+.star { display: flex; margin-left: 0.35rem; color: var(--gold); }
+.star svg { fill: currentColor; }
+.masthead :focus-visible, .surtitle :focus-visible { outline: 2px solid var(--paper); outline-offset: 2px; }
 
 /* The papers take their height from the theater, so the gaps never move under the pointer. */
 .papers { display: flex; flex-direction: column; gap: 12px; contain: size; }

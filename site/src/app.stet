@@ -1,24 +1,31 @@
+import icons { Icon }
 import ./desk { Desk }
 import ./house
+import ./program { Program }
 import ./reading { Reading }
 import ./request { Request }
+import ./season { nights }
 import ./surtitle { Surtitle }
 import ./theater { Theater }
 
+type Leaflet = program
+
+var leaflet: Leaflet? = none
+
 view Page() {
   <div class="house light">
-    <header class="masthead">
-      <h1>"Tonight’s Ending"</h1>
-    </header>
+    <Masthead/>
     <main>
       <div class="auditorium">
+        // A new key draws the curtains back again for each night.
         <Theater
+          key={house.night_number}
           play={house.play}
           scene={house.scene}
           effect={house.effect}
           verdict={house.verdict}
         />
-        <Surtitle/>
+        <Surtitle on.end_of_season={@leaflet = :program}/>
       </div>
       <div class="papers">
         <Request/>
@@ -26,5 +33,44 @@ view Page() {
       </div>
       <Desk/>
     </main>
+    match @leaflet {
+      some(:program) => <Program on.close={@leaflet = none}/>
+      none => {}
+    }
   </div>
+}
+
+view Masthead() {
+  live tonight = house.night_number
+
+  <header class="masthead">
+    <h1>"Tonight’s Ending"</h1>
+    <nav aria-label="Nights">
+      <button
+        class="ghost icon"
+        aria-label="The night before"
+        disabled={@tonight == 0}
+        on.click={house.go_to_night(@tonight - 1)}
+      >
+        <Icon name={icons.chevron_left}/>
+      </button>
+      <span class="night">"Night {@tonight + 1} of {nights.size}"</span>
+      if house.progress.pleased.has(@tonight) {
+        <span class="star" role="img" aria-label="Pleased"><Icon name={icons.star}/></span>
+      }
+      <button
+        class="ghost icon"
+        aria-label="The night after"
+        disabled={@tonight == nights.size - 1}
+        on.click={house.go_to_night(@tonight + 1)}
+      >
+        <Icon name={icons.chevron_right}/>
+      </button>
+    </nav>
+    <div class="tools">
+      <button class="ghost" on.click={@leaflet = :program}>
+        <Icon name={icons.ticket}/>"Program"
+      </button>
+    </div>
+  </header>
 }

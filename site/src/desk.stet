@@ -62,7 +62,7 @@ pub view Desk() {
       <button
         class="small"
         disabled={house.script == house.play.draft}
-        on.click={house.restore_draft()}
+        on.click={house.rewrite(house.play.draft)}
       >
         <Icon name={icons.rotate_ccw}/>"Reset"
       </button>

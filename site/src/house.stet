@@ -1,7 +1,9 @@
 // The page's state: which night it is, how its script is punctuated, and how far the play has got.
+import storage
 import ./blocking { Scene }
 import ./performance { Beat, Verdict }
-import ./script { Mark }
+import ./progress { Progress }
+import ./script { Mark, Script }
 import ./season { nights, plays }
 import ./stage { Effect }
 
@@ -12,9 +14,13 @@ const time_to_land = 1400ms
 // A beat is acted in two halves: the doers approach, and then its effect lands.
 pub type Phase = writing | taking_places | approaching(beat: Size) | landing(beat: Size) | over
 
-pub live night = nights[0]
+live saved = storage.slot("tonights-ending", Progress {}, on.outside_change: clear_stage())
+
+pub live progress = @saved.value
+pub live night_number = @progress.tonight()
+pub live night = nights[@night_number]
 pub live play = plays[@night.play]
-pub var script = plays[0].draft
+pub live script = @progress.script_for(@play)
 pub var phase = Phase.writing
 
 // Any change to the script sets the phase back to writing, so a phase's beat is one of these.
@@ -65,19 +71,30 @@ pub fn skip_to_end() {
   finish()
 }
 
-fn finish() { @phase = :over }
+fn finish() {
+  @phase = :over
+  tonight = @night_number
+  if @verdict is some(:triumph) { @saved.change(it => it.please(tonight)) }
+}
 
 fn clear_stage() {
   perform.stop()
   @phase = :writing
 }
 
-pub fn set_mark(gap: Int, mark: Mark) {
+pub fn go_to_night(number: Int) {
   clear_stage()
-  @script.set_mark(gap, mark)
+  @saved.change(it => it.night = number)
 }
 
-pub fn restore_draft() {
+pub fn rewrite(new_script: Script) {
   clear_stage()
-  @script = @play.draft
+  tonights_play = copy @play
+  @saved.change(it => it.keep_script(tonights_play, new_script))
+}
+
+pub fn set_mark(gap: Int, mark: Mark) {
+  var changed = copy @script
+  changed.set_mark(gap, mark)
+  rewrite(changed)
 }

@@ -7,7 +7,7 @@ import ./words { Actor, Prop, Thing }
 pub type Backdrop = morning | courtyard | forest | seaside | midnight
 
 // `draft` is the script as the playwright left it, and `opening` is how the stage is set.
-pub data Play { title: Text, backdrop: Backdrop, opening: List<Fact>, draft: Script }
+pub data Play { title: Text, blurb: Text, backdrop: Backdrop, opening: List<Fact>, draft: Script }
 
 // `solution` shows that the wishes can be granted. Any other way to grant them is as good.
 pub data Night {
@@ -24,30 +24,35 @@ fn written(text: Str) -> Script { script.parse(text) else panic("not a script: {
 pub const plays: List<Play> = [
   Play {
     title: "Duck Soup",
+    blurb: "The words are fixed, but the punctuation is yours. Click the gaps below to change it, then perform the play.",
     backdrop: :morning,
     opening: [:has(:king, :crown)],
     draft: written("guards cook duck. king guards crown, duck."),
   },
   Play {
     title: "The Cook’s Pardon",
+    blurb: "The cook is in the cage, and the duck is on the throne. Beware: what’s guarded can’t be touched, even to help it.",
     backdrop: :courtyard,
     opening: [:is_in(:cook, :cage), :has(:duck, :crown)],
     draft: written("duck, guards crown cook. king, seal, duck free cook."),
   },
   Play {
     title: "The Queen Returns",
+    blurb: "The queen waits in the wings until someone RINGS the bell. Anyone can be hounded off again, unless they DUCK.",
     backdrop: :forest,
     opening: [:is_in(:queen, :wings)],
     draft: written("cook rings. guards crown seal. queen hounds duck. cook guards queen."),
   },
   Play {
     title: "A Fine Kettle of Seal",
+    blurb: "The seal is in the soup. Whoever FOOLS someone trades places with them, crown and all.",
     backdrop: :seaside,
     opening: [:is_in(:seal, :pot), :has(:king, :crown)],
     draft: written("cook fools seal. king guards cook. duck, fools crown seal. guards duck."),
   },
   Play {
     title: "Much Ado About Rings",
+    blurb: "Whoever BEARS a prop takes it. RINGS may be the jewelry, or the bell.",
     backdrop: :midnight,
     opening: [:has(:queen, :crown)],
     draft: written(

@@ -22,3 +22,5 @@ strong { color: var(--gold); }
   p { font-size: 0.9rem; line-height: 1.2; }
   .call { min-width: 0; width: 6.4rem; padding-inline: 0.3rem; font-size: 0.82rem; line-height: 1.1; white-space: normal; }
 }
+
+.call.encore { min-width: 0; width: 40px; padding: 0; background: #47303a; color: var(--paper); }

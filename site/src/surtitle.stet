@@ -5,7 +5,9 @@ import ./house
 import ./narration
 import ./performance { Verdict }
 
-pub view Surtitle() {
+pub view Surtitle(on.end_of_season) {
+  live is_triumph = house.verdict is some(:triumph)
+
   <div class="surtitle">
     <p role="status">
       if house.verdict is some(verdict) {
@@ -15,22 +17,40 @@ pub view Surtitle() {
       } else if house.is_playing {
         "Places, everyone…"
       } else {
-        "The words are fixed, but the punctuation is yours. Click the gaps below to change it."
+        {house.play.blurb}
       }
     </p>
 
+    if @is_triumph {
+      if house.progress.next_night() is some(next) {
+        <button class="call" on.click={go_on_to(next)}>
+          "Next night"<Icon name={icons.arrow_right}/>
+        </button>
+      } else {
+        <button class="call" on.click={on.end_of_season()}>"Take a bow"</button>
+      }
+    }
+
     // This is one button throughout, so that it keeps the focus.
-    <button
-      class="call"
-      on.click={if house.is_playing { house.skip_to_end() } else { house.perform() }}
-    >
+    <button id="perform" class="call" class.encore={@is_triumph} on.click={press_perform(event)}>
       if house.is_playing {
         <Icon name={icons.fast_forward}/>"Skip to the end"
       } else {
-        <Icon name={icons.play}/>"Perform"
+        <Icon name={icons.play}/><span class.sr-only={@is_triumph}>"Perform"</span>
       }
     </button>
   </div>
+}
+
+fn press_perform(click: PointerEvent) {
+  // The second half of a double click would skip the play that the first half began.
+  if click.click_count > 1 { return }
+  if house.is_playing { house.skip_to_end() } else { house.perform() }
+}
+
+fn go_on_to(night: Int) {
+  house.go_to_night(night)
+  Window.focus("perform")
 }
 
 view Outcome(verdict: Verdict) {

@@ -1,0 +1,77 @@
+import test_tabs { css, open_tab, wait }
+import ./player { gap, perform_at_once, shown_script, surtitle }
+import ./season { nights }
+
+with test_tabs
+
+test "a whole season can be played, from the first night to the bow" {
+  set_time_limit(120s)
+  tab = open_tab("/")
+  for number, night in nights {
+    expect tab.texts(css(".night")) == ["Night {number + 1} of 15"]
+    perform_at_once(tab, night.solution.text())
+    expect surtitle(tab) == "Bravo! “{night.review}”"
+    tab.click(if number < 14 { "Next night" } else { "Take a bow" })
+  }
+
+  expect tab.has_text(css(".tally"), "Every audience went home happy")
+  expect tab.count(css(".ticket.pleased")) == 15
+}
+
+test "the night, the marks and the reviews outlast a reload" {
+  tab = open_tab("/")
+  perform_at_once(tab, "guards, cook duck. king guards crown, duck.")
+  tab.click("Next night")
+  tab.click(gap(3))
+  tab.reload()
+  expect tab.is_visible("Night 2 of 15")
+  expect shown_script(tab) == "guards, cook duck. king, guards crown, duck."
+  tab.click("Program")
+  expect tab.texts(css(".tally"))
+    == ["You’ve pleased 1 of 15 audiences. Take the nights in any order."]
+  expect tab.texts(css(".pleased b")) == ["The Duck Fanciers’ Club"]
+}
+
+test "an ending counts only for the audience that saw it to the end" {
+  tab = open_tab("/")
+  perform_at_once(tab, "guards cook duck, king. guards crown duck.")
+  tab.click(gap(0))
+  tab.click("Reset")
+  tab.click(gap(0))
+  tab.click("Perform")
+  wait(3s)
+  tab.click("Program")
+  tab.click(css("#night-4"))
+  wait(30s)
+  expect tab.texts(css(".wish")) == ["The cook is free.", "The duck has the crown."]
+  expect tab.count(css("#actor-cook.in-cage")) == 1
+  tab.click("Program")
+  expect tab.count(css(".ticket")) == 15 and tab.count(css(".ticket.pleased")) == 0
+}
+
+test "a double click on Perform doesn't skip the play" {
+  tab = open_tab("/")
+  tab.double_click("Perform")
+  expect surtitle(tab) == "Places, everyone…"
+}
+
+test "a change in another tab stops the play here, and wins nothing" {
+  (one, other) = (open_tab("/"), open_tab("/"))
+  one.click("Perform")
+  wait(3s)
+  other.click(gap(0))
+  wait(20s)
+  expect shown_script(one) == "guards, cook duck. king guards crown, duck."
+  expect one.is_visible("Perform") and one.count(css(".star, .rose")) == 0
+  one.click("Perform")
+  wait(20s)
+  expect other.count(css(".star")) == 1
+}
+
+test "the game can be played when nothing can be saved" {
+  tab = open_tab("/")
+  tab.set_storage_full(true)
+  perform_at_once(tab, "guards, cook duck. king guards crown, duck.")
+  tab.click("Next night")
+  expect tab.is_visible("Night 2 of 15")
+}

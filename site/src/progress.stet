@@ -1,0 +1,62 @@
+// What the browser keeps between visits. It may have been edited by hand, so none of it is trusted.
+import json { Json }
+import ./script { Script }
+import ./season { Play, nights }
+
+pub data Progress {
+  night: Int = 0,
+
+  // The nights whose audiences have had their ending.
+  pleased: List<Int> = [],
+
+  // The latest punctuation of each play that has been changed.
+  scripts: List<Text> = [],
+}
+
+Progress is Json
+
+pub fn Progress.tonight(self) -> Int {
+  if 0 <= @night < nights.size { @night } else { 0 }
+}
+
+// Reads saved text, if it's this play's words.
+fn script_of(play: Play, text: Str) -> Script? {
+  claim if result is some(found) { found.has_words_of(play.draft) }
+
+  found = try script.parse(text)
+  if found.has_words_of(play.draft) { found } else { none }
+}
+
+pub fn Progress.script_for(self, play: Play) -> Script {
+  // Whatever was saved, the page gets the playwright's words, in the playwright's order.
+  claim result.has_words_of(play.draft)
+
+  for text in @scripts {
+    if script_of(play, text) is some(found) { return found }
+  }
+
+  play.draft
+}
+
+pub fn Progress.keep_script(edit self, play: Play, script: Script) {
+  @scripts.retain(text => script_of(play, text) is none)
+  @scripts.push(script.text())
+}
+
+pub fn Progress.please(edit self, night: Int) {
+  if not @pleased.has(night) { @pleased.push(night) }
+}
+
+pub fn Progress.pleased_count(self) -> Int {
+  List.filled_by(nights.size, night => @pleased.has(night)).count(is_pleased => is_pleased)
+}
+
+// The next night whose audience is still waiting, going round from tonight.
+pub fn Progress.next_night(self) -> Int? {
+  for step in 1..=nights.size {
+    night = (@tonight() + step) % nights.size
+    if not @pleased.has(night) { return night }
+  }
+
+  none
+}
