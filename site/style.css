@@ -34,8 +34,6 @@ main {
   gap: 12px 16px;
 }
 
-main > :last-child { grid-column: 1 / -1; }
-
 .masthead { display: flex; flex-wrap: wrap; align-items: center; gap: 0.2rem 1rem; padding: 8px 0; color: var(--paper); }
 .masthead h1 { color: var(--gold); font-size: 1.75rem; font-style: italic; letter-spacing: 0; }
 .masthead nav, .tools { display: flex; align-items: center; }

@@ -1,4 +1,5 @@
 import icons { Icon }
+import ./carrying
 import ./desk { Desk }
 import ./house
 import ./program { Program }
@@ -13,7 +14,7 @@ type Leaflet = program
 var leaflet: Leaflet? = none
 
 view Page() {
-  <div class="house light">
+  <div class="house light" on.keydown.escape={carrying.call_off()}>
     <Masthead/>
     <main>
       <div class="auditorium">

@@ -3,6 +3,7 @@
   --station-size: 38px;
   container-type: inline-size;
   display: grid;
+  grid-column: 1 / -1;
   grid-template-columns: auto 1fr;
   gap: 0.8rem 0.6rem;
 }
@@ -20,7 +21,7 @@
 .word { padding-inline: 0.18em; color: var(--track-color); letter-spacing: 0.02em; text-align: center; }
 .word.blamed { text-decoration: underline wavy var(--alarm); text-underline-offset: 0.25em; }
 
-.gap, .last-period, .sample {
+.gap, .last-period, .sample, .carried {
   display: block;
   height: 42px;
   padding: 0;
@@ -35,6 +36,10 @@
 .gap { width: 100%; padding-bottom: 12px; cursor: pointer; user-select: none; transition: scale 0.12s; }
 .gap:hover { border-color: var(--ink); scale: 1.1; }
 .filled { border: 2px solid var(--ink); background: var(--gold); box-shadow: 0 2px var(--ink); }
+.gap.filled { cursor: grab; touch-action: none; }
+.lifted { opacity: 0.35; }
+.aimed-at { outline: 3px solid var(--ink); outline-offset: 2px; }
+.carried { position: fixed; z-index: 5; width: 34px; translate: -50% -60%; rotate: -8deg; pointer-events: none; }
 
 footer { grid-column: 1 / -1; display: flex; flex-wrap: wrap; align-items: center; gap: 0.5rem; }
 .legend { display: flex; flex: auto; flex-wrap: wrap; gap: 0.4rem 1.4rem; margin: 0; padding: 0; font-size: 0.86rem; }

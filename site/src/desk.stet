@@ -1,5 +1,6 @@
 // The script, where the player changes the marks.
 import icons { Icon }
+import ./carrying
 import ./grammar { Track }
 import ./house
 import ./narration
@@ -68,6 +69,20 @@ pub view Desk() {
       </button>
     </footer>
   </section>
+  <CarriedMark/>
+}
+
+view CarriedMark() {
+  token = house.script.tokens.get(carrying.source else return) else return
+
+  <span
+    class="carried filled"
+    aria-hidden="true"
+    style.left="{carrying.pointer.x}px"
+    style.top="{carrying.pointer.y}px"
+  >
+    {token.mark.symbol}
+  </span>
 }
 
 view Gap(gap: Int, token: Token) {
@@ -75,8 +90,11 @@ view Gap(gap: Int, token: Token) {
     id="gap-{gap}"
     class="plain gap"
     class.filled={token.mark != :blank}
+    class.lifted={carrying.source == some(gap)}
+    class.aimed-at={carrying.destination == some(gap)}
     aria-label="After word {gap + 1}, {narration.capitals(token.word)}: {token.mark.name}"
-    on.click={house.set_mark(gap, next_mark(token.mark))}
+    on.click={if not carrying.is_end_of_drag(event) { house.set_mark(gap, next_mark(token.mark)) }}
+    on.pointerdown={carrying.pick_up(gap, event)}
     on.keydown={press_key(gap, event)}
   >
     {token.mark.symbol}

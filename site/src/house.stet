@@ -98,3 +98,9 @@ pub fn set_mark(gap: Int, mark: Mark) {
   changed.set_mark(gap, mark)
   rewrite(changed)
 }
+
+pub fn swap_marks(from: Int, to: Int) {
+  var changed = copy @script
+  changed.swap_marks(from, to)
+  rewrite(changed)
+}

@@ -24,7 +24,7 @@ fn written(text: Str) -> Script { script.parse(text) else panic("not a script: {
 pub const plays: List<Play> = [
   Play {
     title: "Duck Soup",
-    blurb: "The words are fixed, but the punctuation is yours. Click the gaps below to change it, then perform the play.",
+    blurb: "The words are fixed, but the punctuation is yours. Click a gap below, or drag a mark, and then perform the play.",
     backdrop: :morning,
     opening: [:has(:king, :crown)],
     draft: written("guards cook duck. king guards crown, duck."),

@@ -1,0 +1,56 @@
+import test_tabs { BrowserTab, css, open_blank_tab, open_tab, wait }
+import ./player { gap, shown_script }
+
+with test_tabs
+
+const draft = "guards cook duck. king guards crown, duck."
+
+fn carry(tab: BrowserTab, from: Int, to: Int) {
+  tab.point_at(gap(from), 15.0, 20.0)
+  tab.pointer_down()
+  tab.point_at(gap(to), 10.0, 15.0)
+  tab.point_at(gap(to), 15.0, 20.0)
+  wait(100ms)
+}
+
+test "a period is dragged to another gap" {
+  tab = open_tab("/")
+  carry(tab, 2, 3)
+  expect tab.texts(css(".carried")) == ["."] and shown_script(tab) == draft
+  tab.pointer_up()
+  expect shown_script(tab) == "guards cook duck king. guards crown, duck."
+  expect tab.count(css(".carried")) == 0
+  tab.click(gap(2))
+  expect shown_script(tab) == "guards cook duck, king. guards crown, duck."
+}
+
+test "a mark that's brought back, dropped far off or called off by Escape changes nothing" {
+  tab = open_tab("/")
+  carry(tab, 2, 3)
+  tab.point_at(gap(2), 15.0, 20.0)
+  tab.pointer_up()
+  expect shown_script(tab) == draft
+
+  carry(tab, 2, 3)
+  tab.point_at(css(".theater"), 100.0, 100.0)
+  tab.pointer_up()
+  expect shown_script(tab) == draft
+
+  carry(tab, 2, 3)
+  tab.press("escape")
+  tab.pointer_up()
+  expect shown_script(tab) == draft and tab.count(css(".carried")) == 0
+}
+
+test "a finger taps a mark to change it, and slides it to move it" {
+  tab = open_blank_tab()
+  tab.add_touch_screen()
+  tab.visit("/")
+  tab.tap(gap(5))
+  expect shown_script(tab) == "guards cook duck. king guards crown. duck."
+  across = tab.bounding_box(gap(0)).x - tab.bounding_box(gap(5)).x
+  tab.finger_down(gap(5), 15.0, 20.0)
+  tab.finger_move(gap(5), across + 15.0, 20.0)
+  tab.finger_up()
+  expect shown_script(tab) == "guards. cook duck. king guards crown duck."
+}
