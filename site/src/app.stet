@@ -1,6 +1,9 @@
 import icons { Icon }
+import widgets/floating
+import widgets/tooltips
 import ./carrying
 import ./desk { Desk }
+import ./handbook { Handbook }
 import ./house
 import ./program { Program }
 import ./reading { Reading }
@@ -9,7 +12,7 @@ import ./season { nights }
 import ./surtitle { Surtitle }
 import ./theater { Theater }
 
-type Leaflet = program
+type Leaflet = program | handbook
 
 var leaflet: Leaflet? = none
 
@@ -36,8 +39,10 @@ view Page() {
     </main>
     match @leaflet {
       some(:program) => <Program on.close={@leaflet = none}/>
+      some(:handbook) => <Handbook on.close={@leaflet = none}/>
       none => {}
     }
+    <tooltips.Tooltips placement={floating.Placement { side: :top, align: :center }}/>
   </div>
 }
 
@@ -69,6 +74,9 @@ view Masthead() {
       </button>
     </nav>
     <div class="tools">
+      <button class="ghost" on.click={@leaflet = :handbook}>
+        <Icon name={icons.book_open}/>"How to play"
+      </button>
       <button class="ghost" on.click={@leaflet = :program}>
         <Icon name={icons.ticket}/>"Program"
       </button>

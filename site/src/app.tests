@@ -75,3 +75,29 @@ test "the game can be played when nothing can be saved" {
   tab.click("Next night")
   expect tab.is_visible("Night 2 of 15")
 }
+
+test "the prompter points at one gap at a time, until there's nothing left to change" {
+  tab = open_tab("/")
+  tab.click("The night after")
+  tab.click("Hint")
+  expect surtitle(tab) == "The prompter whispers: “Try a comma between GUARDS and COOK.”"
+  expect tab.count(css(".hinted")) == 1 and tab.count(css("#gap-0.hinted")) == 1
+  tab.press_in(gap(0), ",")
+  expect tab.count(css(".hinted")) == 0
+  tab.press_in(gap(3), ",")
+  tab.click("Hint")
+  expect surtitle(tab) == "The prompter whispers: “Try no mark between CROWN and DUCK.”"
+  tab.press_in(gap(5), "backspace")
+  tab.click("Hint")
+  expect surtitle(tab) == "The prompter whispers: “Don’t change a thing. Just perform it.”"
+}
+
+test "the handbook lists tonight's words, and a word's tooltip gives both its meanings" {
+  tab = open_tab("/")
+  expect tab.attribute(css(".word", text: "COOK"), "data-tip")
+    == "As a thing: the cook. As an action: Puts someone in the pot."
+  tab.click("How to play")
+  expect tab.texts(css("dialog li b")) == ["KING", "COOK", "DUCK", "GUARDS", "CROWN"]
+  tab.press("escape")
+  expect tab.count(css("dialog")) == 0
+}

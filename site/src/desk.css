@@ -18,7 +18,7 @@
 
 .cell { display: grid; flex: auto; grid-template-columns: 1fr max(28px, 1.5em); row-gap: 9px; align-items: center; }
 .cell.current { background: #f7dd90; box-shadow: 0 -6px #f7dd90, 0 6px #f7dd90; }
-.word { padding-inline: 0.18em; color: var(--track-color); letter-spacing: 0.02em; text-align: center; }
+.word { padding-inline: 0.18em; color: var(--track-color); cursor: help; letter-spacing: 0.02em; text-align: center; }
 .word.blamed { text-decoration: underline wavy var(--alarm); text-underline-offset: 0.25em; }
 
 .gap, .last-period, .sample, .carried {
@@ -37,6 +37,7 @@
 .gap:hover { border-color: var(--ink); scale: 1.1; }
 .filled { border: 2px solid var(--ink); background: var(--gold); box-shadow: 0 2px var(--ink); }
 .gap.filled { cursor: grab; touch-action: none; }
+.hinted { outline: 3px solid var(--alarm); outline-offset: 2px; animation: nudge 0.45s 6 alternate; }
 .lifted { opacity: 0.35; }
 .aimed-at { outline: 3px solid var(--ink); outline-offset: 2px; }
 .carried { position: fixed; z-index: 5; width: 34px; translate: -50% -60%; rotate: -8deg; pointer-events: none; }
@@ -45,6 +46,10 @@ footer { grid-column: 1 / -1; display: flex; flex-wrap: wrap; align-items: cente
 .legend { display: flex; flex: auto; flex-wrap: wrap; gap: 0.4rem 1.4rem; margin: 0; padding: 0; font-size: 0.86rem; }
 .legend li { display: flex; align-items: center; gap: 0.45rem; margin: 0; }
 .sample { width: 18px; height: 23px; border-radius: 5px; box-shadow: none; font-size: 22px; line-height: 8px; }
+
+footer button { border: 1px solid #c9b283; background: #fffdf6; }
+
+@keyframes nudge { to { translate: 0 -7px; } }
 
 @media (width < 960px) {
   .desk { --track-height: 22px; --station-size: 32px; grid-template-columns: 1fr; }

@@ -41,7 +41,12 @@ pub view Desk() {
     <div class="script" style.--words={@cells.size}>
       for at, cell in @cells key at {
         <div class="cell" class.current={house.current_line == some(cell.line)}>
-          <span class="word" class.blamed={cell.is_blamed} data-track={cell.track.name}>
+          <span
+            class="word"
+            class.blamed={cell.is_blamed}
+            data-track={cell.track.name}
+            data-tip={narration.of_word(cell.token.word)}
+          >
             {narration.capitals(cell.token.word)}
           </span>
           if house.script.has_gap(at) {
@@ -60,6 +65,9 @@ pub view Desk() {
         <li><span class="sample filled">","</span>"stays on it, like “and”"</li>
         <li><span class="sample filled">"."</span>"starts over at the top"</li>
       </ul>
+      <button class="small" on.click={house.ask_prompter()}>
+        <Icon name={icons.lightbulb}/>"Hint"
+      </button>
       <button
         class="small"
         disabled={house.script == house.play.draft}
@@ -90,6 +98,7 @@ view Gap(gap: Int, token: Token) {
     id="gap-{gap}"
     class="plain gap"
     class.filled={token.mark != :blank}
+    class.hinted={house.phase is :prompting(some(hint)) and hint.gap == gap}
     class.lifted={carrying.source == some(gap)}
     class.aimed-at={carrying.destination == some(gap)}
     aria-label="After word {gap + 1}, {narration.capitals(token.word)}: {token.mark.name}"

@@ -1,7 +1,7 @@
 // Searches a play for every way to punctuate it, which gives its endings and the prompter's hints.
 import ./performance
 import ./script { Mark, Script }
-import ./season { Play }
+import ./season { Play, plays }
 import ./stage { Fact, Stage }
 import ./words { Actor, Prop }
 
@@ -19,7 +19,10 @@ pub fn ending_of(stage: Stage) -> Ending {
 // A punctuation with which the play runs to its end.
 pub data Reading { script: Script, ending: Ending }
 
-pub fn readings_of(play: Play) -> List<Reading> {
+// The build does the searching.
+pub const readings_by_play = plays.map(readings_of)
+
+fn readings_of(play: Play) -> List<Reading> {
   var script = copy play.draft, found = List<Reading>()
   search(edit script, 0, stage.set_up(play.opening), edit found)
   found

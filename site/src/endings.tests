@@ -1,4 +1,4 @@
-import ./season { nights, plays }
+import ./season { nights }
 
 // These were counted by a separate program, with which the scripts were designed.
 expect plays.map(play => distinct_endings(readings_of(play)).size) == [5, 5, 10, 16, 16]
@@ -34,8 +34,6 @@ test "the search finds just what trying every punctuation finds" {
     expect readings_of(play).map(describe).sorted() == every_reading(play).sorted()
   }
 }
-
-const readings_by_play = plays.map(readings_of)
 
 test "from any punctuation, the hints lead to the wished-for ending" (
   night_number: u8,

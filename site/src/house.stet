@@ -1,6 +1,7 @@
 // The page's state: which night it is, how its script is punctuated, and how far the play has got.
 import storage
 import ./blocking { Scene }
+import ./endings { Hint }
 import ./performance { Beat, Verdict }
 import ./progress { Progress }
 import ./script { Mark, Script }
@@ -12,7 +13,13 @@ const time_to_approach = 800ms
 const time_to_land = 1400ms
 
 // A beat is acted in two halves: the doers approach, and then its effect lands.
-pub type Phase = writing | taking_places | approaching(beat: Size) | landing(beat: Size) | over
+pub type Phase =
+  | writing
+  | prompting(Hint?)
+  | taking_places
+  | approaching(beat: Size)
+  | landing(beat: Size)
+  | over
 
 live saved = storage.slot("tonights-ending", Progress {}, on.outside_change: clear_stage())
 
@@ -26,7 +33,7 @@ pub var phase = Phase.writing
 // Any change to the script sets the phase back to writing, so a phase's beat is one of these.
 pub live show = @play.perform(@script)
 
-pub live is_playing = @phase is not (:writing | :over)
+pub live is_playing = @phase is :taking_places | :approaching(_) | :landing(_)
 
 pub live verdict: Verdict? = if @phase == :over { @show.verdict(@night.wishes) } else { none }
 
@@ -44,7 +51,7 @@ pub live current_line: Int? = if @phase == :over { @show.stop?.line } else { @be
 
 fn beats_landed() -> Size {
   match @phase {
-    :writing | :taking_places => 0
+    :writing | :prompting(_) | :taking_places => 0
     :approaching(at) => at
     :landing(at) => at + 1
     :over => @show.beats.size
@@ -80,6 +87,11 @@ fn finish() {
 fn clear_stage() {
   perform.stop()
   @phase = :writing
+}
+
+pub fn ask_prompter() {
+  perform.stop()
+  @phase = :prompting(endings.hint(@script, endings.readings_by_play[@night.play], @night.wishes))
 }
 
 pub fn go_to_night(number: Int) {

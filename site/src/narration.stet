@@ -1,6 +1,8 @@
 // Puts the rules' values into plain English.
+import ./endings { Hint }
 import ./grammar { Clause, Deed, Nonsense }
 import ./performance { Beat, Reason }
+import ./script { Script }
 import ./stage { Fact, Obstacle, Place }
 import ./words { Actor, Thing, Verb, Word }
 
@@ -132,6 +134,14 @@ pub fn of_ending(facts: [Fact]) -> Text {
   facts.map(of_fact).join(" ")
 }
 
+pub fn of_hint(script: Script, hint: Hint?) -> Text {
+  change = hint else return "Don’t change a thing. Just perform it."
+  (before, after) =
+    (capitals(script.tokens[change.gap].word), capitals(script.tokens[change.gap + 1].word))
+  mark = if change.mark == :blank { "no mark" } else { "a {change.mark.name}" }
+  "Try {mark} between {before} and {after}."
+}
+
 pub table meaning(verb: Verb) -> Str {
   :cook  => "Puts someone in the pot."
   :seal  => "Shuts someone in the cage."
@@ -143,4 +153,10 @@ pub table meaning(verb: Verb) -> Str {
   :ring  => "Rings the bell, which calls everyone back from the wings."
   :fool  => "Trades places and props with someone. It’s the one thing that a prisoner can do."
   :bear  => "Takes a prop, wherever it was before."
+}
+
+pub fn of_word(word: Word) -> Text {
+  as_thing = word.thing.map(thing => "As a thing: {the(thing)}.") else "Never a thing."
+  as_action = word.verb.map(verb => "As an action: {meaning(verb)}") else "Never an action."
+  "{as_thing} {as_action}"
 }

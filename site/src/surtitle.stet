@@ -14,6 +14,9 @@ pub view Surtitle(on.end_of_season) {
         <Outcome verdict={verdict}/>
       } else if house.beat is some(beat) {
         {narration.of_beat(beat)}
+      } else if house.phase is :prompting(hint) {
+        <strong>"The prompter whispers:"</strong>
+        " “{narration.of_hint(house.script, hint)}”"
       } else if house.is_playing {
         "Places, everyone…"
       } else {

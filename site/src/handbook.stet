@@ -1,0 +1,68 @@
+// How to play, and what tonight's words mean.
+import ./cutouts { Portrait }
+import ./house
+import ./leaflet { Leaflet }
+import ./narration
+import ./tracks { VerbIcon }
+import ./words { Word }
+
+pub view Handbook(on.close) {
+  live words = Word.all.filter(word => house.script.tokens.any(token => token.word == word))
+
+  <Leaflet title="How to play" on.close={on.close()}>
+    <div class="pages">
+      <section>
+        <p>
+          "Give tonight’s audience the ending that it asks for. You can’t touch the words, but you can "
+          "click any gap to change its mark, or drag a mark to another gap."
+        </p>
+        <p>
+          "A sentence runs along three tracks: "
+          <b>"who"</b> ", "
+          <b>"does"</b>
+          " and "
+          <b>"to whom"</b> "."
+        </p>
+        <dl>
+          <dt>"GUARDS COOK DUCK."</dt>
+          <dd>"With no mark, each word drops a track. The duck is cooked."</dd>
+          <dt>"GUARDS, COOK DUCK."</dt>
+          <dd>"A comma stays on the track. The guards and the cook both duck."</dd>
+          <dt>"GUARDS CROWN, COOK DUCK."</dt>
+          <dd>"Actions can be listed too. The duck is crowned, and then cooked."</dd>
+        </dl>
+        <p>
+          "As in English, an action that ends in S has one doer, and the others have several. Nobody "
+          "acts from the cage, the pot or the wings, and nobody is their own target. An impossible "
+          "action stops the play."
+        </p>
+        <p class="keys">
+          "On a keyboard, " <kbd>"←"</kbd> " and " <kbd>"→"</kbd> " go from gap to gap, and "
+          <kbd>","</kbd> " " <kbd>"."</kbd> " and " <kbd>"Backspace"</kbd> " set the mark."
+        </p>
+      </section>
+      <section>
+        <h3>"Tonight’s words, as things and as actions"</h3>
+        <ul>
+          for word in @words key word { <Entry word={word}/> }
+        </ul>
+      </section>
+    </div>
+  </Leaflet>
+}
+
+view Entry(word: Word) {
+  <li>
+    <b>{narration.capitals(word)}</b>
+    <span class="thing">
+      if word.thing is some(thing) { <Portrait thing={thing}/> }
+    </span>
+    if word.verb is some(verb) {
+      <span class="action" data-track="actions"><VerbIcon verb={verb}/></span>
+      <span>{narration.meaning(verb)}</span>
+    } else {
+      <span></span>
+      <i>"Never an action."</i>
+    }
+  </li>
+}
