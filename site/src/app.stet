@@ -1,6 +1,7 @@
 import icons { Icon }
 import widgets/floating
 import widgets/tooltips
+import ./album { Album }
 import ./carrying
 import ./desk { Desk }
 import ./handbook { Handbook }
@@ -12,7 +13,7 @@ import ./season { nights }
 import ./surtitle { Surtitle }
 import ./theater { Theater }
 
-type Leaflet = program | handbook
+type Leaflet = program | handbook | album
 
 var leaflet: Leaflet? = none
 
@@ -40,6 +41,7 @@ view Page() {
     match @leaflet {
       some(:program) => <Program on.close={@leaflet = none}/>
       some(:handbook) => <Handbook on.close={@leaflet = none}/>
+      some(:album) => <Album on.close={@leaflet = none}/>
       none => {}
     }
     <tooltips.Tooltips placement={floating.Placement { side: :top, align: :center }}/>
@@ -76,6 +78,9 @@ view Masthead() {
     <div class="tools">
       <button class="ghost" on.click={@leaflet = :handbook}>
         <Icon name={icons.book_open}/>"How to play"
+      </button>
+      <button id="album" class="ghost" on.click={@leaflet = :album}>
+        <Icon name={icons.images}/>"Endings {house.album.size}/{house.ending_count}"
       </button>
       <button class="ghost" on.click={@leaflet = :program}>
         <Icon name={icons.ticket}/>"Program"

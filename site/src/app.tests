@@ -44,7 +44,7 @@ test "an ending counts only for the audience that saw it to the end" {
   tab.click(css("#night-4"))
   wait(30s)
   expect tab.texts(css(".wish")) == ["The cook is free.", "The duck has the crown."]
-  expect tab.count(css("#actor-cook.in-cage")) == 1
+  expect tab.count(css(".actor-cook.in-cage")) == 1
   tab.click("Program")
   expect tab.count(css(".ticket")) == 15 and tab.count(css(".ticket.pleased")) == 0
 }

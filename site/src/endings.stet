@@ -19,8 +19,15 @@ pub fn ending_of(stage: Stage) -> Ending {
 // A punctuation with which the play runs to its end.
 pub data Reading { script: Script, ending: Ending }
 
+pub fn reading_of(play: Play, script: Script) -> Reading? {
+  show = play.perform(script)
+  if show.stop is none { Reading { script, ending: ending_of(show.last_stage()) } } else { none }
+}
+
 // The build does the searching.
 pub const readings_by_play = plays.map(readings_of)
+
+pub const ending_counts = readings_by_play.map(readings => distinct_endings(readings).size)
 
 fn readings_of(play: Play) -> List<Reading> {
   var script = copy play.draft, found = List<Reading>()
@@ -54,7 +61,7 @@ fn punctuate(edit script: Script, start: Int, actions: Int, targets: Int, end: I
   script.set_mark(end - 1, :period)
 }
 
-pub fn distinct_endings(readings: [Reading]) -> List<Ending> {
+fn distinct_endings(readings: [Reading]) -> List<Ending> {
   var endings = List<Ending>()
   for reading in readings {
     if not endings.has(reading.ending) { endings.push(reading.ending) }

@@ -1,7 +1,7 @@
 import ./season { nights }
 
 // These were counted by a separate program, with which the scripts were designed.
-expect plays.map(play => distinct_endings(readings_of(play)).size) == [5, 5, 10, 16, 16]
+expect ending_counts == [5, 5, 10, 16, 16]
 
 // Tries every mark in every gap, by counting in base 3.
 fn every_reading(play: Play) -> List<Text> {

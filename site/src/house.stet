@@ -28,6 +28,8 @@ pub live night_number = @progress.tonight()
 pub live night = nights[@night_number]
 pub live play = plays[@night.play]
 pub live script = @progress.script_for(@play)
+pub live album = @progress.album_of(@play)
+pub live ending_count = endings.ending_counts[@night.play]
 pub var phase = Phase.writing
 
 // Any change to the script sets the phase back to writing, so a phase's beat is one of these.
@@ -80,8 +82,12 @@ pub fn skip_to_end() {
 
 fn finish() {
   @phase = :over
-  tonight = @night_number
-  if @verdict is some(:triumph) { @saved.change(it => it.please(tonight)) }
+  (tonight, tonights_play, performed) = (@night_number, copy @play, copy @script)
+  is_triumph = @verdict is some(:triumph)
+  @saved.change(it => {
+    it.add_to_album(tonights_play, performed)
+    if is_triumph { it.please(tonight) }
+  })
 }
 
 fn clear_stage() {

@@ -11,10 +11,10 @@ test "the actors perform each deed in turn, and nothing happens before its time"
   wait(1s)
   expect surtitle(tab) == "The guards cook the duck."
   expect tab.texts(css(".cell.current .word")) == ["GUARDS", "COOK", "DUCK"]
-  expect tab.count(css("#actor-duck.in-boards")) == 1
-    and tab.count(css("#actor-guards .acting")) == 1
+  expect tab.count(css(".actor-duck.in-boards")) == 1
+    and tab.count(css(".actor-guards .acting")) == 1
   wait(1s)
-  expect tab.count(css("#actor-duck.in-pot")) == 1 and tab.texts(css(".noise")) == ["Splash!"]
+  expect tab.count(css(".actor-duck.in-pot")) == 1 and tab.texts(css(".noise")) == ["Splash!"]
   wait(2s)
   expect surtitle(tab) == "The king guards the crown."
   expect tab.texts(css(".reading .current")) == ["The king guards the crown and the duck."]
@@ -35,7 +35,7 @@ test "one comma saves the duck, and pleases the first audience" {
   tab.click("Perform")
   wait(8s)
   expect surtitle(tab) == "Bravo! “Never has so much been owed to one comma.”"
-  expect tab.count(css("#actor-cook .ducking")) == 1 and tab.count(css("#actor-duck .ducking")) == 0
+  expect tab.count(css(".actor-cook .ducking")) == 1 and tab.count(css(".actor-duck .ducking")) == 0
   expect tab.count(css(".granted")) == 2 and tab.count(css(".rose")) > 0
 }
 

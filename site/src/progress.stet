@@ -1,5 +1,6 @@
 // What the browser keeps between visits. It may have been edited by hand, so none of it is trusted.
 import json { Json }
+import ./endings { Reading }
 import ./script { Script }
 import ./season { Play, nights }
 
@@ -11,6 +12,9 @@ pub data Progress {
 
   // The latest punctuation of each play that has been changed.
   scripts: List<Text> = [],
+
+  // For each ending that has been seen, the first script that led to it.
+  album: List<Text> = [],
 }
 
 Progress is Json
@@ -41,6 +45,22 @@ pub fn Progress.script_for(self, play: Play) -> Script {
 pub fn Progress.keep_script(edit self, play: Play, script: Script) {
   @scripts.retain(text => script_of(play, text) is none)
   @scripts.push(script.text())
+}
+
+// The endings that have been seen, in the order that they were found.
+pub fn Progress.album_of(self, play: Play) -> List<Reading> {
+  var album = List<Reading>()
+  for text in @album {
+    reading = endings.reading_of(play, script_of(play, text) else continue) else continue
+    if not album.any(it => it.ending == reading.ending) { album.push(reading) }
+  }
+
+  album
+}
+
+pub fn Progress.add_to_album(edit self, play: Play, script: Script) {
+  reading = endings.reading_of(play, script) else return
+  if not @album_of(play).any(it => it.ending == reading.ending) { @album.push(script.text()) }
 }
 
 pub fn Progress.please(edit self, night: Int) {

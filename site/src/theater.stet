@@ -42,7 +42,7 @@ pub view Tableau(play: Play, scene: Scene, is_ringing: Bool = false) {
 }
 
 view StagedActor(actor: Actor, scene: Scene) {
-  <g id="actor-{actor.name}" class="in-{scene.stage.place_of(actor).name}">
+  <g class="actor-{actor.name} in-{scene.stage.place_of(actor).name}">
     <Puppet scene={scene} pose={scene.pose_of(actor)} actor={actor}>
       <g class="paper"><cutouts.Cutout actor={actor}/></g>
       <g transform="translate(-26 {cutouts.top_of(actor).y * 0.3 - 30.0})">
