@@ -21,7 +21,7 @@ body { background: #1d1016 radial-gradient(ellipse 70% 60% at 40% 25%, #4a2230, 
 
 /* The theater is as large as leaves room for the script under it. */
 .house {
-  --theater-width: clamp(620px, (100dvh - 385px) / 0.48, 1100px);
+  --theater-width: clamp(620px, (100dvh - 360px) / 0.48, 1100px);
   max-width: max(1240px, var(--theater-width) + 410px);
   margin-inline: auto;
   padding: 0 16px 12px;
@@ -35,7 +35,7 @@ main {
 }
 
 .masthead { display: flex; flex-wrap: wrap; align-items: center; gap: 0.2rem 1rem; padding: 8px 0; color: var(--paper); }
-.masthead h1 { color: var(--gold); font-size: 1.75rem; font-style: italic; letter-spacing: 0; }
+.masthead h1 { margin: 0; color: var(--gold); font-size: 1.75rem; font-style: italic; letter-spacing: 0; }
 .masthead nav, .tools { display: flex; align-items: center; }
 .masthead nav { flex: 1; }
 .masthead button { color: inherit; }
@@ -56,6 +56,20 @@ main {
   main { grid-template-columns: minmax(0, 1fr); gap: 8px; }
   .papers { display: contents; }
   .reading { order: 1; }
+}
+
+/* The stage stays in sight while a long script scrolls under it. */
+@media (width < 620px) and (height > 620px) {
+  .auditorium { position: sticky; z-index: 2; top: 0; background: #1d1016; }
+}
+
+@media (width < 620px) {
+  .masthead { gap: 0; }
+  .masthead h1 { font-size: 1.35rem; }
+  .masthead nav { justify-content: end; }
+  .night { font-size: 0.92rem; }
+  .tools { flex: 100%; justify-content: space-between; }
+  .tools button:not(.icon) { padding-inline: 0.3rem; font-size: 0.82rem; }
 }
 
 @media (prefers-reduced-motion: reduce) {

@@ -4,6 +4,7 @@ import ./endings { Reading }
 import ./house
 import ./leaflet { Leaflet }
 import ./narration
+import ./scenery
 import ./stage
 import ./theater { Tableau }
 
@@ -38,7 +39,9 @@ view Postcard(reading: Reading, on.choose) {
   scene = Scene { cast: house.play.cast(), stage: stage.set_up(reading.ending) }
 
   <button class="plain postcard" on.click={on.choose()}>
-    <svg viewBox="50 75 900 335" aria-hidden="true"><Tableau play={house.play} scene={scene}/></svg>
+    <svg viewBox="50 60 900 350" aria-hidden="true">
+      <Tableau play={house.play} scene={scene}/><scenery.Curtains/>
+    </svg>
     <b>{narration.of_ending(reading.ending)}</b>
     <small>{reading.script.text().upper_ascii()}</small>
   </button>

@@ -13,10 +13,8 @@ test "each ending earns one postcard, and a play that stops earns none" {
   perform_at_once(tab, "guards, cook duck. king, guards crown duck.")
   perform_at_once(tab, "guards, cook duck. king, guards crown duck.")
   tab.click("Endings 2/5")
-  expect tab.texts(css(".postcard b")) == [
-    "The king is in the pot. The duck is in the pot. The duck has the crown.",
-    "The duck has the crown.",
-  ]
+  expect tab.texts(css(".postcard b"))
+    == ["The king and the duck are in the pot. The duck has the crown.", "The duck has the crown."]
   expect tab.count(css(".postcard:nth-child(1) .in-pot")) == 2
     and tab.count(css(".postcard:nth-child(2) .in-pot")) == 0
   expect tab.count(css(".unseen")) == 3

@@ -101,3 +101,14 @@ test "the handbook lists tonight's words, and a word's tooltip gives both its me
   tab.press("escape")
   expect tab.count(css("dialog")) == 0
 }
+
+test "the longest script fits a phone, and the stage stays in sight above it" {
+  tab = open_tab("/")
+  tab.click("Program")
+  tab.click(css("#night-15"))
+  tab.resize(360, 740)
+  expect not tab.overflows_horizontally(css("html"))
+  tab.click("Hint")
+  stage = tab.bounding_box(css(".theater"))
+  expect stage.y >= 0.0 and stage.y + stage.height < 740.0
+}

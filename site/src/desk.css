@@ -13,10 +13,10 @@
   display: flex;
   flex-wrap: wrap;
   row-gap: 1.1rem;
-  font: 700 clamp(14px, 88cqw / var(--words) / 5.9, 30px) var(--font-heading);
+  font: 700 clamp(14px, 100cqw / var(--words) / 6.2, 30px) var(--font-heading);
 }
 
-.cell { display: grid; flex: auto; grid-template-columns: 1fr max(28px, 1.5em); row-gap: 9px; align-items: center; }
+.cell { display: grid; flex: auto; grid-template-columns: 1fr max(25px, 1.5em); max-width: 8.5em; row-gap: 9px; align-items: center; }
 .cell.current { background: #f7dd90; box-shadow: 0 -6px #f7dd90, 0 6px #f7dd90; }
 .word { padding-inline: 0.18em; color: var(--track-color); cursor: help; letter-spacing: 0.02em; text-align: center; }
 .word.blamed { text-decoration: underline wavy var(--alarm); text-underline-offset: 0.25em; }
@@ -51,8 +51,13 @@ footer button { border: 1px solid #c9b283; background: #fffdf6; }
 
 @keyframes nudge { to { translate: 0 -7px; } }
 
+@media (width < 1240px) {
+  .desk { grid-template-columns: 1fr; row-gap: 0.6rem; }
+}
+
 @media (width < 960px) {
-  .desk { --track-height: 22px; --station-size: 32px; grid-template-columns: 1fr; }
-  .script { font-size: 15px; }
-  .cell { grid-template-columns: 1fr 34px; max-width: 9rem; }
+  .desk { --track-height: 18px; --station-size: 30px; padding-inline: 0.5rem; }
+  .script { row-gap: 0.8rem; font-size: 14px; }
+  .cell { grid-template-columns: 1fr 30px; }
+  .gap { scroll-margin-top: 48dvh; }
 }

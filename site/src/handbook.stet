@@ -32,9 +32,9 @@ pub view Handbook(on.close) {
           <dd>"Actions can be listed too. The duck is crowned, and then cooked."</dd>
         </dl>
         <p>
-          "As in English, an action that ends in S has one doer, and the others have several. Nobody "
-          "acts from the cage, the pot or the wings, and nobody is their own target. An impossible "
-          "action stops the play."
+          "As in English, an action that ends in S has one doer, and the others have several. An "
+          "impossible action stops the play: a duck in the pot can’t guard anyone, and the guards "
+          "can’t cook themselves."
         </p>
         <p class="keys">
           "On a keyboard, " <kbd>"←"</kbd> " and " <kbd>"→"</kbd> " go from gap to gap, and "

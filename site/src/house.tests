@@ -47,7 +47,7 @@ test "an impossible action stops the play, and says why" {
   expect surtitle(tab)
     == "The play stops. The guards try to cook the guards, but the guards can’t be on both ends of that."
   expect stage_label(tab)
-    == "The stage. The king is in the pot. The duck is in the pot. The king has the crown."
+    == "The stage. The king and the duck are in the pot. The king has the crown."
   expect tab.count(css(".placard")) == 1 and tab.count(css(".granted, .denied")) == 0
 }
 

@@ -131,7 +131,18 @@ pub fn of_fact(fact: Fact) -> Text { sentence(fact_clause(fact)) }
 
 pub fn of_ending(facts: [Fact]) -> Text {
   if facts.is_empty() { return "Everyone is free and empty-handed." }
-  facts.map(of_fact).join(" ")
+  places = Place.all.filter_map(place => of_company(facts, place))
+  (places + facts.filter(fact => fact is :has(_, _)).map(of_fact)).join(" ")
+}
+
+// One sentence for all who are in a place, if anyone is.
+fn of_company(facts: [Fact], place: Place) -> Text? {
+  company =
+    Actor.all.filter(actor => facts.has(:is_in(actor, place))).map(actor => Thing.actor(actor))
+  if company.is_empty() { return none }
+  sentence(
+    "{listed(company.map(the))} {is_or_are(grammar.are_several(company))} {whereabouts(place)}"
+  )
 }
 
 pub fn of_hint(script: Script, hint: Hint?) -> Text {

@@ -7,7 +7,7 @@ h3 { margin: 0.8rem 0 0.3rem; color: #7d1c22; font: italic 700 1.15rem var(--fon
   grid-template-columns: 2.5rem 1fr;
   align-items: center;
   gap: 0.6rem;
-  min-height: 3.6rem;
+  min-height: 3.9rem;
   padding: 0 0.5rem 0 0;
   border: 1px solid #c9b283;
   border-radius: 6px;

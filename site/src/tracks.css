@@ -31,6 +31,7 @@
 }
 
 [data-track="actions"] .station { border-radius: 9px; }
+[data-track="derailed"] .station { border-style: dashed; background: var(--paper); color: var(--track-color); scale: 0.7; }
 .station.blamed { --track-color: var(--alarm); box-shadow: 0 0 0 4px #c5221f44; }
 
 .points { display: block; width: 100%; }
@@ -47,7 +48,7 @@
   text-transform: uppercase;
 }
 
-@media (width < 960px) {
+@media (width < 1240px) {
   .labels { display: flex; justify-content: center; gap: 0.5rem; }
   .labels span + span::before { content: "↘ "; color: var(--ink); }
 }
