@@ -85,6 +85,13 @@ view Masthead() {
       <button class="ghost" on.click={@leaflet = :program}>
         <Icon name={icons.ticket}/>"Program"
       </button>
+      <button
+        class="ghost icon"
+        aria-label={if house.is_muted { "Turn sound on" } else { "Turn sound off" }}
+        on.click={house.toggle_sound()}
+      >
+        if house.is_muted { <Icon name={icons.volume_x}/> } else { <Icon name={icons.volume_2}/> }
+      </button>
     </div>
   </header>
 }

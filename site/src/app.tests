@@ -112,3 +112,11 @@ test "the longest script fits a phone, and the stage stays in sight above it" {
   stage = tab.bounding_box(css(".theater"))
   expect stage.y >= 0.0 and stage.y + stage.height < 740.0
 }
+
+test "the sound stays off once it's turned off" {
+  tab = open_tab("/")
+  tab.click("Turn sound off")
+  tab.reload()
+  tab.click("Turn sound on")
+  expect tab.is_visible("Turn sound off")
+}

@@ -1,5 +1,6 @@
 // The page's state: which night it is, how its script is punctuated, and how far the play has got.
 import storage
+import ./band
 import ./blocking { Scene }
 import ./endings { Hint }
 import ./performance { Beat, Verdict }
@@ -23,6 +24,9 @@ pub type Phase =
 
 live saved = storage.slot("tonights-ending", Progress {}, on.outside_change: clear_stage())
 
+live muted = storage.slot("tonights-ending-muted", false)
+
+pub live is_muted = @muted.value
 pub live progress = @saved.value
 pub live night_number = @progress.tonight()
 pub live night = nights[@night_number]
@@ -69,6 +73,7 @@ pub action perform() {
     @phase = :approaching(at)
     await sleep(time_to_approach)
     @phase = :landing(at)
+    if @effect is some(effect) and not @is_muted { band.play_effect(effect) }
     await sleep(time_to_land)
   }
 
@@ -82,6 +87,7 @@ pub fn skip_to_end() {
 
 fn finish() {
   @phase = :over
+  if @verdict is some(verdict) and not @is_muted { band.play_verdict(verdict) }
   (tonight, tonights_play, performed) = (@night_number, copy @play, copy @script)
   is_triumph = @verdict is some(:triumph)
   @saved.change(it => {
@@ -99,6 +105,8 @@ pub fn ask_prompter() {
   perform.stop()
   @phase = :prompting(endings.hint(@script, endings.readings_by_play[@night.play], @night.wishes))
 }
+
+pub fn toggle_sound() { @muted.set(not @is_muted) }
 
 pub fn go_to_night(number: Int) {
   clear_stage()
