@@ -7,6 +7,9 @@ with test_tabs
 test "a whole season can be played, from the first night to the bow" {
   set_time_limit(120s)
   tab = open_tab("/")
+
+  // Sound needs Chromium, which is slower than the simulated browser.
+  tab.click("Turn sound off")
   for number, night in nights {
     expect tab.texts(css(".night")) == ["Night {number + 1} of 15"]
     perform_at_once(tab, night.solution.text())

@@ -43,10 +43,10 @@ pub fn Scene.pose_of(self, actor: Actor) -> Pose {
 
     // Those in the wings lean in to watch, one above another.
     :wings => Pose {
-      x: 846.0 + height * 0.8,
-      y: 150.0 + at * 38.0 + height * 0.3,
-      scale: 0.85,
-      tilt: -68.0,
+      x: 884.0 + height * 0.55,
+      y: 140.0 + at * crowding * 1.3 + height * 0.55,
+      scale: 0.8,
+      tilt: -46.0,
       faces_left: true,
     }
   }

@@ -36,8 +36,8 @@ pub view Noise(scene: Scene, effect: Effect) {
 pub view Placard() {
   <g class="placard">
     <path d="M400 0 V100 M600 0 V100"/>
-    <rect x="350" y="100" width="300" height="62" rx="6"/>
-    <text x="500" y="141">"The play stops"</text>
+    <rect x="350" y="100" width="300" height="76" rx="6"/>
+    <text x="500" y="148">"The play stops"</text>
   </g>
 }
 

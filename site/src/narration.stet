@@ -157,13 +157,13 @@ pub table meaning(verb: Verb) -> Str {
   :cook  => "Puts someone in the pot."
   :seal  => "Shuts someone in the cage."
   :free  => "Lets someone out of the cage or the pot."
-  :crown => "Puts the crown on someone, wherever it was before."
+  :crown => "Moves the crown onto someone’s head."
   :duck  => "The doers crouch, and the next thing that’s done to each of them misses."
   :guard => "While the doer is free, nobody else can touch what’s guarded, even to help."
   :hound => "Chases someone off into the wings."
   :ring  => "Rings the bell, which calls everyone back from the wings."
   :fool  => "Trades places and props with someone. It’s the one thing that a prisoner can do."
-  :bear  => "Takes a prop, wherever it was before."
+  :bear  => "Takes a prop, even from someone else."
 }
 
 pub fn of_word(word: Word) -> Text {

@@ -72,7 +72,7 @@ pub const nights: List<Night> = [
   },
   Night {
     play: 0,
-    audience: "The Pond Republicans",
+    audience: "The Pond Royalists",
     request: "Saving the duck isn’t enough. We want to see it reign.",
     wishes: [:is_in(:duck, :boards), :has(:duck, :crown)],
     solution: written("guards, cook duck. king, guards crown duck."),
@@ -152,7 +152,7 @@ pub const nights: List<Night> = [
   },
   Night {
     play: 3,
-    audience: "The Pond Republicans, again",
+    audience: "The Pond Royalists, again",
     request: "Jail the king and crown the duck. And we want it raw.",
     wishes: [:is_in(:king, :cage), :has(:duck, :crown), :is_in(:duck, :boards)],
     solution: written("cook, fools seal king. guards, cook duck. fools crown seal, guards, duck."),

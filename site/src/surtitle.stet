@@ -26,16 +26,23 @@ pub view Surtitle(on.end_of_season) {
 
     if @is_triumph {
       if house.progress.next_night() is some(next) {
-        <button class="call" on.click={go_on_to(next)}>
+        <button class="call" on.click={if is_single(event) { go_on_to(next) }}>
           "Next night"<Icon name={icons.arrow_right}/>
         </button>
       } else {
-        <button class="call" on.click={on.end_of_season()}>"Take a bow"</button>
+        <button class="call" on.click={if is_single(event) { on.end_of_season() }}>
+          "Take a bow"
+        </button>
       }
     }
 
     // This is one button throughout, so that it keeps the focus.
-    <button id="perform" class="call" class.encore={@is_triumph} on.click={press_perform(event)}>
+    <button
+      id="perform"
+      class="call"
+      class.encore={@is_triumph}
+      on.click={if is_single(event) { perform_or_skip() }}
+    >
       if house.is_playing {
         <Icon name={icons.fast_forward}/>"Skip to the end"
       } else {
@@ -45,9 +52,10 @@ pub view Surtitle(on.end_of_season) {
   </div>
 }
 
-fn press_perform(click: PointerEvent) {
-  // The second half of a double click would skip the play that the first half began.
-  if click.click_count > 1 { return }
+// The buttons change under the pointer, so the second half of a double click would press another.
+fn is_single(click: PointerEvent) -> Bool { click.click_count <= 1 }
+
+fn perform_or_skip() {
   if house.is_playing { house.skip_to_end() } else { house.perform() }
 }
 
