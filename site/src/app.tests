@@ -123,3 +123,8 @@ test "the sound stays off once it's turned off" {
   tab.click("Turn sound on")
   expect tab.is_visible("Turn sound off")
 }
+
+test "nothing that's clicked at random breaks the page" {
+  set_time_limit(120s)
+  open_tab("/").run_random_steps(60)
+}

@@ -1,4 +1,6 @@
 import ./helpers { written }
+import ./narration
+import ./script
 import ./season { nights, plays }
 
 fn left_to_right(opening: [stage.Fact], text: Str) -> List<Actor> {
@@ -38,4 +40,23 @@ test "in every solution, each actor is drawn in its place, and no two share a sp
       }
     }
   }
+}
+
+test "any punctuation of any play can be staged and narrated" (
+  play_number: u8,
+  changes: List<(u8, script.Mark)>,
+) {
+  play = plays[Int(play_number) % plays.size]
+  var changed = copy play.draft
+  for (gap, mark) in changes { changed.set_mark(Int(gap) % changed.tokens.size, mark) }
+  show = play.perform(changed)
+  for at, beat in show.beats {
+    expect narration.of_beat(beat).ends_with(".")
+    for stage in [show.stage_at(at), beat.after] {
+      scene = Scene { cast: play.cast(), stage, beat }
+      expect scene.cast.all(actor => 0.0 < scene.pose_of(actor).x < 1000.0)
+    }
+  }
+
+  if show.stop is some(stop) { expect narration.of_reason(stop.reason).ends_with(".") }
 }

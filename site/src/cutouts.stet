@@ -32,7 +32,12 @@ table portrait_box(thing: Thing) -> Str {
 }
 
 pub view Portrait(thing: Thing) {
-  <svg class="portrait" viewBox={portrait_box(thing)} aria-hidden="true">
+  <svg
+    class="portrait"
+    data-thing={thing.word().name}
+    viewBox={portrait_box(thing)}
+    aria-hidden="true"
+  >
     match thing {
       :actor(actor) => <Cutout actor={actor}/>
       :prop(prop) => <PropCutout prop={prop}/>

@@ -53,3 +53,13 @@ test "Reset brings back the draft" {
   tab.click("Reset")
   expect shown_script(tab) == "guards cook duck. king guards crown, duck."
 }
+
+test "a station shows its word as a thing or as an action, and the points follow the mark" {
+  tab = open_tab("/")
+  (cook, points) = (".cell:nth-child(2)", css(".cell:nth-child(1) .points path"))
+  expect tab.count(css("{cook} .portrait")) == 0
+    and tab.attribute(points, "d") == "M0 5 C6 5 4 15 10 15"
+  tab.press_in(gap(0), ",")
+  expect tab.attribute(css("{cook} .portrait"), "data-thing") == "cook"
+  expect tab.attribute(points, "d") == "M0 5 H10"
+}

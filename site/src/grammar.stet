@@ -152,6 +152,14 @@ pub fn Clause.deeds(self) -> List<Deed> {
       and (if deed.target is some(target) { @targets.has(target) })
   }
 
+  claim every verb in @actions {
+    if verb.takes_target {
+      every target in @targets { result.has(Deed { doers: @doers, verb, target }) }
+    } else {
+      result.has(Deed { doers: @doers, verb, target: none })
+    }
+  }
+
   @actions.flat_map(verb => @deeds_of(verb))
 }
 

@@ -70,3 +70,19 @@ test "a second performance starts from the opening, and a skipped one stays over
   tab.click("Perform")
   expect stage_label(tab) == "The stage. The king has the crown."
 }
+
+fn middle_of(tab: BrowserTab, selector: Str) -> F64 {
+  box = tab.bounding_box(css("{selector} .ink"))
+  box.x + box.width / 2.0
+}
+
+test "the crown is drawn on whoever has it, and the duck is drawn in the pot" {
+  tab = open_tab("/")
+  expect (middle_of(tab, ".prop-crown") - middle_of(tab, ".actor-king")).abs() < 10.0
+  perform_at_once(tab, "guards cook duck. king, guards crown duck.")
+  wait(2s)
+  theater = tab.bounding_box(css(".theater"))
+  pot = theater.x + theater.width * 0.846
+  expect (middle_of(tab, ".actor-duck") - pot).abs() < 10.0
+  expect (middle_of(tab, ".prop-crown") - pot).abs() < 20.0
+}

@@ -117,6 +117,19 @@ pub fn Stage.act(edit self, deed: Deed) -> Effect {
     }
   }
 
+  // Nobody ducks, and nothing gains a guardian, unless the deed says so.
+  claim every actor: Actor {
+    if @is_ducking(actor) and not (old self).is_ducking(actor) {
+      deed.verb == :duck and deed.doers.has(:actor(actor))
+    }
+  }
+
+  claim every ward: Thing {
+    if @guardians.get(ward) != (old @guardians).get(ward) {
+      deed.verb == :guard and deed.target == some(ward)
+    }
+  }
+
   // Whoever is ducking, or is guarded by someone other than the doers, comes to no harm.
   claim if deed.verb.takes_target
       and deed.target is some(:actor(target))

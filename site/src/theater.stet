@@ -59,12 +59,14 @@ view StagedProp(prop: Prop, scene: Scene) {
   hook = blocking.hook_of(prop)
 
   if holder is none { <path class="thread" d="M{hook.x} 60 V{hook.y - 30.0}"/> }
-  <Puppet scene={scene} pose={scene.pose_of_thing(:prop(prop))} actor={holder}>
-    <g class="glide" style.transform="translate({grip.x}px, {grip.y}px)">
-      <g class="paper"><cutouts.PropCutout prop={prop}/></g>
-      <g transform="translate(-34 -16) scale(0.8)"><Shield scene={scene} ward={:prop(prop)}/></g>
-    </g>
-  </Puppet>
+  <g class="prop-{prop.name}">
+    <Puppet scene={scene} pose={scene.pose_of_thing(:prop(prop))} actor={holder}>
+      <g class="glide" style.transform="translate({grip.x}px, {grip.y}px)">
+        <g class="paper"><cutouts.PropCutout prop={prop}/></g>
+        <g transform="translate(-34 -16) scale(0.8)"><Shield scene={scene} ward={:prop(prop)}/></g>
+      </g>
+    </Puppet>
+  </g>
 }
 
 fn grip_of(prop: Prop, holder: Actor?) -> Spot {
