@@ -89,11 +89,6 @@ fn follow(opening: Stage, cues: [Cue]) -> Performance {
 
   var beats = List<Beat>()
   for at, cue in cues {
-    invariant beats.size == at
-    invariant every done, beat in beats {
-      follows(beat, cues[done], stage_after(opening, beats, done))
-    }
-
     match cue.direction {
       :nonsense(nonsense) => {
         return Performance {

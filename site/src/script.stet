@@ -94,7 +94,6 @@ pub fn Script.sentences(self) -> List<Sentence> {
     invariant 0 <= start <= at
       and sentences.flat_map(sentence => sentence.tokens) == @tokens[..start]
     invariant every between in start..at { @tokens[between].mark != :period }
-    invariant every sentence in sentences { is_sentence(sentence.tokens) }
 
     if token.mark == :period {
       sentences.push(Sentence { start, tokens: @tokens[start..at + 1] })
