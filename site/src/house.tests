@@ -86,3 +86,26 @@ test "the crown is drawn on whoever has it, and the duck is drawn in the pot" {
   expect (middle_of(tab, ".actor-duck") - pot).abs() < 10.0
   expect (middle_of(tab, ".prop-crown") - pot).abs() < 20.0
 }
+
+test "the line at which the play stopped is lit, in the script and in its reading" {
+  tab = open_tab("/")
+  perform_at_once(tab, "guards cook duck. king guards crown duck.")
+  expect tab.texts(css(".cell.current .word")) == ["KING", "GUARDS", "CROWN", "DUCK"]
+  expect tab.count(css(".reading li:nth-child(2).current")) == 1
+}
+
+test "each wish shows the face of the actor that it's about" {
+  tab = open_tab("/")
+  faces = [1, 2].map(
+    row => tab.attribute(css(".request li:nth-child({row}) .portrait"), "data-thing") else ""
+  )
+  expect faces == ["duck", "king"]
+}
+
+test "an actor who has ducked is drawn lower" {
+  tab = open_tab("/")
+  standing = tab.bounding_box(css(".actor-cook .ink")).height
+  perform_at_once(tab, "guards, cook duck. king guards crown, duck.")
+  wait(2s)
+  expect tab.bounding_box(css(".actor-cook .ink")).height < standing * 0.7
+}
