@@ -8,12 +8,12 @@
   gap: 0.8rem 0.6rem;
 }
 
-/* The type is as large as lets the whole script fit on one line. */
+/* The type is as large as lets the whole script fit on one line, with room for a wider font. */
 .script {
   display: flex;
   flex-wrap: wrap;
   row-gap: 1.1rem;
-  font: 700 clamp(14px, 100cqw / var(--words) / 6.2, 30px) var(--font-heading);
+  font: 700 clamp(14px, 100cqw / var(--words) / 6.8, 30px) var(--font-heading);
 }
 
 .cell { display: grid; flex: auto; grid-template-columns: 1fr max(25px, 1.5em); max-width: 8.5em; row-gap: 9px; align-items: center; }
