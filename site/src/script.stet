@@ -56,7 +56,11 @@ pub fn Script.has_words_of(self, other: Script) -> Bool {
 }
 
 // A gap has the number of the word before it. The last word has no gap, so its period stays put.
-pub fn Script.has_gap(self, gap: Int) -> Bool { 0 <= gap < @tokens.size - 1 }
+pub fn Script.has_gap(self, gap: Int) -> Bool {
+  claim result == (gap >= 0 and gap + 1 < @tokens.size)
+
+  0 <= gap < @tokens.size - 1
+}
 
 // This is the only function that changes a script. It ignores a gap that isn't there.
 pub fn Script.set_mark(edit self, gap: Int, mark: Mark) {
@@ -71,6 +75,13 @@ pub fn Script.set_mark(edit self, gap: Int, mark: Mark) {
 // Carries a mark to another gap. Whatever was there goes back in its place.
 pub fn Script.swap_marks(edit self, from: Int, to: Int) {
   claim @has_words_of(old self)
+  claim if @has_gap(from) and @has_gap(to) {
+    @tokens[to].mark == (old @tokens)[from].mark and @tokens[from].mark == (old @tokens)[to].mark
+  } else {
+    identical(self, old self)
+  }
+
+  claim every at, token in @tokens { at == from or at == to or token == (old @tokens)[at] }
 
   if not @has_gap(from) or not @has_gap(to) { return }
   (carried, displaced) = (@tokens[from].mark, @tokens[to].mark)
@@ -88,6 +99,11 @@ pub fn Script.sentences(self) -> List<Sentence> {
   // Laid end to end, the sentences are the script. So each word is in exactly one, in its order.
   claim result.flat_map(sentence => sentence.tokens) == @tokens
   claim every sentence in result { is_sentence(sentence.tokens) }
+  claim every line, sentence in result {
+    sentence.start == result[..line].sum(earlier => earlier.tokens.size)
+  }
+
+  claim never panics
 
   var sentences = List<Sentence>(), start = 0
   for at, token in @tokens {

@@ -27,3 +27,8 @@ test "the last period can't be changed or moved" {
   script.set_mark(-1, :comma)
   expect script.text() == "guards cook duck."
 }
+
+test "any script reads back from its text" (first_tokens: List<Token>, last_word: Word) {
+  script = Script { tokens: first_tokens + [Token { word: last_word, mark: :period }] }
+  expect parse(script.text()) == some(script)
+}
