@@ -144,14 +144,28 @@ fn blame(sentence: [Token], at: Int, flaw: Flaw) -> Nonsense {
 // One action by all of a clause's doers, to at most one of its targets.
 pub data Deed { doers: List<Thing>, verb: Verb, target: Thing? } where doers.size > 0
 
+spec fn deeds_for(clause: Clause, verb: Verb) -> [Deed] {
+  if verb.takes_target {
+    clause.targets.map(target => Deed { doers: clause.doers, verb, target })
+  } else {
+    [Deed { doers: clause.doers, verb, target: none }]
+  }
+}
+
 // The actions are taken in turn, and each is done to the targets in turn.
 pub fn Clause.deeds(self) -> List<Deed> {
+  claim result == @actions.flat_map(verb => deeds_for(self, verb))
+  claim never panics
+
+  // No deed is made up, and a deed has a target just when its action takes one.
   claim every deed in result {
     deed.doers == @doers
       and @actions.has(deed.verb)
+      and (deed.target is not none) == deed.verb.takes_target
       and (if deed.target is some(target) { @targets.has(target) })
   }
 
+  // No deed is left out.
   claim every verb in @actions {
     if verb.takes_target {
       every target in @targets { result.has(Deed { doers: @doers, verb, target }) }
@@ -164,6 +178,8 @@ pub fn Clause.deeds(self) -> List<Deed> {
 }
 
 fn Clause.deeds_of(self, verb: Verb) -> List<Deed> {
+  claim result == deeds_for(self, verb)
+
   if not verb.takes_target { return [Deed { doers: @doers, verb, target: none }] }
   @targets.map(target => Deed { doers: @doers, verb, target })
 }
