@@ -1,6 +1,6 @@
 // A sentence runs along three tracks: who acts, what they do, and to whom. A comma keeps the next
 // word on the same track, a blank drops it to the next track, and a period starts over.
-import ./script { Token }
+import ./script { Token, is_sentence }
 import ./words { Thing, Verb, Word }
 
 pub table Track | label: Str {
@@ -12,6 +12,9 @@ pub table Track | label: Str {
 
 // The track of the word at `at` in a sentence.
 pub fn track_of(sentence: [Token], at: Size) -> Track {
+  require at <= sentence.size
+  claim never panics
+
   match sentence[..at].count(token => token.mark == :blank) {
     0 => :doers
     1 => :actions
@@ -43,8 +46,73 @@ spec fn words_of(clause: Clause) -> [Word] {
     + clause.targets.map(thing => thing.word())
 }
 
+// All that can be wrong with the word at `at`. A word may have several of these flaws.
+pub spec fn has_flaw(sentence: [Token], at: Size, flaw: Flaw) -> Bool {
+  if at >= sentence.size { return false }
+  (word, track) = (sentence[at].word, track_of(sentence, at))
+  last_track = track_of(sentence, sentence.size - 1)
+  action = if track == :actions { word.verb } else { none }
+  match flaw {
+    :not_a_thing => track is :doers | :targets and word.thing is none
+    :not_an_action => track == :actions and word.verb is none
+    :no_action => track == :doers and at == sentence.size - 1
+    :needs_one_doer => action is some(verb) and not verb.is_plural and has_several_doers(sentence)
+    :needs_several_doers =>
+      action is some(verb) and verb.is_plural and not has_several_doers(sentence)
+    :needs_a_target => action is some(verb) and verb.takes_target and last_track == :actions
+    :takes_no_target =>
+      action is some(verb) and not verb.takes_target and sentence[at].mark == :blank
+    :repeated => any earlier in 0..at {
+      sentence[earlier].word == word and track_of(sentence, earlier) == track
+    }
+    :runs_on => track == :derailed
+  }
+}
+
+spec fn has_several_doers(sentence: [Token]) -> Bool {
+  first = sentence.first() else return false
+  first.mark == :comma or (first.word.thing is some(thing) and thing.is_plural())
+}
+
+pub spec fn is_fair_blame(sentence: [Token], nonsense: Nonsense) -> Bool {
+  0 <= nonsense.at < sentence.size
+    and nonsense.word == sentence[nonsense.at].word
+    and has_flaw(sentence, nonsense.at, nonsense.flaw)
+}
+
+// Each track has the words from where the one above it ends to where it ends.
+spec fn are_tracks(sentence: [Token], doers_end: Int, actions_end: Int, targets_end: Int) -> Bool {
+  every at in 0..sentence.size {
+    track_of(sentence, at)
+      == if at < doers_end {
+        :doers
+      } else if at < actions_end {
+        :actions
+      } else if at < targets_end {
+        :targets
+      } else {
+        :derailed
+      }
+  }
+}
+
 pub fn parse(sentence: [Token]) -> Clause {
   require sentence.size > 0
+  claim never panics
+
+  // A sentence is nonsense just when one of its words has a flaw, and such a word gets the blame.
+  claim if is_sentence(sentence) and succeeds {
+    every at in 0..sentence.size {
+      every flaw: Flaw { not has_flaw(sentence, at, flaw) }
+    }
+  }
+
+  claim if is_sentence(sentence) and fails nonsense { is_fair_blame(sentence, nonsense) }
+
+  // Each word is read on the track that's drawn for it.
+  claim if is_sentence(sentence) and succeeds {
+    are_tracks(sentence, result.doers.size, result.doers.size + result.actions.size, sentence.size)
+  }
 
   // The clause uses every word of the sentence once, in its order, and no other.
   claim if succeeds { words_of(result) == sentence.map(token => token.word) }
@@ -60,9 +128,11 @@ pub fn parse(sentence: [Token]) -> Clause {
   doers_end = list_end(sentence, 0)
   actions_end = list_end(sentence, doers_end)
   targets_end = list_end(sentence, actions_end)
+  prove if is_sentence(sentence) { are_tracks(sentence, doers_end, actions_end, targets_end) }
 
   doers = read_things(sentence, 0, doers_end)
   if doers_end == sentence.size { fail blame(sentence, doers_end - 1, :no_action) }
+  prove if is_sentence(sentence) { are_several(doers) == has_several_doers(sentence) }
   actions = read_actions(sentence, doers_end, actions_end, are_several(doers))
   check_for_targets(sentence, doers_end, actions, has_targets: actions_end < sentence.size)
   targets = read_things(sentence, actions_end, targets_end)
@@ -88,11 +158,32 @@ fn list_end(sentence: [Token], from: Size) -> Size {
   sentence.size
 }
 
+// The word at `at` has already come in the list that begins at `from`.
+spec fn is_repeat(sentence: [Token], from: Size, at: Size) -> Bool {
+  at < sentence.size and any earlier in from..at { sentence[earlier].word == sentence[at].word }
+}
+
 fn read_things(sentence: [Token], from: Size, to: Size) -> List<Thing> {
   require from <= to <= sentence.size
   claim if succeeds { result.size == to - from }
   claim if succeeds {
     result.map(thing => thing.word()) == sentence[from..to].map(token => token.word)
+  }
+
+  claim if succeeds {
+    every at in from..to {
+      sentence[at].word.thing == some(result[at - from]) and not is_repeat(sentence, from, at)
+    }
+  }
+
+  claim if fails nonsense {
+    from <= nonsense.at < to
+      and nonsense.word == sentence[nonsense.at].word
+      and match nonsense.flaw {
+        :not_a_thing => nonsense.word.thing is none
+        :repeated => is_repeat(sentence, from, nonsense.at)
+        else => false
+      }
   }
 
   var things = List<Thing>()
@@ -110,6 +201,27 @@ fn read_actions(sentence: [Token], from: Size, to: Size, by_several: Bool) -> Li
   claim if succeeds { result.size == to - from }
   claim if succeeds {
     result.map(verb => verb.word) == sentence[from..to].map(token => token.word)
+  }
+
+  claim if succeeds {
+    every at in from..to {
+      sentence[at].word.verb == some(result[at - from])
+        and result[at - from].is_plural == by_several
+        and not is_repeat(sentence, from, at)
+    }
+  }
+
+  claim if fails nonsense {
+    from <= nonsense.at < to
+      and nonsense.word == sentence[nonsense.at].word
+      and match nonsense.flaw {
+        :not_an_action => nonsense.word.verb is none
+        :needs_one_doer => by_several and nonsense.word.verb is some(verb) and not verb.is_plural
+        :needs_several_doers =>
+          not by_several and nonsense.word.verb is some(verb) and verb.is_plural
+        :repeated => is_repeat(sentence, from, nonsense.at)
+        else => false
+      }
   }
 
   var actions = List<Verb>()
