@@ -1,5 +1,6 @@
 // Where everyone is, and what each action does to that.
 import ./grammar { Deed }
+import ./rulebook
 import ./words { Actor, Prop, Thing, Verb }
 
 // An actor on the boards is free. The others can't act, except to fool their way out of the cage
@@ -79,6 +80,11 @@ spec fn names(deed: Deed, actor: Actor) -> Bool {
 
 // Does a deed, or fails with the Obstacle that makes it impossible.
 pub fn Stage.act(edit self, deed: Deed) -> Effect {
+  claim never panics
+
+  // A deed is refused just when something is in its way, and the reason that's given is true.
+  claim if succeeds { rulebook.is_possible(old self, deed) }
+  claim if fails obstacle { rulebook.is_in_the_way(old self, deed, obstacle) }
   claim if fails { identical(self, old self) }
 
   // Props never act. Nor does anyone in the wings, and all that a prisoner can do is fool someone.

@@ -67,3 +67,11 @@ test "each impossible deed has its reason" {
   expect play([:has(:king, :crown)], "guards crown king.") fails Obstacle.already_has(:king, :crown)
   expect play([], "king fools duck.") fails Obstacle.nothing_to_trade
 }
+
+test "two prisoners can trade only if they differ in their places or their props" {
+  cellmates: List<Fact> = [:is_in(:king, :cage), :is_in(:duck, :cage)]
+  expect play(cellmates, "king fools duck.") fails Obstacle.nothing_to_trade
+  expect play(cellmates + [Fact.has(:duck, :rings)], "king fools duck.").1 == :traded(:king, :duck)
+  expect play([:is_in(:king, :cage), :is_in(:duck, :pot)], "king fools duck.").1
+    == :traded(:king, :duck)
+}
