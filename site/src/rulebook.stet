@@ -1,7 +1,7 @@
 // The rules of the stage, as `Stage.act` is proved to keep them. None of this runs. It's written
 // apart from the code, so that one slip can't change both.
 import ./grammar { Deed }
-import ./stage { Obstacle, Stage }
+import ./stage { Effect, Obstacle, Place, Stage }
 import ./words { Actor, Prop, Thing }
 
 pub spec fn is_possible(stage: Stage, deed: Deed) -> Bool {
@@ -64,4 +64,101 @@ spec fn is_in_the_wings(stage: Stage, thing: Thing) -> Bool {
 
 spec fn is_empty_handed(stage: Stage, actor: Actor) -> Bool {
   every prop: Prop { stage.holder_of(prop) != some(actor) }
+}
+
+// The ward has a free guardian who isn't one of the doers, and the deed would touch it.
+spec fn is_kept_from(stage: Stage, deed: Deed, ward: Thing) -> Bool {
+  needs(deed, ward)
+    and stage.guardian_of(ward) is some(guardian)
+    and not deed.doers.has(:actor(guardian))
+}
+
+spec fn is_blocked(stage: Stage, deed: Deed) -> Bool {
+  any ward: Thing { is_kept_from(stage, deed, ward) }
+}
+
+// A guardian steps in first, and then the duck isn't spent.
+spec fn dodges(stage: Stage, deed: Deed, actor: Actor) -> Bool {
+  is_aimed_at(deed, :actor(actor)) and stage.is_ducking(actor) and not is_blocked(stage, deed)
+}
+
+spec fn is_foiled(stage: Stage, deed: Deed) -> Bool {
+  is_blocked(stage, deed) or any actor: Actor { dodges(stage, deed, actor) }
+}
+
+// All that a possible deed does to the stage.
+pub spec fn is_stage_after(before: Stage, deed: Deed, after: Stage) -> Bool {
+  (every actor: Actor { after.place_of(actor) == place_after(before, deed, actor) })
+    and (every prop: Prop { after.holder_of(prop) == holder_after(before, deed, prop) })
+    and (every ward: Thing { after.sworn_to(ward) == guardian_after(before, deed, ward) })
+    and (every actor: Actor {
+      after.is_ducking(actor) == is_ducking_after(before, deed, actor)
+    })
+}
+
+pub spec fn place_after(before: Stage, deed: Deed, actor: Actor) -> Place {
+  (place, is_target) = (before.place_of(actor), is_aimed_at(deed, :actor(actor)))
+  if is_foiled(before, deed) { return place }
+  match deed.verb {
+    :cook if is_target => :pot
+    :seal if is_target => :cage
+    :hound if is_target => :wings
+    :free if is_target => :boards
+    :ring if place == :wings => :boards
+    :fool => before.place_of(counterpart(deed, actor))
+    else => place
+  }
+}
+
+pub spec fn holder_after(before: Stage, deed: Deed, prop: Prop) -> Actor? {
+  holder = before.holder_of(prop)
+  if is_foiled(before, deed) { return holder }
+  match (deed.verb, deed.doers[0], deed.target, holder) {
+    (:crown, _, some(:actor(crowned)), _) if prop == :crown => crowned
+    (:bear, :actor(bearer), some(:prop(borne)), _) if prop == borne => bearer
+    (:fool, _, _, some(actor)) => counterpart(deed, actor)
+    else => holder
+  }
+}
+
+pub spec fn guardian_after(before: Stage, deed: Deed, ward: Thing) -> Actor? {
+  match (deed.verb, deed.doers[0]) {
+    (:guard, :actor(guardian)) if is_aimed_at(deed, ward) and not is_foiled(before, deed) =>
+      guardian
+    else => before.sworn_to(ward)
+  }
+}
+
+pub spec fn is_ducking_after(before: Stage, deed: Deed, actor: Actor) -> Bool {
+  (deed.verb == :duck and deed.doers.has(:actor(actor)))
+    or (before.is_ducking(actor) and not dodges(before, deed, actor))
+}
+
+// The doer and the target of a fooling stand in for each other, and everyone else is left alone.
+spec fn counterpart(deed: Deed, actor: Actor) -> Actor {
+  match (deed.doers[0], deed.target) {
+    (:actor(one), some(:actor(other))) if actor == one => other
+    (:actor(one), some(:actor(other))) if actor == other => one
+    else => actor
+  }
+}
+
+// The effect, from which the narration and the sound are made, is a true report of a possible deed.
+pub spec fn is_effect_of(before: Stage, deed: Deed, effect: Effect) -> Bool {
+  (effect is :blocked(_, _) | :missed(_)) == is_foiled(before, deed) and match effect {
+    :blocked(guardian, ward) =>
+      is_kept_from(before, deed, ward) and before.guardian_of(ward) == some(guardian)
+    :missed(actor) => dodges(before, deed, actor)
+    :ducked(actors) => deed.verb == :duck and actors.map(actor => Thing.actor(actor)) == deed.doers
+    :rang(returning) => deed.verb == :ring
+      and every actor: Actor { returning.has(actor) == (before.place_of(actor) == :wings) }
+    :guarded(guardian, ward) =>
+      deed.verb == :guard and deed.doers[0] == :actor(guardian) and is_aimed_at(deed, ward)
+    :gave(prop, actor) => hands(deed, prop, actor)
+    :sent(actor, place) => deed.verb is :cook | :seal | :hound | :free
+      and is_aimed_at(deed, :actor(actor))
+      and place == place_after(before, deed, actor)
+    :traded(one, other) =>
+      deed.verb == :fool and deed.doers[0] == :actor(one) and is_aimed_at(deed, :actor(other))
+  }
 }

@@ -61,8 +61,15 @@ pub fn Stage.holder_of(self, prop: Prop) -> Actor? { @holders.get(prop) }
 
 pub fn Stage.is_ducking(self, actor: Actor) -> Bool { @ducking.has(actor) }
 
+// Whoever last guarded the ward, free or not.
+pub spec fn Stage.sworn_to(self, ward: Thing) -> Actor? { @guardians.get(ward) }
+
 // A guardian counts only while free.
 pub fn Stage.guardian_of(self, ward: Thing) -> Actor? {
+  claim every actor: Actor {
+    (result == some(actor)) == (@sworn_to(ward) == some(actor) and @place_of(actor) == :boards)
+  }
+
   guardian = try @guardians.get(ward)
   if @place_of(guardian) == :boards { guardian } else { none }
 }
@@ -86,6 +93,12 @@ pub fn Stage.act(edit self, deed: Deed) -> Effect {
   claim if succeeds { rulebook.is_possible(old self, deed) }
   claim if fails obstacle { rulebook.is_in_the_way(old self, deed, obstacle) }
   claim if fails { identical(self, old self) }
+
+  // Any other deed changes just what the rulebook says, and its effect tells what happened.
+  claim if succeeds { rulebook.is_stage_after(old self, deed, self) }
+  claim if succeeds { rulebook.is_effect_of(old self, deed, result) }
+
+  // The rest of these claims don't lean on the rulebook, in case that is wrong too.
 
   // Props never act. Nor does anyone in the wings, and all that a prisoner can do is fool someone.
   claim if succeeds {
@@ -145,6 +158,22 @@ pub fn Stage.act(edit self, deed: Deed) -> Effect {
 
   effect = @effect_of(deed)
   @apply(effect)
+  prove every actor: Actor {
+    @place_of(actor) == rulebook.place_after(old self, deed, actor)
+  }
+
+  prove every prop: Prop {
+    @holder_of(prop) == rulebook.holder_after(old self, deed, prop)
+  }
+
+  prove every ward: Thing {
+    @sworn_to(ward) == rulebook.guardian_after(old self, deed, ward)
+  }
+
+  prove every actor: Actor {
+    @is_ducking(actor) == rulebook.is_ducking_after(old self, deed, actor)
+  }
+
   effect
 }
 
@@ -172,6 +201,10 @@ spec fn is_safe(stage: Stage, deed: Deed, actor: Actor) -> Bool {
 }
 
 fn Stage.effect_of(self, deed: Deed) -> Effect {
+  claim if succeeds { rulebook.is_possible(self, deed) }
+  claim if succeeds { rulebook.is_effect_of(self, deed, result) }
+  claim if fails obstacle { rulebook.is_in_the_way(self, deed, obstacle) }
+
   doers = @able_actors(deed)
   if deed.verb == :duck { return :ducked(doers) }
   if deed.verb == :ring {
@@ -187,6 +220,11 @@ fn Stage.effect_of(self, deed: Deed) -> Effect {
 
 fn Stage.able_actors(self, deed: Deed) -> List<Actor> {
   claim if succeeds { result.map(actor => Thing.actor(actor)) == deed.doers }
+  claim if succeeds {
+    every actor in result { can_act(@place_of(actor), deed.verb) }
+  }
+
+  claim if fails obstacle { rulebook.is_in_the_way(self, deed, obstacle) }
 
   var actors = List<Actor>()
   for doer in deed.doers {
@@ -270,6 +308,18 @@ fn Stage.block(self, deed: Deed, ward: Thing) -> Effect? {
 }
 
 fn Stage.apply(edit self, effect: Effect) {
+  claim if effect is :ducked(actors) {
+    every actor: Actor {
+      @is_ducking(actor) == ((old self).is_ducking(actor) or actors.has(actor))
+    }
+  }
+
+  claim if effect is :rang(returning) {
+    every actor: Actor {
+      @place_of(actor) == if returning.has(actor) { :boards } else { (old self).place_of(actor) }
+    }
+  }
+
   match effect {
     :ducked(actors) => for actor in actors { @ducking.add(actor) }
     :rang(returning) => for actor in returning { @places[actor] = :boards }

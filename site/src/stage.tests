@@ -52,6 +52,18 @@ test "a guardian blocks everyone else, for as long as the guardian is free" {
   expect play([], "king guards duck. guards cook king, duck.").1 == :sent(:duck, :pot)
 }
 
+test "a guardian steps in before a duck is spent" {
+  (stage, effect) = play([], "king guards duck. duck, seal duck. guards cook duck.")
+  expect effect == :blocked(:king, :actor(:duck)) and stage.is_ducking(:duck)
+  (crowning, _) = play([], "king guards crown. duck, seal duck. guards crown duck.")
+  expect crowning.is_ducking(:duck)
+}
+
+test "a guardian who's set free is on guard again" {
+  expect play([], "king guards duck. guards cook, free king. guards cook duck.").1
+    == :blocked(:king, :actor(:duck))
+}
+
 test "each impossible deed has its reason" {
   gone: List<Fact> = [:is_in(:king, :wings), :has(:king, :crown)]
   expect play([], "crown guards duck.") fails Obstacle.prop_cant_act(:crown)
