@@ -68,9 +68,13 @@ spec fn is_empty_handed(stage: Stage, actor: Actor) -> Bool {
 
 // The ward has a free guardian who isn't one of the doers, and the deed would touch it.
 spec fn is_kept_from(stage: Stage, deed: Deed, ward: Thing) -> Bool {
-  needs(deed, ward)
+  (needs(deed, ward) or (ward is :prop(prop) and trades(stage, deed, prop)))
     and stage.guardian_of(ward) is some(guardian)
     and not deed.doers.has(:actor(guardian))
+}
+
+spec fn trades(stage: Stage, deed: Deed, prop: Prop) -> Bool {
+  deed.verb == :fool and stage.holder_of(prop) is some(holder) and counterpart(deed, holder) != holder
 }
 
 spec fn is_blocked(stage: Stage, deed: Deed) -> Bool {

@@ -156,6 +156,14 @@ pub fn Stage.act(edit self, deed: Deed) -> Effect {
     @place_of(target) == (old self).place_of(target)
   }
 
+  // A guarded prop stays with whoever has it, unless its guardian is one of the doers.
+  claim every prop: Prop {
+    if (old self).guardian_of(:prop(prop)) is some(guardian)
+        and not deed.doers.has(:actor(guardian)) {
+      @holder_of(prop) == (old self).holder_of(prop)
+    }
+  }
+
   effect = @effect_of(deed)
   @apply(effect)
   prove every actor: Actor {
@@ -294,12 +302,24 @@ fn Stage.trade(self, one: Actor, other: Actor) -> Effect {
   :traded(one, other)
 }
 
-// A guardian steps in before the target has to duck. To crown someone takes the crown too.
+// A guardian steps in before the target has to duck. To crown someone takes the crown too, and to
+// fool someone takes the props that either of the two has.
 fn Stage.foil(self, deed: Deed, target: Thing) -> Effect? {
   if @block(deed, target) is some(block) { return block }
   if deed.verb == :crown and @block(deed, :prop(:crown)) is some(block) { return block }
+  if deed.verb == :fool and @block_trade(deed, :crown) is some(block) { return block }
+  if deed.verb == :fool and @block_trade(deed, :rings) is some(block) { return block }
   if target is :actor(actor) and @is_ducking(actor) { return :missed(actor) }
   none
+}
+
+fn Stage.block_trade(self, deed: Deed, prop: Prop) -> Effect? {
+  holder = Thing.actor(try @holder_of(prop))
+  if deed.doers[0] == holder or deed.target == some(holder) {
+    @block(deed, :prop(prop))
+  } else {
+    none
+  }
 }
 
 fn Stage.block(self, deed: Deed, ward: Thing) -> Effect? {

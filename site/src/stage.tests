@@ -59,6 +59,14 @@ test "a guardian steps in before a duck is spent" {
   expect crowning.is_ducking(:duck)
 }
 
+test "a guarded prop can't be traded away by fooling, except by its guardian" {
+  royal: List<Fact> = [:has(:duck, :crown)]
+  expect play(royal, "king guards crown. seal fools duck.").1 == :blocked(:king, :prop(:crown))
+  expect play(royal, "king guards crown. duck fools seal.").1 == :blocked(:king, :prop(:crown))
+  expect play(royal, "king guards crown. king fools duck.").1 == :traded(:king, :duck)
+  expect play(royal, "king guards rings. seal fools duck.").1 == :traded(:seal, :duck)
+}
+
 test "a guardian who's set free is on guard again" {
   expect play([], "king guards duck. guards cook, free king. guards cook duck.").1
     == :blocked(:king, :actor(:duck))
