@@ -256,6 +256,10 @@ fn blame(sentence: [Token], at: Int, flaw: Flaw) -> Nonsense {
 // One action by all of a clause's doers, to at most one of its targets.
 pub data Deed { doers: List<Thing>, verb: Verb, target: Thing? } where doers.size > 0
 
+pub spec fn deeds_in(clause: Clause) -> [Deed] {
+  clause.actions.flat_map(verb => deeds_for(clause, verb))
+}
+
 spec fn deeds_for(clause: Clause, verb: Verb) -> [Deed] {
   if verb.takes_target {
     clause.targets.map(target => Deed { doers: clause.doers, verb, target })
@@ -266,7 +270,7 @@ spec fn deeds_for(clause: Clause, verb: Verb) -> [Deed] {
 
 // The actions are taken in turn, and each is done to the targets in turn.
 pub fn Clause.deeds(self) -> List<Deed> {
-  claim result == @actions.flat_map(verb => deeds_for(self, verb))
+  claim result == deeds_in(self)
   claim never panics
 
   // No deed is made up, and a deed has a target just when its action takes one.

@@ -1,6 +1,6 @@
 // Works out a whole performance in advance. The page only plays it back.
 import ./grammar { Deed, Nonsense }
-import ./script { Script, Token }
+import ./script { Script, Sentence, Token }
 import ./stage { Effect, Fact, Obstacle, Stage }
 
 pub type Direction = deed(Deed) | nonsense(Nonsense)
@@ -17,10 +17,25 @@ pub data Stop { line: Int, reason: Reason }
 // With no stop, the play ran to its end.
 pub data Performance { opening: Stage, beats: List<Beat>, stop: Stop? }
 
+// What a sentence says: its deeds, or else just why it's nonsense.
+spec fn said_by(sentence: [Token]) -> [Direction] {
+  if sentence.size == 0 { return [] }
+  clause = grammar.parse(sentence) catch nonsense { return [:nonsense(nonsense)] }
+  grammar.deeds_in(clause).map(deed => Direction.deed(deed))
+}
+
+// What the sentences say, one after another, each under its own line's number.
+pub spec fn cues_in(sentences: [Sentence]) -> [Cue] {
+  last = sentences.last() else return []
+  line = sentences.size - 1
+  cues_in(sentences[..line]) + said_by(last.tokens).map(direction => Cue { line, direction })
+}
+
 // All that the script's sentences say to do, in order.
 pub fn cues_of(script: Script) -> List<Cue> {
+  claim result == cues_in(script.sentences())
   claim result.map(cue => cue.direction)
-    == script.sentences().flat_map(sentence => directions_of(sentence.tokens))
+    == script.sentences().flat_map(sentence => said_by(sentence.tokens))
 
   var cues = List<Cue>()
   for line, sentence in script.sentences() {
@@ -31,6 +46,9 @@ pub fn cues_of(script: Script) -> List<Cue> {
 }
 
 fn directions_of(sentence: [Token]) -> List<Direction> {
+  require sentence.size > 0
+  claim result == said_by(sentence)
+
   clause = grammar.parse(sentence) catch nonsense { return [:nonsense(nonsense)] }
   clause.deeds().map(deed => Direction.deed(deed))
 }

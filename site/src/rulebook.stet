@@ -74,7 +74,9 @@ spec fn is_kept_from(stage: Stage, deed: Deed, ward: Thing) -> Bool {
 }
 
 spec fn trades(stage: Stage, deed: Deed, prop: Prop) -> Bool {
-  deed.verb == :fool and stage.holder_of(prop) is some(holder) and counterpart(deed, holder) != holder
+  deed.verb == :fool
+    and stage.holder_of(prop) is some(holder)
+    and counterpart(deed, holder) != holder
 }
 
 spec fn is_blocked(stage: Stage, deed: Deed) -> Bool {
