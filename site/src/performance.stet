@@ -1,5 +1,6 @@
 // Works out a whole performance in advance. The page only plays it back.
 import ./grammar { Deed, Nonsense }
+import ./rulebook
 import ./script { Script, Sentence, Token }
 import ./stage { Effect, Fact, Obstacle, Stage }
 
@@ -54,6 +55,12 @@ fn directions_of(sentence: [Token]) -> List<Direction> {
 }
 
 fn beat_of(before: Stage, line: Int, deed: Deed) -> Beat {
+  claim if succeeds {
+    result.line == line and result.deed == deed and is_by_the_book(result, before)
+  }
+
+  claim if fails obstacle { rulebook.is_in_the_way(before, deed, obstacle) }
+
   var after = before
   effect = after.act(deed)
   Beat { line, deed, effect, after }
@@ -61,20 +68,28 @@ fn beat_of(before: Stage, line: Int, deed: Deed) -> Beat {
 
 fn stage_after(opening: Stage, beats: [Beat], count: Size) -> Stage {
   require count <= beats.size
+  claim if count == 0 { identical(result, opening) }
+  claim if count > 0 { identical(result, beats[count - 1].after) }
 
   if count == 0 { opening } else { beats[count - 1].after }
 }
 
+spec fn is_by_the_book(beat: Beat, before: Stage) -> Bool {
+  rulebook.is_possible(before, beat.deed)
+    and rulebook.is_stage_after(before, beat.deed, beat.after)
+    and rulebook.is_effect_of(before, beat.deed, beat.effect)
+}
+
 // The beat is what comes of following the cue on that stage.
 spec fn follows(beat: Beat, cue: Cue, before: Stage) -> Bool {
-  match cue.direction {
-    :deed(deed) => if beat_of(before, cue.line, deed) returns expected {
+  beat.line == cue.line
+    and cue.direction == :deed(beat.deed)
+    and is_by_the_book(beat, before)
+    and if beat_of(before, cue.line, beat.deed) returns expected {
       identical(beat, expected)
     } else {
       false
     }
-    :nonsense(_) => false
-  }
 }
 
 // The cue can't be followed on that stage, and the stop says why.
@@ -82,28 +97,27 @@ spec fn explains(stop: Stop, cue: Cue, before: Stage) -> Bool {
   stop.line == cue.line and match stop.reason {
     :nonsense(nonsense) => cue.direction == :nonsense(nonsense)
     :impossible(deed, obstacle) => cue.direction == :deed(deed)
+      and rulebook.is_in_the_way(before, deed, obstacle)
       and (if beat_of(before, cue.line, deed) fails found { found == obstacle } else { false })
   }
 }
 
+// From the opening, the actors follow the cues in order, skip none, and do nothing else. The play
+// ends early only at a cue that can't be followed, and then it gives the reason.
+pub spec fn is_performance_of(show: Performance, opening: Stage, cues: [Cue]) -> Bool {
+  (beats, count) = (show.beats, show.beats.size)
+  identical(show.opening, opening)
+    and count <= cues.size
+    and (every at, beat in beats { follows(beat, cues[at], stage_after(opening, beats, at)) })
+    and match show.stop {
+      none => count == cues.size
+      some(stop) =>
+        count < cues.size and explains(stop, cues[count], stage_after(opening, beats, count))
+    }
+}
+
 fn follow(opening: Stage, cues: [Cue]) -> Performance {
-  claim identical(result.opening, opening) and result.beats.size <= cues.size
-
-  // The actors follow the cues in order, skip none, and do nothing else.
-  claim every at, beat in result.beats {
-    follows(beat, cues[at], stage_after(opening, result.beats, at))
-  }
-
-  // The play ends early only at a cue that can't be followed, and then it gives the reason.
-  claim match result.stop {
-    none => result.beats.size == cues.size
-    some(stop) => result.beats.size < cues.size
-      and explains(
-        stop,
-        cues[result.beats.size],
-        stage_after(opening, result.beats, result.beats.size),
-      )
-  }
+  claim is_performance_of(result, opening, cues)
 
   var beats = List<Beat>()
   for at, cue in cues {
@@ -132,7 +146,12 @@ fn follow(opening: Stage, cues: [Cue]) -> Performance {
   Performance { opening, beats, stop: none }
 }
 
-pub fn perform(opening: Stage, script: Script) -> Performance { follow(opening, cues_of(script)) }
+pub fn perform(opening: Stage, script: Script) -> Performance {
+  claim is_performance_of(result, opening, cues_in(script.sentences()))
+  claim never panics
+
+  follow(opening, cues_of(script))
+}
 
 // The stage after one sentence, or none if the play would stop there.
 pub fn rehearse(before: Stage, sentence: [Token]) -> Stage? {
@@ -146,12 +165,23 @@ pub fn rehearse(before: Stage, sentence: [Token]) -> Stage? {
 }
 
 // The stage after the first `count` beats.
-pub fn Performance.stage_at(self, count: Size) -> Stage { stage_after(@opening, @beats, count) }
+pub fn Performance.stage_at(self, count: Size) -> Stage {
+  require count <= @beats.size
+  claim identical(result, if count == 0 { @opening } else { @beats[count - 1].after })
 
-pub fn Performance.last_stage(self) -> Stage { @stage_at(@beats.size) }
+  stage_after(@opening, @beats, count)
+}
+
+pub fn Performance.last_stage(self) -> Stage {
+  claim identical(result, if @beats.last() is some(beat) { beat.after } else { @opening })
+
+  @stage_at(@beats.size)
+}
 
 // A play that stops pleases nobody, however the stage looks by then.
 pub fn Performance.grants(self, wishes: [Fact]) -> Bool {
+  claim result == (@stop is none and every wish in wishes { @last_stage().shows(wish) })
+
   ending = @last_stage()
   @stop is none and wishes.all(wish => ending.shows(wish))
 }
@@ -162,6 +192,7 @@ pub fn Performance.verdict(self, wishes: [Fact]) -> Verdict {
   claim (result == :triumph)
     == (@stop is none and every wish in wishes { @last_stage().shows(wish) })
   claim (result is :stopped(_)) == (@stop is not none)
+  claim if @stop is some(stop) { result == :stopped(stop.reason) }
 
   if @stop is some(stop) { return :stopped(stop.reason) }
   if @grants(wishes) { :triumph } else { :wrong_ending }

@@ -191,6 +191,13 @@ pub const nights: List<Night> = [
 ]
 
 pub fn Play.perform(self, script: Script) -> Performance {
+  claim performance.is_performance_of(
+    result,
+    stage.set_up(@opening),
+    performance.cues_in(script.sentences()),
+  )
+  claim never panics
+
   performance.perform(stage.set_up(@opening), script)
 }
 

@@ -42,8 +42,33 @@ pub type Stage {
   ducking: Set<Actor> = Set(),
 }
 
+// The two facts can't both be true.
+spec fn clash(one: Fact, other: Fact) -> Bool {
+  one != other and match (one, other) {
+    (:is_in(actor, _), :is_in(other_actor, _)) => actor == other_actor
+    (:has(_, prop), :has(_, other_prop)) => prop == other_prop
+    else => false
+  }
+}
+
 // Unless the facts say otherwise, the actors are on the boards and nobody has the props.
 pub fn set_up(facts: [Fact]) -> Stage {
+  claim every fact in facts {
+    result.shows(fact) or any other in facts { clash(fact, other) }
+  }
+
+  claim every actor: Actor {
+    result.place_of(actor) == :boards or facts.has(:is_in(actor, result.place_of(actor)))
+  }
+
+  claim every prop: Prop {
+    if result.holder_of(prop) is some(holder) { facts.has(:has(holder, prop)) }
+  }
+
+  claim every actor: Actor { not result.is_ducking(actor) }
+  claim every ward: Thing { result.sworn_to(ward) is none }
+  claim never panics
+
   var stage = Stage {}
   for fact in facts {
     match fact {
@@ -75,6 +100,9 @@ pub fn Stage.guardian_of(self, ward: Thing) -> Actor? {
 }
 
 pub fn Stage.shows(self, fact: Fact) -> Bool {
+  claim if fact is :is_in(actor, place) { result == (@place_of(actor) == place) }
+  claim if fact is :has(actor, prop) { result == (@holder_of(prop) == some(actor)) }
+
   match fact {
     :is_in(actor, place) => @place_of(actor) == place
     :has(actor, prop) => @holder_of(prop) == some(actor)
