@@ -155,9 +155,29 @@ pub fn perform(opening: Stage, script: Script) -> Performance {
 
 // The stage after one sentence, or none if the play would stop there.
 pub fn rehearse(before: Stage, sentence: [Token]) -> Stage? {
+  require sentence.size > 0
+
+  // It's quicker than a performance of the sentence, but ends in just the same way.
+  spec cues = said_by(sentence).map(direction => Cue { line: 0, direction })
+  claim every show: Performance {
+    if is_performance_of(show, before, cues) {
+      if show.stop is none {
+        result is some(after) and identical(after, show.last_stage())
+      } else {
+        result is none
+      }
+    }
+  }
+
   clause = grammar.parse(sentence) catch _ { return none }
   var stage = before
-  for deed in clause.deeds() {
+  for at, deed in clause.deeds() {
+    invariant every show: Performance {
+      if is_performance_of(show, before, cues) {
+        at <= show.beats.size and identical(stage, stage_after(before, show.beats, at))
+      }
+    }
+
     _ = stage.act(deed) catch _ { return none }
   }
 
