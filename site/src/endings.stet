@@ -9,6 +9,10 @@ import ./words { Actor, Prop }
 pub type Ending = List<Fact>
 
 pub fn ending_of(stage: Stage) -> Ending {
+  claim every fact: Fact {
+    result.has(fact) == (stage.shows(fact) and fact is not :is_in(_, :boards))
+  }
+
   places = Actor.all
     .filter(actor => stage.place_of(actor) != :boards)
     .map(actor => Fact.is_in(actor, stage.place_of(actor)))
@@ -16,10 +20,36 @@ pub fn ending_of(stage: Stage) -> Ending {
   places + props
 }
 
+// A postcard and a hint both set a stage up again from an ending, which loses nothing.
+pub proof fn endings_keep_every_fact(last_stage: Stage, fact: Fact) {
+  claim stage.set_up(ending_of(last_stage)).shows(fact) == last_stage.shows(fact)
+
+  ending = ending_of(last_stage)
+  again = stage.set_up(ending)
+  prove every kept in ending { last_stage.shows(kept) }
+  prove every kept in ending { again.shows(kept) }
+  match fact {
+    :is_in(actor, _) => {
+      place = last_stage.place_of(actor)
+      prove place == :boards or ending.has(:is_in(actor, place))
+      prove again.place_of(actor) == place
+    }
+    :has(_, prop) => {
+      prove if last_stage.holder_of(prop) is some(holder) { ending.has(:has(holder, prop)) }
+      prove again.holder_of(prop) == last_stage.holder_of(prop)
+    }
+  }
+}
+
 // A punctuation with which the play runs to its end.
 pub data Reading { script: Script, ending: Ending }
 
 pub fn reading_of(play: Play, script: Script) -> Reading? {
+  claim (result is none) == (play.perform(script).stop is not none)
+  claim if result is some(reading) {
+    reading.script == script and reading.ending == ending_of(play.perform(script).last_stage())
+  }
+
   show = play.perform(script)
   if show.stop is none { Reading { script, ending: ending_of(show.last_stage()) } } else { none }
 }
@@ -28,6 +58,19 @@ pub fn reading_of(play: Play, script: Script) -> Reading? {
 pub const readings_by_play = plays.map(readings_of)
 
 pub const ending_counts = readings_by_play.map(readings => distinct_endings(readings).size)
+
+// The build also performs each reading that it found, as the page would.
+const is_every_reading_true: Bool = List.filled_by(plays.size, are_readings_true).all(it => it)
+
+fn are_readings_true(number: Int) -> Bool {
+  play = plays[number]
+  readings_by_play[number].all(
+    reading => reading.script.has_words_of(play.draft)
+      and reading_of(play, reading.script) == some(reading)
+  )
+}
+
+pub proof fn every_ending_can_be_reached() { claim is_every_reading_true }
 
 fn readings_of(play: Play) -> List<Reading> {
   var script = copy play.draft, found = List<Reading>()

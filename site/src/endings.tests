@@ -1,22 +1,25 @@
 import ./season { nights }
 
-// These were counted by a separate program, with which the scripts were designed.
 expect ending_counts == [5, 5, 10, 16, 16]
 
-// Tries every mark in every gap, by counting in base 3.
-fn every_reading(play: Play) -> List<Text> {
+// Performs the play with every mark in every gap, by counting in base 3.
+fn every_complete_show(play: Play) -> List<(Script, Stage)> {
   gaps = play.draft.tokens.size - 1
-  var found = List<Text>()
+  var found = List<(Script, Stage)>(), script = copy play.draft
   for number in 0..3.pow(gaps) {
-    var script = play.draft
     for gap in 0..gaps { script.set_mark(gap, Mark.all[number / 3.pow(gap) % 3]) }
     show = play.perform(script)
-    if show.stop is none {
-      found.push(describe(Reading { script, ending: ending_of(show.last_stage()) }))
-    }
+    if show.stop is none { found.push((script, show.last_stage())) }
   }
 
   found
+}
+
+// Tells endings apart without the help of `ending_of`.
+fn roll_call(stage: Stage) -> Text {
+  places = Actor.all.map(actor => "{stage.place_of(actor).name}")
+  holders = Prop.all.map(prop => stage.holder_of(prop).map(holder => "{holder.name}") else "nobody")
+  (places + holders).join(" ")
 }
 
 fn describe(reading: Reading) -> Text {
@@ -30,8 +33,11 @@ fn describe(reading: Reading) -> Text {
 
 test "the search finds just what trying every punctuation finds" {
   set_time_limit(120s)
-  for play in plays[..3] {
-    expect readings_of(play).map(describe).sorted() == every_reading(play).sorted()
+  for number, play in plays {
+    shows = every_complete_show(play)
+    readings = shows.map(((script, stage)) => Reading { script, ending: ending_of(stage) })
+    expect readings_by_play[number].map(describe).sorted() == readings.map(describe).sorted()
+    expect ending_counts[number] == Set.of(shows.map(((_, stage)) => roll_call(stage))).size
   }
 }
 
