@@ -115,8 +115,38 @@ fn distinct_endings(readings: [Reading]) -> List<Ending> {
 
 pub data Hint { gap: Int, mark: Mark }
 
+spec fn wins(reading: Reading, wishes: [Fact]) -> Bool {
+  every wish in wishes { stage.set_up(reading.ending).shows(wish) }
+}
+
+spec fn differs_at(from: Script, to: Script, gap: Int) -> Bool {
+  0 <= gap < min(from.tokens.size, to.tokens.size) and from.tokens[gap].mark != to.tokens[gap].mark
+}
+
+// How many marks have to change.
+spec fn distance(from: Script, to: Script) -> Int {
+  range_list(0, to.tokens.size).count(gap => differs_at(from, to, gap))
+}
+
+spec fn is_step_toward(from: Script, to: Script, step: Hint) -> Bool {
+  differs_at(from, to, step.gap) and step.mark == to.tokens[step.gap].mark
+}
+
 // The first change on the shortest way to granting the wishes, or none if the script grants them.
 pub fn hint(script: Script, readings: [Reading], wishes: [Fact]) -> Hint? {
+  claim any goal in readings {
+    wins(goal, wishes)
+      and (every other in readings {
+        if wins(other, wishes) {
+          distance(script, goal.script) <= distance(script, other.script)
+        }
+      })
+      and match result {
+        none => distance(script, goal.script) == 0
+        some(step) => is_step_toward(script, goal.script, step)
+      }
+  }
+
   winners = readings.filter(reading => {
     ending = stage.set_up(reading.ending)
     wishes.all(wish => ending.shows(wish))
@@ -128,6 +158,9 @@ pub fn hint(script: Script, readings: [Reading], wishes: [Fact]) -> Hint? {
 }
 
 fn changes(from: Script, to: Script) -> List<Hint> {
+  claim result.size == distance(from, to)
+  claim every step in result { is_step_toward(from, to, step) }
+
   var hints = List<Hint>()
   for gap, token in to.tokens {
     if token.mark != from.tokens[gap].mark { hints.push(Hint { gap, mark: token.mark }) }
