@@ -20,6 +20,9 @@ pub data Progress {
 Progress is Json
 
 pub fn Progress.tonight(self) -> Int {
+  claim 0 <= result < nights.size
+  claim if 0 <= @night < nights.size { result == @night }
+
   if 0 <= @night < nights.size { @night } else { 0 }
 }
 
@@ -49,6 +52,16 @@ pub fn Progress.keep_script(edit self, play: Play, script: Script) {
 
 // The endings that have been seen, in the order that they were found.
 pub fn Progress.album_of(self, play: Play) -> List<Reading> {
+  // Whatever was saved, each postcard has the play's words and their true ending, and no two match.
+  claim every reading in result {
+    reading.script.has_words_of(play.draft)
+      and endings.reading_of(play, reading.script) == some(reading)
+  }
+
+  claim every later in 0..result.size {
+    every earlier in 0..later { result[earlier].ending != result[later].ending }
+  }
+
   var album = List<Reading>()
   for text in @album {
     reading = endings.reading_of(play, script_of(play, text) else continue) else continue
@@ -64,6 +77,10 @@ pub fn Progress.add_to_album(edit self, play: Play, script: Script) {
 }
 
 pub fn Progress.please(edit self, night: Int) {
+  claim every other: Int {
+    @pleased.has(other) == (other == night or (old @pleased).has(other))
+  }
+
   if not @pleased.has(night) { @pleased.push(night) }
 }
 
