@@ -44,5 +44,45 @@ test "a stop says what was tried, and what was in the way" {
     == "The queen tries to bear the rings, but the queen already has the rings."
 }
 
+test "each kind of nonsense has its own words" {
+  expect gloss("free duck.") == "FREE is only an action, and a thing has to go here."
+  expect gloss("guards king.") == "KING is only a thing, and an action has to go here."
+  expect gloss("guards, duck.") == "The sentence ends at DUCK, before anyone does anything."
+  expect gloss("guards rings.") == "As an action, RINGS needs just one doer, as in KING RINGS."
+  expect gloss("guards cook.") == "As an action, COOK needs someone or something to be done to."
+  expect gloss("guards duck king.")
+    == "As an action, DUCK isn’t done to anyone, so nothing can follow it."
+  expect gloss("duck, duck duck.") == "DUCK is in the same list twice."
+  expect gloss("guards cook duck king.")
+    == "The sentence runs off the rails at KING. It needs a mark before that."
+}
+
+test "each other obstacle has its own words" {
+  expect last_words("guards cook guards.")
+    == "The guards try to cook the guards, but the guards can’t be on both ends of that."
+  expect last_words("guards seal crown.")
+    == "The guards try to seal the crown, but that can’t be done to a prop."
+  expect last_words("king bears duck.")
+    == "The king tries to bear the duck, but only a prop can be carried."
+  expect last_words("king fools duck.")
+    == "The king tries to fool the duck, but they have nothing to trade."
+  expect last_words("guards free duck.")
+    == "The guards try to free the duck, but the duck is already free."
+  expect last_words("king hounds duck. guards free duck.")
+    == "The guards try to free the duck, but the duck is off in the wings."
+  expect last_words("guards crown, seal fools. king, queen crown fools.")
+    == "The king and the queen try to crown the fools, but the fools already have the crown."
+}
+
+test "each other action has its own words" {
+  expect last_words("king hounds fools.") == "The king hounds the fools off the stage."
+  expect last_words("guards cook, free duck.") == "The guards free the duck."
+  expect last_words("king rings.") == "The king rings the bell."
+  expect last_words("king guards rings. seal fools queen.")
+    == "The seal tries to fool the queen, but the king is guarding the rings."
+}
+
+expect of_ending([]) == "Everyone is free and empty-handed."
+
 expect of_ending([:is_in(:guards, :cage), :has(:duck, :crown)])
   == "The guards are in the cage. The duck has the crown."

@@ -64,6 +64,8 @@ test "a guarded prop can't be traded away by fooling, except by its guardian" {
   expect play(royal, "king guards crown. seal fools duck.").1 == :blocked(:king, :prop(:crown))
   expect play(royal, "king guards crown. duck fools seal.").1 == :blocked(:king, :prop(:crown))
   expect play(royal, "king guards crown. king fools duck.").1 == :traded(:king, :duck)
+  expect play([:has(:duck, :rings)], "king guards rings. seal fools duck.").1
+    == :blocked(:king, :prop(:rings))
   expect play(royal, "king guards rings. seal fools duck.").1 == :traded(:seal, :duck)
 }
 
