@@ -1,5 +1,7 @@
 import test_tabs { BrowserTab, css, open_tab, wait }
+import ./narration
 import ./player { gap, perform_at_once, punctuate, surtitle }
+import ./words
 
 with test_tabs
 
@@ -26,6 +28,54 @@ test "the actors perform each deed in turn, and nothing happens before its time"
   expect tab.texts(css(".request .denied")) == ["No"]
     and tab.count(css("li:last-child .granted")) == 1
   expect tab.count(css(".tomato")) > 0 and tab.count(css(".rose")) == 0
+}
+
+// Checks where each actor is drawn, who crouches, and every shield.
+fn expect_drawn(tab: BrowserTab, tonights_play: season.Play, expected: stage.Stage) {
+  expect stage_label(tab) == "The stage. {narration.of_ending(endings.ending_of(expected))}"
+  for actor in tonights_play.cast() {
+    expect tab.count(css(".actor-{actor.name}.in-{expected.place_of(actor).name}")) == 1
+    expect (tab.count(css(".actor-{actor.name} .ducking")) == 1) == expected.is_ducking(actor)
+  }
+
+  for word in words.Word.all {
+    ward = word.thing else continue
+    shield = ".shield[data-ward={word.name}]"
+    match expected.guardian_of(ward) {
+      some(guardian) => expect tab.count(css("{shield}[data-guardian={guardian.name}]")) == 1
+      none => expect tab.count(css(shield)) == 0
+    }
+  }
+}
+
+test "every night's solution is played back beat for beat, as it was worked out" {
+  set_time_limit(120s)
+  tab = open_tab("/")
+  tab.click("Turn sound off")
+  for tonight in nights {
+    tonights_play = plays[tonight.play]
+    expected = tonights_play.perform(tonight.solution)
+    punctuate(tab, tonight.solution.text())
+    tab.click("Perform")
+    expect_drawn(tab, tonights_play, expected.opening)
+
+    // Each look comes a little after a half of a beat has begun.
+    wait(time_to_take_places + 300ms)
+    for at, next in expected.beats {
+      line = tonight.solution.sentences()[next.line]
+      expect surtitle(tab) == narration.of_beat(next)
+      expect tab.texts(css(".cell.current .word"))
+        == line.tokens.map(token => token.word.name.upper_ascii())
+      expect_drawn(tab, tonights_play, expected.stage_at(at))
+      wait(time_to_approach)
+      expect_drawn(tab, tonights_play, next.after)
+      wait(time_to_land)
+    }
+
+    expect surtitle(tab) == "Bravo! “{tonight.review}”"
+    expect_drawn(tab, tonights_play, expected.last_stage())
+    if tab.is_visible("Next night") { tab.click("Next night") }
+  }
 }
 
 test "one comma saves the duck, and pleases the first audience" {
