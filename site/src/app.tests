@@ -1,6 +1,8 @@
 import test_tabs { css, open_tab, wait }
-import ./player { gap, perform_at_once, shown_script, surtitle }
-import ./season { nights }
+import ./endings { Ending }
+import ./player { gap, perform_at_once, punctuate, shown_script, surtitle }
+import ./script { Mark }
+import ./season { nights, plays }
 
 with test_tabs
 
@@ -127,4 +129,87 @@ test "the sound stays off once it's turned off" {
 test "nothing that's clicked at random breaks the page" {
   set_time_limit(120s)
   open_tab("/").run_random_steps(60)
+}
+
+// `enter` types in a punctuation that runs to its end, which random marks seldom do.
+type Move =
+  | mark(gap: u8, Mark)
+  | enter(reading: u8)
+  | solve
+  | reset
+  | go_to(night: u8)
+  | perform
+  | begin_performing
+  | reload
+  | switch_tabs
+
+type Moves = List<Move> where it.size <= 10
+
+test "two tabs agree with a plain record of the scripts, the stars and the endings" (moves: Moves) {
+  set_time_limit(120s)
+  tabs = [open_tab("/"), open_tab("/")]
+  tabs[0].click("Turn sound off")
+  var in_front = 0, tonight = 0, scripts = plays.map(play => play.draft)
+  var pleased = Set<Int>(), seen = Set<(Int, Ending)>()
+  for move in moves {
+    (tab, night) = (tabs[in_front], nights[tonight])
+    (number, play) = (night.play, plays[night.play])
+    match move {
+      :mark(at, mark) => {
+        chosen = Int(at) % (play.draft.tokens.size - 1)
+        tab.press_in(gap(chosen), if mark == :blank { "delete" } else { mark.symbol })
+        scripts[number].set_mark(chosen, mark)
+      }
+      :enter(at) => {
+        readings = endings.readings_by_play[number]
+        scripts[number] = readings[Int(at) % readings.size].script
+        punctuate(tab, scripts[number].text())
+      }
+      :solve => {
+        scripts[number] = night.solution
+        punctuate(tab, night.solution.text())
+      }
+      :reset => {
+        if scripts[number] != play.draft { tab.click("Reset") }
+        scripts[number] = play.draft
+      }
+      :go_to(at) => {
+        tonight = Int(at) % nights.size
+        tab.click("Program")
+        tab.click(css("#night-{tonight + 1}"))
+      }
+      :perform => {
+        tab.click("Perform")
+        wait(1m)
+        show = play.perform(scripts[number])
+        if show.stop is none { seen.add((number, endings.ending_of(show.last_stage()))) }
+        if show.grants(night.wishes) { pleased.add(tonight) }
+        expect surtitle(tab).starts_with("Bravo!") == show.grants(night.wishes)
+        expect surtitle(tab).starts_with("The play stops.") == (show.stop is not none)
+      }
+
+      // A play that's broken off for a hint earns nothing.
+      :begin_performing => {
+        tab.click("Perform")
+        tab.click("Hint")
+        wait(1m)
+      }
+      :reload => tab.reload()
+      :switch_tabs => in_front = 1 - in_front
+    }
+
+    showing = nights[tonight].play
+    postcards = seen.count(((of_play, _)) => of_play == showing)
+    for each_tab in tabs {
+      expect each_tab.texts(css(".night")) == ["Night {tonight + 1} of 15"]
+      expect shown_script(each_tab) == scripts[showing].text()
+      expect (each_tab.count(css(".star")) == 1) == pleased.has(tonight)
+      expect each_tab.texts(css("#album"))
+        == ["Endings {postcards}/{endings.ending_counts[showing]}"]
+    }
+  }
+
+  tabs[0].click("Program")
+  expect tabs[0].texts(css(".pleased .stub"))
+    == List.filled_by(15, at => at).filter(at => pleased.has(at)).map(at => "{at + 1}")
 }
