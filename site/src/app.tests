@@ -97,6 +97,34 @@ test "the prompter points at one gap at a time, until there's nothing left to ch
   expect surtitle(tab) == "The prompter whispers: “Don’t change a thing. Just perform it.”"
 }
 
+test "doing as the prompter says pleases every audience" {
+  set_time_limit(120s)
+  tab = open_tab("/")
+  tab.click("Turn sound off")
+  for number, night in nights {
+    tab.click("Hint")
+    for _ in plays[night.play].draft.tokens {
+      if tab.count(css(".hinted")) == 0 { break }
+      advice = surtitle(tab)
+      key = if advice.contains("comma") {
+        ","
+      } else if advice.contains("period") {
+        "."
+      } else {
+        "delete"
+      }
+
+      tab.press_in(css(".hinted"), key)
+      tab.click("Hint")
+    }
+
+    tab.click("Perform")
+    tab.click("Skip to the end")
+    expect surtitle(tab) == "Bravo! “{night.review}”"
+    if number < 14 { tab.click("Next night") }
+  }
+}
+
 test "the handbook lists tonight's words, and a word's tooltip gives both its meanings" {
   tab = open_tab("/")
   expect tab.attribute(css(".word", text: "COOK"), "data-tip")

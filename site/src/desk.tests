@@ -27,6 +27,14 @@ test "a comma switches the words onto other tracks, and changes the reading" {
   expect tab.texts(css(".reading li"))[0] == "The guards and the cook duck down."
 }
 
+test "a long sentence is drawn along all its tracks, and then off the rails" {
+  tab = open_tab("/")
+  punctuate(tab, "guards, cook, duck, king, guards crown duck.")
+  expect shown_tracks(tab) == "doers doers doers doers doers actions targets"
+  punctuate(tab, "guards cook, duck king, guards crown, duck.")
+  expect shown_tracks(tab) == "doers actions actions targets targets derailed derailed"
+}
+
 test "nonsense is explained, and its word is underlined" {
   tab = open_tab("/")
   expect tab.count(css(".word.blamed")) == 0

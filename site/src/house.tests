@@ -137,6 +137,19 @@ test "the crown is drawn on whoever has it, and the duck is drawn in the pot" {
   expect (middle_of(tab, ".prop-crown") - pot).abs() < 20.0
 }
 
+test "the rings hang from a thread until they're borne, and go their own way from the crown" {
+  tab = open_tab("/")
+  tab.click("Program")
+  tab.click(css("#night-15"))
+  expect tab.count(css(".thread")) == 1
+  perform_at_once(tab, nights[14].solution.text())
+  wait(2s)
+  expect tab.count(css(".thread")) == 0
+  expect (middle_of(tab, ".prop-crown") - middle_of(tab, ".actor-duck")).abs() < 30.0
+  expect (middle_of(tab, ".prop-rings") - middle_of(tab, ".actor-seal")).abs() < 30.0
+  expect (middle_of(tab, ".actor-duck") - middle_of(tab, ".actor-seal")).abs() > 60.0
+}
+
 test "the line at which the play stopped is lit, in the script and in its reading" {
   tab = open_tab("/")
   perform_at_once(tab, "guards cook duck. king guards crown duck.")
