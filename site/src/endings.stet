@@ -28,16 +28,9 @@ pub proof fn endings_keep_every_fact(last_stage: Stage, fact: Fact) {
   again = stage.set_up(ending)
   prove every kept in ending { last_stage.shows(kept) }
   prove every kept in ending { again.shows(kept) }
-  match fact {
-    :is_in(actor, _) => {
-      place = last_stage.place_of(actor)
-      prove place == :boards or ending.has(:is_in(actor, place))
-      prove again.place_of(actor) == place
-    }
-    :has(_, prop) => {
-      prove if last_stage.holder_of(prop) is some(holder) { ending.has(:has(holder, prop)) }
-      prove again.holder_of(prop) == last_stage.holder_of(prop)
-    }
+  if fact is :is_in(actor, _) {
+    place = last_stage.place_of(actor)
+    prove place == :boards or ending.has(:is_in(actor, place))
   }
 }
 

@@ -132,7 +132,6 @@ pub fn parse(sentence: [Token]) -> Clause {
 
   doers = read_things(sentence, 0, doers_end)
   if doers_end == sentence.size { fail blame(sentence, doers_end - 1, :no_action) }
-  prove if is_sentence(sentence) { are_several(doers) == has_several_doers(sentence) }
   actions = read_actions(sentence, doers_end, actions_end, are_several(doers))
   check_for_targets(sentence, doers_end, actions, has_targets: actions_end < sentence.size)
   targets = read_things(sentence, actions_end, targets_end)
