@@ -62,6 +62,13 @@ pub fn Progress.album_of(self, play: Play) -> List<Reading> {
     every earlier in 0..later { result[earlier].ending != result[later].ending }
   }
 
+  // No ending that was saved is left out.
+  claim every text in @album {
+    if script_of(play, text) is some(saved) and endings.reading_of(play, saved) is some(reading) {
+      any shown in result { shown.ending == reading.ending }
+    }
+  }
+
   var album = List<Reading>()
   for text in @album {
     reading = endings.reading_of(play, script_of(play, text) else continue) else continue
