@@ -22,7 +22,8 @@ The brief left these open:
 - Actions agree with their doers as in English: KING GUARDS, but GUARDS COOK.
 - Several actions are taken in turn, and each is done to the targets in turn. A list can’t repeat a word.
 - A sentence that can’t be read is marked as you edit. If it’s performed, the play stops there.
-- A deed that’s blocked by a guardian, or that misses someone who has ducked, isn’t impossible. It fails, and the play goes on.
+- A deed that’s blocked by a guardian, or that misses someone who has ducked, isn’t impossible. It fails, and the play goes on. A guardian steps in first, and then the duck isn’t spent.
+- A guardian blocks a deed that’s aimed at the ward, and a crowning or a fooling that would move a guarded prop to other hands. The bell still calls a guarded actor back, a guarded actor can still lose a prop that isn’t guarded itself, and a guarded prop still goes wherever its holder is sent.
 - An ending is where everyone is, and who has the props. A play that stops has no ending, and pleases nobody.
 - The nights can be played in any order. A play’s punctuation carries over from one of its nights to the next.
 
@@ -30,19 +31,22 @@ The brief left these open:
 
 | Rule | Proved | Only tested |
 |-|-|-|
-| The words never change order. | Setting or moving a mark leaves the words as they were. Whatever the browser has saved, the script that’s loaded has the play’s words in the play’s order. | That the page shows that script, and saves each change. |
-| Each word belongs to exactly one sentence. | Laid end to end, the sentences are the script, and they break just at its periods. A sentence that can be read uses each of its words once, in order, and changes track just at its blanks. | Which sentences count as nonsense, and the tracks that are drawn. |
-| The actors do only what the sentences say. | A sentence’s deeds are its actions, by its doers, to its targets, with none added or left out. A performance follows the deeds in order and does nothing else. Nobody is moved, handed a prop, guarded or made to duck unless the deed says so. Cooking, sealing, hounding, freeing and crowning do what they say unless they’re foiled, and a target who’s ducking, or guarded by someone else, isn’t moved. | The order of deeds within a sentence, just what the other five actions do, that nothing else is foiled, and the drawing and narration. |
-| An impossible action stops the play with a reason. | A play stops at the first deed that’s refused or sentence that’s nonsense, and nowhere else, and gives that reason. A refused deed changes nothing. Props never act, nor does anyone in the wings, and a prisoner can only fool someone. | The other things that are impossible, that each gets the right reason, and its wording. |
-| Every requested ending can be reached. | Each night has a solution with the play’s words, which the build performs. The proof fails unless all fifteen run to the end and grant their wishes. An audience is pleased just when the play ran to its end and all its wishes hold. | That the solutions can be entered on the page, that hints lead to one, and the number of endings. |
+| The words never change order. | Setting or moving a mark leaves the words as they were. Setting one changes just that mark, and moving one swaps just those two. Whatever the browser has saved, the script that’s loaded has the play’s words in the play’s order. | That a script reads back from its saved text with the same marks, and that the page shows that script and saves each change. |
+| Each word belongs to exactly one sentence. | Laid end to end, the sentences are the script, and they break just at its periods. A sentence that can be read uses each of its words once, in order, and changes track just at its blanks. A sentence is nonsense just when one of its words has a flaw that `has_flaw` lists, and the word that’s blamed has the flaw that’s named. | Which word is blamed when several could be, and the drawing of the tracks. |
+| The actors do only what the sentences say. | A sentence’s deeds are each of its actions in turn, by its doers, to each of its targets in turn, with none added, repeated or left out. The performance that the page asks for starts from the play’s opening, follows those deeds in order, each under its own sentence’s number, and does nothing else. For all ten actions, a deed is foiled just when rulebook.stet says, and changes just the places, props, guardians and crouches that it says. | That the page plays that performance back, which is read at every beat of all fifteen solutions, and the drawing and narration. |
+| An impossible action stops the play with a reason. | A deed is refused just when one of the rulebook’s ten obstacles is in its way, and the reason that’s given is one of those in its way. A refused deed changes nothing. A play stops at the first deed that’s refused or sentence that’s nonsense, and nowhere else, and gives that reason. Working out a performance never panics. | Which reason is given when several are true, and its wording. |
+| Every requested ending can be reached. | Each night has a solution with the play’s words, which the build performs. The proof fails unless all fifteen run to the end and grant their wishes. A performance is judged a triumph just when it ran to its end and all the wishes hold. | That the solutions can be entered on the page, and that a triumph, and nothing else, earns the night’s star. |
+| The hints and the endings are true. | The search’s quick rehearsal of a sentence ends just as a performance of it does. The build performs every punctuation that the search found, and the proof fails unless each has the ending that was found for it. A hint changes a mark toward the nearest of those that grants the wishes. The album shows each saved ending of the play once, with a script that leads to it. | That the search misses nothing and counts the endings rightly, which is compared with performing every punctuation of all five plays. That following the hints ends in a triumph, and that a finished play’s ending is saved. |
 
-The search for endings is compared with trying every punctuation for the first three plays. The other two have only their totals checked, against a separate program that isn’t kept here. No test listens to the sound.
+The rulebook could be wrong as well, so these are proved without it. Props never act, nor does anyone in the wings, and a prisoner can only fool someone. Nobody is moved, handed a prop, guarded or made to duck unless the deed says so. A target who’s ducking, or is guarded by someone other than the doers, isn’t moved, and a prop that’s guarded by someone other than the doers doesn’t change hands.
+
+The proofs stop at the files that have vars or views. They also share a few definitions with the code, so only tests would notice a slip in these: the tables of words.stet, which say what’s plural and what takes a target, and the one-line lookups `place_of`, `holder_of` and `is_ducking`. That each night has a winning punctuation for a hint to aim at is checked on every call. No test listens to the sound.
 
 ## Where things are
 
 All the code is in site/src.
 
-- **The rules,** which have no vars or views: `words`, `script`, `grammar`, `stage`, `performance`, `season`, `endings` and `progress`. `narration` puts them into English, and `blocking` says where the cutouts stand.
+- **The rules,** which have no vars or views: `words`, `script`, `grammar`, `stage`, `performance`, `season`, `endings` and `progress`. `rulebook` says again what each deed does, for the proofs alone. `narration` puts them into English, and `blocking` says where the cutouts stand.
 - **The state:** `house`, with `carrying` for a drag and `band` for sound.
 - **The views:** `app`, the `theater` with its `scenery`, `cutouts` and `flourishes`, the `desk` with its `tracks`, the `surtitle`, `request` and `reading` around the stage, and three `leaflet`s: `handbook`, `album` and `program`.
 
