@@ -1,6 +1,7 @@
 import test_tabs { css, open_tab, wait }
 import ./endings { Ending }
-import ./player { gap, perform_at_once, punctuate, shown_script, surtitle }
+import ./player { gap, perform_at_once, punctuate, save_unheard, shown_script, surtitle }
+import ./progress { Progress }
 import ./script { Mark }
 import ./season { nights, plays }
 
@@ -71,6 +72,13 @@ test "a change in another tab stops the play here, and wins nothing" {
   one.click("Perform")
   wait(20s)
   expect other.count(css(".star")) == 1
+}
+
+test "a tab that has slept through another's changes keeps them when a mark is set" {
+  tab = open_tab("/")
+  save_unheard(tab, Progress { scripts: ["guards cook duck, king. guards crown duck."] })
+  tab.press_in(gap(0), ",")
+  expect shown_script(tab) == "guards, cook duck, king. guards crown duck."
 }
 
 test "the game can be played when nothing can be saved" {

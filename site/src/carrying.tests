@@ -1,5 +1,6 @@
 import test_tabs { BrowserTab, css, open_blank_tab, open_tab, wait }
-import ./player { gap, shown_script }
+import ./player { gap, save_unheard, shown_script }
+import ./progress { Progress }
 
 with test_tabs
 
@@ -40,6 +41,14 @@ test "a mark that's brought back, dropped far off or called off by Escape change
   tab.press("escape")
   tab.pointer_up()
   expect shown_script(tab) == draft and tab.count(css(".carried")) == 0
+}
+
+test "a tab that has slept through another's changes keeps them when a mark is moved" {
+  tab = open_tab("/")
+  save_unheard(tab, Progress { scripts: ["guards, cook duck. king guards crown duck."] })
+  carry(tab, 2, 3)
+  tab.pointer_up()
+  expect shown_script(tab) == "guards, cook duck king. guards crown duck."
 }
 
 test "a finger taps a mark to change it, and slides it to move it" {

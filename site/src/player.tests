@@ -1,6 +1,8 @@
 // What the page tests do and read, as a player would.
+import json
 import test_tabs { BrowserTab, css }
 import ./helpers { written }
+import ./progress { Progress }
 
 pub fn gap(number: Int) -> Text { css("#gap-{number}") }
 
@@ -25,4 +27,9 @@ pub fn perform_at_once(tab: BrowserTab, text: Str) {
   punctuate(tab, text)
   tab.click("Perform")
   tab.click("Skip to the end")
+}
+
+// Saves as another tab would while this one is frozen, or is in the back/forward cache.
+pub fn save_unheard(tab: BrowserTab, progress: Progress) {
+  tab.store(:local, "tonights-ending", json.encode(progress), is_heard: false)
 }
