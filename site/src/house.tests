@@ -1,6 +1,7 @@
+import json
 import test_tabs { BrowserTab, css, open_tab, wait }
 import ./narration
-import ./player { gap, perform_at_once, punctuate, surtitle }
+import ./player { gap, perform_at_once, punctuate, save_unheard, surtitle }
 import ./words
 
 with test_tabs
@@ -171,4 +172,54 @@ test "an actor who has ducked is drawn lower" {
   perform_at_once(tab, "guards, cook duck. king guards crown, duck.")
   wait(2s)
   expect tab.bounding_box(css(".actor-cook .ink")).height < standing * 0.7
+}
+
+type Errand = mark(gap: u8, Mark) | reset | perform | go_to(night: u8) | ask_for_a_hint
+
+test "whatever a tab does after missing another's save, it changes only what it was asked to" (
+  their_marks: [[Mark; 12]; 5],
+  their_night: u8,
+  errand: Errand,
+) {
+  var scripts = plays.map(it => it.draft)
+  for number, marks in their_marks {
+    for at, mark in marks { scripts[number].set_mark(at, mark) }
+  }
+
+  won = Int(their_night) % nights.size
+  theirs = Progress {
+    night: won,
+    pleased: [won],
+    scripts: scripts.map(it => it.text()),
+    album: [nights[won].solution.text()],
+  }
+
+  tab = open_tab("/")
+  tab.click("Turn sound off")
+  tab.press_in(gap(0), ",")
+  save_unheard(tab, theirs)
+  match errand {
+    :mark(at, mark) => {
+      chosen = Int(at) % (plays[0].draft.tokens.size - 1)
+      tab.press_in(gap(chosen), if mark == :blank { "delete" } else { mark.symbol })
+      scripts[0].set_mark(chosen, mark)
+    }
+    :reset => {
+      tab.click("Reset")
+      scripts[0] = plays[0].draft
+    }
+    :perform => {
+      tab.click("Perform")
+      wait(1m)
+    }
+    :go_to(at) => {
+      tab.click("Program")
+      tab.click(css("#night-{Int(at) % nights.size + 1}"))
+    }
+    :ask_for_a_hint => tab.click("Hint")
+  }
+
+  kept = json.decode<Progress>(tab.stored(:local, "tonights-ending") else "")
+  expect plays.map(it => kept.script_for(it).text()) == scripts.map(it => it.text())
+  expect kept.pleased.has(won) and kept.album.has(theirs.album[0])
 }
