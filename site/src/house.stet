@@ -119,14 +119,15 @@ pub fn rewrite(new_script: Script) {
   @saved.change(it => it.keep_script(tonights_play, new_script))
 }
 
+// This edits the script that's saved, which is newer than `script` if the tab has missed a save.
 pub fn set_mark(gap: Int, mark: Mark) {
-  var changed = copy @script
-  changed.set_mark(gap, mark)
-  rewrite(changed)
+  clear_stage()
+  tonights_play = copy @play
+  @saved.change(it => it.set_mark(tonights_play, gap, mark))
 }
 
 pub fn swap_marks(from: Int, to: Int) {
-  var changed = copy @script
-  changed.swap_marks(from, to)
-  rewrite(changed)
+  clear_stage()
+  tonights_play = copy @play
+  @saved.change(it => it.swap_marks(tonights_play, from, to))
 }

@@ -181,6 +181,7 @@ test "whatever a tab does after missing another's save, it changes only what it 
   their_night: u8,
   errand: Errand,
 ) {
+  set_time_limit(120s)
   var scripts = plays.map(it => it.draft)
   for number, marks in their_marks {
     for at, mark in marks { scripts[number].set_mark(at, mark) }

@@ -1,7 +1,7 @@
 // What the browser keeps between visits. It may have been edited by hand, so none of it is trusted.
 import json { Json }
 import ./endings { Reading }
-import ./script { Script }
+import ./script { Mark, Script }
 import ./season { Play, nights }
 
 pub data Progress {
@@ -48,6 +48,18 @@ pub fn Progress.script_for(self, play: Play) -> Script {
 pub fn Progress.keep_script(edit self, play: Play, script: Script) {
   @scripts.retain(text => script_of(play, text) is none)
   @scripts.push(script.text())
+}
+
+pub fn Progress.set_mark(edit self, play: Play, gap: Int, mark: Mark) {
+  var changed = @script_for(play)
+  changed.set_mark(gap, mark)
+  @keep_script(play, changed)
+}
+
+pub fn Progress.swap_marks(edit self, play: Play, from: Int, to: Int) {
+  var changed = @script_for(play)
+  changed.swap_marks(from, to)
+  @keep_script(play, changed)
 }
 
 // The endings that have been seen, in the order that they were found.
