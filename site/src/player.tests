@@ -13,6 +13,12 @@ pub fn shown_script(tab: BrowserTab) -> Text {
   List.filled_by(words.size, at => words[at].lower_ascii() + marks[at]).join(" ")
 }
 
+// Nights are numbered from 0.
+pub fn choose_night(tab: BrowserTab, number: Int) {
+  tab.click("Program")
+  tab.click(css("#night-{number + 1}"))
+}
+
 // Types each mark of `text` into its gap.
 pub fn punctuate(tab: BrowserTab, text: Str) {
   tokens = written(text).tokens
