@@ -1,16 +1,14 @@
+import ./helpers { for_every_punctuation }
 import ./season { nights }
 
 expect ending_counts == [5, 5, 10, 16, 16]
 
-// Performs the play with every mark in every gap, by counting in base 3.
 fn every_complete_show(play: Play) -> List<(Script, Stage)> {
-  gaps = play.draft.tokens.size - 1
-  var found = List<(Script, Stage)>(), script = copy play.draft
-  for number in 0..3.pow(gaps) {
-    for gap in 0..gaps { script.set_mark(gap, Mark.all[number / 3.pow(gap) % 3]) }
+  var found = List<(Script, Stage)>()
+  for_every_punctuation(play.draft, script => {
     show = play.perform(script)
     if show.stop is none { found.push((script, show.last_stage())) }
-  }
+  })
 
   found
 }
