@@ -3,14 +3,27 @@
   align-items: center;
   gap: 0.7rem;
   height: 66px;
-  padding: 0 0.7rem 0 1rem;
+  padding-right: 0.7rem;
   border-radius: 0 0 6px 6px;
   background: #170d12;
   box-shadow: 0 0 0 1px #5a3a35;
   color: var(--paper);
 }
 
-p { flex: 1; max-height: 100%; margin: 0; overflow-y: auto; font: 1.08rem/1.25 var(--font-heading); }
+/* Long text grows up over the audience, so that it's never cut off and the script never moves. */
+p {
+  position: relative;
+  flex: 1;
+  align-content: center;
+  align-self: end;
+  min-height: 100%;
+  margin: 0;
+  padding: 3px 0 3px 1rem;
+  border-radius: 0 6px;
+  background: inherit;
+  font: 1.08rem/1.25 var(--font-heading);
+}
+
 strong { color: var(--gold); }
 .flop { color: #ff9d8a; }
 
@@ -18,8 +31,8 @@ strong { color: var(--gold); }
 .call:hover { background: #ffd873; }
 
 @media (width < 620px) {
-  .surtitle { height: 78px; gap: 0.4rem; padding-inline: 0.6rem 0.4rem; }
-  p { font-size: 0.9rem; line-height: 1.2; }
+  .surtitle { height: 78px; gap: 0.4rem; padding-right: 0.4rem; }
+  p { padding-left: 0.6rem; font-size: 0.9rem; line-height: 1.2; }
   .call { min-width: 0; width: 6.4rem; padding-inline: 0.3rem; font-size: 0.82rem; line-height: 1.1; white-space: normal; }
 }
 
