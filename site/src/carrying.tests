@@ -1,6 +1,7 @@
 import test_tabs { BrowserTab, css, open_blank_tab, open_tab, wait }
-import ./player { gap, save_unheard, shown_script }
+import ./player { choose_night, gap, save_unheard, shown_script }
 import ./progress { Progress }
+import ./season { plays }
 
 with test_tabs
 
@@ -62,4 +63,21 @@ test "a finger taps a mark to change it, and slides it to move it" {
   tab.finger_move(gap(5), across + 15.0, 20.0)
   tab.finger_up()
   expect shown_script(tab) == "guards. cook duck. king guards crown duck."
+}
+
+test "on a phone, a mark that's let go on the stage doesn't land in a gap that's hidden under it" {
+  tab = open_tab("/")
+  choose_night(tab, 14)
+  tab.resize(360, 740)
+  tab.click("Hint")
+  tab.point_at(gap(9), 15.0, 20.0)
+  tab.pointer_down()
+  tab.point_at(gap(9), 15.0, 5.0)
+  (hidden, stage) = (tab.bounding_box(gap(0)), tab.bounding_box(css(".auditorium")))
+  expect hidden.y + hidden.height < stage.y + stage.height
+  tab.point_at(css(".auditorium"), hidden.x - stage.x, hidden.y - stage.y + 20.0)
+  wait(100ms)
+  expect tab.count(css(".carried")) == 1
+  tab.pointer_up()
+  expect shown_script(tab) == plays[4].draft.text()
 }
