@@ -81,3 +81,32 @@ test "on a phone, a mark that's let go on the stage doesn't land in a gap that's
   tab.pointer_up()
   expect shown_script(tab) == plays[4].draft.text()
 }
+
+test "wherever a mark is carried, it's aimed only at a gap that's in sight" {
+  set_time_limit(120s)
+  tab = open_tab("/")
+  choose_night(tab, 14)
+  tab.resize(360, 740)
+
+  // The later gaps start below the window, and the earlier ones end up under the stage.
+  for carried in [2, 9] {
+    tab.point_at(gap(carried), 15.0, 20.0)
+    tab.pointer_down()
+    origin = tab.bounding_box(gap(carried))
+    stage = tab.bounding_box(css(".auditorium"))
+    var aims = 0
+    for y in 15..740 by 30 {
+      tab.point_at(gap(carried), 200.0 - origin.x, F64(y) - origin.y)
+      wait(20ms)
+      if tab.count(css(".aimed-at")) == 0 { continue }
+      target = tab.bounding_box(css(".aimed-at"))
+      expect target.y + target.height > stage.y + stage.height and target.y < 740.0
+      aims += 1
+    }
+
+    expect aims > 0
+    tab.press("escape")
+    tab.pointer_up()
+    tab.click("Hint")
+  }
+}
