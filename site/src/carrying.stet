@@ -45,8 +45,15 @@ fn aim() {
 
 fn distance_to(gap: Int, point: Point) -> F64 {
   box = page.rect("#gap-{gap}") else return reach
+  if not is_in_sight(box) { return reach }
   (across, down) = (point.x - box.x - box.width / 2.0, point.y - box.y - box.height / 2.0)
   (across * across + down * down).sqrt()
+}
+
+// On a phone, the script scrolls under the stage.
+fn is_in_sight(gap: page.Rect) -> Bool {
+  stage = page.rect(".auditorium") else panic("the stage is always drawn")
+  gap.y + gap.height > max(stage.y + stage.height, 0.0) and gap.y < F64(Window.size().1)
 }
 
 fn put_down() {
