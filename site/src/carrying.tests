@@ -26,6 +26,20 @@ test "a period is dragged to another gap" {
   expect shown_script(tab) == "guards cook duck, king. guards crown, duck."
 }
 
+// A quick hand or a busy page makes a whole drag out of one move.
+fn flick(tab: BrowserTab, from: Int, to: Int) {
+  tab.point_at(gap(from), 15.0, 20.0)
+  tab.pointer_down()
+  tab.point_at(gap(to), 15.0, 20.0)
+  tab.pointer_up()
+}
+
+test "a period that's flicked to the next gap lands there" {
+  tab = open_tab("/")
+  flick(tab, 2, 3)
+  expect shown_script(tab) == "guards cook duck king. guards crown, duck."
+}
+
 test "a mark that's brought back, dropped far off or called off by Escape changes nothing" {
   tab = open_tab("/")
   carry(tab, 2, 3)
