@@ -40,6 +40,23 @@ test "a period that's flicked to the next gap lands there" {
   expect shown_script(tab) == "guards cook duck king. guards crown, duck."
 }
 
+test "any mark trades places with the gap that it's let go on, quickly or slowly" {
+  set_time_limit(120s)
+  tab = open_tab("/")
+  for from in [2, 5] {
+    for to in 0..6 {
+      if to == from { continue }
+      var expected = plays[0].draft
+      expected.swap_marks(from, to)
+      flick(tab, from, to)
+      expect shown_script(tab) == expected.text()
+      carry(tab, to, from)
+      tab.pointer_up()
+      expect shown_script(tab) == draft
+    }
+  }
+}
+
 test "a mark that's brought back, dropped far off or called off by Escape changes nothing" {
   tab = open_tab("/")
   carry(tab, 2, 3)
