@@ -33,6 +33,7 @@ pub fn is_end_of_drag(click: PointerEvent) -> Bool {
 fn lift(gap: Int) {
   @source = gap
   @was_last_press_a_drag = true
+  aim()
 }
 
 fn aim() {
