@@ -54,6 +54,17 @@ test "the arrow keys go from gap to gap, and stop at the ends" {
   expect shown_script(tab) == "guards cook duck. king guards crown. duck."
 }
 
+fn is_focus_under_stage(tab: BrowserTab) -> Bool {
+  tab.bounding_box(css(":focus")).overlaps(tab.bounding_box(css(".auditorium")))
+}
+
+test "in a small window, Tab doesn't take the focus to a gap that's under the stage" {
+  tab = open_tab("/")
+  tab.resize(616, 624)
+  tab.press_in(css(".reading ol"), "tab")
+  expect tab.is_focused(gap(0)) and not is_focus_under_stage(tab)
+}
+
 test "Reset brings back the draft" {
   tab = open_tab("/")
   expect tab.is_disabled("Reset")
