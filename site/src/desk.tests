@@ -1,5 +1,5 @@
 import test_tabs { BrowserTab, css, open_tab }
-import ./player { gap, punctuate, shown_script }
+import ./player { choose_night, gap, punctuate, shown_script }
 
 with test_tabs
 
@@ -63,6 +63,25 @@ test "in a small window, Tab doesn't take the focus to a gap that's under the st
   tab.resize(616, 624)
   tab.press_in(css(".reading ol"), "tab")
   expect tab.is_focused(gap(0)) and not is_focus_under_stage(tab)
+}
+
+test "in any window where the stage stays put, it covers nothing below it that has the focus" {
+  set_time_limit(120s)
+  tab = open_tab("/")
+  choose_night(tab, 14)
+
+  // Every sentence is nonsense, which makes the page as long as it can be.
+  for at in 0..12 { tab.press_in(gap(at), ".") }
+  for (width, height) in [(619, 621), (500, 640), (320, 640)] {
+    tab.resize(width, height)
+    tab.focus(css("#perform"))
+
+    // The controls are the reading, twelve gaps, Hint and Reset.
+    for key in List.filled(15, "tab") + List.filled(14, "shift+tab") {
+      tab.press(key)
+      expect not is_focus_under_stage(tab)
+    }
+  }
 }
 
 test "Reset brings back the draft" {
