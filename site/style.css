@@ -61,6 +61,9 @@ main {
 /* The stage stays in sight while a long script scrolls under it. */
 @media (width < 620px) and (height > 620px) {
   .auditorium { position: sticky; z-index: 2; top: 0; background: #1d1016; }
+
+  /* The focus stays clear of the stage, which is 0.48 as high as it's wide, and of the surtitle. */
+  .desk button, .reading ol { scroll-margin-top: calc(48vw + 84px); }
 }
 
 @media (width < 620px) {

@@ -59,5 +59,4 @@ footer button { border: 1px solid #c9b283; background: #fffdf6; }
   .desk { --track-height: 18px; --station-size: 30px; padding-inline: 0.5rem; }
   .script { row-gap: 0.8rem; font-size: 14px; }
   .cell { grid-template-columns: 1fr 30px; }
-  .gap { scroll-margin-top: 48dvh; }
 }

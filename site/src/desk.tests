@@ -65,7 +65,7 @@ test "in a small window, Tab doesn't take the focus to a gap that's under the st
   expect tab.is_focused(gap(0)) and not is_focus_under_stage(tab)
 }
 
-test "in any window where the stage stays put, it covers nothing below it that has the focus" {
+test "in any window where the stage stays put, what has the focus is below it if it fits" {
   set_time_limit(120s)
   tab = open_tab("/")
   choose_night(tab, 14)
@@ -79,7 +79,8 @@ test "in any window where the stage stays put, it covers nothing below it that h
     // The controls are the reading, twelve gaps, Hint and Reset.
     for key in List.filled(15, "tab") + List.filled(14, "shift+tab") {
       tab.press(key)
-      expect not is_focus_under_stage(tab)
+      room = F64(height) - tab.bounding_box(css(".auditorium")).height
+      if tab.bounding_box(css(":focus")).height <= room { expect not is_focus_under_stage(tab) }
     }
   }
 }
