@@ -154,6 +154,14 @@ test "the longest script fits a phone, and the stage stays in sight above it" {
   expect stage.y >= 0.0 and stage.y + stage.height < 740.0
 }
 
+test "the arrow to the next night stays under the pointer when the star goes" {
+  tab = open_tab("/")
+  perform_at_once(tab, nights[0].solution.text())
+  arrow = tab.bounding_box("The night after")
+  tab.click("The night after")
+  expect tab.bounding_box("The night after") == arrow
+}
+
 test "the sound stays off once it's turned off" {
   tab = open_tab("/")
   tab.click("Turn sound off")
