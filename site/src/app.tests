@@ -1,3 +1,4 @@
+import json
 import test_tabs { css, open_tab, wait }
 import ./endings { Ending }
 import ./player { gap, perform_at_once, punctuate, save_unheard, shown_script, surtitle }
@@ -160,6 +161,25 @@ test "the arrow to the next night stays under the pointer when the star goes" {
   arrow = tab.bounding_box("The night after")
   tab.click("The night after")
   expect tab.bounding_box("The night after") == arrow
+}
+
+test "a verdict and a star move no control, and the arrows are in the same place every night" {
+  set_time_limit(120s)
+  tab = open_tab("/")
+  (arrows, controls) = (css(".masthead nav button"), css(".masthead nav button, .desk button"))
+  for width in [320, 600, 1280] {
+    tab.resize(width, 1800)
+    first_arrows = tab.bounding_boxes(arrows)
+    for number, night in nights {
+      progress = Progress { night: number, scripts: [night.solution.text()] }
+      tab.store(:local, "tonights-ending", json.encode(progress))
+      expect tab.bounding_boxes(arrows) == first_arrows
+      before = tab.bounding_boxes(controls)
+      tab.press_in("Perform", "enter")
+      tab.press("enter")
+      expect tab.count(css(".star")) == 1 and tab.bounding_boxes(controls) == before
+    }
+  }
 }
 
 test "the sound stays off once it's turned off" {
