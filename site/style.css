@@ -40,10 +40,14 @@ main {
 .masthead nav { flex: 1; }
 .masthead button { color: inherit; }
 .masthead button:hover { background: #ffffff22; }
-.night { font: 700 1.05rem var(--font-heading); white-space: nowrap; }
-.star { display: flex; margin-left: 0.35rem; color: var(--gold); }
-.star svg { fill: currentColor; }
 .masthead :focus-visible, .surtitle :focus-visible { outline: 2px solid var(--paper); outline-offset: 2px; }
+
+/* Every night and its star take the same room, so the arrows never move under the pointer. */
+.night { font: 700 1.05rem var(--font-heading); font-variant-numeric: tabular-nums; text-align: center; white-space: nowrap; }
+.night::after { content: "Night 00 of 00"; display: block; height: 0; visibility: hidden; }
+.star, .no-star { display: flex; margin-left: 0.35rem; color: var(--gold); }
+.star svg { fill: currentColor; }
+.no-star { opacity: 0.35; }
 
 /* The papers take their height from the theater, so the gaps never move under the pointer. */
 .papers { display: flex; flex-direction: column; gap: 12px; contain: size; }

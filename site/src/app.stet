@@ -65,6 +65,8 @@ view Masthead() {
       <span class="night">"Night {@tonight + 1} of {nights.size}"</span>
       if house.progress.pleased.has(@tonight) {
         <span class="star" role="img" aria-label="Pleased"><Icon name={icons.star}/></span>
+      } else {
+        <span class="no-star"><Icon name={icons.star}/></span>
       }
       <button
         class="ghost icon"
