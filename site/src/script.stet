@@ -18,13 +18,30 @@ pub type Script { pub readonly tokens: List<Token> }
 
 // Reads a script such as "guards, cook duck.", which has to end with a period.
 pub fn parse(text: Str) -> Script? {
+  claim every script: Script {
+    if text.word_list() == script.tokens.map(spelling) { result == some(script) }
+  }
+
   var tokens = List<Token>()
-  for piece in text.words() { tokens.push(try parse_token(piece)) }
+  for at, piece in text.words().list() {
+    invariant every script: Script {
+      if text.word_list() == script.tokens.map(spelling) { tokens == script.tokens[..at] }
+    }
+
+    tokens.push(try parse_token(piece))
+  }
+
   if (try tokens.last()).mark != :period { return none }
   Script { tokens }
 }
 
+spec fn spelling(token: Token) -> [u8] { token.word.name + token.mark.symbol }
+
 fn parse_token(piece: Str) -> Token? {
+  claim every token: Token {
+    if piece == spelling(token) { result == some(token) }
+  }
+
   if piece.strip_suffix(",") is some(name) {
     return Token { word: try Word.from_name(name), mark: :comma }
   }
@@ -37,10 +54,17 @@ fn parse_token(piece: Str) -> Token? {
 }
 
 pub fn spell(tokens: [Token]) -> Text {
+  claim result.word_list() == tokens.map(spelling)
+
   tokens.map(token => "{token.word.name}{token.mark.symbol}").join(" ")
 }
 
-pub fn Script.text(self) -> Text { spell(@tokens) }
+pub fn Script.text(self) -> Text {
+  // This is what's saved, and it reads back with the same words and marks.
+  claim parse(result) == some(self)
+
+  spell(@tokens)
+}
 
 pub fn Script.has_words_of(self, other: Script) -> Bool {
   claim result
