@@ -1,7 +1,7 @@
 // Searches a play for every way to punctuate it, which gives its endings and the prompter's hints.
 import ./performance
 import ./script { Mark, Script }
-import ./season { Play, plays }
+import ./season { Play, nights, plays }
 import ./stage { Fact, Stage }
 import ./words { Actor, Prop }
 
@@ -149,6 +149,13 @@ pub fn hint(script: Script, readings: [Reading], wishes: [Fact]) -> Hint? {
   shortest = routes.min_by(route => route.size) else panic("nothing grants these wishes")
   shortest.first()
 }
+
+// The build asks the prompter about each night's solution, which the search has to have found. So
+// every night's hints have a winner to aim at.
+const is_every_solution_found: Bool =
+  nights.all(night => hint(night.solution, readings_by_play[night.play], night.wishes) is none)
+
+pub proof fn every_night_has_hints() { claim is_every_solution_found }
 
 fn changes(from: Script, to: Script) -> List<Hint> {
   claim result.size == distance(from, to)

@@ -1,5 +1,4 @@
 import ./helpers { for_every_punctuation }
-import ./season { nights }
 
 expect ending_counts == [5, 5, 10, 16, 16]
 
