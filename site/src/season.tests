@@ -1,3 +1,6 @@
+import ./helpers { for_every_punctuation }
+import ./stage { Place, Stage }
+
 test "each play's draft runs to its end, and pleases none of its audiences" {
   for night in nights {
     show = plays[night.play].perform(plays[night.play].draft)
@@ -23,6 +26,39 @@ test "openings and wishes are only about what's on stage" {
       }
     }
   }
+}
+
+// Whom a thing goes with, where they are, and which props they have.
+fn situation(stage: Stage, thing: Thing) -> (Actor, Place, List<Prop>)? {
+  actor = match thing {
+    :actor(itself) => itself
+    :prop(prop) => try stage.holder_of(prop)
+  }
+
+  (actor, stage.place_of(actor), Prop.all.filter(prop => stage.holder_of(prop) == some(actor)))
+}
+
+// The rules have exceptions to this, which README.md lists. A new play that reaches one fails here.
+test "as the handbook says, no punctuation lets anyone else touch what's guarded" {
+  set_time_limit(120s)
+  var guarded_beats = 0
+  for play in plays {
+    things = play.cast().map(it => Thing.actor(it)) + play.props().map(it => Thing.prop(it))
+    for_every_punctuation(play.draft, script => {
+      show = play.perform(script)
+      for at, beat in show.beats {
+        before = show.stage_at(at)
+        for ward in things {
+          guardian = before.guardian_of(ward) else continue
+          if beat.deed.doers.has(:actor(guardian)) or beat.deed.doers.has(ward) { continue }
+          expect situation(beat.after, ward) == situation(before, ward)
+          guarded_beats += 1
+        }
+      }
+    })
+  }
+
+  expect guarded_beats > 0
 }
 
 expect plays[0].cast() == [:king, :cook, :duck, :guards]
