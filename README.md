@@ -13,6 +13,12 @@ It’s written in Stet, whose pages are experimental. It has been tried only in 
     stet prove          # proves the claims
     stet test           # runs the tests, some of them in Chromium
 
+## Questions for the owner
+
+- **Should ducking protect the crown?** It doesn’t, since a crowning is done to the one who’s crowned, though the handbook says that the next thing that’s done to a ducker misses. Night 10 shows it: in COOK FOOLS SEAL, KING. GUARDS, COOK DUCK. FOOLS CROWN SEAL. GUARDS DUCK. the cook ducks and still loses the crown. If it should, that night has two other solutions.
+- **Should guarding have no exceptions?** The handbook says that nobody else can touch what’s guarded. But the bell calls a guarded actor back, a guarded actor can lose a prop that isn’t guarded itself, and a guarded prop goes wherever its holder is sent. No punctuation of the five plays reaches any of these, and a test fails if a new play does.
+- **Should each tab have its own night?** Today they share it, so a change in one tab shows in the others, and stops a play that’s running there.
+
 ## How a script is read
 
 A sentence runs along three tracks: who, does, and to whom. A blank drops to the next track, a comma stays on the same one, and a period starts over. A word’s track decides whether it’s a thing or an action, so a sentence never has two meanings. **How to play** says what each action does.
@@ -23,7 +29,7 @@ The brief left these open:
 - Several actions are taken in turn, and each is done to the targets in turn. A list can’t repeat a word.
 - A sentence that can’t be read is marked as you edit. If it’s performed, the play stops there.
 - A deed that’s blocked by a guardian, or that misses someone who has ducked, isn’t impossible. It fails, and the play goes on. A guardian steps in first, and then the duck isn’t spent.
-- A guardian blocks a deed that’s aimed at the ward, and a crowning or a fooling that would move a guarded prop to other hands. The bell still calls a guarded actor back, a guarded actor can still lose a prop that isn’t guarded itself, and a guarded prop still goes wherever its holder is sent.
+- A guardian blocks a deed that’s aimed at the ward, and a crowning or a fooling that would move a guarded prop to other hands.
 - An ending is where everyone is, and who has the props. A play that stops has no ending, and pleases nobody.
 - The nights can be played in any order. A play’s punctuation carries over from one of its nights to the next.
 
@@ -31,16 +37,17 @@ The brief left these open:
 
 | Rule | Proved | Only tested |
 |-|-|-|
-| The words never change order. | Setting or moving a mark leaves the words as they were. Setting one changes just that mark, and moving one swaps just those two. Whatever the browser has saved, the script that’s loaded has the play’s words in the play’s order. | That a script reads back from its saved text with the same marks, and that the page shows that script and saves each change. |
+| The words never change order. | Setting or moving a mark leaves the words as they were. Setting one changes just that mark, and moving one swaps just those two. Whatever the browser has saved, the script that’s loaded has the play’s words in the play’s order. | That the page shows that script, and that a click, a key or a drag changes the gap that it’s aimed at. |
 | Each word belongs to exactly one sentence. | Laid end to end, the sentences are the script, and they break just at its periods. A sentence that can be read uses each of its words once, in order, and changes track just at its blanks. A sentence is nonsense just when one of its words has a flaw that `has_flaw` lists, and the word that’s blamed has the flaw that’s named. | Which word is blamed when several could be, and the drawing of the tracks. |
 | The actors do only what the sentences say. | A sentence’s deeds are each of its actions in turn, by its doers, to each of its targets in turn, with none added, repeated or left out. The performance that the page asks for starts from the play’s opening, follows those deeds in order, each under its own sentence’s number, and does nothing else. For all ten actions, a deed is foiled just when rulebook.stet says, and changes just the places, props, guardians and crouches that it says. | That the page plays that performance back, which is read at every beat of all fifteen solutions, and the drawing and narration. |
-| An impossible action stops the play with a reason. | A deed is refused just when one of the rulebook’s ten obstacles is in its way, and the reason that’s given is one of those in its way. A refused deed changes nothing. A play stops at the first deed that’s refused or sentence that’s nonsense, and nowhere else, and gives that reason. Working out a performance never panics. | Which reason is given when several are true, and its wording. |
+| An impossible action stops the play with a reason. | A deed is refused just when one of the rulebook’s ten obstacles is in its way, and the reason that’s given is one of those in its way. A refused deed changes nothing. A play stops at the first deed that’s refused or sentence that’s nonsense, and nowhere else, and gives that reason. Working out a performance never panics. | Which reason is given when several are true, its wording, and that it shows in full. |
 | Every requested ending can be reached. | Each night has a solution with the play’s words, which the build performs. The proof fails unless all fifteen run to the end and grant their wishes. A performance is judged a triumph just when it ran to its end and all the wishes hold. | That the solutions can be entered on the page, and that a triumph, and nothing else, earns the night’s star. |
-| The hints and the endings are true. | The search’s quick rehearsal of a sentence ends just as a performance of it does. The build performs every punctuation that the search found, and the proof fails unless each has the ending that was found for it. A hint changes a mark toward the nearest of those that grants the wishes. The album shows each saved ending of the play once, with a script that leads to it. | That the search misses nothing and counts the endings rightly, which is compared with performing every punctuation of all five plays. That following the hints ends in a triumph, and that a finished play’s ending is saved. |
+| The hints and the endings are true. | The search’s quick rehearsal of a sentence ends just as a performance of it does. The build performs every punctuation that the search found, and the proof fails unless each has the ending that was found for it. Every night’s solution is among them, and a hint changes a mark toward the nearest that grants the wishes. The album shows each saved ending of the play once, with a script that leads to it. | That the search misses nothing and counts the endings rightly, which is compared with performing every punctuation of all five plays. That following the hints ends in a triumph. |
+| Progress isn’t lost. | A script that’s saved loads again with the same marks. Setting or moving a mark changes no other saved mark, in that play or another. Saving an ending gives it a postcard. Saving a script, an ending or a star leaves the rest of the progress as it was. | That the page saves each change and each finished play, that the browser gives it back, and that a tab which has missed another’s save doesn’t undo it. |
 
 The rulebook could be wrong as well, so these are proved without it. Props never act, nor does anyone in the wings, and a prisoner can only fool someone. Nobody is moved, handed a prop, guarded or made to duck unless the deed says so. A target who’s ducking, or is guarded by someone other than the doers, isn’t moved, and a prop that’s guarded by someone other than the doers doesn’t change hands.
 
-The proofs stop at the files that have vars or views. They also share a few definitions with the code, so only tests would notice a slip in these: the tables of words.stet, which say what’s plural and what takes a target, and the one-line lookups `place_of`, `holder_of` and `is_ducking`. That each night has a winning punctuation for a hint to aim at is checked on every call. No test listens to the sound.
+The proofs stop at the files that have vars or views. They also share a few definitions with the code, so only tests would notice a slip in these: the tables of words.stet, which say what’s plural and what takes a target, and the one-line lookups `place_of`, `holder_of` and `is_ducking`. No test listens to the sound. If two tabs save within a few milliseconds, the browser may lose one of the changes.
 
 ## Where things are
 
