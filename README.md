@@ -13,12 +13,6 @@ It’s written in Stet, whose pages are experimental. It has been tried only in 
     stet prove          # proves the claims
     stet test           # runs the tests, some of them in Chromium
 
-## Questions for the owner
-
-- **Should ducking protect the crown?** It doesn’t, since a crowning is done to the one who’s crowned, though the handbook says that the next thing that’s done to a ducker misses. Night 10 shows it: in COOK FOOLS SEAL, KING. GUARDS, COOK DUCK. FOOLS CROWN SEAL. GUARDS DUCK. the cook ducks and still loses the crown. If it should, that night has two other solutions.
-- **Should guarding have no exceptions?** The handbook says that nobody else can touch what’s guarded. But the bell calls a guarded actor back, a guarded actor can lose a prop that isn’t guarded itself, and a guarded prop goes wherever its holder is sent. No punctuation of the five plays reaches any of these, and a test fails if a new play does.
-- **Should each tab have its own night?** Today they share it, so a change in one tab shows in the others, and stops a play that’s running there.
-
 ## How a script is read
 
 A sentence runs along three tracks: who, does, and to whom. A blank drops to the next track, a comma stays on the same one, and a period starts over. A word’s track decides whether it’s a thing or an action, so a sentence never has two meanings. **How to play** says what each action does.
@@ -32,6 +26,12 @@ The brief left these open:
 - A guardian blocks a deed that’s aimed at the ward, and a crowning or a fooling that would move a guarded prop to other hands.
 - An ending is where everyone is, and who has the props. A play that stops has no ending, and pleases nobody.
 - The nights can be played in any order. A play’s punctuation carries over from one of its nights to the next.
+
+The owner has settled these:
+
+- **Ducking** protects only against a deed that’s aimed at the ducker. A ducker still loses the crown when someone else is crowned, or a prop when someone bears it away, and goes on ducking.
+- **Guarding** has three exceptions. The bell calls a guarded actor back. A guarded actor can lose a prop that isn’t guarded itself. A guarded prop goes wherever its holder is sent.
+- **Tabs** share one night. A change in one shows in the others, and stops a play that’s running there.
 
 ## The rules, and how they’re kept
 
