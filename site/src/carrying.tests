@@ -141,3 +141,44 @@ test "wherever a mark is carried, it's aimed only at a gap that's in sight" {
     tab.click("Hint")
   }
 }
+
+type Hand = mouse | finger
+
+// Presses a gap, at a point that's measured from its middle, moves to each point of `path`, which
+// are measured from there, and lets go.
+fn press(
+  tab: BrowserTab,
+  hand: Hand,
+  at: Int,
+  path: [(Int, Int)],
+  off_center: (Int, Int) = (0, 0),
+) {
+  // A gap grows under the pointer, so the points are given from the corner of the desk.
+  desk = css(".desk")
+  (corner, box) = (tab.bounding_box(desk), tab.bounding_box(gap(at)))
+  x = (box.x + box.width / 2.0).round() + F64(off_center.0) - corner.x
+  y = (box.y + box.height / 2.0).round() + F64(off_center.1) - corner.y
+  match hand {
+    :mouse => {
+      tab.point_at(desk, x, y)
+      tab.pointer_down()
+      for (across, down) in path { tab.point_at(desk, x + F64(across), y + F64(down)) }
+      tab.pointer_up()
+    }
+    :finger => {
+      tab.finger_down(desk, x, y)
+      for (across, down) in path { tab.finger_move(desk, x + F64(across), y + F64(down)) }
+      tab.finger_up()
+    }
+  }
+}
+
+test "a tap that slips a little still steps its mark" {
+  hand = each(Hand.mouse, Hand.finger)
+  tab = open_tab("/")
+  press(tab, hand, 5, [(7, 0)])
+  expect shown_script(tab) == "guards cook duck. king guards crown. duck."
+  tab.click("Reset")
+  press(tab, hand, 2, [(0, 12)])
+  expect shown_script(tab) == "guards cook duck king guards crown, duck."
+}
