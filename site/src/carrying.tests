@@ -182,3 +182,32 @@ test "a tap that slips a little still steps its mark" {
   press(tab, hand, 2, [(0, 12)])
   expect shown_script(tab) == "guards cook duck king guards crown, duck."
 }
+
+test "a press steps its mark once if it never goes over 15 pixels, and otherwise not at all" {
+  set_time_limit(120s)
+  hand = each(Hand.mouse, Hand.finger)
+  tab = open_tab("/")
+  tab.resize(360, 740)
+  var expected = plays[0].draft
+
+  // A gap is 30 pixels by 42 here, so a press that starts near its edge soon slips off it.
+  for off_center in [(0, 0), (13, 0), (-13, 0), (0, 19), (0, -19)] {
+    for (across, down) in [(3, 0), (0, -3), (-7, 7), (15, 0), (-9, -12), (0, 16), (-11, 11)] {
+      is_tap = across * across + down * down <= 15 * 15
+      paths: List<List<(Int, Int)>> = [[(across, down)], [(across, down), (0, 0)]]
+      for path in paths {
+        if expected.tokens[1].mark == :blank {
+          tab.press_in(gap(1), ",")
+          expected.set_mark(1, :comma)
+        }
+
+        press(tab, hand, 1, path, off_center: off_center)
+        if is_tap {
+          expected.set_mark(1, if expected.tokens[1].mark == :comma { :period } else { :blank })
+        }
+
+        expect shown_script(tab) == expected.text()
+      }
+    }
+  }
+}
