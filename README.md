@@ -7,6 +7,8 @@ A puzzle for a toy theater. The script’s words are fixed, but its punctuation 
 
 Click a gap to step it through comma, period and blank, or drag a mark to another gap. Then press **Perform**. On a keyboard, the arrows go from gap to gap, and `,` `.` and Backspace set the mark. There are five plays of three nights each, a prompter who gives hints, and 52 endings to collect as postcards. Progress is kept in the browser.
 
+A press on a comma or a period is a tap, and steps that mark once, if the pointer never goes more than 15 px from where it began. A press that goes further is a drag, and never also a tap. Escape calls a drag off.
+
 It’s written in Stet, whose pages are experimental. It has been tried only in Chromium.
 
     stet run --watch    # serves it at http://127.0.0.1:8080
@@ -37,7 +39,7 @@ The owner has settled these:
 
 | Rule | Proved | Only tested |
 |-|-|-|
-| The words never change order. | Setting or moving a mark leaves the words as they were. Setting one changes just that mark, and moving one swaps just those two. Whatever the browser has saved, the script that’s loaded has the play’s words in the play’s order. | That the page shows that script, and that a click, a key or a drag changes the gap that it’s aimed at. |
+| The words never change order. | Setting or moving a mark leaves the words as they were. Setting one changes just that mark, and moving one swaps just those two. Whatever the browser has saved, the script that’s loaded has the play’s words in the play’s order. | That the page shows that script, and that a tap, a key or a drag changes just the gap that it’s aimed at, once. Telling a tap from a drag is tried with a mouse and a finger, from a mark’s middle and its edges. |
 | Each word belongs to exactly one sentence. | Laid end to end, the sentences are the script, and they break just at its periods. A sentence that can be read uses each of its words once, in order, and changes track just at its blanks. A sentence is nonsense just when one of its words has a flaw that `has_flaw` lists, and the word that’s blamed has the flaw that’s named. | Which word is blamed when several could be, and the drawing of the tracks. |
 | The actors do only what the sentences say. | A sentence’s deeds are each of its actions in turn, by its doers, to each of its targets in turn, with none added, repeated or left out. The performance that the page asks for starts from the play’s opening, follows those deeds in order, each under its own sentence’s number, and does nothing else. For all ten actions, a deed is foiled just when rulebook.stet says, and changes just the places, props, guardians and crouches that it says. | That the page plays that performance back, which is read at every beat of all fifteen solutions, and the drawing and narration. |
 | An impossible action stops the play with a reason. | A deed is refused just when one of the rulebook’s ten obstacles is in its way, and the reason that’s given is one of those in its way. A refused deed changes nothing. A play stops at the first deed that’s refused or sentence that’s nonsense, and nowhere else, and gives that reason. Working out a performance never panics. | Which reason is given when several are true, its wording, and that it shows in full. |

@@ -1,54 +1,94 @@
-// The state of a mark that's being dragged from one gap to another.
+// The state of a mark that's being pressed, which is either a tap or a drag to another gap.
+import browser
 import page
 import extra/sortable/dragging { Point }
 import ./house
 
+// How far a tap may slip from where it began, in pixels. A press that goes further is a drag.
+const slip = 15.0
+
 // How near to a gap's middle a mark has to be let go, in pixels.
 const reach = 70.0
+
+data Press { gap: Int, pointer_id: Int, start: Point, is_drag: Bool = false }
 
 pub var source: Int? = none
 pub var destination: Int? = none
 
-var was_last_press_a_drag = false
+var pressed: Press? = none
+var is_click_spent = false
 
-live drag = dragging.drag<Int>(
-  on.lift: lift(value),
-  on.follow: aim(),
-  on.drop: put_down(),
-  on.cancel: let_go(),
-)
+// The helper would lift a mark sooner than `slip` allows, so `follow` does the lifting.
+live drag =
+  dragging.drag<Int>(on.lift: aim(), on.follow: aim(), on.drop: put_down(), on.cancel: let_go())
 
 pub live pointer = @drag.pointer
 
-pub fn pick_up(gap: Int, press: PointerEvent) {
-  @was_last_press_a_drag = false
-  if house.script.tokens[gap].mark != :blank { @drag.begin(gap, press.handle, on_handle: true) }
+pub fn pick_up(gap: Int, event: PointerEvent) {
+  forget_press(event)
+  @is_click_spent = false
+  if house.script.tokens[gap].mark == :blank { return }
+  if not @drag.begin(gap, event.handle, on_handle: true) { return }
+  @pressed = Press { gap, pointer_id: event.id, start: point_of(event) }
+
+  // The gap has to hear the rest of the press, even if the pointer slips off it.
+  document.element("#gap-{gap}").set_pointer_capture(event.id)
 }
 
-// The browser ends a drag with a click on the gap where it began. A key's click has no count.
-pub fn is_end_of_drag(click: PointerEvent) -> Bool {
-  @was_last_press_a_drag and click.click_count > 0
-}
+pub fn follow(event: PointerEvent) {
+  held = press_by(event) else return
+  if held.is_drag or is_near_start(held, event) { return }
+  @pressed = Press { ..held, is_drag: true }
 
-fn lift(gap: Int) {
-  @source = gap
-  @was_last_press_a_drag = true
+  // Escape may have called the drag off before it began.
+  if @drag.is_pressed { @source = held.gap }
   aim()
 }
 
+// Ends the pointer's press on a mark, and returns whether it was a tap.
+pub fn release(event: PointerEvent) -> Bool {
+  held = press_by(event) else return false
+  @pressed = none
+  @is_click_spent = true
+  not held.is_drag and is_near_start(held, event)
+}
+
+pub fn forget_press(event: PointerEvent) {
+  if press_by(event) is not none { @pressed = none }
+}
+
+// The browser may follow a release with a click, which mustn't count too. A key's has no count.
+pub fn is_echo_of_release(click: PointerEvent) -> Bool {
+  replace(edit @is_click_spent, false) and click.click_count > 0
+}
+
+fn press_by(event: PointerEvent) -> Press? {
+  held = try @pressed
+  if held.pointer_id == event.id { held } else { none }
+}
+
+fn is_near_start(held: Press, event: PointerEvent) -> Bool {
+  distance(held.start, point_of(event)) <= slip
+}
+
+fn point_of(event: PointerEvent) -> Point { Point { x: event.client_x, y: event.client_y } }
+
+fn distance(from: Point, to: Point) -> F64 {
+  (across, down) = (to.x - from.x, to.y - from.y)
+  (across * across + down * down).sqrt()
+}
+
 fn aim() {
+  if @source is none { return }
   gaps = List.filled_by(house.script.tokens.size - 1, gap => (gap, distance_to(gap, @drag.pointer)))
-  @destination = gaps
-    .filter(((_, distance)) => distance < reach)
-    .min_by(((_, distance)) => distance)
-    .map(((gap, _)) => gap)
+  @destination =
+    gaps.filter(((_, away)) => away < reach).min_by(((_, away)) => away).map(((gap, _)) => gap)
 }
 
 fn distance_to(gap: Int, point: Point) -> F64 {
   box = page.rect("#gap-{gap}") else return reach
   if not is_in_sight(box) { return reach }
-  (across, down) = (point.x - box.x - box.width / 2.0, point.y - box.y - box.height / 2.0)
-  (across * across + down * down).sqrt()
+  distance(point, Point { x: box.x + box.width / 2.0, y: box.y + box.height / 2.0 })
 }
 
 // On a phone, the script scrolls under the stage.

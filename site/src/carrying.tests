@@ -186,28 +186,97 @@ test "a tap that slips a little still steps its mark" {
 test "a press steps its mark once if it never goes over 15 pixels, and otherwise not at all" {
   set_time_limit(120s)
   hand = each(Hand.mouse, Hand.finger)
+
+  // A gap is 30 pixels by 42 here, so a press that starts near its edge soon slips off it.
+  off_center = each((0, 0), (13, 0), (-13, 0), (0, 19), (0, -19))
   tab = open_tab("/")
   tab.resize(360, 740)
   var expected = plays[0].draft
-
-  // A gap is 30 pixels by 42 here, so a press that starts near its edge soon slips off it.
-  for off_center in [(0, 0), (13, 0), (-13, 0), (0, 19), (0, -19)] {
-    for (across, down) in [(3, 0), (0, -3), (-7, 7), (15, 0), (-9, -12), (0, 16), (-11, 11)] {
-      is_tap = across * across + down * down <= 15 * 15
-      paths: List<List<(Int, Int)>> = [[(across, down)], [(across, down), (0, 0)]]
-      for path in paths {
-        if expected.tokens[1].mark == :blank {
-          tab.press_in(gap(1), ",")
-          expected.set_mark(1, :comma)
-        }
-
-        press(tab, hand, 1, path, off_center: off_center)
-        if is_tap {
-          expected.set_mark(1, if expected.tokens[1].mark == :comma { :period } else { :blank })
-        }
-
-        expect shown_script(tab) == expected.text()
+  for (across, down) in [(3, 0), (0, -3), (-7, 7), (15, 0), (-9, -12), (0, 16), (-11, 11)] {
+    is_tap = across * across + down * down <= 15 * 15
+    paths: List<List<(Int, Int)>> = [[(across, down)], [(across, down), (0, 0)]]
+    for path in paths {
+      if expected.tokens[1].mark == :blank {
+        tab.press_in(gap(1), ",")
+        expected.set_mark(1, :comma)
       }
+
+      press(tab, hand, 1, path, off_center: off_center)
+      if is_tap {
+        expected.set_mark(1, if expected.tokens[1].mark == :comma { :period } else { :blank })
+      }
+
+      expect shown_script(tab) == expected.text()
     }
   }
+}
+
+test "a mark isn't lifted until the press has gone over 15 pixels" {
+  tab = open_tab("/")
+  desk = css(".desk")
+  (corner, box) = (tab.bounding_box(desk), tab.bounding_box(gap(2)))
+  (x, y) = (box.x.round() + 15.0 - corner.x, box.y.round() + 10.0 - corner.y)
+  tab.point_at(desk, x, y)
+  tab.pointer_down()
+  tab.point_at(desk, x, y + 15.0)
+  expect tab.count(css(".carried, .lifted, .aimed-at")) == 0
+  tab.point_at(desk, x, y + 16.0)
+  expect tab.count(css(".carried")) == 1 and tab.count(css("#gap-2.lifted.aimed-at")) == 1
+}
+
+test "after a slipped tap or a drag, a key and a tap on a blank each still count once" {
+  hand = each(Hand.mouse, Hand.finger)
+  tab = open_tab("/")
+  press(tab, hand, 5, [(12, 0)])
+  tab.press_in(gap(0), "enter")
+  expect shown_script(tab) == "guards, cook duck. king guards crown. duck."
+  press(tab, hand, 2, [(140, 0), (0, 0)])
+  press(tab, hand, 1, [])
+  expect shown_script(tab) == "guards, cook, duck. king guards crown. duck."
+}
+
+test "a finger that rests on a mark steps it, unless the touch is interrupted" {
+  tab = open_tab("/")
+  tab.finger_down(gap(5), 15.0, 20.0)
+  tab.cancel_touch()
+  expect shown_script(tab) == draft
+  tab.finger_down(gap(5), 15.0, 20.0)
+  wait(2s)
+  tab.finger_up()
+  expect shown_script(tab) == "guards cook duck. king guards crown. duck."
+}
+
+test "a second finger neither steps a mark nor spoils the first one's drag" {
+  tab = open_tab("/")
+  across = tab.bounding_box(gap(3)).x - tab.bounding_box(gap(2)).x
+  tab.finger_down(gap(2), 15.0, 20.0)
+  tab.finger_move(gap(2), across + 15.0, 20.0)
+  tab.finger_down(gap(5), 15.0, 20.0, finger: 2)
+  tab.finger_up(finger: 2)
+  tab.finger_up()
+  expect shown_script(tab) == "guards cook duck king. guards crown, duck."
+}
+
+test "a drag that's called off is no tap, even if Escape comes before it has gone far" {
+  tab = open_tab("/")
+  for is_early in [true, false] {
+    for to in [2, 3] {
+      tab.point_at(gap(2), 15.0, 20.0)
+      tab.pointer_down()
+      tab.point_at(gap(if is_early { 2 } else { 3 }), 22.0, 20.0)
+      tab.press("escape")
+      tab.point_at(gap(3), 15.0, 20.0)
+      tab.point_at(gap(to), 16.0, 20.0)
+      expect tab.count(css(".carried")) == 0
+      tab.pointer_up()
+      expect shown_script(tab) == draft
+    }
+  }
+}
+
+test "a right click on a mark, or a press that leaves a blank, changes nothing" {
+  tab = open_tab("/")
+  tab.right_click(gap(2))
+  press(tab, :mouse, 0, [(60, 0)])
+  expect shown_script(tab) == draft
 }

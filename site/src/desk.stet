@@ -38,7 +38,8 @@ pub view Desk() {
 
   <section class="desk sheet" aria-label="The script">
     <tracks.Labels/>
-    <div class="script" style.--words={@cells.size}>
+    // A gap that heard moves itself would hold on to the pointer even when it's blank.
+    <div class="script" style.--words={@cells.size} on.pointermove={carrying.follow(event)}>
       for at, cell in @cells key at {
         <div class="cell" class.current={house.current_line == some(cell.line)}>
           <span
@@ -94,6 +95,8 @@ view CarriedMark() {
 }
 
 view Gap(gap: Int, token: Token) {
+  fn step() { house.set_mark(gap, next_mark(token.mark)) }
+
   <button
     id="gap-{gap}"
     class="plain gap"
@@ -102,8 +105,10 @@ view Gap(gap: Int, token: Token) {
     class.lifted={carrying.source == some(gap)}
     class.aimed-at={carrying.destination == some(gap)}
     aria-label="After word {gap + 1}, {narration.capitals(token.word)}: {token.mark.name}"
-    on.click={if not carrying.is_end_of_drag(event) { house.set_mark(gap, next_mark(token.mark)) }}
+    on.click={if not carrying.is_echo_of_release(event) { step() }}
     on.pointerdown={carrying.pick_up(gap, event)}
+    on.pointerup={if carrying.release(event) { step() }}
+    on.pointercancel={carrying.forget_press(event)}
     on.keydown={press_key(gap, event)}
   >
     {token.mark.symbol}
