@@ -1,5 +1,6 @@
 import test_tabs { BrowserTab, css, open_tab }
-import ./player { choose_night, gap, punctuate, shown_script }
+import ./player { choose_night, gap, punctuate, shown_script, surtitle }
+import ./season { plays }
 
 with test_tabs
 
@@ -101,4 +102,24 @@ test "a station shows its word as a thing or as an action, and the points follow
   tab.press_in(gap(0), ",")
   expect tab.attribute(css("{cook} .portrait"), "data-thing") == "cook"
   expect tab.attribute(points, "d") == "M0 5 H10"
+}
+
+// Whether the whole of a gap is below the stage, and both it and the prompter's words are inside
+// the window.
+fn are_in_sight(tab: BrowserTab, at: Int, window_height: Int) -> Bool {
+  (box, stage) = (tab.bounding_box(gap(at)), tab.bounding_box(css(".auditorium")))
+  tab.bounding_box(css(".surtitle p")).y >= 0.0
+    and box.y >= stage.y + stage.height
+    and box.y + box.height <= F64(window_height)
+}
+
+test "on a phone, a hint brings its gap out from under the stage" {
+  (width, height) = each((360, 740), (390, 664))
+  tab = open_tab("/")
+  choose_night(tab, 11)
+  tab.resize(width, height)
+  tab.click("Hint")
+  expect surtitle(tab) == "The prompter whispers: “Try a comma between COOK and FOOLS.”"
+  expect are_in_sight(tab, 0, height)
+  expect shown_script(tab) == plays[3].draft.text()
 }
