@@ -1,6 +1,6 @@
-import test_tabs { BrowserTab, css, open_tab }
+import test_tabs { BrowserTab, css, open_tab, wait }
 import ./player { choose_night, gap, punctuate, shown_script, surtitle }
-import ./season { plays }
+import ./season { nights, plays }
 
 with test_tabs
 
@@ -122,4 +122,54 @@ test "on a phone, a hint brings its gap out from under the stage" {
   expect surtitle(tab) == "The prompter whispers: “Try a comma between COOK and FOOLS.”"
   expect are_in_sight(tab, 0, height)
   expect shown_script(tab) == plays[3].draft.text()
+}
+
+// How far the page has been scrolled.
+fn scrolled(tab: BrowserTab) -> F64 { -tab.bounding_box(css(".masthead")).y }
+
+fn scroll_down(tab: BrowserTab, pixels: F64) {
+  tab.scroll_by(css("html"), 0.0, pixels)
+  wait(300ms)
+}
+
+test "in any window, a hint puts its gap and its words in sight, and scrolls only if it has to" {
+  set_time_limit(120s)
+
+  // The stage stays put in the first three. The others are short, in each of the page's layouts.
+  (width, height) =
+    each((320, 640), (390, 844), (619, 621), (320, 568), (667, 375), (959, 500), (1280, 400))
+  tab = open_tab("/")
+  choose_night(tab, 14)
+  punctuate(tab, nights[14].solution.text())
+  tab.resize(width, height)
+
+  // The longest script has a needless period in its first, a middle or its last gap.
+  for at in [0, 6, 11] {
+    for depth in [0.0, 250.0, 500.0, 2000.0] {
+      tab.press_in(gap(at), ".")
+      tab.focus("Hint")
+      scroll_down(tab, depth - scrolled(tab))
+      (before, were_in_sight) = (scrolled(tab), are_in_sight(tab, at, height))
+      tab.press("enter")
+      expect tab.count(css("#gap-{at}.hinted")) == 1 and are_in_sight(tab, at, height)
+      if were_in_sight { expect scrolled(tab) == before }
+    }
+
+    mark = nights[14].solution.tokens[at].mark
+    tab.press_in(gap(at), if mark == :blank { "delete" } else { mark.symbol })
+  }
+
+  tab.focus("Hint")
+  scroll_down(tab, 2000.0)
+  bottom = scrolled(tab)
+  tab.press("enter")
+  expect surtitle(tab).contains("Don’t change a thing.")
+    and scrolled(tab) == bottom
+    and bottom > 0.0
+}
+
+test "in a large window, a hint doesn't scroll the page" {
+  tab = open_tab("/")
+  tab.click("Hint")
+  expect tab.count(css("#gap-0.hinted")) == 1 and scrolled(tab) == 0.0
 }
