@@ -9,6 +9,8 @@ Click a gap to step it through comma, period and blank, or drag a mark to anothe
 
 A press on a comma or a period is a tap, and steps that mark once, if the pointer never goes more than 15 px from where it began. A press that goes further is a drag, and never also a tap. Escape calls a drag off.
 
+After a hint, the whole of its gap is in sight below the stage, and so are the prompter’s words. The page scrolls only if one of them isn’t, and never for a hint to change nothing. In a short window, where the stage scrolls away, the prompter’s words stay at the top for as long as the hint lasts, and Perform goes back to the stage.
+
 It’s written in Stet, whose pages are experimental. It has been tried only in Chromium.
 
     stet run --watch    # serves it at http://127.0.0.1:8080
@@ -44,7 +46,7 @@ The owner has settled these:
 | The actors do only what the sentences say. | A sentence’s deeds are each of its actions in turn, by its doers, to each of its targets in turn, with none added, repeated or left out. The performance that the page asks for starts from the play’s opening, follows those deeds in order, each under its own sentence’s number, and does nothing else. For all ten actions, a deed is foiled just when rulebook.stet says, and changes just the places, props, guardians and crouches that it says. | That the page plays that performance back, which is read at every beat of all fifteen solutions, and the drawing and narration. |
 | An impossible action stops the play with a reason. | A deed is refused just when one of the rulebook’s ten obstacles is in its way, and the reason that’s given is one of those in its way. A refused deed changes nothing. A play stops at the first deed that’s refused or sentence that’s nonsense, and nowhere else, and gives that reason. Working out a performance never panics. | Which reason is given when several are true, its wording, and that it shows in full. |
 | Every requested ending can be reached. | Each night has a solution with the play’s words, which the build performs. The proof fails unless all fifteen run to the end and grant their wishes. A performance is judged a triumph just when it ran to its end and all the wishes hold. | That the solutions can be entered on the page, and that a triumph, and nothing else, earns the night’s star. |
-| The hints and the endings are true. | The search’s quick rehearsal of a sentence ends just as a performance of it does. The build performs every punctuation that the search found, and the proof fails unless each has the ending that was found for it. Every night’s solution is among them, and a hint changes a mark toward the nearest that grants the wishes. The album shows each saved ending of the play once, with a script that leads to it. | That the search misses nothing and counts the endings rightly, which is compared with performing every punctuation of all five plays. That following the hints ends in a triumph. |
+| The hints and the endings are true. | The search’s quick rehearsal of a sentence ends just as a performance of it does. The build performs every punctuation that the search found, and the proof fails unless each has the ending that was found for it. Every night’s solution is among them, and a hint changes a mark toward the nearest that grants the wishes. The album shows each saved ending of the play once, with a script that leads to it. | That the search misses nothing and counts the endings rightly, which is compared with performing every punctuation of all five plays. That following the hints ends in a triumph, and that a hint is brought into sight. |
 | Progress isn’t lost. | A script that’s saved loads again with the same marks. Setting or moving a mark changes no other saved mark, in that play or another. Saving an ending gives it a postcard. Saving a script, an ending or a star leaves the rest of the progress as it was. | That the page saves each change and each finished play, that the browser gives it back, and that a tab which has missed another’s save doesn’t undo it. |
 
 The rulebook could be wrong as well, so these are proved without it. Props never act, nor does anyone in the wings, and a prisoner can only fool someone. Nobody is moved, handed a prop, guarded or made to duck unless the deed says so. A target who’s ducking, or is guarded by someone other than the doers, isn’t moved, and a prop that’s guarded by someone other than the doers doesn’t change hands.
@@ -56,7 +58,7 @@ The proofs stop at the files that have vars or views. They also share a few defi
 All the code is in site/src.
 
 - **The rules,** which have no vars or views: `words`, `script`, `grammar`, `stage`, `performance`, `season`, `endings` and `progress`. `rulebook` says again what each deed does, for the proofs alone. `narration` puts them into English, and `blocking` says where the cutouts stand.
-- **The state:** `house`, with `carrying` for a drag and `band` for sound.
+- **The state:** `house`, with `carrying` for a tap or a drag, `sightlines` for what’s scrolled into sight, and `band` for sound.
 - **The views:** `app`, the `theater` with its `scenery`, `cutouts` and `flourishes`, the `desk` with its `tracks`, the `surtitle`, `request` and `reading` around the stage, and three `leaflet`s: `handbook`, `album` and `program`.
 
 The page uses Stet’s look, icons, dialog and tooltips, and the drag helper from extra/sortable. It leaves that package’s lists, because a mark trades places with another and nothing shifts along, and widgets/shortcuts, because its few keys belong to the gap that has the focus.

@@ -62,6 +62,15 @@ main {
   .reading { order: 1; }
 }
 
+/* There's room for the ring round a gap that's scrolled into sight. */
+.desk button { scroll-margin-bottom: 8px; }
+
+/* Where a script can be taller than the window, the prompter's words stay in sight above it. */
+@media (620px <= width < 960px), (width < 620px) and (height <= 620px) {
+  .prompting .auditorium { position: sticky; z-index: 2; top: calc(16px - 0.48 * min(100vw, 760px)); background: #1d1016; }
+  .prompting :is(.desk button, .reading ol) { scroll-margin-top: 100px; }
+}
+
 /* The stage stays in sight while a long script scrolls under it. */
 @media (width < 620px) and (height > 620px) {
   .auditorium { position: sticky; z-index: 2; top: 0; background: #1d1016; }

@@ -20,8 +20,8 @@ var leaflet: Leaflet? = none
 view Page() {
   <div class="house light" on.keydown.escape={carrying.call_off()}>
     <Masthead/>
-    <main>
-      <div class="auditorium">
+    <main class.prompting={house.phase is :prompting(_)}>
+      <div id="auditorium" class="auditorium">
         // A new key draws the curtains back again for each night.
         <Theater
           key={house.night_number}

@@ -3,6 +3,7 @@ import browser
 import page
 import extra/sortable/dragging { Point }
 import ./house
+import ./sightlines
 
 // How far a tap may slip from where it began, in pixels. A press that goes further is a drag.
 const slip = 15.0
@@ -87,14 +88,8 @@ fn aim() {
 
 fn distance_to(gap: Int, point: Point) -> F64 {
   box = page.rect("#gap-{gap}") else return reach
-  if not is_in_sight(box) { return reach }
+  if not sightlines.is_partly_in_sight(box) { return reach }
   distance(point, Point { x: box.x + box.width / 2.0, y: box.y + box.height / 2.0 })
-}
-
-// On a phone, the script scrolls under the stage.
-fn is_in_sight(gap: page.Rect) -> Bool {
-  stage = page.rect(".auditorium") else panic("the stage is always drawn")
-  gap.y + gap.height > max(stage.y + stage.height, 0.0) and gap.y < F64(Window.size().1)
 }
 
 fn put_down() {

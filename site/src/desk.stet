@@ -5,6 +5,7 @@ import ./grammar { Track }
 import ./house
 import ./narration
 import ./script { Mark, Sentence, Token }
+import ./sightlines
 import ./tracks
 
 table next_mark(mark: Mark) -> Mark {
@@ -66,7 +67,7 @@ pub view Desk() {
         <li><span class="sample filled">","</span>"stays on it, like “and”"</li>
         <li><span class="sample filled">"."</span>"starts over at the top"</li>
       </ul>
-      <button class="small" on.click={house.ask_prompter()}>
+      <button class="small" on.click={await ask_for_hint()}>
         <Icon name={icons.lightbulb}/>"Hint"
       </button>
       <button
@@ -79,6 +80,11 @@ pub view Desk() {
     </footer>
   </section>
   <CarriedMark/>
+}
+
+fn ask_for_hint() {
+  house.ask_prompter()
+  if house.phase is :prompting(some(hint)) { await sightlines.show_hint(hint.gap) }
 }
 
 view CarriedMark() {

@@ -144,7 +144,7 @@ test "in any window, a hint puts its gap and its words in sight, and scrolls onl
   tab.resize(width, height)
 
   // The longest script has a needless period in its first, a middle or its last gap.
-  for at in [0, 6, 11] {
+  for at in [0, 7, 11] {
     for depth in [0.0, 250.0, 500.0, 2000.0] {
       tab.press_in(gap(at), ".")
       tab.focus("Hint")
@@ -172,4 +172,29 @@ test "in a large window, a hint doesn't scroll the page" {
   tab = open_tab("/")
   tab.click("Hint")
   expect tab.count(css("#gap-0.hinted")) == 1 and scrolled(tab) == 0.0
+}
+
+test "in a short window, Perform goes back from the prompter's words to the stage" {
+  tab = open_tab("/")
+  choose_night(tab, 14)
+  punctuate(tab, nights[14].solution.text())
+  tab.resize(320, 568)
+  tab.click("Hint")
+  expect tab.bounding_box(css(".surtitle p")).y >= 0.0 and tab.bounding_box(css(".theater")).y < 0.0
+  tab.click("Perform")
+  expect surtitle(tab) == "Places, everyone…" and tab.bounding_box(css(".theater")).y > -1.0
+}
+
+test "a hint scrolls for a gap that's barely under the stage, and not for one that's barely clear" {
+  clearance = each(-2.0, 2.0)
+  tab = open_tab("/")
+  choose_night(tab, 11)
+  tab.resize(360, 740)
+  tab.focus("Hint")
+  scroll_down(tab, 2000.0)
+  stage = tab.bounding_box(css(".auditorium"))
+  scroll_down(tab, tab.bounding_box(gap(0)).y - stage.height - clearance)
+  before = scrolled(tab)
+  tab.press("enter")
+  expect (scrolled(tab) == before) == (clearance > 0.0)
 }

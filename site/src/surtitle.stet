@@ -4,12 +4,13 @@ import ./endings
 import ./house
 import ./narration
 import ./performance { Verdict }
+import ./sightlines
 
 pub view Surtitle(on.end_of_season) {
   live is_triumph = house.verdict is some(:triumph)
 
   <div class="surtitle">
-    <p role="status">
+    <p id="narration" role="status">
       if house.verdict is some(verdict) {
         <Outcome verdict={verdict}/>
       } else if house.beat is some(beat) {
@@ -56,6 +57,7 @@ pub view Surtitle(on.end_of_season) {
 fn is_single(click: PointerEvent) -> Bool { click.click_count <= 1 }
 
 fn perform_or_skip() {
+  if house.phase is :prompting(_) { sightlines.show_stage() }
   if house.is_playing { house.skip_to_end() } else { house.perform() }
 }
 
