@@ -2,6 +2,7 @@ import icons { Icon }
 import widgets/floating
 import widgets/tooltips
 import ./album { Album }
+import ./band { Speaker, WebAudio }
 import ./carrying
 import ./desk { Desk }
 import ./handbook { Handbook }
@@ -12,6 +13,11 @@ import ./request { Request }
 import ./season { nights }
 import ./surtitle { Surtitle }
 import ./theater { Theater }
+
+with Speaker = WebAudio {}
+
+// No tune begins while the sound is off.
+claim before Speaker.play(_) { not house.is_muted }
 
 type Leaflet = program | handbook | album
 

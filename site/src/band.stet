@@ -5,6 +5,11 @@ import ./stage { Effect }
 
 const seconds_between_notes = 0.09
 
+// All of the page's sound goes through this, so that a test can listen.
+pub port Speaker {
+  play(tune: [Int])
+}
+
 // A browser allows sound only after a click, so this is made for the first note.
 var audio: AudioContext? = none
 
@@ -25,17 +30,23 @@ fn tune_of(effect: Effect) -> List<Int> {
   }
 }
 
-pub fn play_effect(effect: Effect) { play(tune_of(effect)) }
+pub fn play_effect(effect: Effect) { Speaker.play(tune_of(effect)) }
 
 pub fn play_verdict(verdict: Verdict) {
   match verdict {
-    :triumph => play([-2, 3, 7, 10, 10, 7, 10, 15, 15, 15])
-    :wrong_ending => play([-5, -5, -6, -6, -7, -7, -8, -8])
-    :stopped(_) => play([-9, -15])
+    :triumph => Speaker.play([-2, 3, 7, 10, 10, 7, 10, 15, 15, 15])
+    :wrong_ending => Speaker.play([-5, -5, -6, -6, -7, -7, -8, -8])
+    :stopped(_) => Speaker.play([-9, -15])
   }
 }
 
-fn play(tune: [Int]) {
+pub data WebAudio {}
+
+pub WebAudio is Speaker {
+  fn play(self, tune: [Int]) { sound_notes(tune) }
+}
+
+fn sound_notes(tune: [Int]) {
   if @audio is none and window.supports("AudioContext") { @audio = AudioContext() }
   context = @audio else return
   for at, note in tune {
