@@ -8,6 +8,9 @@ const seconds_between_notes = 0.09
 // All of the page's sound goes through this, so that a test can listen.
 pub port Speaker {
   play(tune: [Int])
+
+  // Cuts off whatever is still playing.
+  hush()
 }
 
 // A browser allows sound only after a click, so this is made for the first note.
@@ -44,6 +47,8 @@ pub data WebAudio {}
 
 pub WebAudio is Speaker {
   fn play(self, tune: [Int]) { sound_notes(tune) }
+
+  fn hush(self) {}
 }
 
 fn sound_notes(tune: [Int]) {

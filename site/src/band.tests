@@ -5,6 +5,8 @@ data FakeSpeaker {}
 
 FakeSpeaker is Speaker {
   fn play(self, _tune: [Int]) {}
+
+  fn hush(self) {}
 }
 
 with test_tabs, Speaker = FakeSpeaker {}
@@ -45,4 +47,12 @@ test "with the sound off, no verdict is heard, even if the play is skipped" {
       expect tunes_heard().size - before == if is_muted { 0 } else { 1 }
     }
   }
+}
+
+test "turning the sound off cuts off the fanfare" {
+  tab = open_tab("/")
+  perform_at_once(tab, "guards, cook duck. king guards crown, duck.")
+  expect tunes_heard().size == 1 and Speaker.hush.calls.is_empty()
+  tab.click("Turn sound off")
+  expect Speaker.hush.calls.size == 1
 }
