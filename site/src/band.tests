@@ -56,3 +56,22 @@ test "turning the sound off cuts off the fanfare" {
   tab.click("Turn sound off")
   expect Speaker.hush.calls.size == 1
 }
+
+test "whenever a tab turns the sound off, every tab is hushed until it's turned on again" {
+  (time, switcher) = (each(0s, 1600ms, 4s, 7400ms), each(0, 1))
+  tabs = [open_tab("/"), open_tab("/")]
+  tabs[0].click("Perform")
+  wait(time)
+  heard = tunes_heard().size
+  tabs[switcher].click("Turn sound off")
+  wait(10ms)
+  expect Speaker.hush.calls.size == tabs.size
+  wait(20s)
+  expect tunes_heard().size == heard
+
+  // The draft has three deeds and a verdict.
+  tabs[switcher].click("Turn sound on")
+  tabs[0].click("Perform")
+  wait(20s)
+  expect tunes_heard().size == heard + 4 and Speaker.hush.calls.size == tabs.size
+}
