@@ -16,6 +16,9 @@ pub port Speaker {
 // A browser allows sound only after a click, so this is made for the first note.
 var audio: AudioContext? = none
 
+// Every note goes out through this, so that they can all be cut off at once.
+var plug: GainNode? = none
+
 // A tune's notes are in semitones from concert A.
 fn tune_of(effect: Effect) -> List<Int> {
   match effect {
@@ -48,12 +51,15 @@ pub data WebAudio {}
 pub WebAudio is Speaker {
   fn play(self, tune: [Int]) { sound_notes(tune) }
 
-  fn hush(self) {}
+  fn hush(self) { pull_plug() }
 }
 
 fn sound_notes(tune: [Int]) {
   if @audio is none and window.supports("AudioContext") { @audio = AudioContext() }
   context = @audio else return
+  outlet = @plug else GainNode(context)
+  outlet.connect(context.destination)
+  @plug = outlet
   for at, note in tune {
     start = context.current_time + F64(at) * seconds_between_notes
     tone = OscillatorNode(context, frequency: 440.0 * 2.0.pow(F64(note) / 12.0), type: :triangle)
@@ -61,8 +67,12 @@ fn sound_notes(tune: [Int]) {
     volume.gain.set_value_at_time(0.12, start)
     volume.gain.exponential_ramp_to_value_at_time(0.001, start + 0.5)
     tone.connect(volume)
-    volume.connect(context.destination)
+    volume.connect(outlet)
     tone.start(start)
     tone.stop(start + 0.5)
   }
+}
+
+fn pull_plug() {
+  if @plug.take() is some(outlet) { outlet.disconnect() }
 }

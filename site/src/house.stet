@@ -1,6 +1,6 @@
 // The page's state: which night it is, how its script is punctuated, and how far the play has got.
 import storage
-import ./band
+import ./band { Speaker }
 import ./blocking { Scene }
 import ./endings { Hint }
 import ./performance { Beat, Verdict }
@@ -107,6 +107,13 @@ pub fn ask_prompter() {
 }
 
 pub fn toggle_sound() { @muted.set(not @is_muted) }
+
+// Another tab may be the one that turns the sound off.
+task hush_band {
+  run while @is_muted
+
+  Speaker.hush()
+}
 
 pub fn go_to_night(number: Int) {
   clear_stage()
