@@ -19,7 +19,7 @@ It’s written in Stet, whose pages are experimental. It has been tried only in 
 
 ## How a script is read
 
-A sentence runs along three tracks: who, does, and to whom. A blank drops to the next track, a comma stays on the same one, and a period starts over. A word’s track decides whether it’s a thing or an action, so a sentence never has two meanings. **How to play** says what each action does.
+A sentence runs along three tracks: who, does, and to whom. A blank drops to the next track, a comma stays on the same one, and a period starts over. A word’s track decides whether it’s a thing or an action, so a sentence never has two meanings. **How to play** says what each action does, and what ducking and guarding don’t stop.
 
 The brief left these open:
 

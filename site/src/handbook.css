@@ -13,3 +13,9 @@ li b { font: 700 1rem var(--font-heading); }
 li i { color: var(--faded-ink); }
 .thing { height: 36px; }
 .action { display: grid; place-items: center; height: 30px; border-radius: 8px; background: var(--track-color); color: #fff; }
+
+/* On a small phone, a meaning goes under its word, where it has room. */
+@media (width < 420px) {
+  li { row-gap: 0.1rem; }
+  li > :last-child { grid-column: 1 / -1; }
+}

@@ -47,6 +47,22 @@ pub view Handbook(on.close) {
           for word in @words key word { <Entry word={word}/> }
         </ul>
       </section>
+      <section>
+        <h3>"What ducking doesn’t stop"</h3>
+        <p>
+          "Ducking protects only against a deed that’s aimed at the ducker. A ducker still loses the "
+          "crown when someone else is crowned, or a prop when someone bears it away, and goes on "
+          "ducking."
+        </p>
+      </section>
+      <section>
+        <h3>"What guarding doesn’t stop"</h3>
+        <p>
+          "A free guardian keeps others from touching what’s guarded, with three exceptions. The bell "
+          "calls a guarded actor back from the wings. A guarded actor can lose a prop that isn’t "
+          "guarded itself. A guarded prop goes wherever its holder is sent."
+        </p>
+      </section>
     </div>
   </Leaflet>
 }

@@ -158,8 +158,8 @@ pub table meaning(verb: Verb) -> Str {
   :seal  => "Shuts someone in the cage."
   :free  => "Lets someone out of the cage or the pot."
   :crown => "Moves the crown onto someone’s head."
-  :duck  => "The doers crouch, and the next thing that’s done to each of them misses."
-  :guard => "While the doer is free, nobody else can touch what’s guarded, even to help."
+  :duck  => "The doers crouch, each to dodge one deed that’s aimed at them."
+  :guard => "While free, the doer blocks others’ deeds that are aimed at what’s guarded, even kind ones."
   :hound => "Chases someone off into the wings."
   :ring  => "Rings the bell, which calls everyone back from the wings."
   :fool  => "Trades places and props with someone. It’s the one thing that a prisoner can do."

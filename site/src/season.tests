@@ -38,8 +38,9 @@ fn situation(stage: Stage, thing: Thing) -> (Actor, Place, List<Prop>)? {
   (actor, stage.place_of(actor), Prop.all.filter(prop => stage.holder_of(prop) == some(actor)))
 }
 
-// The rules have exceptions to this, which README.md lists. A new play that reaches one fails here.
-test "as the handbook says, no punctuation lets anyone else touch what's guarded" {
+// Guarding has three exceptions, but the second play's blurb doesn't give them. A new play that
+// reaches one fails here.
+test "no punctuation in the season lets anyone else touch what's guarded" {
   set_time_limit(120s)
   var guarded_beats = 0
   for play in plays {

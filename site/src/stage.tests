@@ -45,6 +45,30 @@ test "ducking dodges one deed, whether it's kind or cruel" {
   expect play([], "king, cook duck. guards crown, seal king.").1 == :sent(:king, :cage)
 }
 
+test "a ducker loses a prop to a deed that's aimed elsewhere, and goes on ducking" {
+  for text in ["king, cook duck. guards crown seal.", "king, cook duck. seal bears crown."] {
+    (stage, _) = play([:has(:king, :crown)], text)
+    expect stage.holder_of(:crown) == some(:seal) and stage.is_ducking(:king)
+  }
+}
+
+test "the bell calls a guarded actor back" {
+  (stage, _) = play([], "king guards, hounds duck. cook rings.")
+  expect stage.guardian_of(:actor(:duck)) == some(:king) and stage.place_of(:duck) == :boards
+  expect play([], "king guards, hounds duck.").0.place_of(:duck) == :wings
+}
+
+test "a guarded actor loses a prop that isn't guarded itself" {
+  for text in ["king guards duck. guards crown seal.", "king guards duck. seal bears crown."] {
+    expect play([:has(:duck, :crown)], text).1 == :gave(:crown, :seal)
+  }
+}
+
+test "a guarded prop goes wherever its holder is sent" {
+  (stage, effect) = play([:has(:duck, :crown)], "king guards crown. guards cook duck.")
+  expect effect == :sent(:duck, :pot) and stage.holder_of(:crown) == some(:duck)
+}
+
 test "a guardian blocks everyone else, for as long as the guardian is free" {
   expect play([], "king guards duck. guards cook, seal duck.").1 == :blocked(:king, :actor(:duck))
   expect play([], "king guards crown. guards crown duck.").1 == :blocked(:king, :prop(:crown))
