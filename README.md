@@ -48,7 +48,7 @@ The owner has settled these:
 | Every requested ending can be reached. | Each night has a solution with the play’s words, which the build performs. The proof fails unless all fifteen run to the end and grant their wishes. A performance is judged a triumph just when it ran to its end and all the wishes hold. | That the solutions can be entered on the page, and that a triumph, and nothing else, earns the night’s star. |
 | The hints and the endings are true. | The search’s quick rehearsal of a sentence ends just as a performance of it does. The build performs every punctuation that the search found, and the proof fails unless each has the ending that was found for it. Every night’s solution is among them, and a hint changes a mark toward the nearest that grants the wishes. The album shows each saved ending of the play once, with a script that leads to it. | That the search misses nothing and counts the endings rightly, which is compared with performing every punctuation of all five plays. That following the hints ends in a triumph, and that a hint is brought into sight. |
 | Progress isn’t lost. | A script that’s saved loads again with the same marks. Setting or moving a mark changes no other saved mark, in that play or another. Saving an ending gives it a postcard. Saving a script, an ending or a star leaves the rest of the progress as it was. | That the page saves each change and each finished play, that the browser gives it back, and that a tab which has missed another’s save doesn’t undo it. |
-| With the sound off, the page is silent. | No tune begins while the sound is off. The build refuses any use of the browser’s audio outside band.stet. | That with the sound on, each deed and each verdict has its tune, and that turning it off, in any tab, cuts off a tune that’s playing. |
+| With the sound off, the page is silent. | No tune is sent to the speaker while the sound is off. The build refuses any use of the browser’s audio outside band.stet. | That with the sound on, each deed and each verdict has its tune, and that turning it off, in any tab, cuts off a tune that’s playing. |
 
 The rulebook could be wrong as well, so these are proved without it. Props never act, nor does anyone in the wings, and a prisoner can only fool someone. Nobody is moved, handed a prop, guarded or made to duck unless the deed says so. A target who’s ducking, or is guarded by someone other than the doers, isn’t moved, and a prop that’s guarded by someone other than the doers doesn’t change hands.
 
