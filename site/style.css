@@ -67,6 +67,7 @@ main {
 
 /* Where a script can be taller than the window, the prompter's words stay in sight above it. */
 @media (620px <= width < 960px), (width < 620px) and (height <= 620px) {
+  /* The theater, which is 0.48 as high as it's wide, goes above the window but for a sliver. */
   .prompting .auditorium { position: sticky; z-index: 2; top: calc(16px - 0.48 * min(100vw, 760px)); background: #1d1016; }
   .prompting :is(.desk button, .reading ol) { scroll-margin-top: 100px; }
 }
