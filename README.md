@@ -11,6 +11,8 @@ A press on a comma or a period is a tap, and steps that mark once, if the pointe
 
 After a hint, the whole of its gap is in sight below the stage, and so are the prompter’s words. The page scrolls only if one of them isn’t, and never for a hint to change nothing. In a short window, where the stage scrolls away, the prompter’s words stay at the top for as long as the hint lasts, and Perform goes back to the stage.
 
+Under each sentence, the reading notes each deed that was blocked or that missed, and why the play stopped, if it stopped there. A note appears as its deed lands, or on skipping, and stays until the stage is reset. With up to six in the cage, the pot or the wings, every face and held prop shows.
+
 It’s written in Stet, whose pages are experimental. It has been tried only in Chromium.
 
     stet run --watch    # serves it at http://127.0.0.1:8080
@@ -36,6 +38,21 @@ The owner has settled these:
 - **Ducking** protects only against a deed that’s aimed at the ducker. A ducker still loses the crown when someone else is crowned, or a prop when someone bears it away, and goes on ducking.
 - **Guarding** has three exceptions. The bell calls a guarded actor back. A guarded actor can lose a prop that isn’t guarded itself. A guarded prop goes wherever its holder is sent.
 - **Tabs** share one night. A change in one shows in the others, and stops a play that’s running there.
+
+## Plays of your own
+
+**Write a play,** in the Program, opens the workshop. A play has:
+
+- A title of 1 to 30 characters, and one of the five backdrops.
+- A punctuated draft of 3 to 14 words, which name six different actors at most. Words are typed in either case, or tapped. The last period is optional, and the draft may be nonsense.
+- An opening: where each actor is, and who has each prop.
+- One to three different wishes.
+
+Only the actors and props that the draft names are offered, and a setting or a wish about a removed word is left out. The workshop reports the play’s endings, the punctuations that grant its wishes, and the fewest marks that must change. **Put it on** is refused if a limit is broken, if no punctuation grants all the wishes, or if the draft already does. Unfinished work is kept.
+
+Such a play is a single night, with its own punctuation, star and postcards. The season’s counts and Next night leave it out. A new title or backdrop keeps its progress, and any other change starts that over, after asking. Deleting asks too, and if the play was showing, every tab goes back to the season.
+
+**Share** gives a link that holds the whole play, and no solution or progress. Opening it adds the play, once. Opening or putting on a play that’s identical to one of yours goes to that one, and an edit that would make two identical is refused. A link that can’t be read, or whose play the workshop would refuse, says so and changes nothing.
 
 ## The rules, and how they’re kept
 
