@@ -3,7 +3,7 @@ import storage
 import ./band { Speaker }
 import ./blocking { Scene }
 import ./endings { Hint }
-import ./performance { Beat, Verdict }
+import ./performance { Beat, Stop, Verdict }
 import ./progress { Progress }
 import ./script { Mark, Script }
 import ./season { nights, plays }
@@ -54,6 +54,10 @@ pub live scene = Scene { cast: @play.cast(), stage: @show.stage_at(beats_landed(
 
 // The sentence that's being acted, or at which the play stopped.
 pub live current_line: Int? = if @phase == :over { @show.stop?.line } else { @beat?.line }
+
+// What the audience has seen so far.
+pub live landed_beats: List<Beat> = @show.beats[..beats_landed()]
+pub live stop: Stop? = if @phase == :over { @show.stop } else { none }
 
 fn beats_landed() -> Size {
   match @phase {

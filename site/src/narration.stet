@@ -81,6 +81,30 @@ pub fn of_beat(beat: Beat) -> Text {
   }
 }
 
+// A deed without its doers, such as "the cooking of the queen".
+fn the_deed(deed: Deed) -> Text {
+  whom = if deed.target is some(target) { " of {the(target)}" } else { "" }
+  "the {deed.verb.name}ing{whom}"
+}
+
+// What the reading notes about a beat, if it was foiled.
+pub fn of_foil(beat: Beat) -> Text? {
+  match beat.effect {
+    :blocked(guardian, _) => sentence("{the_actor(guardian)} blocked {the_deed(beat.deed)}")
+    :missed(actor) => sentence("{the_deed(beat.deed)} missed, because {the_actor(actor)} ducked")
+    else => none
+  }
+}
+
+// What the reading notes about a stop. It already says what's wrong with nonsense.
+pub fn of_stop(reason: Reason) -> Text {
+  if reason is :nonsense(_) {
+    return "The play stopped here, because this sentence is nonsense."
+  }
+
+  "The play stopped here. {of_reason(reason)}"
+}
+
 pub fn of_nonsense(nonsense: Nonsense) -> Text {
   word = capitals(nonsense.word)
   match nonsense.flaw {

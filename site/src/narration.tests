@@ -86,3 +86,19 @@ expect of_ending([]) == "Everyone is free and empty-handed."
 
 expect of_ending([:is_in(:guards, :cage), :has(:duck, :crown)])
   == "The guards are in the cage. The duck has the crown."
+
+fn foils(text: Str) -> List<Text> {
+  performance.perform(stage.set_up([]), written(text)).beats.filter_map(of_foil)
+}
+
+test "each deed that's foiled has a note, and no other has" {
+  expect foils("guards, king duck. fools seal guards. queen hounds king.") == [
+    "The sealing of the guards missed, because the guards ducked.",
+    "The hounding of the king missed, because the king ducked.",
+  ]
+  expect foils("king guards crown, duck. fools crown queen, duck. seal bears crown.") == [
+    "The king blocked the crowning of the queen.",
+    "The king blocked the crowning of the duck.",
+    "The king blocked the bearing of the crown.",
+  ]
+}

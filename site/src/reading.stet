@@ -1,4 +1,4 @@
-// The script's sentences, as the actors understand them.
+// The script's sentences, as the actors understand them, with notes on what came of them.
 import ./grammar
 import ./house
 import ./narration
@@ -13,6 +13,13 @@ fn gloss(sentence: Sentence) -> (Text, Bool) {
   (narration.of_clause(clause), false)
 }
 
+// What hasn't gone as a sentence says, so far.
+fn notes_under(line: Int) -> List<Text> {
+  var notes = house.landed_beats.filter(beat => beat.line == line).filter_map(narration.of_foil)
+  if house.stop is some(stop) and stop.line == line { notes.push(narration.of_stop(stop.reason)) }
+  notes
+}
+
 pub view Reading() {
   <section class="reading sheet">
     <h2>"The actors read it as"</h2>
@@ -21,6 +28,7 @@ pub view Reading() {
         (text, is_nonsense) = gloss(sentence)
         <li class.nonsense={is_nonsense} class.current={house.current_line == some(line)}>
           {text}
+          for at, note in notes_under(line) key at { <p class="note">{note}</p> }
         </li>
       }
     </ol>

@@ -1,0 +1,65 @@
+import test_tabs { BrowserTab, css, open_tab, wait }
+import ./player { choose_night, gap, perform_at_once, punctuate }
+
+with test_tabs
+
+const blocked_cooking = "cook rings, guards crown, seal, queen. hounds duck, cook guards, queen."
+
+// The notes under each sentence.
+fn notes(tab: BrowserTab) -> List<List<Text>> {
+  List.filled_by(
+    tab.count(css(".reading li")),
+    line => tab.texts(css(".reading li:nth-child({line + 1}) .note")),
+  )
+}
+
+fn open_night(number: Int) -> BrowserTab {
+  tab = open_tab("/")
+  tab.click("Turn sound off")
+  choose_night(tab, number - 1)
+  tab
+}
+
+test "a blocked deed is noted under its sentence, until the stage is reset" {
+  tab = open_night(9)
+  perform_at_once(tab, blocked_cooking)
+  wait(1m)
+  expect notes(tab) == [[], ["The cook blocked the cooking of the queen."]]
+  match each(0, 1, 2, 3) {
+    0 => tab.click(gap(0))
+    1 => tab.click("Hint")
+    2 => tab.click("Reset")
+    else => tab.click("Perform")
+  }
+
+  expect tab.count(css(".note")) == 0
+}
+
+test "a note appears as its deed lands, and not before" {
+  tab = open_night(9)
+  punctuate(tab, blocked_cooking)
+  tab.click("Perform")
+
+  // The seventh deed is the one that's blocked.
+  wait(700ms + 2200ms * 6 + 700ms)
+  expect tab.has_text(css(".surtitle p"), "try to cook the queen") and notes(tab) == [[], []]
+  wait(200ms)
+  expect notes(tab) == [[], ["The cook blocked the cooking of the queen."]]
+}
+
+test "a stop is noted under its sentence once the play gets there" {
+  tab = open_night(1)
+  punctuate(tab, "guards cook duck, king, guards. crown, duck.")
+  tab.click("Perform")
+  wait(4s)
+  expect notes(tab) == [[], []]
+  wait(2s)
+  expect notes(tab) == [
+    [
+      "The play stopped here. The guards try to cook the guards, but the guards can’t be on both ends of that.",
+    ],
+    [],
+  ]
+  perform_at_once(tab, "guards cook duck. king guards crown duck.")
+  expect notes(tab) == [[], ["The play stopped here, because this sentence is nonsense."]]
+}
