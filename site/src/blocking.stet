@@ -5,12 +5,17 @@ import ./stage { Place, Stage }
 import ./words { Actor, Prop, Thing }
 
 pub const floor_y = 392.0
-pub const cage_x = 152.0
-pub const pot_x = 846.0
 pub const pot_rim_y = 322.0
 
-const boards_left = 292.0
-const boards_right = 708.0
+// How much of a ducker's height is left.
+const crouch = 0.62
+
+// The cage, the pot and the wings stretch to give everyone in them a berth this wide.
+pub const berth = 84.0
+
+const cage_left = 68.0
+const wings_right = 936.0
+const elbow_room = 53.0
 const widest_step = 125.0
 
 // A moment to draw. `beat` is the one that's being acted, if any.
@@ -19,37 +24,75 @@ pub data Scene { cast: List<Actor>, stage: Stage, beat: Beat? = none }
 // `x` and `y` are where the cutout's feet are.
 pub data Pose { x: F64, y: F64, scale: F64 = 1.0, tilt: F64 = 0.0, faces_left: Bool = false }
 
+// The floor that the cage, the pot or the wings take up.
+pub data Bay { left: F64, berths: Int }
+
+pub fn Bay.half_width(self) -> F64 { F64(@berths) * berth / 2.0 }
+
+pub fn Bay.middle(self) -> F64 { @left + @half_width() }
+
+pub fn Bay.right(self) -> F64 { @middle() + @half_width() }
+
+pub fn Scene.cage(self) -> Bay {
+  Bay { left: cage_left, berths: max(@actors_in(:cage).size, 2) }
+}
+
+// One actor can lean in from the wings. For more, they're opened up, and the pot moves over.
+pub fn Scene.wings(self) -> Bay {
+  waiting = @actors_in(:wings).size
+  bay_before(wings_right, berths: if waiting > 1 { waiting } else { 0 })
+}
+
+pub fn Scene.is_anyone_leaning_in(self) -> Bool { @actors_in(:wings).size == 1 }
+
+pub fn Scene.pot(self) -> Bay {
+  bay_before(@wings().left - 6.0, berths: max(@actors_in(:pot).size, 2))
+}
+
+fn bay_before(right: F64, berths: Int) -> Bay { Bay { left: right - F64(berths) * berth, berths } }
+
 pub fn Scene.pose_of(self, actor: Actor) -> Pose {
   place = @stage.place_of(actor)
   company = if place == :boards { @line_up() } else { @actors_in(place) }
   at = F64(company.find(actor) else panic("{actor.name} isn't in the cast"))
   from_middle = at - F64(company.size - 1) / 2.0
-  crowding = min(52.0, 112.0 / F64(max(company.size - 1, 1)))
-  height = -cutouts.top_of(actor).y
+  scale = if company.size > 1 { 0.85 } else { 0.92 }
   match place {
     :boards => @pose_on_boards(actor, company)
-    :cage => Pose {
-      x: cage_x + from_middle * crowding,
-      y: floor_y - 8.0,
-      scale: if company.size > 2 { 0.72 } else { 0.92 },
-    }
+    :cage => Pose { x: @cage().middle() + from_middle * berth, y: floor_y - 8.0, scale }
     :pot => Pose {
-      x: pot_x + from_middle * crowding,
-      y: pot_rim_y + height * 0.3,
-      scale: 0.92,
-      tilt: from_middle * 9.0,
+      x: @pot().middle() + from_middle * berth,
+      y: pot_rim_y - cutouts.top_of(actor).y * @stature_of(actor) * 0.28,
+      scale,
+      tilt: from_middle * 12.0 / F64(company.size),
       faces_left: true,
     }
-
-    // Those in the wings lean in to watch, one above another.
+    :wings if @is_anyone_leaning_in() => Pose {
+      x: 915.0,
+      y: 172.0,
+      scale: 0.7,
+      tilt: -62.0,
+      faces_left: true,
+    }
     :wings => Pose {
-      x: 884.0 + height * 0.55,
-      y: 140.0 + at * crowding * 1.3 + height * 0.55,
-      scale: 0.8,
-      tilt: -46.0,
+      x: @wings().middle() + from_middle * berth,
+      y: floor_y - 8.0,
+      scale,
       faces_left: true,
     }
   }
+}
+
+pub fn Scene.stature_of(self, actor: Actor) -> F64 {
+  if @stage.is_ducking(actor) { crouch } else { 1.0 }
+}
+
+// How far up from the floor the cage's bar at `x` is in front of the prisoners, if not all the way.
+// They put their heads out through the bars.
+pub fn Scene.bar_height(self, x: F64) -> F64? {
+  prisoner = try @actors_in(:cage).first_where(actor => (@pose_of(actor).x - x).abs() < berth / 2.0)
+  pose = @pose_of(prisoner)
+  floor_y - pose.y + cutouts.chin_height(prisoner) * pose.scale * @stature_of(prisoner)
 }
 
 // A prop that nobody has hangs from the flies.
@@ -119,6 +162,7 @@ fn Scene.pose_on_boards(self, actor: Actor, line: [Actor]) -> Pose {
 
 // The line is centered, unless its business is at one side of the stage.
 fn Scene.x_in_line(self, actor: Actor, line: [Actor]) -> F64 {
+  (boards_left, boards_right) = (@cage().right() + elbow_room, @pot().left - elbow_room)
   gaps = F64(line.size - 1)
   step = min(widest_step, (boards_right - boards_left) / max(gaps, 1.0))
   slack = boards_right - boards_left - step * gaps

@@ -23,6 +23,35 @@ test "doers go up to their target, and a guardian steps in between" {
     == [:duck, :guards, :king, :cook]
 }
 
+fn is_inside(bay: Bay, pose: Pose) -> Bool { bay.left + 41.0 < pose.x < bay.right() - 41.0 }
+
+fn is_in_its_place(scene: Scene, actor: Actor) -> Bool {
+  pose = scene.pose_of(actor)
+  match scene.stage.place_of(actor) {
+    :boards => scene.cage().right() + 52.0 < pose.x < scene.pot().left - 52.0
+    :cage => is_inside(scene.cage(), pose)
+    :pot => is_inside(scene.pot(), pose)
+    :wings => is_inside(scene.wings(), pose) or (pose.x > 910.0 and pose.y < 200.0)
+  }
+}
+
+test "wherever six actors are, each is in its place, and all who aren't free have a berth to themselves" {
+  cast: List<Actor> = [:cook, :duck, :guards, :fools, :hounds, :bears]
+  for number in 0..4.pow(6) {
+    places = List.filled_by(6, at => stage.Fact.is_in(cast[at], Place.all[number / 4.pow(at) % 4]))
+    scene = Scene { cast, stage: stage.set_up(places) }
+    expect scene.cage().left > 60.0 and scene.cage().right() < scene.pot().left
+    expect scene.pot().right() < scene.wings().left and scene.wings().right() < 940.0
+    for actor in cast {
+      pose = scene.pose_of(actor)
+      expect is_in_its_place(scene, actor)
+      if scene.stage.place_of(actor) == :boards { continue }
+      neighbors = cast.filter(other => other != actor).map(other => scene.pose_of(other))
+      expect neighbors.all(it => (it.x - pose.x).abs() >= 84.0 or (it.y - pose.y).abs() > 150.0)
+    }
+  }
+}
+
 test "in every solution, each actor is drawn in its place, and no two share a spot" {
   for night in nights {
     play = plays[night.play]
@@ -31,12 +60,7 @@ test "in every solution, each actor is drawn in its place, and no two share a sp
       poses = scene.cast.map(actor => scene.pose_of(actor))
       for at, pose in poses {
         expect poses.count(other => other.x == pose.x and other.y == pose.y) == 1
-        match beat.after.place_of(scene.cast[at]) {
-          :boards => expect 290.0 < pose.x < 710.0
-          :cage => expect 90.0 < pose.x < 215.0
-          :pot => expect 785.0 < pose.x < 905.0
-          :wings => expect pose.x > 910.0
-        }
+        expect is_in_its_place(scene, scene.cast[at])
       }
     }
   }

@@ -16,6 +16,16 @@ pub table top_of(actor: Actor) -> Spot {
   :bears  => Spot { x: 16.0, y: -122.0 }
 }
 
+// All of a face is at least this far above the feet.
+pub table chin_height(actor: Actor) -> F64 {
+  :king            => 88.0
+  :queen           => 94.0
+  :cook or :guards => 86.0
+  :duck or :hounds => 56.0
+  :seal            => 70.0
+  :fools or :bears => 80.0
+}
+
 // The part of a drawing that's shown in its portrait.
 table portrait_box(thing: Thing) -> Str {
   :actor(:king)   => "-33 -140 66 66"

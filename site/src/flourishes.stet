@@ -23,7 +23,8 @@ fn noise_of(effect: Effect) -> (Text, Thing?) {
 
 pub view Noise(scene: Scene, effect: Effect) {
   (text, source) = noise_of(effect)
-  x = if source is some(thing) { scene.pose_of_thing(thing).x.clamp(150.0, 790.0) } else { 355.0 }
+  right = if scene.is_anyone_leaning_in() { 700.0 } else { 790.0 }
+  x = if source is some(thing) { scene.pose_of_thing(thing).x.clamp(150.0, right) } else { 355.0 }
 
   <g transform="translate({x} 138) rotate(-6)">
     <g class="noise">
@@ -55,7 +56,7 @@ pub view Roses() {
 
 pub view Tomatoes() {
   for at in 0..5 {
-    <Thrown x={200 + at * 148} y={125 + at * 37 % 60} order={at * 3 % 5 * 2}>
+    <Thrown x={200 + at * 130} y={125 + at * 37 % 60} order={at * 3 % 5 * 2}>
       <path
         class="tomato"
         d="M-15 -4 q-12 -12 4 -9 q2 -15 11 -3 q14 -11 12 4 q16 3 4 11 q8 13 -7 9 q0 26 -7 4 q-14 12 -11 -3 q-17 -3 -6 -13 Z"

@@ -28,6 +28,11 @@
 .braid { fill: none; stroke: #e6b140; stroke-width: 5; stroke-dasharray: 0 10; stroke-linecap: round; }
 .title { font: italic 700 25px var(--font-heading); fill: #7d1c22; text-anchor: middle; }
 
+/* The cage, the pot and the wings make room a little sooner than a cutout arrives. */
+.stretching, .stretching * { transition: all 0.4s ease-out; }
+.gloom { fill: #3a2b33; }
+.brickwork { stroke: #4a3841; stroke-width: 2; }
+.label { font: italic 700 20px var(--font-heading); fill: var(--ink); text-anchor: middle; }
 .shade { fill: var(--ink); opacity: 0.16; }
 .bar { fill: none; stroke: #b07d22; stroke-width: 3.5; }
 .soup { fill: #e8a04a; }

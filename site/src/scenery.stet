@@ -1,5 +1,5 @@
 // The parts of the toy theater that aren't actors, from the back to the front.
-import ./blocking { cage_x, floor_y, pot_rim_y, pot_x }
+import ./blocking { Bay, Scene, berth, floor_y, pot_rim_y }
 import ./season { Backdrop }
 
 pub view Backcloth(backdrop: Backdrop) {
@@ -97,28 +97,70 @@ pub view Bell(is_ringing: Bool) {
   </g>
 }
 
-pub view CageBack() {
-  <path
-    class="shade"
-    transform="translate({cage_x} {floor_y})"
-    d="M-84 0 V-140 Q-84 -200 0 -200 Q84 -200 84 -140 V0 Z"
-  />
+// A dark corner that slides in from the side, when the wings are opened up.
+pub view Backstage(wings: Bay) {
+  left = if wings.berths == 0 { 1000.0 } else { wings.left }
+
+  <svg y="50" width="960" height="362">
+    <g class="stretching" style.transform="translateX({left}px)">
+      <rect class="gloom" width="1000" height="362"/>
+      <path class="brickwork" d="M0 150 {"h1000 m-1000 24 ".repeat(7)}"/>
+      <path class="outlined velvet" d="M-12 0 H40 Q34 90 4 140 V362 H-12 Z"/>
+      <g style.transform="translate({wings.half_width()}px, 134px)">
+        <rect class="outlined ivory" x="-46" y="-14" width="92" height="28" rx="4"/>
+        <text class="label" y="7">"Wings"</text>
+      </g>
+    </g>
+  </svg>
 }
 
-pub view CageBars() {
-  <g transform="translate({cage_x} {floor_y})">
-    for x in [-84, -56, -28, 0, 28, 56, 84] {
-      <path class="bar" d="M{x} 0 V-140 Q{x} -200 0 -200"/>
-    }
-    <circle class="bar" cy="-210" r="9"/>
-    <rect class="outlined gilt" x="-90" y="-10" width="180" height="14" rx="3"/>
-    <rect class="outlined gilt" x="62" y="-78" width="24" height="26" rx="4"/>
-    <path class="outlined" d="M74 -69 v8"/>
+// Where the bars stand, three to a berth.
+fn bars_of(cage: Bay) -> List<F64> {
+  List.filled_by(cage.berths * 3 + 1, at => cage.left + F64(at) * berth / 3.0)
+}
+
+fn whole_bar(cage: Bay, x: F64) -> Text { "M{x} 0 V-140 Q{x} -200 {cage.middle()} -200" }
+
+pub view CageBack(cage: Bay) {
+  <g class="stretching" transform="translate(0 {floor_y})">
+    <path
+      class="shade"
+      d="{whole_bar(cage, cage.left)} Q{cage.right()} -200 {cage.right()} -140 V0 Z"
+    />
+    for at, x in bars_of(cage) key at { <path class="bar" d={whole_bar(cage, x)}/> }
+    <circle class="bar" cx={cage.middle()} cy="-210" r="9"/>
   </g>
 }
 
-pub view PotBack() {
-  <g transform="translate({pot_x} {pot_rim_y})">
+pub view CageFront(scene: Scene) {
+  cage = scene.cage()
+
+  <g class="stretching" transform="translate(0 {floor_y})">
+    for at, x in bars_of(cage) key at {
+      <path class="bar" d="M{x} 0 V{-(scene.bar_height(x) else 140.0)}"/>
+    }
+    <rect
+      class="outlined gilt"
+      x={cage.left - 6.0}
+      y="-10"
+      width={cage.half_width() * 2.0 + 12.0}
+      height="14"
+      rx="3"
+    />
+    <g class="lock" style.transform="translateX({cage.right()}px)">
+      <rect class="outlined gilt" x="-20" y="-24" width="24" height="26" rx="4"/>
+      <path class="outlined" d="M-8 -15 v8"/>
+    </g>
+  </g>
+}
+
+// A fire burns between each two of the pot's berths. These are measured from its middle.
+fn fires_under(pot: Bay) -> List<F64> {
+  List.filled_by(pot.berths - 1, at => F64(at + 1) * berth - pot.half_width())
+}
+
+pub view PotBack(pot: Bay) {
+  <g class="stretching" style.transform="translate({pot.middle()}px, {pot_rim_y}px)">
     for at in 0..3 {
       <path
         class="steam"
@@ -126,21 +168,33 @@ pub view PotBack() {
         d="M{at * 44 - 44} -14 q-12 -14 0 -28 t0 -28"
       />
     }
-    <ellipse class="outlined iron" cy="-3" rx="86" ry="14"/>
-    <ellipse class="soup" rx="78" ry="10"/>
+    <ellipse class="outlined iron" cy="-3" rx={pot.half_width() + 2.0} ry="14"/>
+    <ellipse class="soup" rx={pot.half_width() - 6.0} ry="10"/>
   </g>
 }
 
-pub view PotFront() {
-  <g class="outlined" transform="translate({pot_x} {pot_rim_y})">
-    <path class="iron" d="M-58 50 l-8 24 h14 l12 -18 M58 50 l8 24 h-14 l-12 -18"/>
-    <path class="iron" d="M-80 6 Q-96 66 0 66 Q96 66 80 6 Z"/>
-    <path class="iron" d="M-87 -3 Q0 16 87 -3 v10 Q0 28 -87 7 Z"/>
-    <path class="gleam" d="M-66 26 q2 16 20 24"/>
+pub view PotFront(pot: Bay) {
+  half = pot.half_width()
+
+  <g class="outlined stretching" style.transform="translate({pot.middle()}px, {pot_rim_y}px)">
     <path
-      class="flame"
-      d="M-36 78 Q-46 62 -32 52 Q-28 62 -20 62 Q-22 44 -2 34 Q0 52 12 58 Q18 54 20 46 Q46 62 34 78 Z"
+      class="iron"
+      d="M{26.0 - half} 50 l-8 24 h14 l12 -18 M{half - 26.0} 50 l8 24 h-14 l-12 -18"
     />
+    <path
+      class="iron"
+      d="M{4.0 - half} 6 q-16 60 80 60 H{half - 84.0} q96 0 80 -60 Q0 16 {4.0 - half} 6 Z"
+    />
+    <path class="iron" d="M{-half - 3.0} -3 Q0 16 {half + 3.0} -3 v10 Q0 28 {-half - 3.0} 7 Z"/>
+    <path class="gleam" d="M{18.0 - half} 26 q2 16 20 24"/>
+    for at, x in fires_under(pot) key at {
+      <g style.transform="translateX({x}px)">
+        <path
+          class="flame"
+          d="M-36 78 Q-46 62 -32 52 Q-28 62 -20 62 Q-22 44 -2 34 Q0 52 12 58 Q18 54 20 46 Q46 62 34 78 Z"
+        />
+      </g>
+    }
   </g>
 }
 

@@ -33,12 +33,13 @@ pub view Theater(play: Play, scene: Scene, effect: Effect?, verdict: Verdict?) {
 pub view Tableau(play: Play, scene: Scene, is_ringing: Bool = false) {
   <scenery.Backcloth backdrop={play.backdrop}/>
   if play.props().has(:rings) { <scenery.Bell is_ringing={is_ringing}/> }
-  <scenery.CageBack/>
-  <scenery.PotBack/>
+  <scenery.Backstage wings={scene.wings()}/>
+  <scenery.CageBack cage={scene.cage()}/>
+  <scenery.PotBack pot={scene.pot()}/>
   for actor in scene.cast key actor { <StagedActor actor={actor} scene={scene}/> }
+  <scenery.CageFront scene={scene}/>
+  <scenery.PotFront pot={scene.pot()}/>
   for prop in play.props() key prop { <StagedProp prop={prop} scene={scene}/> }
-  <scenery.CageBars/>
-  <scenery.PotFront/>
 }
 
 view StagedActor(actor: Actor, scene: Scene) {
@@ -78,7 +79,7 @@ fn grip_of(prop: Prop, holder: Actor?) -> Spot {
 view Puppet(scene: Scene, pose: Pose, actor: Actor?, children: view()) {
   is_ducking = actor is some(ducker) and scene.stage.is_ducking(ducker)
   width = pose.scale * (if pose.faces_left { -1.0 } else { 1.0 })
-  height = pose.scale * (if is_ducking { 0.62 } else { 1.0 })
+  height = pose.scale * (actor.map(it => scene.stature_of(it)) else 1.0)
 
   <g class="glide" style.transform="translate({pose.x}px, {pose.y}px) rotate({pose.tilt}deg)">
     <g class="turn" class.ducking={is_ducking} style.transform="scale({width}, {height})">
