@@ -50,7 +50,7 @@ pub fn reading_of(play: Play, script: Script) -> Reading? {
 // The build does the searching.
 pub const readings_by_play = plays.map(readings_of)
 
-pub const ending_counts = readings_by_play.map(readings => distinct_endings(readings).size)
+pub const ending_counts = readings_by_play.map(readings => one_for_each_ending(readings).size)
 
 // The build also performs each reading that it found, as the page would.
 const is_every_reading_true: Bool = List.filled_by(plays.size, are_readings_true).all(it => it)
@@ -65,7 +65,7 @@ fn are_readings_true(number: Int) -> Bool {
 
 pub proof fn every_ending_can_be_reached() { claim is_every_reading_true }
 
-fn readings_of(play: Play) -> List<Reading> {
+pub fn readings_of(play: Play) -> List<Reading> {
   var script = copy play.draft, found = List<Reading>()
   search(edit script, 0, stage.set_up(play.opening), edit found)
   found
@@ -97,19 +97,27 @@ fn punctuate(edit script: Script, start: Int, actions: Int, targets: Int, end: I
   script.set_mark(end - 1, :period)
 }
 
-fn distinct_endings(readings: [Reading]) -> List<Ending> {
-  var endings = List<Ending>()
+// The first reading with each ending.
+pub fn one_for_each_ending(readings: [Reading]) -> List<Reading> {
+  var firsts = List<Reading>()
   for reading in readings {
-    if not endings.has(reading.ending) { endings.push(reading.ending) }
+    if not firsts.any(it => it.ending == reading.ending) { firsts.push(reading) }
   }
 
-  endings
+  firsts
 }
 
 pub data Hint { gap: Int, mark: Mark }
 
 spec fn wins(reading: Reading, wishes: [Fact]) -> Bool {
   every wish in wishes { stage.set_up(reading.ending).shows(wish) }
+}
+
+pub fn Reading.grants(self, wishes: [Fact]) -> Bool {
+  claim result == wins(self, wishes)
+
+  last_stage = stage.set_up(@ending)
+  wishes.all(wish => last_stage.shows(wish))
 }
 
 spec fn differs_at(from: Script, to: Script, gap: Int) -> Bool {
@@ -140,11 +148,7 @@ pub fn hint(script: Script, readings: [Reading], wishes: [Fact]) -> Hint? {
       }
   }
 
-  winners = readings.filter(reading => {
-    ending = stage.set_up(reading.ending)
-    wishes.all(wish => ending.shows(wish))
-  })
-
+  winners = readings.filter(reading => reading.grants(wishes))
   routes = winners.map(winner => changes(script, winner.script))
   shortest = routes.min_by(route => route.size) else panic("nothing grants these wishes")
   shortest.first()

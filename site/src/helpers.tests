@@ -1,4 +1,26 @@
+import ./puzzle { Outline }
 import ./script { Mark, Script }
+
+pub const jailbreak = Outline {
+  title: "Jailbreak",
+  backdrop: :courtyard,
+  draft: "guards crown seal. duck fools seal. cook, duck free queen.",
+  opening: [:is_in(:queen, :cage)],
+  wishes: [:has(:fools, :crown), :is_in(:duck, :boards)],
+}
+
+pub const jailbreak_solution = "guards crown seal, duck, fools. seal, cook, duck free queen."
+
+// This has the title and the words of the season's first play.
+pub const duck_soup = Outline {
+  title: "Duck Soup",
+  backdrop: :morning,
+  draft: "guards cook duck. king guards crown, duck.",
+  opening: [:has(:duck, :crown)],
+  wishes: [:is_in(:duck, :boards)],
+}
+
+pub const duck_soup_solution = "guards, cook duck. king guards crown, duck."
 
 pub fn written(text: Str) -> Script { script.parse(text) else panic("not a script: {text}") }
 

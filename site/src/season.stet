@@ -1,10 +1,13 @@
 // The theater's season. Each play runs for three nights, to three different audiences.
+import json { Json }
 import ./performance { Performance }
 import ./script { Script }
 import ./stage { Fact }
 import ./words { Actor, Prop, Thing }
 
 pub type Backdrop = morning | courtyard | forest | seaside | midnight
+
+pub Backdrop is Json
 
 // `draft` is the script as the playwright left it, and `opening` is how the stage is set.
 pub data Play { title: Text, blurb: Text, backdrop: Backdrop, opening: List<Fact>, draft: Script }

@@ -1,4 +1,5 @@
 // Where everyone is, and what each action does to that.
+import json { Json }
 import ./grammar { Deed }
 import ./rulebook
 import ./words { Actor, Prop, Thing, Verb }
@@ -10,6 +11,17 @@ pub type Place = boards | cage | pot | wings
 // Something that may be true of a stage. A play's opening and an audience's wishes are made of
 // these.
 pub type Fact = is_in(actor: Actor, place: Place) | has(actor: Actor, prop: Prop)
+
+pub Fact is Json
+pub Place is Json
+
+// Whether the fact names only these actors and props.
+pub fn Fact.is_about(self, cast: [Actor], props: [Prop]) -> Bool {
+  match self {
+    :is_in(actor, _) => cast.has(actor)
+    :has(actor, prop) => cast.has(actor) and props.has(prop)
+  }
+}
 
 // Why a deed is impossible.
 pub type Obstacle =

@@ -1,4 +1,5 @@
 // The theater's vocabulary. Most of its words can be read as a thing or as an action.
+import json { Json }
 
 pub table Actor | word: Word | is_plural: Bool = false {
   king          | :king
@@ -16,6 +17,9 @@ pub table Prop | word: Word | is_plural: Bool {
   crown        | :crown     | false
   rings        | :rings     | true
 }
+
+pub Actor is Json
+pub Prop is Json
 
 pub type Thing = actor(Actor) | prop(Prop)
 
