@@ -17,7 +17,7 @@ pub data Progress {
   album: List<Text> = [],
 }
 
-Progress is Json
+pub Progress is Json
 
 pub fn Progress.tonight(self) -> Int {
   claim 0 <= result < nights.size

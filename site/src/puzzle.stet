@@ -23,6 +23,20 @@ pub data Outline {
 
 pub Outline is Json
 
+// The two differ in nothing but their titles and backdrops, and the order of their facts.
+pub fn Outline.is_same_puzzle_as(self, other: Outline) -> Bool {
+  script.parse(@draft) == script.parse(other.draft)
+    and @opening_facts() == other.opening_facts()
+    and @wishes.all(wish => other.wishes.has(wish))
+    and other.wishes.all(wish => @wishes.has(wish))
+}
+
+fn Outline.opening_facts(self) -> List<Fact> { endings.ending_of(stage.set_up(@opening)) }
+
+pub fn Outline.is_identical_to(self, other: Outline) -> Bool {
+  @title == other.title and @backdrop == other.backdrop and @is_same_puzzle_as(other)
+}
+
 // Why a play can't be put on.
 pub type Refusal =
   | unreadable_draft
@@ -116,6 +130,10 @@ pub fn vet(outline: Outline) -> Puzzle {
   check_title(outline.title)
   Puzzle { outline, play, ending_count: endings.one_for_each_ending(readings).size, winners }
 }
+
+pub fn Outline.puzzle(self) -> Puzzle? { vet(self) catch _ { return none } }
+
+pub fn Outline.is_playable(self) -> Bool { @puzzle() is not none }
 
 pub fn Puzzle.hint(self, script: Script) -> Hint? {
   endings.hint(script, @winners, @outline.wishes)

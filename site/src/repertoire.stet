@@ -1,0 +1,88 @@
+// The player's own plays, as the browser keeps them. None of it is trusted, so a play is vetted
+// again whenever it's listed or shown.
+import json { Json }
+import ./progress { Progress }
+import ./puzzle { Outline, Puzzle }
+
+// A play is a season of one night, with a Progress to itself.
+pub data Entry { outline: Outline, progress: Progress = Progress {} }
+
+pub Entry is Json
+
+pub data Repertoire {
+  // Each play has an id that outlasts its edits.
+  plays: Map<Text, Entry> = Map(),
+
+  // The season shows unless this is the id of a play that can be played.
+  showing: Text? = none,
+}
+
+pub Repertoire is Json
+
+// Reads what it can of a save, so that damage to one play doesn't lose the others.
+pub fn salvage(text: Str) -> Repertoire? {
+  saved = json.parse(text) catch _ { return none }
+  members = saved.at("plays").entries() catch _ { return none }
+  var plays = Map<Text, Entry>()
+  for member in members {
+    outline = member.value.at("outline").decode<Outline>() catch _ { continue }
+    progress = member.value.at("progress").decode<Progress>() catch _ { Progress {} }
+    plays[member.name] = Entry { outline, progress }
+  }
+
+  Repertoire { plays, showing: saved.at("showing").as_text() }
+}
+
+// The id of a play other than `id` that's identical to the outline.
+fn Repertoire.twin_of(self, id: Str, outline: Outline) -> Text? {
+  for other, entry in @plays {
+    if other != id and entry.outline.is_identical_to(outline) and entry.outline.is_playable() {
+      return other
+    }
+  }
+
+  none
+}
+
+// Why an edit wasn't made.
+pub type Snag = has_a_twin | would_start_over
+
+// Saves a play under `id`, as an edit if that's one of the plays, and goes to it. A new play that's
+// identical to an old one isn't saved, and the old one shows.
+pub fn Repertoire.put_on(edit self, id: Str, puzzle: Puzzle, may_start_over: Bool = false) {
+  if @twin_of(id, puzzle.outline) is some(twin) {
+    if @plays.has(id) { fail Snag.has_a_twin }
+    @showing = twin
+    return
+  }
+
+  var entry = Entry { outline: puzzle.outline }
+  if @plays.get(id) is some(before) {
+    if before.outline.is_same_puzzle_as(puzzle.outline) {
+      entry.progress = before.progress
+    } else if not may_start_over {
+      fail Snag.would_start_over
+    }
+  }
+
+  @plays[id] = entry
+  @showing = id
+}
+
+pub fn Repertoire.delete(edit self, id: Str) {
+  @plays.retain((other, _) => other != id)
+  if @showing == some(id) { @showing = none }
+}
+
+// `played` is the play as the caller knows it. If it has since been deleted or has started over,
+// the change was meant for a puzzle that's gone.
+pub fn Repertoire.change_progress(
+  edit self,
+  id: Str,
+  played: Outline,
+  change: pure fn(edit Progress),
+) {
+  if edit @plays.get(id) is some(entry) and entry.outline.is_same_puzzle_as(played) {
+    change(edit entry.progress)
+  }
+}
