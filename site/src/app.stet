@@ -30,7 +30,7 @@ view Page() {
       <div id="auditorium" class="auditorium">
         // A new key draws the curtains back again for each night.
         <Theater
-          key={house.night_number}
+          key={house.own_id else "{house.night_number}"}
           play={house.play}
           scene={house.scene}
           effect={house.effect}
@@ -56,20 +56,23 @@ view Page() {
 
 view Masthead() {
   live tonight = house.night_number
+  live is_season = house.own_id is none
 
   <header class="masthead">
     <h1>"Tonight’s Ending"</h1>
     <nav aria-label="Nights">
       <button
         class="ghost icon"
-        aria-label="The night before"
-        disabled={@tonight == 0}
-        on.click={house.go_to_night(@tonight - 1)}
+        aria-label={if @is_season { "The night before" } else { "Leave this play for the season" }}
+        disabled={@is_season and @tonight == 0}
+        on.click={if @is_season { house.go_to_night(@tonight - 1) } else { house.go_to_season() }}
       >
         <Icon name={icons.chevron_left}/>
       </button>
-      <span class="night">"Night {@tonight + 1} of {nights.size}"</span>
-      if house.progress.pleased.has(@tonight) {
+      <span class="night">
+        if @is_season { "Night {@tonight + 1} of {nights.size}" } else { "Your play" }
+      </span>
+      if house.has_star {
         <span class="star" role="img" aria-label="Pleased"><Icon name={icons.star}/></span>
       } else {
         <span class="no-star"><Icon name={icons.star}/></span>
@@ -77,7 +80,7 @@ view Masthead() {
       <button
         class="ghost icon"
         aria-label="The night after"
-        disabled={@tonight == nights.size - 1}
+        disabled={not @is_season or @tonight == nights.size - 1}
         on.click={house.go_to_night(@tonight + 1)}
       >
         <Icon name={icons.chevron_right}/>

@@ -1,13 +1,16 @@
-// The page's state: which night it is, how its script is punctuated, and how far the play has got.
+// The page's state: which night or play it is, how its script is punctuated, and how far the play
+// has got.
 import storage
 import ./band { Speaker }
 import ./blocking { Scene }
 import ./endings { Hint }
 import ./performance { Beat, Stop, Verdict }
 import ./progress { Progress }
+import ./puzzle { Puzzle }
+import ./repertoire { Repertoire }
 import ./script { Mark, Script }
-import ./season { nights, plays }
-import ./stage { Effect }
+import ./season { Night, nights, plays }
+import ./stage { Effect, Fact }
 
 const time_to_take_places = 700ms
 const time_to_approach = 800ms
@@ -22,18 +25,59 @@ pub type Phase =
   | landing(beat: Size)
   | over
 
+pub data Audience { name: Text, request: Text, wishes: List<Fact>, review: Text }
+
+fn audience_of(night: Night) -> Audience {
+  Audience {
+    name: night.audience,
+    request: night.request,
+    wishes: night.wishes,
+    review: night.review,
+  }
+}
+
+fn guests_at(own: Puzzle) -> Audience {
+  Audience {
+    name: "The Playwright’s Friends",
+    request: "We were promised a different ending.",
+    wishes: own.outline.wishes,
+    review: "Author! Author!",
+  }
+}
+
 live saved = storage.slot("tonights-ending", Progress {}, on.outside_change: clear_stage())
+
+// The player's own plays are saved apart, so that no harm to them can reach the season.
+live shelf = storage.slot(
+  "tonights-ending-plays",
+  Repertoire {},
+  from_text: repertoire.salvage,
+  on.outside_change: clear_stage(),
+)
 
 live muted = storage.slot("tonights-ending-muted", false)
 
 pub live is_muted = @muted.value
-pub live progress = @saved.value
-pub live night_number = @progress.tonight()
-pub live night = nights[@night_number]
-pub live play = plays[@night.play]
+pub live season_progress = @saved.value
+pub live own_plays = @shelf.value.plays
+pub live night_number = @season_progress.tonight()
+live night = nights[@night_number]
+
+live own_entry = @own_plays.get(try @shelf.value.showing)
+live own_outline = @own_entry?.outline
+
+// These two are none while the season is showing.
+live own_play: Puzzle? = (try @own_outline).puzzle()
+pub live own_id: Text? = if @own_play is none { none } else { @shelf.value.showing }
+
+live progress = if @own_id is some(id) { @own_plays[id].progress } else { @season_progress }
+
+pub live play = @own_play?.play else plays[@night.play]
+pub live audience = if @own_play is some(own) { guests_at(own) } else { audience_of(@night) }
 pub live script = @progress.script_for(@play)
 pub live album = @progress.album_of(@play)
-pub live ending_count = endings.ending_counts[@night.play]
+pub live ending_count = @own_play?.ending_count else endings.ending_counts[@night.play]
+pub live has_star = @progress.has_star()
 pub var phase = Phase.writing
 
 // Any change to the script sets the phase back to writing, so a phase's beat is one of these.
@@ -41,7 +85,7 @@ pub live show = @play.perform(@script)
 
 pub live is_playing = @phase is :taking_places | :approaching(_) | :landing(_)
 
-pub live verdict: Verdict? = if @phase == :over { @show.verdict(@night.wishes) } else { none }
+pub live verdict: Verdict? = if @phase == :over { @show.verdict(@audience.wishes) } else { none }
 
 pub live beat: Beat? = match @phase {
   :approaching(at) | :landing(at) => @show.beats.get(at)
@@ -92,12 +136,18 @@ pub fn skip_to_end() {
 fn finish() {
   @phase = :over
   if @verdict is some(verdict) and not @is_muted { band.play_verdict(verdict) }
-  (tonight, tonights_play, performed) = (@night_number, copy @play, copy @script)
+  (tonight, tonights_play, performed) = (@progress.tonight(), copy @play, copy @script)
   is_triumph = @verdict is some(:triumph)
-  @saved.change(it => {
+  change_progress(it => {
     it.add_to_album(tonights_play, performed)
     if is_triumph { it.please(tonight) }
   })
+}
+
+// Changes the progress of the play that's showing, and of no other.
+fn change_progress(change: pure fn(edit Progress)) {
+  (some(id), some(outline)) = (copy @own_id, copy @own_outline) else return @saved.change(change)
+  @shelf.change(it => it.change_progress(id, outline, change))
 }
 
 fn clear_stage() {
@@ -107,7 +157,10 @@ fn clear_stage() {
 
 pub fn ask_prompter() {
   perform.stop()
-  @phase = :prompting(endings.hint(@script, endings.readings_by_play[@night.play], @night.wishes))
+  @phase = :prompting(match @own_play {
+    some(own) => own.hint(@script)
+    none => endings.hint(@script, endings.readings_by_play[@night.play], @night.wishes)
+  })
 }
 
 pub fn toggle_sound() { @muted.set(not @is_muted) }
@@ -120,25 +173,35 @@ task hush_band {
 }
 
 pub fn go_to_night(number: Int) {
-  clear_stage()
   @saved.change(it => it.night = number)
+  go_to_season()
+}
+
+pub fn go_to_season() {
+  clear_stage()
+  @shelf.change(it => it.showing = none)
+}
+
+pub fn go_to_own_play(id: Str) {
+  clear_stage()
+  @shelf.change(it => it.showing = id)
 }
 
 pub fn rewrite(new_script: Script) {
   clear_stage()
   tonights_play = copy @play
-  @saved.change(it => it.keep_script(tonights_play, new_script))
+  change_progress(it => it.keep_script(tonights_play, new_script))
 }
 
 // This edits the script that's saved, which is newer than `script` if the tab has missed a save.
 pub fn set_mark(gap: Int, mark: Mark) {
   clear_stage()
   tonights_play = copy @play
-  @saved.change(it => it.set_mark(tonights_play, gap, mark))
+  change_progress(it => it.set_mark(tonights_play, gap, mark))
 }
 
 pub fn swap_marks(from: Int, to: Int) {
   clear_stage()
   tonights_play = copy @play
-  @saved.change(it => it.swap_marks(tonights_play, from, to))
+  change_progress(it => it.swap_marks(tonights_play, from, to))
 }

@@ -1,8 +1,10 @@
 // What the page tests do and read, as a player would.
 import json
-import test_tabs { BrowserTab, css }
+import test_tabs { BrowserTab, css, open_tab }
 import ./helpers { written }
 import ./progress { Progress }
+import ./puzzle { Outline }
+import ./repertoire { Entry, Repertoire }
 
 pub fn gap(number: Int) -> Text { css("#gap-{number}") }
 
@@ -38,4 +40,47 @@ pub fn perform_at_once(tab: BrowserTab, text: Str) {
 // Saves as another tab would while this one is frozen, or is in the back/forward cache.
 pub fn save_unheard(tab: BrowserTab, progress: Progress) {
   tab.store(:local, "tonights-ending", json.encode(progress), is_heard: false)
+}
+
+pub const plays_key = "tonights-ending-plays"
+
+// The plays have the ids "0", "1" and so on, and the first is showing.
+pub fn save_of(outlines: [Outline]) -> Text {
+  var saved = Repertoire { showing: "0" }
+  for at, outline in outlines { saved.plays["{at}"] = Entry { outline } }
+  json.encode(saved)
+}
+
+pub fn open_quietly() -> BrowserTab {
+  tab = open_tab("/")
+  tab.click("Turn sound off")
+  tab
+}
+
+pub fn open_with(outlines: [Outline]) -> BrowserTab {
+  tab = open_quietly()
+  tab.store(:local, plays_key, save_of(outlines))
+  tab
+}
+
+// Your plays are numbered from 0.
+pub fn choose_own_play(tab: BrowserTab, number: Int) {
+  tab.click("Program")
+  tab.click(css(".own-plays li:nth-child({number + 1}) .ticket"))
+}
+
+pub fn own_titles(tab: BrowserTab) -> List<Text> {
+  tab.click("Program")
+  titles = tab.texts(css(".own-plays b"))
+  tab.click("Close")
+  titles
+}
+
+// Which play is showing, and how far it has got, as in "Duck Soup, Night 1 of 15, star, Endings
+// 1/5".
+pub fn standing(tab: BrowserTab) -> Text {
+  star: List<Text> = [if tab.count(css(".star")) == 1 { "star" } else { "no star" }]
+  (
+    tab.texts(css(".theater .title")) + tab.texts(css(".night")) + star + tab.texts(css("#album"))
+  ).join(", ")
 }

@@ -23,3 +23,12 @@ h3 { margin: 0.8rem 0 0.3rem; color: #7d1c22; font: italic 700 1.15rem var(--fon
 .stub { display: grid; place-items: center; align-self: stretch; border-right: 2px dashed #c9b283; font: 700 1.2rem var(--font-heading); }
 q { display: block; font: italic 0.88rem/1.15 var(--font-heading); quotes: none; }
 q :global(svg) { margin-right: 0.25em; fill: var(--gold); }
+
+.own-plays { margin-top: 1.1rem; border-top: 3px double #b8923f; }
+.own-plays p { margin: 0 0 0.5rem; }
+.own-plays .tickets { grid-template-columns: repeat(auto-fill, minmax(min(16rem, 100%), 1fr)); margin: 0; padding: 0; }
+li { display: grid; grid-template-rows: 1fr auto; margin: 0; }
+li b { overflow-wrap: anywhere; }
+small { display: block; margin: 0.15rem 0; color: var(--faded-ink); font: 0.72rem/1.25 var(--font-heading); }
+li .ticket > :last-child { min-width: 0; padding-block: 0.3rem; overflow: hidden; }
+.earned :global(svg) { fill: var(--gold); }

@@ -1,11 +1,12 @@
-// The season's program, from which any night can be chosen.
+// The season's program, from which any night can be chosen, and the player's own plays.
 import icons { Icon }
 import ./house
 import ./leaflet { Leaflet }
+import ./repertoire { Entry }
 import ./season { Night, nights, plays }
 
 pub view Program(on.close) {
-  live pleased = house.progress.pleased_count()
+  live pleased = house.season_progress.pleased_count()
 
   <Leaflet title="This season’s program" on.close={on.close()}>
     <p class="tally">
@@ -31,17 +32,62 @@ pub view Program(on.close) {
         }
       </div>
     }
+    <OwnPlays on.choose={on.close()}/>
   </Leaflet>
 }
 
+view OwnPlays(on.choose) {
+  live ids = house.own_plays.keys().filter(id => house.own_plays[id].outline.is_playable())
+
+  <section class="own-plays" aria-labelledby="your-plays">
+    <h3 id="your-plays">"Your plays"</h3>
+    if @ids.is_empty() {
+      <p>"You have none yet. Write one, and send it to a friend."</p>
+    }
+    <ul class="tickets">
+      for id in @ids {
+        <li>
+          <OwnTicket
+            id={id}
+            entry={house.own_plays[id]}
+            on.choose={
+              house.go_to_own_play(id)
+              on.choose()
+            }
+          />
+        </li>
+      }
+    </ul>
+  </section>
+}
+
+// Two plays may have one title, so a ticket gives the draft too.
+view OwnTicket(id: Str, entry: Entry, on.choose) {
+  <button
+    class="plain ticket"
+    class.pleased={entry.progress.has_star()}
+    aria-current={house.own_id == some(id)}
+    on.click={on.choose()}
+  >
+    <span class="stub">
+      if entry.progress.has_star() {
+        <span class="earned" role="img" aria-label="Pleased"><Icon name={icons.star}/></span>
+      } else {
+        <Icon name={icons.feather}/>
+      }
+    </span>
+    <span><b>{entry.outline.title}</b><small>{entry.outline.draft.upper_ascii()}</small></span>
+  </button>
+}
+
 view Ticket(number: Int, night: Night, on.choose) {
-  is_pleased = house.progress.pleased.has(number)
+  is_pleased = house.season_progress.pleased.has(number)
 
   <button
     id="night-{number + 1}"
     class="plain ticket"
     class.pleased={is_pleased}
-    aria-current={number == house.night_number}
+    aria-current={house.own_id is none and number == house.night_number}
     on.click={on.choose()}
   >
     <span class="stub">{number + 1}</span>

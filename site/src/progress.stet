@@ -147,6 +147,8 @@ pub fn Progress.please(edit self, night: Int) {
   if not @pleased.has(night) { @pleased.push(night) }
 }
 
+pub fn Progress.has_star(self) -> Bool { @pleased.has(@tonight()) }
+
 pub fn Progress.pleased_count(self) -> Int {
   List.filled_by(nights.size, night => @pleased.has(night)).count(is_pleased => is_pleased)
 }

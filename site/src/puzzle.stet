@@ -131,7 +131,9 @@ pub fn vet(outline: Outline) -> Puzzle {
   Puzzle { outline, play, ending_count: endings.one_for_each_ending(readings).size, winners }
 }
 
-pub fn Outline.puzzle(self) -> Puzzle? { vet(self) catch _ { return none } }
+pub fn Outline.puzzle(self) -> Puzzle? {
+  vet(self) catch _ { return none }
+}
 
 pub fn Outline.is_playable(self) -> Bool { @puzzle() is not none }
 

@@ -8,10 +8,10 @@ import ./stage { Fact }
 pub view Request() {
   <section class="request sheet">
     <h2>"In the audience tonight"</h2>
-    <h3>{house.night.audience}</h3>
-    <blockquote>"“{house.night.request}”"</blockquote>
+    <h3>{house.audience.name}</h3>
+    <blockquote>"“{house.audience.request}”"</blockquote>
     <ul aria-label="The ending that they want">
-      for at, wish in house.night.wishes key at { <Wish wish={wish}/> }
+      for at, wish in house.audience.wishes key at { <Wish wish={wish}/> }
     </ul>
   </section>
 }

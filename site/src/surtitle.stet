@@ -26,7 +26,11 @@ pub view Surtitle(on.end_of_season) {
     </p>
 
     if @is_triumph {
-      if house.progress.next_night() is some(next) {
+      if house.own_id is not none {
+        <button class="call" on.click={if is_single(event) { go_back_to_season() }}>
+          "Back to the season"
+        </button>
+      } else if house.season_progress.next_night() is some(next) {
         <button class="call" on.click={if is_single(event) { go_on_to(next) }}>
           "Next night"<Icon name={icons.arrow_right}/>
         </button>
@@ -66,9 +70,14 @@ fn go_on_to(night: Int) {
   Window.focus("perform")
 }
 
+fn go_back_to_season() {
+  house.go_to_season()
+  Window.focus("perform")
+}
+
 view Outcome(verdict: Verdict) {
   match verdict {
-    :triumph => { <strong>"Bravo!"</strong> " “{house.night.review}”" }
+    :triumph => { <strong>"Bravo!"</strong> " “{house.audience.review}”" }
     :wrong_ending => {
       <strong class="flop">"Not the ending they wanted."</strong>
       " {narration.of_ending(endings.ending_of(house.scene.stage))}"
