@@ -26,7 +26,6 @@
 .fold { fill: none; stroke: #861c26; stroke-width: 6; }
 .flute { stroke: #d6c399; }
 .braid { fill: none; stroke: #e6b140; stroke-width: 5; stroke-dasharray: 0 10; stroke-linecap: round; }
-.title { font: italic 700 25px var(--font-heading); fill: #7d1c22; text-anchor: middle; }
 
 /* The cage, the pot and the wings make room a little sooner than a cutout arrives. */
 .stretching, .stretching * { transition: all 0.4s ease-out; }

@@ -1,6 +1,7 @@
 // The parts of the toy theater that aren't actors, from the back to the front.
 import ./blocking { Bay, Scene, berth, floor_y, pot_rim_y }
 import ./season { Backdrop }
+import ./sign { Sign }
 
 pub view Backcloth(backdrop: Backdrop) {
   <g class="backcloth cloth-{backdrop.name}">
@@ -241,7 +242,7 @@ pub view Proscenium(title: Str) {
       />
     }
   </g>
-  <text class="title" x="500" y="46">{title}</text>
+  <Sign title={title}/>
 }
 
 pub view Audience(is_cheering: Bool) {
