@@ -161,7 +161,7 @@ const is_every_solution_found: Bool =
 
 pub proof fn every_night_has_hints() { claim is_every_solution_found }
 
-fn changes(from: Script, to: Script) -> List<Hint> {
+pub fn changes(from: Script, to: Script) -> List<Hint> {
   claim result.size == distance(from, to)
   claim every step in result { is_step_toward(from, to, step) }
 
