@@ -55,6 +55,11 @@ main {
 .sheet { padding: 0.8rem 1rem; border-radius: 6px; background: var(--paper); color: var(--ink); box-shadow: 0 3px 14px #0007; }
 .sheet h2 { color: var(--faded-ink); font: 700 0.72rem var(--font-sans); letter-spacing: 0.09em; text-transform: uppercase; }
 
+/* The workshop grows as it's filled in, and would move under the pointer if it were centered. */
+dialog:has(.worksheets) { margin-top: 1rem; }
+
+dialog.confirm { border: 6px double #b8923f; background: var(--paper); color: var(--ink); overflow-wrap: anywhere; }
+
 @media (width < 960px) {
   .house { max-width: 760px; padding-inline: 8px; }
   main { grid-template-columns: minmax(0, 1fr); gap: 8px; }

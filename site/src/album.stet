@@ -40,7 +40,8 @@ view Postcard(reading: Reading, on.choose) {
 
   <button class="plain postcard" on.click={on.choose()}>
     <svg viewBox="50 60 900 350" aria-hidden="true">
-      <Tableau play={house.play} scene={scene}/><scenery.Curtains/>
+      <Tableau backdrop={house.play.backdrop} props={house.play.props()} scene={scene}/>
+      <scenery.Curtains/>
     </svg>
     <b>{narration.of_ending(reading.ending)}</b>
     <small>{reading.script.text().upper_ascii()}</small>

@@ -1,4 +1,5 @@
 import icons { Icon }
+import widgets/dialog
 import widgets/floating
 import widgets/tooltips
 import ./album { Album }
@@ -13,13 +14,14 @@ import ./request { Request }
 import ./season { nights }
 import ./surtitle { Surtitle }
 import ./theater { Theater }
+import ./workshop { Workshop }
 
 with Speaker = WebAudio {}
 
 // No tune begins while the sound is off.
 claim before Speaker.play(_) { not house.is_muted }
 
-type Leaflet = program | handbook | album
+type Leaflet = program | handbook | album | workshop(id: Text?)
 
 var leaflet: Leaflet? = none
 
@@ -45,11 +47,13 @@ view Page() {
       <Desk/>
     </main>
     match @leaflet {
-      some(:program) => <Program on.close={@leaflet = none}/>
+      some(:program) => <Program on.close={@leaflet = none} on.write={@leaflet = :workshop(value)}/>
       some(:handbook) => <Handbook on.close={@leaflet = none}/>
       some(:album) => <Album on.close={@leaflet = none}/>
+      some(:workshop(id)) => <Workshop id={id} on.close={@leaflet = none}/>
       none => {}
     }
+    <dialog.ConfirmDialog/>
     <tooltips.Tooltips placement={floating.Placement { side: :top, align: :center }}/>
   </div>
 }

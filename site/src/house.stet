@@ -187,6 +187,12 @@ pub fn go_to_own_play(id: Str) {
   @shelf.change(it => it.showing = id)
 }
 
+// Fails with a Snag if it's an edit that can't be made.
+pub fn put_on(id: Str, puzzle: Puzzle, may_start_over: Bool = false) {
+  @shelf.change(it => it.put_on(id, puzzle, may_start_over))
+  clear_stage()
+}
+
 pub fn rewrite(new_script: Script) {
   clear_stage()
   tonights_play = copy @play

@@ -57,7 +57,7 @@ fn Manuscript.tokens(self) -> List<Token> {
 }
 
 // These go by the words that are known, so the stage doesn't empty while one is half typed.
-pub fn Manuscript.words(self) -> List<Word> { @pieces().filter_map(piece => Word.from_name(piece)) }
+fn Manuscript.words(self) -> List<Word> { @pieces().filter_map(piece => Word.from_name(piece)) }
 
 pub fn Manuscript.cast(self) -> List<Actor> {
   typed = @words()
@@ -78,9 +78,11 @@ pub fn Manuscript.wish(self, at: Size) -> Fact? {
   if @is_named(wish) { wish } else { none }
 }
 
+pub fn Manuscript.tidy_title(self) -> Text { unicode.words(@title).join(" ") }
+
 pub fn Manuscript.outline(self) -> Outline {
   Outline {
-    title: unicode.words(@title).join(" "),
+    title: @tidy_title(),
     backdrop: @backdrop,
     draft: script.spell(@tokens()),
     opening: endings.ending_of(@stage()),

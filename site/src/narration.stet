@@ -1,25 +1,29 @@
 // Puts the rules' values into plain English.
 import ./endings { Hint }
 import ./grammar { Clause, Deed, Nonsense }
+import ./manuscript { Typo }
 import ./performance { Beat, Reason }
+import ./puzzle { Refusal, fewest_words, longest_title, most_actors, most_wishes, most_words }
 import ./script { Script }
 import ./stage { Fact, Obstacle, Place }
 import ./words { Actor, Thing, Verb, Word }
 
 pub fn capitals(word: Word) -> Text { word.name.upper_ascii() }
 
-fn sentence(text: Str) -> Text { "{text[..1].upper_ascii()}{text[1..]}." }
+pub fn capitalized(text: Str) -> Text { "{text[..1].upper_ascii()}{text[1..]}" }
+
+fn sentence(text: Str) -> Text { "{capitalized(text)}." }
 
 fn the(thing: Thing) -> Text { "the {thing.word().name}" }
 
-fn the_actor(actor: Actor) -> Text { the(:actor(actor)) }
+pub fn the_actor(actor: Actor) -> Text { the(:actor(actor)) }
 
 fn listed(items: [Text]) -> Text {
   if items.size < 2 { return items.join("") }
   "{items[..items.size - 1].join(", ")} and {items[items.size - 1]}"
 }
 
-fn is_or_are(is_plural: Bool) -> Str {
+pub fn is_or_are(is_plural: Bool) -> Str {
   if is_plural { "are" } else { "is" }
 }
 
@@ -27,7 +31,7 @@ fn has_or_have(is_plural: Bool) -> Str {
   if is_plural { "have" } else { "has" }
 }
 
-table whereabouts(place: Place) -> Str {
+pub table whereabouts(place: Place) -> Str {
   :boards => "free"
   :cage   => "in the cage"
   :pot    => "in the pot"
@@ -194,4 +198,34 @@ pub fn of_word(word: Word) -> Text {
   as_thing = word.thing.map(thing => "As a thing: {the(thing)}.") else "Never a thing."
   as_action = word.verb.map(verb => "As an action: {meaning(verb)}") else "Never an action."
   "{as_thing} {as_action}"
+}
+
+pub fn of_typo(typo: Typo) -> Text {
+  match typo {
+    :no_words => "The draft has no words yet."
+    :unknown_word(word) => "{word} isn’t in the theater’s vocabulary."
+    :stray_mark => "Each comma or period has to come straight after a word."
+    :last_comma => "The draft can’t end with a comma."
+  }
+}
+
+pub fn of_refusal(refusal: Refusal) -> Text {
+  match refusal {
+    :unreadable_draft => "The draft isn’t made of the theater’s words and marks."
+    :too_few_words(count) => "The draft is too short. It has {count.with_noun("word", "words")}, and needs at least {fewest_words}."
+    :too_many_words(count) =>
+      "The draft is too long. It has {count} words, and may have {most_words} at most."
+    :too_many_actors(count) =>
+      "The draft names {count} different actors, and the stage holds {most_actors} at most."
+    :not_in_the_draft(fact) => "The draft lacks the words to say that {fact_clause(fact)}."
+    :muddled_opening => "The opening puts someone or something in two places at once."
+    :no_wishes => "The audience needs at least one wish."
+    :too_many_wishes => "The audience may have {most_wishes} wishes at most."
+    :repeated_wish => "Two of the wishes are the same."
+    :no_ending => "No punctuation lets this play run to its end, so none grants the wishes."
+    :ungrantable => "No punctuation grants all that the audience wishes."
+    :already_granted => "The draft already grants the wishes, so there’s nothing to solve."
+    :no_title => "The play needs a title."
+    :long_title => "The title is too long. Its sign holds {longest_title} characters at most."
+  }
 }

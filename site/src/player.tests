@@ -2,9 +2,11 @@
 import json
 import test_tabs { BrowserTab, css, open_tab }
 import ./helpers { written }
+import ./narration
 import ./progress { Progress }
 import ./puzzle { Outline }
 import ./repertoire { Entry, Repertoire }
+import ./stage { Fact }
 
 pub fn gap(number: Int) -> Text { css("#gap-{number}") }
 
@@ -83,4 +85,56 @@ pub fn standing(tab: BrowserTab) -> Text {
   (
     tab.texts(css(".theater .title")) + tab.texts(css(".night")) + star + tab.texts(css("#album"))
   ).join(", ")
+}
+
+pub fn open_workshop(tab: BrowserTab) {
+  tab.click("Program")
+  tab.click("Write a play")
+}
+
+// Fills in a blank workshop.
+pub fn fill_in(tab: BrowserTab, outline: Outline) {
+  tab.type("Title", outline.title)
+  tab.click(narration.capitalized(outline.backdrop.name))
+  tab.type("Draft", outline.draft)
+  for fact in outline.opening { set_opening(tab, fact) }
+  for at, wish in outline.wishes { tab.type("Wish {at + 1}", narration.of_fact(wish)) }
+}
+
+pub fn set_opening(tab: BrowserTab, fact: Fact) {
+  match fact {
+    :is_in(actor, place) => tab.type(
+      "Where the {actor.name} {narration.is_or_are(actor.is_plural)}",
+      narration.whereabouts(place),
+    )
+    :has(actor, prop) => tab.type("Who has the {prop.name}", "the {actor.name}")
+  }
+}
+
+pub fn write_play(tab: BrowserTab, outline: Outline) {
+  open_workshop(tab)
+  fill_in(tab, outline)
+  tab.click("Put it on")
+}
+
+// Does as the prompter says until there's nothing to change, and returns the hints.
+pub fn take_hints(tab: BrowserTab) -> List<Text> {
+  var hints = List<Text>()
+  tab.click("Hint")
+  while tab.count(css(".hinted")) == 1 and hints.size < 14 {
+    advice = surtitle(tab)
+    hints.push("{tab.attribute(css(".hinted"), "id") else ""} {advice}")
+    key = if advice.contains("comma") {
+      ","
+    } else if advice.contains("period") {
+      "."
+    } else {
+      "delete"
+    }
+
+    tab.press_in(css(".hinted"), key)
+    tab.click("Hint")
+  }
+
+  hints
 }

@@ -25,6 +25,10 @@ q { display: block; font: italic 0.88rem/1.15 var(--font-heading); quotes: none;
 q :global(svg) { margin-right: 0.25em; fill: var(--gold); }
 
 .own-plays { margin-top: 1.1rem; border-top: 3px double #b8923f; }
+.heading { display: flex; flex-wrap: wrap; align-items: center; justify-content: space-between; gap: 0.3rem; margin: 0.6rem 0 0.5rem; }
+.heading h3 { margin: 0; }
+.write { border: 2px solid var(--ink); background: var(--gold); color: var(--ink); font-weight: 700; }
+.write:hover { background: #ffd873; }
 .own-plays p { margin: 0 0 0.5rem; }
 .own-plays .tickets { grid-template-columns: repeat(auto-fill, minmax(min(16rem, 100%), 1fr)); margin: 0; padding: 0; }
 li { display: grid; grid-template-rows: 1fr auto; margin: 0; }

@@ -5,7 +5,8 @@ import ./leaflet { Leaflet }
 import ./repertoire { Entry }
 import ./season { Night, nights, plays }
 
-pub view Program(on.close) {
+// `on.write` asks for the workshop, with the id of the play to edit, or none for a new one.
+pub view Program(on.close, on.write: Text?) {
   live pleased = house.season_progress.pleased_count()
 
   <Leaflet title="This season’s program" on.close={on.close()}>
@@ -32,15 +33,20 @@ pub view Program(on.close) {
         }
       </div>
     }
-    <OwnPlays on.choose={on.close()}/>
+    <OwnPlays on.choose={on.close()} on.write={on.write(value)}/>
   </Leaflet>
 }
 
-view OwnPlays(on.choose) {
+view OwnPlays(on.choose, on.write: Text?) {
   live ids = house.own_plays.keys().filter(id => house.own_plays[id].outline.is_playable())
 
   <section class="own-plays" aria-labelledby="your-plays">
-    <h3 id="your-plays">"Your plays"</h3>
+    <div class="heading">
+      <h3 id="your-plays">"Your plays"</h3>
+      <button class="write" on.click={on.write(none)}>
+        <Icon name={icons.feather}/>"Write a play"
+      </button>
+    </div>
     if @ids.is_empty() {
       <p>"You have none yet. Write one, and send it to a friend."</p>
     }

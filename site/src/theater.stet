@@ -6,7 +6,7 @@ import ./flourishes
 import ./narration
 import ./performance { Verdict }
 import ./scenery
-import ./season { Play }
+import ./season { Backdrop, Play }
 import ./stage { Effect }
 import ./words { Actor, Prop, Thing }
 
@@ -18,7 +18,12 @@ pub view Theater(play: Play, scene: Scene, effect: Effect?, verdict: Verdict?) {
     role="img"
     aria-label="The stage. {narration.of_ending(endings.ending_of(scene.stage))}"
   >
-    <Tableau play={play} scene={scene} is_ringing={effect is some(:rang(_))}/>
+    <Tableau
+      backdrop={play.backdrop}
+      props={play.props()}
+      scene={scene}
+      is_ringing={effect is some(:rang(_))}
+    />
     if verdict is some(:stopped(_)) { <flourishes.Placard/> }
     <scenery.Curtains/>
     <scenery.Proscenium title={play.title}/>
@@ -30,16 +35,16 @@ pub view Theater(play: Play, scene: Scene, effect: Effect?, verdict: Verdict?) {
 }
 
 // All that's behind the curtains.
-pub view Tableau(play: Play, scene: Scene, is_ringing: Bool = false) {
-  <scenery.Backcloth backdrop={play.backdrop}/>
-  if play.props().has(:rings) { <scenery.Bell is_ringing={is_ringing}/> }
+pub view Tableau(backdrop: Backdrop, props: [Prop], scene: Scene, is_ringing: Bool = false) {
+  <scenery.Backcloth backdrop={backdrop}/>
+  if props.has(:rings) { <scenery.Bell is_ringing={is_ringing}/> }
   <scenery.Backstage wings={scene.wings()}/>
   <scenery.CageBack cage={scene.cage()}/>
   <scenery.PotBack pot={scene.pot()}/>
   for actor in scene.cast key actor { <StagedActor actor={actor} scene={scene}/> }
   <scenery.CageFront scene={scene}/>
   <scenery.PotFront pot={scene.pot()}/>
-  for prop in play.props() key prop { <StagedProp prop={prop} scene={scene}/> }
+  for prop in props key prop { <StagedProp prop={prop} scene={scene}/> }
 }
 
 view StagedActor(actor: Actor, scene: Scene) {

@@ -1,0 +1,97 @@
+// Where a play is written or edited, with a report on it that keeps up.
+import icons { Icon }
+import page
+import widgets/dialog
+import ./house
+import ./leaflet { Leaflet }
+import ./manuscript { Manuscript, Report, Typo }
+import ./narration
+import ./puzzle { Outline, Refusal }
+import ./repertoire { Snag }
+import ./workbench
+import ./worksheets { Draft, Opening, Wishes }
+
+fn outline_of(work: Manuscript) -> Outline? {
+  work.outline() catch _ { return none }
+}
+
+// Why the play can't be put on, if it can't.
+fn objection_to(work: Manuscript) -> Text? {
+  outline = work.outline() catch typo { return narration.of_typo(typo) }
+  _ = puzzle.vet(outline) catch refusal { return narration.of_refusal(refusal) }
+  none
+}
+
+// `id` is the play that's being edited, or none for a new one.
+pub view Workshop(id: Text?, on.close) {
+  // The manuscript that was last refused, and why.
+  var refused: (Manuscript, Text)? = none
+
+  live work = workbench.manuscript_for(id)
+  live report = manuscript.report_on(try outline_of(@work))
+  live objection = objection_to(@work)
+
+  action put_on() {
+    skip if running
+
+    if @objection is some(reason) {
+      @refused = (@work, reason)
+      return
+    }
+
+    finished = outline_of(@work)?.puzzle() else panic("there was no objection")
+    house.put_on(id else page.uuid(), finished) catch _ { return }
+    workbench.discard(id)
+    await on.close()
+  }
+
+  action start_afresh() {
+    skip if running
+
+    if await dialog.confirm(
+      "Throw this unfinished work away?",
+      accept: "Throw it away",
+      is_destructive: true,
+    ) {
+      workbench.discard(id)
+      Window.focus("play-title")
+    }
+  }
+
+  <Leaflet title="The workshop" on.close={on.close()}>
+    <div class="worksheets">
+      <Draft id={id} work={@work}/>
+      <Opening id={id} work={@work}/>
+      <Wishes id={id} work={@work}/>
+      <section class="report">
+        <h3>"The stage manager’s report"</h3>
+        <div class="findings" role="status">
+          <Figures report={@report}/>
+          if @refused is some((tried, reason)) and tried == @work {
+            <p class="refusal" role="alert"><b>"It can’t be put on."</b> " {reason}"</p>
+          } else {
+            <p class="advice">{@objection else "It’s ready for an audience."}</p>
+          }
+        </div>
+        <div class="buttons">
+          <button class="put-on" on.click={put_on()}><Icon name={icons.drama}/>"Put it on"</button>
+          <button disabled={@work == workbench.unchanged(id)} on.click={start_afresh()}>
+            "Start afresh"
+          </button>
+        </div>
+      </section>
+    </div>
+  </Leaflet>
+}
+
+view Figures(report: Report?) {
+  <dl class="figures">
+    <Figure label="Endings" number={report?.endings.size}/>
+    <Figure label="Punctuations that grant the wishes" number={report?.winners}/>
+    <Figure label="Fewest marks to change" number={report?.fewest_changes}/>
+  </dl>
+}
+
+view Figure(label: Str, number: Int?) {
+  <div><dt>{label}</dt><dd>{number.map(it => "{it}") else "–"}</dd></div>
+}
