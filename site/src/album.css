@@ -1,5 +1,5 @@
 .tally { margin: 0 0 0.8rem; }
-.postcards { display: grid; grid-template-columns: repeat(auto-fill, minmax(15rem, 1fr)); gap: 0.8rem; }
+.postcards { display: grid; grid-template-columns: repeat(auto-fill, minmax(min(15rem, 100%), 1fr)); gap: 0.8rem; }
 
 .postcard {
   display: grid;
@@ -13,11 +13,15 @@
   text-align: start;
 }
 
-.postcard:hover { box-shadow: 0 0 0 2px var(--ink); }
+button.postcard:hover { box-shadow: 0 0 0 2px var(--ink); }
 .postcard > svg { width: 100%; height: auto; }
-.postcard :global(*) { animation: none !important; }
+.postcard :global(*) { animation: none !important; transition: none !important; }
 b { font: 700 0.95rem/1.2 var(--font-heading); }
 small { color: var(--faded-ink); font: 0.75rem/1.3 var(--font-heading); }
+
+/* A play may have a hundred endings, so only those in sight are painted. */
+.gallery { margin: 0; padding: 0; }
+.gallery li { margin: 0; content-visibility: auto; contain-intrinsic-size: auto 11rem; }
 
 .unseen {
   display: grid;

@@ -5,8 +5,10 @@ import ./house
 import ./leaflet { Leaflet }
 import ./narration
 import ./scenery
+import ./season { Backdrop }
 import ./stage
 import ./theater { Tableau }
+import ./words { Actor, Prop }
 
 pub view Album(on.close) {
   <Leaflet title="The endings of {house.play.title}" on.close={on.close()}>
@@ -36,14 +38,33 @@ pub view Album(on.close) {
 }
 
 view Postcard(reading: Reading, on.choose) {
-  scene = Scene { cast: house.play.cast(), stage: stage.set_up(reading.ending) }
-
   <button class="plain postcard" on.click={on.choose()}>
-    <svg viewBox="50 60 900 350" aria-hidden="true">
-      <Tableau backdrop={house.play.backdrop} props={house.play.props()} scene={scene}/>
-      <scenery.Curtains/>
-    </svg>
-    <b>{narration.of_ending(reading.ending)}</b>
-    <small>{reading.script.text().upper_ascii()}</small>
+    <Picture
+      reading={reading}
+      backdrop={house.play.backdrop}
+      cast={house.play.cast()}
+      props={house.play.props()}
+    />
   </button>
+}
+
+// The workshop's pictures of a play's endings, which are only to look at.
+pub view Gallery(readings: [Reading], backdrop: Backdrop, cast: [Actor], props: [Prop]) {
+  <ul class="postcards gallery" aria-label="Every ending">
+    for at, reading in readings key at {
+      <li class="postcard">
+        <Picture reading={reading} backdrop={backdrop} cast={cast} props={props}/>
+      </li>
+    }
+  </ul>
+}
+
+view Picture(reading: Reading, backdrop: Backdrop, cast: [Actor], props: [Prop]) {
+  scene = Scene { cast, stage: stage.set_up(reading.ending) }
+
+  <svg viewBox="50 60 900 350" aria-hidden="true">
+    <Tableau backdrop={backdrop} props={props} scene={scene}/><scenery.Curtains/>
+  </svg>
+  <b>{narration.of_ending(reading.ending)}</b>
+  <small>{reading.script.text().upper_ascii()}</small>
 }

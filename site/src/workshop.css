@@ -15,3 +15,6 @@ p { min-height: 2.5em; margin: 0.4rem 0 0; font: 0.95rem/1.25 var(--font-heading
 .buttons button { border: 1px solid #c9b283; background: #fffdf6; }
 .buttons .put-on { flex: auto; border: 2px solid var(--ink); background: var(--gold); color: var(--ink); font-weight: 700; }
 .buttons .put-on:hover { background: #ffd873; }
+
+.endings { display: grid; gap: 0.5rem; margin-top: 0.8rem; padding-top: 0.4rem; border-top: 3px double #b8923f; }
+.endings button { justify-self: start; color: #7d1c22; font-weight: 700; }

@@ -2,6 +2,8 @@
 import icons { Icon }
 import page
 import widgets/dialog
+import ./album { Gallery }
+import ./endings { Reading }
 import ./house
 import ./leaflet { Leaflet }
 import ./manuscript { Manuscript, Report, Typo }
@@ -81,7 +83,27 @@ pub view Workshop(id: Text?, on.close) {
         </div>
       </section>
     </div>
+    <Endings work={@work} readings={@report?.endings else []}/>
   </Leaflet>
+}
+
+view Endings(work: Manuscript, readings: [Reading]) {
+  var is_open = false
+
+  live cast = work.cast()
+  live props = work.props()
+
+  <section class="endings">
+    <button class="ghost" aria-expanded={@is_open} on.click={@is_open = not @is_open}>
+      <Icon name={icons.images}/>"Picture every ending"
+      <Icon name={if @is_open { icons.chevron_up } else { icons.chevron_down }}/>
+    </button>
+    if @is_open and readings.is_empty() {
+      <p>"There are no endings to picture yet."</p>
+    } else if @is_open {
+      <Gallery readings={readings} backdrop={work.backdrop} cast={@cast} props={@props}/>
+    }
+  </section>
 }
 
 view Figures(report: Report?) {

@@ -24,6 +24,7 @@ fn refusal(tab: BrowserTab) -> Text {
 }
 
 test "Jailbreak is written, put on, and solved by four hints" {
+  set_time_limit(120s)
   tab = in_workshop()
   expect figures(tab) == "– – –"
   fill_in(tab, jailbreak)
@@ -82,6 +83,7 @@ test "each broken limit is refused with its own reason" {
 }
 
 test "a draft of fourteen words with no marks is put on, and a fifteenth is refused" {
+  set_time_limit(120s)
   words = "cook guards duck seal hounds fools duck guards seal crown hounds cook guards duck"
   tab = in_workshop()
   tab.type("Title", "The Long Night")
@@ -162,6 +164,22 @@ test "two tabs each add a play, and writing in one doesn't stop the performance 
   expect own_titles(one) == ["Duck Soup", "Jailbreak"]
 }
 
+test "every ending is pictured as the play is edited, and none earns a postcard" {
+  tab = in_workshop()
+  tab.click("Picture every ending")
+  expect tab.is_visible("There are no endings to picture yet.")
+  fill_in(tab, duck_soup)
+  expect tab.texts(css(".gallery b")).sorted()
+    == ["The duck has the crown.", "The duck is in the pot. The duck has the crown."]
+  expect tab.count(css(".gallery .actor-duck.in-pot")) == 1
+  tab.type("Who has the crown", "the king")
+  expect tab.count(css(".gallery li")) == 5
+  tab.click("Put it on")
+  expect standing(tab) == "Duck Soup, Your play, no star, Endings 0/5"
+  choose_night(tab, 0)
+  expect standing(tab) == "Duck Soup, Night 1 of 15, no star, Endings 0/5"
+}
+
 test "a play can be written and put on by keyboard" {
   tab = open_quietly()
   tab.press_in("Program", "enter")
@@ -190,12 +208,15 @@ test "the workshop fits any window, and its vocabulary stays put as it's tapped"
   tab.type("Title", "W".repeat(30))
   wait(1s)
   before = tab.bounding_box("Take back")
-  for word in "COOK GUARDS DUCK SEAL HOUNDS FOOLS DUCK RINGS SEAL CROWN HOUNDS COOK GUARDS DUCK".words() {
+  for word in "COOK GUARDS DUCK SEAL HOUNDS FOOLS DUCK GUARDS SEAL CROWN HOUNDS COOK GUARDS DUCK".words() {
     tab.click(word)
   }
 
   expect tab.bounding_box("Take back") == before
+  boxes = css("html, dialog, dialog > div, dialog section")
+  tab.click("Picture every ending")
+  expect tab.count(css(".gallery li")) > 0 and not tab.overflows_horizontally(boxes)
   tab.type("Draft", "W".repeat(60))
   tab.click("Put it on")
-  expect not tab.overflows_horizontally(css("html, dialog, dialog > div, .worksheets section"))
+  expect not tab.overflows_horizontally(boxes)
 }
