@@ -1,7 +1,7 @@
 .ink { stroke: var(--ink); stroke-width: 2; stroke-linejoin: round; stroke-linecap: round; }
 
 .line { fill: none; stroke-width: 1.7; }
-.eyes { fill: none; stroke-width: 4.5; }
+.eyes, .studs { fill: none; stroke-width: 4.5; }
 .blush { fill: none; stroke: #ef8f7c; stroke-width: 7; }
 
 .black { fill: #352a30; }

@@ -162,7 +162,7 @@ view Cook() {
   <path class="black" d="M-21 0 v-8 h18 v8 Z M3 0 v-8 h16 q8 2 7 8 Z"/>
   <path class="white" d="M-16 -90 Q-42 -62 -30 -24 H30 Q42 -62 16 -90 Z"/>
   <path class="sky" d="M-27 -56 H27 L24 -18 H-24 Z"/>
-  <path class="eyes" d="M-5 -74 h.1 M8 -74 h.1 M-5 -64 h.1 M8 -64 h.1"/>
+  <path class="studs" d="M-5 -74 h.1 M8 -74 h.1 M-5 -64 h.1 M8 -64 h.1"/>
   <path class="tan" d="M32 -46 L35 -88 q-7 -16 3 -19 q10 3 2 19 L37 -46 Z"/>
   <circle class="skin" cx="34" cy="-60" r="6"/>
   <path class="red" d="M-16 -91 H16 L2 -77 Z"/>

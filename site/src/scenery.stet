@@ -107,10 +107,12 @@ pub view Backstage(wings: Bay) {
       <rect class="gloom" width="1000" height="362"/>
       <path class="brickwork" d="M0 150 {"h1000 m-1000 24 ".repeat(7)}"/>
       <path class="outlined velvet" d="M-12 0 H40 Q34 90 4 140 V362 H-12 Z"/>
-      <g style.transform="translate({wings.half_width()}px, 134px)">
-        <rect class="outlined ivory" x="-46" y="-14" width="92" height="28" rx="4"/>
-        <text class="label" y="7">"Wings"</text>
-      </g>
+      if wings.berths > 0 {
+        <g style.transform="translate({wings.half_width()}px, 134px)">
+          <rect class="outlined ivory" x="-46" y="-14" width="92" height="28" rx="4"/>
+          <text class="label" y="7">"Wings"</text>
+        </g>
+      }
     </g>
   </svg>
 }

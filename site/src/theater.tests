@@ -1,0 +1,89 @@
+import test_tabs { BrowserTab, css, wait }
+import ./helpers { jailbreak }
+import ./player { open_quietly, open_with, open_workshop, perform_at_once, set_opening }
+import ./puzzle { Outline }
+import ./stage { Place }
+
+with test_tabs
+
+// A pointer reaches a point of a cutout only if nothing else is drawn over it there.
+fn expect_parts_to_show(tab: BrowserTab, cutout: Str, parts: Str, fractions: [F64]) {
+  whole = tab.bounding_box(css(cutout))
+  for part in tab.bounding_boxes(css("{cutout} .paper {parts}")) {
+    for across in fractions {
+      (x, y) = (part.x + part.width * across, part.y + part.height / 2.0)
+      expect tab.point_at(css(cutout), x - whole.x, y - whole.y) succeeds
+    }
+  }
+}
+
+// This tries each eye, and each of a prop's jewels.
+fn expect_all_to_show(tab: BrowserTab, picture: Str, cast: [Actor], props: [Prop]) {
+  wait(2s)
+  for actor in cast {
+    expect_parts_to_show(tab, "{picture} .actor-{actor.name}", ".eyes", [0.2, 0.8])
+  }
+
+  for prop in props {
+    expect_parts_to_show(tab, "{picture} .prop-{prop.name}", ":is(.red, .sky, .white)", [0.5])
+  }
+}
+
+// The first cast is the widest, and the second has the tallest and the shortest.
+const casts: List<List<Actor>> = [
+  [:cook, :duck, :guards, :fools, :hounds, :bears],
+  [:king, :queen, :cook, :duck, :seal, :hounds],
+]
+
+// A workshop whose draft names the cast and both props.
+fn workshop_with(cast: [Actor]) -> BrowserTab {
+  tab = open_quietly()
+  open_workshop(tab)
+  tab.type("Draft", "crown rings {cast.map(actor => "{actor.name}").join(" ")}")
+  tab
+}
+
+test "with six in the cage, the pot or the wings, every face and held prop shows" {
+  set_time_limit(120s)
+  (cast, place) = (casts[each(0, 1)], each(Place.cage, Place.pot, Place.wings))
+  tab = workshop_with(cast)
+  for actor in cast { set_opening(tab, :is_in(actor, place)) }
+  set_opening(tab, :has(:cook, :crown))
+  set_opening(tab, :has(:hounds, :rings))
+  expect_all_to_show(tab, ".model", cast, Prop.all)
+}
+
+test "one who leans in from the wings shows above the tallest in the pot, whoever has the crown" {
+  set_time_limit(120s)
+  tab = workshop_with(casts[0])
+  set_opening(tab, :is_in(:cook, :pot))
+  for leaning in [Actor.duck, :guards, :hounds] {
+    set_opening(tab, :is_in(leaning, :wings))
+    set_opening(tab, :has(leaning, :rings))
+    for crowned in [leaning, :cook] {
+      set_opening(tab, :has(crowned, :crown))
+      expect_all_to_show(tab, ".model", [:cook], Prop.all)
+
+      // Only the middle of the box round a tilted face is sure to be on it.
+      expect_parts_to_show(tab, ".model .actor-{leaning.name}", ".eyes", [0.5])
+    }
+
+    set_opening(tab, :is_in(leaning, :boards))
+  }
+}
+
+test "a face shows when its owner is ducking in the cage or the pot" {
+  set_time_limit(120s)
+  place = each(Place.cage, Place.pot)
+  outline = Outline {
+    ..jailbreak,
+    draft: "king duck duck duck fools seal.",
+    opening: [:is_in(:seal, place)],
+    wishes: [:is_in(:seal, :boards)],
+  }
+
+  tab = open_with([outline])
+  perform_at_once(tab, "king, duck duck. duck fools seal.")
+  expect tab.count(css(".actor-duck.in-{place.name} .ducking")) == 1
+  expect_all_to_show(tab, ".theater", [:duck], [])
+}
