@@ -94,6 +94,11 @@ dialog.confirm { border: 6px double #b8923f; background: var(--paper); color: va
   .tools button:not(.icon) { padding-inline: 0.3rem; font-size: 0.82rem; }
 }
 
+/* A count of endings with several digits needs the room that these icons take. */
+@media (width < 360px) {
+  .tools button:not(.icon) svg { display: none; }
+}
+
 @media (prefers-reduced-motion: reduce) {
   *, ::before, ::after { animation: none !important; transition: none !important; }
 }

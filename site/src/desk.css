@@ -8,15 +8,16 @@
   gap: 0.8rem 0.6rem;
 }
 
-/* The type is as large as lets the whole script fit on one line, with room for a wider font. */
+/* The type is as large as lets the whole script fit on one line, with room for a wider font.
+   Past 13 words, the least sizes of the type and the gaps give way a little. */
 .script {
   display: flex;
   flex-wrap: wrap;
   row-gap: 1.1rem;
-  font: 700 clamp(14px, 100cqw / var(--words) / 6.8, 30px) var(--font-heading);
+  font: 700 clamp(min(14px, 182px / var(--words)), 100cqw / var(--words) / 6.8, 30px) var(--font-heading);
 }
 
-.cell { display: grid; flex: auto; grid-template-columns: 1fr max(25px, 1.5em); max-width: 8.5em; row-gap: 9px; align-items: center; }
+.cell { display: grid; flex: auto; grid-template-columns: 1fr max(min(25px, 325px / var(--words)), 1.5em); max-width: 8.5em; row-gap: 9px; align-items: center; }
 .cell.current { background: #f7dd90; box-shadow: 0 -6px #f7dd90, 0 6px #f7dd90; }
 .word { padding-inline: 0.18em; color: var(--track-color); cursor: help; letter-spacing: 0.02em; text-align: center; }
 .word.blamed { text-decoration: underline wavy var(--alarm); text-underline-offset: 0.25em; }

@@ -1,5 +1,7 @@
 import test_tabs { BrowserTab, css, open_tab, wait }
-import ./player { choose_night, gap, punctuate, shown_script, surtitle }
+import ./helpers { duck_soup }
+import ./player { choose_night, gap, open_with, punctuate, shown_script, surtitle }
+import ./puzzle { Outline }
 import ./season { nights, plays }
 
 with test_tabs
@@ -84,6 +86,19 @@ test "in any window where the stage stays put, what has the focus is below it if
       if tab.bounding_box(css(":focus")).height <= room { expect not is_focus_under_stage(tab) }
     }
   }
+}
+
+test "the shortest and the longest plays of your own fit a phone, and take one line on a laptop" {
+  set_time_limit(120s)
+  draft = each(
+    "guards cook duck.",
+    "cook guards duck seal hounds fools duck guards seal crown hounds cook guards duck.",
+  )
+  tab = open_with([Outline { ..duck_soup, draft, opening: [] }])
+  words = tab.bounding_boxes(css(".script .word"))
+  expect shown_script(tab) == draft and words.all(word => word.y == words[0].y)
+  tab.resize(320, 640)
+  expect not tab.overflows_horizontally(css("html"))
 }
 
 test "Reset brings back the draft" {
