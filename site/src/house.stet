@@ -193,6 +193,11 @@ pub fn put_on(id: Str, puzzle: Puzzle, may_start_over: Bool = false) {
   clear_stage()
 }
 
+pub fn delete(id: Str) {
+  if @own_id == some(id) { clear_stage() }
+  @shelf.change(it => it.delete(id))
+}
+
 pub fn rewrite(new_script: Script) {
   clear_stage()
   tonights_play = copy @play

@@ -36,3 +36,5 @@ li b { overflow-wrap: anywhere; }
 small { display: block; margin: 0.15rem 0; color: var(--faded-ink); font: 0.72rem/1.25 var(--font-heading); }
 li .ticket > :last-child { min-width: 0; padding-block: 0.3rem; overflow: hidden; }
 .earned :global(svg) { fill: var(--gold); }
+.errands { display: flex; flex-wrap: wrap; }
+.errands button { color: var(--ink); }

@@ -1,9 +1,11 @@
 // The season's program, from which any night can be chosen, and the player's own plays.
 import icons { Icon }
+import widgets/dialog
 import ./house
 import ./leaflet { Leaflet }
 import ./repertoire { Entry }
 import ./season { Night, nights, plays }
+import ./workbench
 
 // `on.write` asks for the workshop, with the id of the play to edit, or none for a new one.
 pub view Program(on.close, on.write: Text?) {
@@ -40,10 +42,25 @@ pub view Program(on.close, on.write: Text?) {
 view OwnPlays(on.choose, on.write: Text?) {
   live ids = house.own_plays.keys().filter(id => house.own_plays[id].outline.is_playable())
 
+  action delete(id: Text, title: Text) {
+    skip if running
+
+    if await dialog.confirm(
+      "Delete “{title}”?",
+      detail: "Its star and its postcards go with it.",
+      accept: "Delete it",
+      is_destructive: true,
+    ) {
+      house.delete(id)
+      workbench.discard(id)
+      Window.focus("write-a-play")
+    }
+  }
+
   <section class="own-plays" aria-labelledby="your-plays">
     <div class="heading">
       <h3 id="your-plays">"Your plays"</h3>
-      <button class="write" on.click={on.write(none)}>
+      <button id="write-a-play" class="write" on.click={on.write(none)}>
         <Icon name={icons.feather}/>"Write a play"
       </button>
     </div>
@@ -52,6 +69,7 @@ view OwnPlays(on.choose, on.write: Text?) {
     }
     <ul class="tickets">
       for id in @ids {
+        title = house.own_plays[id].outline.title
         <li>
           <OwnTicket
             id={id}
@@ -61,6 +79,14 @@ view OwnPlays(on.choose, on.write: Text?) {
               on.choose()
             }
           />
+          <div class="errands">
+            <button class="ghost small" aria-label="Edit {title}" on.click={on.write(id)}>
+              <Icon name={icons.pencil}/>"Edit"
+            </button>
+            <button class="ghost small" aria-label="Delete {title}" on.click={delete(id, title)}>
+              <Icon name={icons.trash}/>"Delete"
+            </button>
+          </div>
         </li>
       }
     </ul>

@@ -102,3 +102,31 @@ test "a save from before there were plays of your own loads whole, whatever is s
   tab.click("Program")
   expect tab.texts(css(".pleased .stub")) == ["1", "2"] and tab.count(css(".own-plays li")) == 0
 }
+
+test "deleting a play asks first, and takes every tab back to the season if it was showing" {
+  (tab, other) = (open_with([jailbreak, duck_soup]), open_tab("/"))
+  other.click("Perform")
+  tab.click("Program")
+  tab.click("Delete Jailbreak")
+  tab.click("Cancel")
+  expect tab.texts(css(".own-plays b")) == ["Jailbreak", "Duck Soup"]
+  tab.click("Delete Jailbreak")
+  tab.click("Delete it")
+  expect tab.texts(css(".own-plays b")) == ["Duck Soup"] and tab.is_focused("Write a play")
+  tab.click("Close")
+  wait(1m)
+  for each_tab in [tab, other] {
+    expect standing(each_tab) == "Duck Soup, Night 1 of 15, no star, Endings 0/5"
+  }
+}
+
+test "deleting another play leaves the one that's showing as it was" {
+  tab = open_with([duck_soup, jailbreak])
+  perform_at_once(tab, duck_soup_solution)
+  tab.click("Program")
+  tab.click("Delete Jailbreak")
+  tab.click("Delete it")
+  tab.click("Close")
+  expect standing(tab) == "Duck Soup, Your play, star, Endings 1/2"
+  expect surtitle(tab).starts_with("Bravo!")
+}

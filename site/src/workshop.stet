@@ -8,7 +8,7 @@ import ./house
 import ./leaflet { Leaflet }
 import ./manuscript { Manuscript, Report, Typo }
 import ./narration
-import ./puzzle { Outline, Refusal }
+import ./puzzle { Outline, Puzzle }
 import ./repertoire { Snag }
 import ./workbench
 import ./worksheets { Draft, Opening, Wishes }
@@ -22,6 +22,25 @@ fn objection_to(work: Manuscript) -> Text? {
   outline = work.outline() catch typo { return narration.of_typo(typo) }
   _ = puzzle.vet(outline) catch refusal { return narration.of_refusal(refusal) }
   none
+}
+
+// Returns false if the playwright would rather keep the play's progress. It fails if the play has a
+// twin.
+fn save(id: Str, finished: Puzzle) -> Bool {
+  house.put_on(id, finished) catch :would_start_over {
+    if not await dialog.confirm(
+      "Start this play over?",
+      detail: "With these changes it’s a new puzzle, so it loses its punctuation, its star and its postcards.",
+      accept: "Start it over",
+      is_destructive: true,
+    ) {
+      return false
+    }
+
+    house.put_on(id, finished, may_start_over: true)
+  }
+
+  true
 }
 
 // `id` is the play that's being edited, or none for a new one.
@@ -42,9 +61,23 @@ pub view Workshop(id: Text?, on.close) {
     }
 
     finished = outline_of(@work)?.puzzle() else panic("there was no objection")
-    house.put_on(id else page.uuid(), finished) catch _ { return }
-    workbench.discard(id)
-    await on.close()
+    is_on = (await save(id else page.uuid(), finished)) catch _ {
+      @refused = (@work, "Another of your plays is exactly the same.")
+      return
+    }
+
+    if is_on {
+      workbench.discard(id)
+      await on.close()
+    }
+  }
+
+  task close_if_deleted_elsewhere {
+    run while id is some(key) and not house.own_plays.has(key)
+
+    put_on.stop()
+    start_afresh.stop()
+    on.close()
   }
 
   action start_afresh() {
@@ -78,7 +111,7 @@ pub view Workshop(id: Text?, on.close) {
         <div class="buttons">
           <button class="put-on" on.click={put_on()}><Icon name={icons.drama}/>"Put it on"</button>
           <button disabled={@work == workbench.unchanged(id)} on.click={start_afresh()}>
-            "Start afresh"
+            if id is none { "Start afresh" } else { "Discard changes" }
           </button>
         </div>
       </section>

@@ -1,9 +1,10 @@
 import test_tabs { BrowserTab, css, open_tab, role, wait }
 import ./helpers { duck_soup, duck_soup_solution, jailbreak, jailbreak_solution }
 import ./player {
-  choose_night, fill_in, gap, open_quietly, open_workshop, own_titles, perform_at_once, plays_key,
-  set_opening, shown_script, standing, surtitle, take_hints, write_play,
+  choose_night, fill_in, gap, open_quietly, open_with, open_workshop, own_titles, perform_at_once,
+  plays_key, save_of, set_opening, shown_script, standing, surtitle, take_hints, write_play,
 }
+import ./puzzle { Outline }
 
 with test_tabs
 
@@ -162,6 +163,93 @@ test "two tabs each add a play, and writing in one doesn't stop the performance 
   other.click("Put it on")
   expect standing(one) == "Jailbreak, Your play, no star, Endings 0/5"
   expect own_titles(one) == ["Duck Soup", "Jailbreak"]
+}
+
+fn edit_play(tab: BrowserTab, title: Str) {
+  tab.click("Program")
+  tab.click("Edit {title}")
+}
+
+test "a second Duck Soup keeps its star through a new name, and starts over for a new wish" {
+  set_time_limit(120s)
+  tab = in_workshop()
+  fill_in(tab, duck_soup)
+  expect figures(tab) == "2 1 1"
+  tab.click("Put it on")
+  perform_at_once(tab, duck_soup_solution)
+  expect standing(tab) == "Duck Soup, Your play, star, Endings 1/2"
+  choose_night(tab, 0)
+  expect standing(tab) == "Duck Soup, Night 1 of 15, no star, Endings 0/5"
+  expect shown_script(tab) == duck_soup.draft
+
+  edit_play(tab, "Duck Soup")
+  tab.type("Title", "Duck Stew")
+  tab.click("Forest")
+  tab.click("Put it on")
+  expect standing(tab) == "Duck Stew, Your play, star, Endings 1/2"
+  expect shown_script(tab) == duck_soup_solution and tab.count(css(".cloth-forest")) == 1
+
+  edit_play(tab, "Duck Stew")
+  tab.type("Wish 2", "The duck has the crown.")
+  tab.click("Put it on")
+  tab.click("Cancel")
+  expect standing(tab) == "Duck Stew, Your play, star, Endings 1/2"
+  tab.click("Put it on")
+  tab.click("Start it over")
+  expect standing(tab) == "Duck Stew, Your play, no star, Endings 0/2"
+  expect shown_script(tab) == duck_soup.draft and tab.count(css(".wish")) == 2
+  expect own_titles(tab) == ["Duck Stew"]
+}
+
+test "an edit that would make two plays identical is refused" {
+  tab = open_with([jailbreak, Outline { ..jailbreak, title: "Sequel" }])
+  edit_play(tab, "Sequel")
+  tab.type("Title", " Jailbreak ")
+  expect refusal(tab) == "Another of your plays is exactly the same."
+}
+
+test "unfinished changes to a play are kept apart from the play, and from other unfinished work" {
+  tab = open_with([jailbreak, duck_soup])
+  open_workshop(tab)
+  tab.type("Title", "Something New")
+  tab.click("Close")
+  edit_play(tab, "Jailbreak")
+  tab.type("Title", "Jailbroken")
+  tab.reload()
+  expect own_titles(tab) == ["Jailbreak", "Duck Soup"]
+  edit_play(tab, "Duck Soup")
+  expect tab.value("Draft") == "GUARDS COOK DUCK. KING GUARDS CROWN, DUCK."
+  tab.click("Put it on")
+  edit_play(tab, "Jailbreak")
+  expect tab.value("Title") == "Jailbroken"
+  tab.click("Discard changes")
+  tab.click("Throw it away")
+  expect tab.value("Title") == "Jailbreak"
+  tab.click("Close")
+  open_workshop(tab)
+  expect tab.value("Title") == "Something New"
+}
+
+test "the workshop closes when another tab deletes its play" {
+  (tab, other) = (open_with([jailbreak]), open_tab("/"))
+  edit_play(tab, "Jailbreak")
+  tab.type("Wish 2", "No wish")
+  tab.click("Put it on")
+  other.click("Program")
+  other.click("Delete Jailbreak")
+  other.click("Delete it")
+  wait(1s)
+  expect tab.count(css("dialog")) == 0 and own_titles(tab).is_empty()
+}
+
+test "a tab that missed an edit still asks before a new title would undo it" {
+  tab = open_with([duck_soup])
+  edit_play(tab, "Duck Soup")
+  tab.type("Title", "Duck Stew")
+  tab.store(:local, plays_key, save_of([jailbreak]), is_heard: false)
+  tab.click("Put it on")
+  expect tab.is_visible("Start this play over?")
+  expect tab.stored(:local, plays_key) == some(save_of([jailbreak]))
 }
 
 test "every ending is pictured as the play is edited, and none earns a postcard" {
