@@ -58,7 +58,7 @@ main {
 /* The workshop grows as it's filled in, and would move under the pointer if it were centered. */
 dialog:has(.worksheets) { margin-top: 1rem; }
 
-dialog.confirm { border: 6px double #b8923f; background: var(--paper); color: var(--ink); overflow-wrap: anywhere; }
+dialog.confirm, .toast { border: 6px double #b8923f; background: var(--paper); color: var(--ink); overflow-wrap: anywhere; }
 
 @media (width < 960px) {
   .house { max-width: 760px; padding-inline: 8px; }

@@ -1,6 +1,8 @@
 import icons { Icon }
+import router
 import widgets/dialog
 import widgets/floating
+import widgets/toasts
 import widgets/tooltips
 import ./album { Album }
 import ./band { Speaker, WebAudio }
@@ -9,9 +11,11 @@ import ./desk { Desk }
 import ./handbook { Handbook }
 import ./house
 import ./program { Program }
+import ./puzzle { Outline }
 import ./reading { Reading }
 import ./request { Request }
 import ./season { nights }
+import ./sharing { Share }
 import ./surtitle { Surtitle }
 import ./theater { Theater }
 import ./workshop { Workshop }
@@ -21,9 +25,15 @@ with Speaker = WebAudio {}
 // No tune begins while the sound is off.
 claim before Speaker.play(_) { not house.is_muted }
 
-type Leaflet = program | handbook | album | workshop(id: Text?)
+type Leaflet = program | handbook | album | workshop(id: Text?) | share(Outline)
 
 var leaflet: Leaflet? = none
+
+task open_links {
+  restart on router.fragment()
+
+  if sharing.open_link() { @leaflet = none }
+}
 
 view Page() {
   <div class="house light" on.keydown.escape={carrying.call_off()}>
@@ -41,18 +51,24 @@ view Page() {
         <Surtitle on.end_of_season={@leaflet = :program}/>
       </div>
       <div class="papers">
-        <Request/>
+        <Request on.share={@leaflet = :share(value)}/>
         <Reading/>
       </div>
       <Desk/>
     </main>
     match @leaflet {
-      some(:program) => <Program on.close={@leaflet = none} on.write={@leaflet = :workshop(value)}/>
+      some(:program) => <Program
+        on.close={@leaflet = none}
+        on.write={@leaflet = :workshop(value)}
+        on.share={@leaflet = :share(value)}
+      />
       some(:handbook) => <Handbook on.close={@leaflet = none}/>
       some(:album) => <Album on.close={@leaflet = none}/>
       some(:workshop(id)) => <Workshop id={id} on.close={@leaflet = none}/>
+      some(:share(outline)) => <Share outline={outline} on.close={@leaflet = none}/>
       none => {}
     }
+    <toasts.ToastList/>
     <dialog.ConfirmDialog/>
     <tooltips.Tooltips placement={floating.Placement { side: :top, align: :center }}/>
   </div>

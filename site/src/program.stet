@@ -3,12 +3,13 @@ import icons { Icon }
 import widgets/dialog
 import ./house
 import ./leaflet { Leaflet }
+import ./puzzle { Outline }
 import ./repertoire { Entry }
 import ./season { Night, nights, plays }
 import ./workbench
 
 // `on.write` asks for the workshop, with the id of the play to edit, or none for a new one.
-pub view Program(on.close, on.write: Text?) {
+pub view Program(on.close, on.write: Text?, on.share: Outline) {
   live pleased = house.season_progress.pleased_count()
 
   <Leaflet title="This season’s program" on.close={on.close()}>
@@ -35,11 +36,11 @@ pub view Program(on.close, on.write: Text?) {
         }
       </div>
     }
-    <OwnPlays on.choose={on.close()} on.write={on.write(value)}/>
+    <OwnPlays on.choose={on.close()} on.write={on.write(value)} on.share={on.share(value)}/>
   </Leaflet>
 }
 
-view OwnPlays(on.choose, on.write: Text?) {
+view OwnPlays(on.choose, on.write: Text?, on.share: Outline) {
   live ids = house.own_plays.keys().filter(id => house.own_plays[id].outline.is_playable())
 
   action delete(id: Text, title: Text) {
@@ -69,17 +70,25 @@ view OwnPlays(on.choose, on.write: Text?) {
     }
     <ul class="tickets">
       for id in @ids {
-        title = house.own_plays[id].outline.title
+        entry = house.own_plays[id]
+        title = entry.outline.title
         <li>
           <OwnTicket
             id={id}
-            entry={house.own_plays[id]}
+            entry={entry}
             on.choose={
               house.go_to_own_play(id)
               on.choose()
             }
           />
           <div class="errands">
+            <button
+              class="ghost small"
+              aria-label="Share {title}"
+              on.click={on.share(entry.outline)}
+            >
+              <Icon name={icons.link}/>"Share"
+            </button>
             <button class="ghost small" aria-label="Edit {title}" on.click={on.write(id)}>
               <Icon name={icons.pencil}/>"Edit"
             </button>

@@ -1,4 +1,5 @@
 h3 { margin: 0.15rem 0; color: #7d1c22; font: 700 1.3rem/1.2 var(--font-heading); }
+button { float: right; margin: -0.4rem -0.5rem 0 0; border: 1px solid #c9b283; background: #fffdf6; }
 blockquote { margin: 0; padding: 0; border: 0; color: inherit; font: italic 1rem/1.3 var(--font-heading); }
 ul { display: grid; grid-template-columns: repeat(auto-fit, minmax(16rem, 1fr)); gap: 3px 1rem; margin: 0.55rem 0 0; padding: 0; }
 

@@ -3,10 +3,16 @@ import icons { Icon }
 import ./cutouts { Portrait }
 import ./house
 import ./narration
+import ./puzzle { Outline }
 import ./stage { Fact }
 
-pub view Request() {
+pub view Request(on.share: Outline) {
   <section class="request sheet">
+    if house.own_id is some(id) {
+      <button class="small" on.click={on.share(house.own_plays[id].outline)}>
+        <Icon name={icons.link}/>"Share"
+      </button>
+    }
     <h2>"In the audience tonight"</h2>
     <h3>{house.audience.name}</h3>
     <blockquote>"“{house.audience.request}”"</blockquote>
