@@ -58,6 +58,9 @@ main {
 /* The workshop grows as it's filled in, and would move under the pointer if it were centered. */
 dialog:has(.worksheets) { margin-top: 1rem; }
 
+/* A notice keeps clear of Hint and Reset. */
+.toasts { --toasts-inset: auto auto 1rem 1rem; }
+
 dialog.confirm, .toast { border: 6px double #b8923f; background: var(--paper); color: var(--ink); overflow-wrap: anywhere; }
 
 @media (width < 960px) {
