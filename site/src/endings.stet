@@ -109,7 +109,7 @@ pub fn one_for_each_ending(readings: [Reading]) -> List<Reading> {
 
 pub data Hint { gap: Int, mark: Mark }
 
-spec fn wins(reading: Reading, wishes: [Fact]) -> Bool {
+pub spec fn wins(reading: Reading, wishes: [Fact]) -> Bool {
   every wish in wishes { stage.set_up(reading.ending).shows(wish) }
 }
 
@@ -125,12 +125,29 @@ spec fn differs_at(from: Script, to: Script, gap: Int) -> Bool {
 }
 
 // How many marks have to change.
-spec fn distance(from: Script, to: Script) -> Int {
+pub spec fn distance(from: Script, to: Script) -> Int {
   range_list(0, to.tokens.size).count(gap => differs_at(from, to, gap))
 }
 
-spec fn is_step_toward(from: Script, to: Script, step: Hint) -> Bool {
+pub spec fn is_step_toward(from: Script, to: Script, step: Hint) -> Bool {
   differs_at(from, to, step.gap) and step.mark == to.tokens[step.gap].mark
+}
+
+pub proof fn no_distance_means_the_same(from: Script, to: Script) {
+  require from.has_words_of(to)
+  claim if distance(from, to) == 0 { from == to }
+}
+
+// Taking a hint leaves one mark fewer to change, so the hints come to an end.
+pub proof fn a_step_comes_nearer(from: Script, to: Script, step: Hint) {
+  require from.has_words_of(to) and is_step_toward(from, to, step)
+  claim distance(after_taking(from, step), to) == distance(from, to) - 1
+}
+
+fn after_taking(from: Script, step: Hint) -> Script {
+  var taken = copy from
+  taken.set_mark(step.gap, step.mark)
+  taken
 }
 
 // The first change on the shortest way to granting the wishes, or none if the script grants them.

@@ -5,7 +5,12 @@ import ./puzzle { Outline }
 
 const prefix = "play="
 
-pub fn fragment_for(outline: Outline) -> Text { "{prefix}{codec.base64_url(json.encode(outline))}" }
+pub fn fragment_for(outline: Outline) -> Text {
+  // A link gives exactly the play that was shared.
+  claim is_for_a_play(result) and outline_in(result) == some(outline)
+
+  "{prefix}{codec.base64_url(json.encode(outline))}"
+}
 
 // Whether a fragment was meant to hold a play, even if it's been cut short.
 pub fn is_for_a_play(fragment: Str) -> Bool {

@@ -4,7 +4,8 @@ import unicode
 import ./endings { Hint, Reading }
 import ./script { Script }
 import ./season { Backdrop, Play }
-import ./stage { Fact }
+import ./stage { Fact, Stage }
+import ./words { Actor, Prop }
 
 pub const longest_title = 30
 pub const fewest_words = 3
@@ -25,13 +26,35 @@ pub Outline is Json
 
 // The two differ in nothing but their titles and backdrops, and the order of their facts.
 pub fn Outline.is_same_puzzle_as(self, other: Outline) -> Bool {
+  claim result
+    == (script.parse(@draft) == script.parse(other.draft) and every fact: Fact {
+      @wishes.has(fact) == other.wishes.has(fact)
+        and stage.set_up(@opening).shows(fact) == stage.set_up(other.opening).shows(fact)
+    })
+
   script.parse(@draft) == script.parse(other.draft)
-    and @opening_facts() == other.opening_facts()
+    and look_alike(stage.set_up(@opening), stage.set_up(other.opening))
     and @wishes.all(wish => other.wishes.has(wish))
     and other.wishes.all(wish => @wishes.has(wish))
 }
 
-fn Outline.opening_facts(self) -> List<Fact> { endings.ending_of(stage.set_up(@opening)) }
+fn look_alike(one: Stage, other: Stage) -> Bool {
+  claim result == every fact: Fact { one.shows(fact) == other.shows(fact) }
+
+  prove every actor: Actor {
+    one.shows(:is_in(actor, one.place_of(actor)))
+      and other.shows(:is_in(actor, one.place_of(actor)))
+        == (one.place_of(actor) == other.place_of(actor))
+  }
+
+  prove every prop: Prop {
+    (if one.holder_of(prop) is some(holder) { one.shows(:has(holder, prop)) })
+      and (if other.holder_of(prop) is some(holder) { other.shows(:has(holder, prop)) })
+  }
+
+  Actor.all.all(actor => one.place_of(actor) == other.place_of(actor))
+    and Prop.all.all(prop => one.holder_of(prop) == other.holder_of(prop))
+}
 
 pub fn Outline.is_identical_to(self, other: Outline) -> Bool {
   @title == other.title and @backdrop == other.backdrop and @is_same_puzzle_as(other)
@@ -54,8 +77,20 @@ pub type Refusal =
   | no_title
   | long_title
 
+spec fn is_staging_of(play: Play, outline: Outline) -> Bool {
+  play.title == outline.title
+    and play.backdrop == outline.backdrop
+    and play.opening == outline.opening
+    and script.parse(outline.draft) == some(play.draft)
+}
+
 // The play without its wishes, if it's within the limits.
 pub fn Outline.play(self) -> Play {
+  claim if succeeds { is_staging_of(result, self) }
+  claim if succeeds {
+    3 <= result.draft.tokens.size <= 14 and result.cast().size <= 6
+  }
+
   draft = script.parse(@draft) else fail Refusal.unreadable_draft
   if draft.tokens.size < fewest_words { fail Refusal.too_few_words(draft.tokens.size) }
   if draft.tokens.size > most_words { fail Refusal.too_many_words(draft.tokens.size) }
@@ -102,8 +137,17 @@ fn is_invisible(letter: Char) -> Bool {
 // An accented letter or an emoji is one character, however it's encoded.
 pub fn title_length(title: Str) -> Int { unicode.grapheme_count(title) }
 
+// The script has the play's words, and a performance of it runs to its end and grants the wishes.
+spec fn solves(script: Script, play: Play, wishes: [Fact]) -> Bool {
+  script.has_words_of(play.draft) and play.perform(script).grants(wishes)
+}
+
 // The readings that grant the wishes. Each is performed, so this doesn't take the search's word.
 pub fn winners_among(readings: [Reading], play: Play, wishes: [Fact]) -> List<Reading> {
+  claim every winner in result {
+    endings.wins(winner, wishes) and solves(winner.script, play, wishes)
+  }
+
   readings.filter(
     reading => reading.grants(wishes)
       and reading.script.has_words_of(play.draft)
@@ -118,8 +162,25 @@ pub type Puzzle {
   pub readonly ending_count: Int,
   winners: List<Reading>,
 }
+  claim is_staging_of(@play, @outline)
+  // Some punctuation solves it, but the draft doesn't.
+  claim @winners.size > 0
+  claim every winner in @winners {
+    endings.wins(winner, @outline.wishes) and solves(winner.script, @play, @outline.wishes)
+  }
+  claim not solves(@play.draft, @play, @outline.wishes)
 
 pub fn vet(outline: Outline) -> Puzzle {
+  claim if succeeds { result.outline == outline }
+  claim if succeeds {
+    3 <= result.play.draft.tokens.size <= 14 and result.play.cast().size <= 6
+  }
+
+  claim if succeeds { 1 <= outline.wishes.size <= 3 }
+  claim if succeeds {
+    every at, wish in outline.wishes { not outline.wishes[..at].has(wish) }
+  }
+
   play = outline.play()
   check_wishes(play, outline.wishes)
   readings = endings.readings_of(play)
@@ -138,5 +199,25 @@ pub fn Outline.puzzle(self) -> Puzzle? {
 pub fn Outline.is_playable(self) -> Bool { @puzzle() is not none }
 
 pub fn Puzzle.hint(self, script: Script) -> Hint? {
+  require script.has_words_of(@play.draft)
+  claim never panics
+
+  // The prompter is content only with a script that solves the play. Any other is one mark nearer
+  // to its nearest solution after the hint, so the hints can't go round in circles.
+  claim if result is none { solves(script, @play, @outline.wishes) }
+  claim if result is some(step) {
+    any goal in @winners {
+      endings.is_step_toward(script, goal.script, step) and every other in @winners {
+        endings.distance(script, goal.script) <= endings.distance(script, other.script)
+      }
+    }
+  }
+
+  prove every goal in @winners {
+    if endings.distance(script, goal.script) == 0 { script == goal.script }
+  } by {
+    endings.no_distance_means_the_same(script, goal.script)
+  }
+
   endings.hint(script, @winners, @outline.wishes)
 }

@@ -44,12 +44,42 @@ fn Repertoire.twin_of(self, id: Str, outline: Outline) -> Text? {
   none
 }
 
+// Every other play, and its progress, is as it was.
+spec fn differs_only_in(id: Str, before: Repertoire, after: Repertoire) -> Bool {
+  every other: Text {
+    other == id or after.plays.get(other) == before.plays.get(other)
+  }
+}
+
 // Why an edit wasn't made.
 pub type Snag = has_a_twin | would_start_over
 
 // Saves a play under `id`, as an edit if that's one of the plays, and goes to it. A new play that's
 // identical to an old one isn't saved, and the old one shows.
 pub fn Repertoire.put_on(edit self, id: Str, puzzle: Puzzle, may_start_over: Bool = false) {
+  claim differs_only_in(id, old self, self)
+  claim if fails { identical(self, old self) }
+
+  // The play that's showing afterward is this one, or one that was identical already.
+  claim if succeeds {
+    @showing is some(shown)
+      and @plays.get(shown) is some(entry)
+      and (entry.outline == puzzle.outline or entry.outline.is_identical_to(puzzle.outline))
+  }
+
+  // Progress is kept while the puzzle is the same. Otherwise it starts over, and only with leave.
+  claim if succeeds and (old @plays).get(id) is some(before) {
+    if before.outline.is_same_puzzle_as(puzzle.outline) {
+      @plays.get(id) == some(Entry { outline: puzzle.outline, progress: before.progress })
+    } else {
+      may_start_over and @plays.get(id) == some(Entry { outline: puzzle.outline })
+    }
+  }
+
+  claim if not (old @plays).has(id) {
+    succeeds and (if @plays.get(id) is some(added) { added == Entry { outline: puzzle.outline } })
+  }
+
   if @twin_of(id, puzzle.outline) is some(twin) {
     if @plays.has(id) { fail Snag.has_a_twin }
     @showing = twin
@@ -70,6 +100,9 @@ pub fn Repertoire.put_on(edit self, id: Str, puzzle: Puzzle, may_start_over: Boo
 }
 
 pub fn Repertoire.delete(edit self, id: Str) {
+  claim differs_only_in(id, old self, self) and not @plays.has(id)
+  claim @showing == if old @showing == some(id) { none } else { old @showing }
+
   @plays.retain((other, _) => other != id)
   if @showing == some(id) { @showing = none }
 }
@@ -82,6 +115,9 @@ pub fn Repertoire.change_progress(
   played: Outline,
   change: pure fn(edit Progress),
 ) {
+  claim differs_only_in(id, old self, self) and @showing == old @showing
+  claim @plays.get(id)?.outline == (old @plays).get(id)?.outline
+
   if edit @plays.get(id) is some(entry) and entry.outline.is_same_puzzle_as(played) {
     change(edit entry.progress)
   }
