@@ -60,6 +60,7 @@ live muted = storage.slot("tonights-ending-muted", false)
 pub live is_muted = @muted.value
 pub live season_progress = @saved.value
 pub live own_plays = @shelf.value.plays
+pub live are_own_plays_saved = not @shelf.has_failed
 pub live night_number = @season_progress.tonight()
 live night = nights[@night_number]
 

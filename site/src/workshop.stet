@@ -67,7 +67,8 @@ pub view Workshop(id: Text?, on.close) {
     }
 
     if is_on {
-      workbench.discard(id)
+      // If the browser had no room for the play, the manuscript is all that will outlast a reload.
+      if house.are_own_plays_saved { workbench.discard(id) }
       await on.close()
     }
   }

@@ -141,6 +141,17 @@ test "unfinished work survives closing and reloading, until it's thrown away" {
   expect tab.value("Draft") == "" and tab.is_disabled("Start afresh")
 }
 
+test "a play that couldn't be saved is still in the workshop after a reload" {
+  tab = in_workshop()
+  fill_in(tab, duck_soup)
+  tab.set_storage_full(true)
+  tab.click("Put it on")
+  expect standing(tab) == "Duck Soup, Your play, no star, Endings 0/2"
+  tab.reload()
+  open_workshop(tab)
+  expect tab.value("Draft") == duck_soup.draft
+}
+
 test "putting on a play that's there already goes to it, and keeps its progress" {
   tab = open_quietly()
   write_play(tab, duck_soup)
