@@ -48,10 +48,13 @@ pub view Tableau(backdrop: Backdrop, props: [Prop], scene: Scene, is_ringing: Bo
 }
 
 view StagedActor(actor: Actor, scene: Scene) {
+  // A shield hangs at the waist, and never as high as a chin.
+  shield_y = max(cutouts.top_of(actor).y * 0.3 - 30.0, -64.0)
+
   <g class="actor-{actor.name} in-{scene.stage.place_of(actor).name}">
     <Puppet scene={scene} pose={scene.pose_of(actor)} actor={actor}>
       <g class="paper"><cutouts.Cutout actor={actor}/></g>
-      <g transform="translate(-26 {cutouts.top_of(actor).y * 0.3 - 30.0})">
+      <g transform="translate(-26 {shield_y})">
         <Shield scene={scene} ward={:actor(actor)}/>
       </g>
     </Puppet>

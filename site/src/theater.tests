@@ -2,7 +2,7 @@ import test_tabs { BrowserTab, css, wait }
 import ./helpers { jailbreak }
 import ./player { open_quietly, open_with, open_workshop, perform_at_once, set_opening }
 import ./puzzle { Outline }
-import ./stage { Place }
+import ./stage { Fact, Place }
 
 with test_tabs
 
@@ -86,4 +86,20 @@ test "a face shows when its owner is ducking in the cage or the pot" {
   perform_at_once(tab, "king, duck duck. duck fools seal.")
   expect tab.count(css(".actor-duck.in-{place.name} .ducking")) == 1
   expect_all_to_show(tab, ".theater", [:duck], [])
+}
+
+test "every face in a full cage shows when its owner bears a shield" {
+  set_time_limit(120s)
+  caged: List<Actor> = [:cook, :guards, :fools, :hounds, :bears]
+  outline = Outline {
+    ..jailbreak,
+    draft: "king guards cook guards fools hounds bears.",
+    opening: caged.map(actor => Fact.is_in(actor, :cage)),
+    wishes: [:is_in(:king, :boards)],
+  }
+
+  tab = open_with([outline])
+  perform_at_once(tab, "king guards cook, guards, fools, hounds, bears.")
+  expect tab.count(css(".in-cage .shield")) == 5
+  expect_all_to_show(tab, ".theater", caged, [])
 }
