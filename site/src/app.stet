@@ -28,7 +28,7 @@ claim before Speaker.play(_) { not house.is_muted }
 // A play is deleted, or starts over, only once the player has said yes.
 claim before house.delete(_) { dialog.confirm returned true }
 
-claim before house.put_on(_, _, may_start_over) {
+claim before house.revise(_, _, may_start_over) {
   not may_start_over or dialog.confirm returned true
 }
 

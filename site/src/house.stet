@@ -1,5 +1,6 @@
 // The page's state: which night or play it is, how its script is punctuated, and how far the play
 // has got.
+import page
 import storage
 import ./band { Speaker }
 import ./blocking { Scene }
@@ -188,8 +189,14 @@ pub fn go_to_own_play(id: Str) {
   @shelf.change(it => it.showing = id)
 }
 
-// Fails with a Snag if it's an edit that can't be made.
-pub fn put_on(id: Str, puzzle: Puzzle, may_start_over: Bool = false) {
+pub fn add_play(puzzle: Puzzle) {
+  clear_stage()
+  id = page.uuid()
+  @shelf.change(it => it.add(id, puzzle))
+}
+
+// Fails with a Snag if the edit can't be made.
+pub fn revise(id: Str, puzzle: Puzzle, may_start_over: Bool = false) {
   @shelf.change(it => it.put_on(id, puzzle, may_start_over))
   clear_stage()
 }

@@ -1,5 +1,6 @@
 import test_tabs { css, open_blank_tab, open_tab, wait }
 import ./helpers { duck_soup, duck_soup_solution, jailbreak, jailbreak_solution }
+import ./link
 import ./player {
   choose_night, choose_own_play, gap, open_with, own_titles, perform_at_once, plays_key, save_of,
   shown_script, standing, surtitle,
@@ -129,4 +130,107 @@ test "deleting another play leaves the one that's showing as it was" {
   tab.click("Close")
   expect standing(tab) == "Duck Soup, Your play, star, Endings 1/2"
   expect surtitle(tab).starts_with("Bravo!")
+}
+
+// All of these have night 1's words. `open` and `rewrite` take one of `versions`.
+const versions: List<Outline> = [
+  duck_soup,
+  Outline { ..duck_soup, title: "Duck Stew" },
+  Outline { ..duck_soup, wishes: [:is_in(:duck, :boards), :has(:duck, :crown)] },
+]
+
+type Move =
+  | open(version: u8)
+  | rewrite(play: u8, version: u8)
+  | delete(play: u8)
+  | choose(play: u8)
+  | go_to_season
+  | solve
+  | reset
+  | reload
+  | switch_tabs
+
+type Moves = List<Move> where it.size <= 12
+
+data Record { outline: Outline = duck_soup, is_solved: Bool = false, has_star: Bool = false }
+
+test "two tabs agree with a plain record of each play's marks, star and postcards" (moves: Moves) {
+  set_time_limit(120s)
+  tabs = [open_with([duck_soup]), open_tab("/")]
+
+  // The first record is the season's first night.
+  var records: List<Record> = [Record {}, Record {}], showing = 1, in_front = 0
+  for move in moves {
+    tab = tabs[in_front]
+    match move {
+      :open(version) => {
+        outline = versions[Int(version) % versions.size]
+        tab.visit("/#{link.fragment_for(outline)}")
+        if not records[1..].any(it => it.outline == outline) { records.push(Record { outline }) }
+        showing =
+          1 + (records[1..].find_where(it => it.outline == outline) else panic("just added"))
+      }
+      :rewrite(play, version) if records.size > 1 => {
+        (at, outline) = (1 + Int(play) % (records.size - 1), versions[Int(version) % versions.size])
+        if records[1..].any(it => it.outline == outline) { continue }
+        tab.click("Program")
+        tab.click(css(".own-plays li:nth-child({at}) [aria-label^=Edit]"))
+        tab.type("Title", outline.title)
+        tab.type(
+          "Wish 2",
+          if outline.wishes.size == 2 { "The duck has the crown." } else { "No wish" },
+        )
+        tab.click("Put it on")
+        if outline.wishes != records[at].outline.wishes {
+          tab.click("Start it over")
+          records[at] = Record {}
+        }
+
+        records[at].outline = outline
+        showing = at
+      }
+      :delete(play) if records.size > 1 => {
+        at = 1 + Int(play) % (records.size - 1)
+        tab.click("Program")
+        tab.click(css(".own-plays li:nth-child({at}) [aria-label^=Delete]"))
+        tab.click("Delete it")
+        tab.click("Close")
+        _ = records.remove(at)
+        if showing == at { showing = 0 } else if showing > at { showing -= 1 }
+      }
+      :choose(play) if records.size > 1 => {
+        showing = 1 + Int(play) % (records.size - 1)
+        choose_own_play(tab, showing - 1)
+      }
+      :go_to_season => {
+        choose_night(tab, 0)
+        showing = 0
+      }
+      :solve => {
+        perform_at_once(tab, duck_soup_solution)
+        records[showing].is_solved = true
+        records[showing].has_star = true
+      }
+      :reset if records[showing].is_solved => {
+        tab.click("Reset")
+        records[showing].is_solved = false
+      }
+      :reload => tab.reload()
+      :switch_tabs => in_front = 1 - in_front
+      else => continue
+    }
+
+    record = records[showing]
+    (night, endings) = if showing == 0 { ("Night 1 of 15", 5) } else { ("Your play", 2) }
+    earned = if record.has_star { "star, Endings 1" } else { "no star, Endings 0" }
+    for each_tab in tabs {
+      expect standing(each_tab) == "{record.outline.title}, {night}, {earned}/{endings}"
+      expect shown_script(each_tab)
+        == if record.is_solved { duck_soup_solution } else { duck_soup.draft }
+    }
+  }
+
+  tabs[0].click("Program")
+  expect tabs[0].texts(css(".own-plays b")) == records[1..].map(it => it.outline.title)
+  expect tabs[0].count(css(".ticket.pleased")) == records.count(it => it.has_star)
 }

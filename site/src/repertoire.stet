@@ -99,6 +99,15 @@ pub fn Repertoire.put_on(edit self, id: Str, puzzle: Puzzle, may_start_over: Boo
   @showing = id
 }
 
+// Puts on a new play, under an id like `suggested` that no other has.
+pub fn Repertoire.add(edit self, suggested: Str, puzzle: Puzzle) {
+  claim every id, entry in old @plays { @plays.get(id) == some(entry) }
+
+  var id = Text(suggested)
+  while @plays.has(id) { id.add("+") }
+  @put_on(id, puzzle) catch _ { panic("only an edit meets a snag") }
+}
+
 pub fn Repertoire.delete(edit self, id: Str) {
   claim differs_only_in(id, old self, self) and not @plays.has(id)
   claim @showing == if old @showing == some(id) { none } else { old @showing }

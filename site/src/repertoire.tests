@@ -44,6 +44,12 @@ test "a new play that differs in any way is added, with no progress" {
   }
 }
 
+test "a new play never takes the place of one that has its suggested id" {
+  var repertoire = two_plays()
+  repertoire.add("jail", puzzle.vet(rewritten[0]))
+  expect repertoire.plays.values() == two_plays().plays.values() + [Entry { outline: rewritten[0] }]
+}
+
 test "an edit that leaves the puzzle alone keeps its progress" {
   for outline in restyled + [jailbreak, reordered] {
     var repertoire = two_plays()

@@ -1,7 +1,6 @@
 // Gives out links to the player's own plays, and opens those that come in.
 import browser
 import icons { Icon }
-import page
 import router
 import widgets/toasts
 import ./house
@@ -25,7 +24,7 @@ pub fn open_link() -> Bool {
     return turn_away("This link’s play can’t be put on. {narration.of_refusal(refusal)}")
   }
 
-  house.put_on(page.uuid(), sent) catch _ { panic("only an edit meets a snag") }
+  house.add_play(sent)
   true
 }
 

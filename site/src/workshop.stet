@@ -1,6 +1,5 @@
 // Where a play is written or edited, with a report on it that keeps up.
 import icons { Icon }
-import page
 import widgets/dialog
 import ./album { Gallery }
 import ./endings { Reading }
@@ -26,8 +25,13 @@ fn objection_to(work: Manuscript) -> Text? {
 
 // Returns false if the playwright would rather keep the play's progress. It fails if the play has a
 // twin.
-fn save(id: Str, finished: Puzzle) -> Bool {
-  house.put_on(id, finished) catch :would_start_over {
+fn save(id: Text?, finished: Puzzle) -> Bool {
+  edited = id else {
+    house.add_play(finished)
+    return true
+  }
+
+  house.revise(edited, finished) catch :would_start_over {
     if not await dialog.confirm(
       "Start this play over?",
       detail: "With these changes it’s a new puzzle, so it loses its punctuation, its star and its postcards.",
@@ -37,7 +41,7 @@ fn save(id: Str, finished: Puzzle) -> Bool {
       return false
     }
 
-    house.put_on(id, finished, may_start_over: true)
+    house.revise(edited, finished, may_start_over: true)
   }
 
   true
@@ -61,7 +65,7 @@ pub view Workshop(id: Text?, on.close) {
     }
 
     finished = outline_of(@work)?.puzzle() else panic("there was no objection")
-    is_on = (await save(id else page.uuid(), finished)) catch _ {
+    is_on = (await save(id, finished)) catch _ {
       @refused = (@work, "Another of your plays is exactly the same.")
       return
     }
