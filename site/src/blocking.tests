@@ -2,6 +2,7 @@ import ./helpers { written }
 import ./narration
 import ./script
 import ./season { nights, plays }
+import ./endings
 
 fn left_to_right(opening: [stage.Fact], text: Str) -> List<Actor> {
   show = performance.perform(stage.set_up(opening), written(text))
@@ -83,4 +84,23 @@ test "any punctuation of any play can be staged and narrated" (
   }
 
   if show.stop is some(stop) { expect narration.of_reason(stop.reason).ends_with(".") }
+}
+
+test "every way through a long play of your own can be staged and narrated" {
+  draft = written(
+    each(
+      "seal guards fools hounds duck guards crown cook fools seal hounds cook guards duck.",
+      "duck guards crown hounds cook fools seal duck hounds seal cook fools guards duck.",
+    )
+  )
+  play = season.Play { ..plays[0], opening: [:has(:duck, :crown)], draft }
+  readings = endings.readings_of(play)
+  expect not readings.is_empty()
+  for reading in readings {
+    for beat in play.perform(reading.script).beats {
+      scene = Scene { cast: play.cast(), stage: beat.after, beat }
+      expect scene.cast.all(actor => is_in_its_place(scene, actor))
+      expect (narration.of_foil(beat) is not none) == (beat.effect is :blocked(_, _) | :missed(_))
+    }
+  }
 }

@@ -319,3 +319,10 @@ test "the workshop fits any window, and its vocabulary stays put as it's tapped"
   tab.click("Put it on")
   expect not tab.overflows_horizontally(boxes)
 }
+
+test "nothing that's clicked or typed at random in the workshop breaks the page" {
+  set_time_limit(120s)
+  tab = open_with([jailbreak, duck_soup])
+  edit_play(tab, "Jailbreak")
+  tab.run_random_steps(60)
+}
