@@ -54,6 +54,16 @@ Such a play is a single night, with its own punctuation, star and postcards. The
 
 **Share** gives a link that holds the whole play, and no solution or progress. Opening it adds the play, once. Opening or putting on a play that’s identical to one of yours goes to that one, and an edit that would make two identical is refused. A link that can’t be read, or whose play the workshop would refuse, says so and changes nothing.
 
+The ticket left these open:
+
+- Two plays are identical when their titles, backdrops, drafts with their marks, openings and wishes all match. An edit that only reorders the wishes keeps the progress.
+- A title’s characters are counted as they’re seen, so an emoji is one. Spaces at its ends are dropped, and a run of them inside it becomes one.
+- A draft is refused if it ends with a comma, or has a mark that follows no word.
+- A setting or a wish that was left out comes back if its word does, until the play is put on.
+- The workshop keeps one unfinished new play, and unfinished changes to each of your plays. Tabs share them.
+- A saved play that the workshop would refuse isn’t listed or shown. Damage inside one saved play loses no other, and the season is saved apart from them all.
+- The cage and the pot stretch to hold more than two. One actor leans in from the wings, and for more they’re opened up at the side of the stage.
+
 ## The rules, and how they’re kept
 
 | Rule | Proved | Only tested |
@@ -65,18 +75,22 @@ Such a play is a single night, with its own punctuation, star and postcards. The
 | Every requested ending can be reached. | Each night has a solution with the play’s words, which the build performs. The proof fails unless all fifteen run to the end and grant their wishes. A performance is judged a triumph just when it ran to its end and all the wishes hold. | That the solutions can be entered on the page, and that a triumph, and nothing else, earns the night’s star. |
 | The hints and the endings are true. | The search’s quick rehearsal of a sentence ends just as a performance of it does. The build performs every punctuation that the search found, and the proof fails unless each has the ending that was found for it. Every night’s solution is among them, and a hint changes a mark toward the nearest that grants the wishes. The album shows each saved ending of the play once, with a script that leads to it. | That the search misses nothing and counts the endings rightly, which is compared with performing every punctuation of all five plays. That following the hints ends in a triumph, and that a hint is brought into sight. |
 | Progress isn’t lost. | A script that’s saved loads again with the same marks. Setting or moving a mark changes no other saved mark, in that play or another. Saving an ending gives it a postcard. Saving a script, an ending or a star leaves the rest of the progress as it was. | That the page saves each change and each finished play, that the browser gives it back, and that a tab which has missed another’s save doesn’t undo it. |
+| A play of your own can be solved, and its hints lead to a solution. | Such a play is shown only as a `Puzzle`, however it came. Every `Puzzle` has a punctuation of its words whose performance grants its wishes, and its draft doesn’t. That holds because the solutions are performed each time that the play is checked. The prompter has no hint only for a script that solves it, and any hint leaves one mark fewer to change to a solution that’s nearest. A play that passes has 3 to 14 words, six actors at most, and one to three different wishes. | That a fair play isn’t refused and that its endings and solutions are counted rightly, which is compared with performing every punctuation of generated plays of eight words. The title’s limit, the reasons, reading what’s typed, and that the page shows the `Puzzle`. The report’s speed was measured by hand, at about 35 ms for the richest draft that a search found. |
+| A link gives exactly the play that was shared. | What’s written in a link reads back as the same title, backdrop, draft, opening and wishes, and the check changes none of them. | That the browser carries it, that a link which is cut short is refused, and that a refused link changes nothing. |
+| Nothing done to one play changes another’s progress. | Adding, editing, deleting or playing one of your plays leaves each of the others, and its progress, as it was. An edit keeps the progress if the draft, the opening and the wishes are the same, and otherwise starts it over. A refused edit changes nothing. The page deletes a play or starts it over only after a yes. | That the page saves to the play that’s showing, and never mixes it with the season. That identical plays aren’t kept twice, what tabs do, and that old and damaged saves load. |
+| The reading’s notes are true, and every face shows. | | The notes, as they appear and go. Everyone’s place, for every way to place six actors. That nothing is drawn over the eyes or a held prop, in Chromium, for some full cages, pots and wings. |
 | With the sound off, the page is silent. | No tune is sent to the speaker while the sound is off. The build refuses any use of the browser’s audio outside band.stet. | That with the sound on, each deed and each verdict has its tune, and that turning it off, in any tab, cuts off a tune that’s playing. |
 
 The rulebook could be wrong as well, so these are proved without it. Props never act, nor does anyone in the wings, and a prisoner can only fool someone. Nobody is moved, handed a prop, guarded or made to duck unless the deed says so. A target who’s ducking, or is guarded by someone other than the doers, isn’t moved, and a prop that’s guarded by someone other than the doers doesn’t change hands.
 
-Apart from the one about sound, which rests on Stet’s experimental model of a page, the proofs stop at the files that have vars or views. They also share a few definitions with the code, so only tests would notice a slip in these: the tables of words.stet, which say what’s plural and what takes a target, and the one-line lookups `place_of`, `holder_of` and `is_ducking`. The tests listen through a fake speaker, so none hears what the real one makes of a tune. If two tabs save within a few milliseconds, the browser may lose one of the changes.
+Apart from those about sound and about asking first, which rest on Stet’s experimental model of a page, the proofs stop at the files that have vars or views. They also share a few definitions with the code, so only tests would notice a slip in these: the tables of words.stet, which say what’s plural and what takes a target, and the one-line lookups `place_of`, `holder_of` and `is_ducking`. The tests listen through a fake speaker, so none hears what the real one makes of a tune. If two tabs save within a few milliseconds, the browser may lose one of the changes.
 
 ## Where things are
 
 All the code is in site/src.
 
-- **The rules,** which have no vars or views: `words`, `script`, `grammar`, `stage`, `performance`, `season`, `endings` and `progress`. `rulebook` says again what each deed does, for the proofs alone. `narration` puts them into English, and `blocking` says where the cutouts stand.
-- **The state:** `house`, with `carrying` for a tap or a drag, `sightlines` for what’s scrolled into sight, and `band` for sound.
-- **The views:** `app`, the `theater` with its `scenery`, `cutouts` and `flourishes`, the `desk` with its `tracks`, the `surtitle`, `request` and `reading` around the stage, and three `leaflet`s: `handbook`, `album` and `program`.
+- **The rules,** which have no vars or views: `words`, `script`, `grammar`, `stage`, `performance`, `season`, `endings` and `progress`, and for your own plays `manuscript`, `puzzle`, `repertoire` and `link`. `rulebook` says again what each deed does, for the proofs alone. `narration` puts them into English, and `blocking` says where the cutouts stand.
+- **The state:** `house`, with `carrying` for a tap or a drag, `sightlines` for what’s scrolled into sight, `band` for sound, and `workbench` for unfinished plays.
+- **The views:** `app`, the `theater` with its `scenery`, `sign`, `cutouts` and `flourishes`, the `desk` with its `tracks`, the `surtitle`, `request` and `reading` around the stage, and five `leaflet`s: `handbook`, `album`, `program`, the `workshop` with its `worksheets`, and `sharing`, which also opens links.
 
-The page uses Stet’s look, icons, dialog and tooltips, and the drag helper from extra/sortable. It leaves that package’s lists, because a mark trades places with another and nothing shifts along, and widgets/shortcuts, because its few keys belong to the gap that has the focus.
+The page uses Stet’s look, icons, dialog, toasts and tooltips, and the drag helper from extra/sortable. It leaves that package’s lists, because a mark trades places with another and nothing shifts along, and widgets/shortcuts, because its few keys belong to the gap that has the focus. It leaves widgets/combobox too, because a draft repeats its words and has marks between them, and the workshop’s other choices are few enough for plain selects.
