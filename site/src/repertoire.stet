@@ -17,7 +17,8 @@ pub data Repertoire {
   showing: Text? = none,
 }
 
-pub Repertoire is Json
+// `salvage` reads this by hand, so Stet has to be told that it's saved. Links hold an Outline too.
+pub Repertoire is Json { is_saved = true }
 
 // Reads what it can of a save, so that damage to one play doesn't lose the others.
 pub fn salvage(text: Str) -> Repertoire? {
