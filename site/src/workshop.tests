@@ -2,7 +2,8 @@ import test_tabs { BrowserTab, css, open_tab, role, wait }
 import ./helpers { duck_soup, duck_soup_solution, jailbreak, jailbreak_solution }
 import ./player {
   choose_night, fill_in, gap, open_quietly, open_with, open_workshop, own_titles, perform_at_once,
-  plays_key, save_of, set_opening, shown_script, standing, surtitle, take_hints, write_play,
+  plays_key, punctuate, save_of, set_opening, shown_script, standing, surtitle, take_hints,
+  write_play,
 }
 import ./puzzle { Outline }
 
@@ -210,6 +211,20 @@ test "a second Duck Soup keeps its star through a new name, and starts over for 
   expect standing(tab) == "Duck Stew, Your play, no star, Endings 0/2"
   expect shown_script(tab) == duck_soup.draft and tab.count(css(".wish")) == 2
   expect own_titles(tab) == ["Duck Stew"]
+}
+
+test "putting on an edit stops the performance behind the workshop, which earns nothing" {
+  tab = open_with([jailbreak])
+  punctuate(tab, jailbreak_solution)
+  tab.click("Perform")
+  edit_play(tab, "Jailbreak")
+  wait(8s)
+  tab.type("Draft", "guards cook duck")
+  tab.click("Put it on")
+  tab.click("Start it over")
+  wait(1m)
+  expect standing(tab) == "Jailbreak, Your play, no star, Endings 0/2"
+  expect shown_script(tab) == "guards cook duck." and tab.is_visible("Perform")
 }
 
 test "an edit that would make two plays identical is refused" {
