@@ -131,8 +131,15 @@ view Endings(work: Manuscript, readings: [Reading]) {
   live cast = work.cast()
   live props = work.props()
 
-  <section class="endings">
-    <button class="ghost" aria-expanded={@is_open} on.click={@is_open = not @is_open}>
+  fn toggle() {
+    @is_open = not @is_open
+    if not @is_open { return }
+    await next_draw()
+    Window.scroll_to("every-ending")
+  }
+
+  <section id="every-ending" class="endings">
+    <button class="ghost" aria-expanded={@is_open} on.click={await toggle()}>
       <Icon name={icons.images}/>"Picture every ending"
       <Icon name={if @is_open { icons.chevron_up } else { icons.chevron_down }}/>
     </button>

@@ -329,7 +329,8 @@ test "the workshop fits any window, and its vocabulary stays put as it's tapped"
   expect tab.bounding_box("Take back") == before
   boxes = css("html, dialog, dialog > div, dialog section")
   tab.click("Picture every ending")
-  expect tab.count(css(".gallery li")) > 0 and not tab.overflows_horizontally(boxes)
+  expect not tab.overflows_horizontally(boxes)
+  expect tab.bounding_box(css(".gallery li:first-child")).y < F64(height) / 2.0
   tab.type("Draft", "W".repeat(60))
   tab.click("Put it on")
   expect not tab.overflows_horizontally(boxes)
