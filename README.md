@@ -75,7 +75,7 @@ The ticket left these open:
 | Every requested ending can be reached. | Each night has a solution with the play’s words, which the build performs. The proof fails unless all fifteen run to the end and grant their wishes. A performance is judged a triumph just when it ran to its end and all the wishes hold. | That the solutions can be entered on the page, and that a triumph, and nothing else, earns the night’s star. |
 | The hints and the endings are true. | The search’s quick rehearsal of a sentence ends just as a performance of it does. The build performs every punctuation that the search found, and the proof fails unless each has the ending that was found for it. Every night’s solution is among them, and a hint changes a mark toward the nearest that grants the wishes. The album shows each saved ending of the play once, with a script that leads to it. | That the search misses nothing and counts the endings rightly, which is compared with performing every punctuation of all five plays. That following the hints ends in a triumph, and that a hint is brought into sight. |
 | Progress isn’t lost. | A script that’s saved loads again with the same marks. Setting or moving a mark changes no other saved mark, in that play or another. Saving an ending gives it a postcard. Saving a script, an ending or a star leaves the rest of the progress as it was. | That the page saves each change and each finished play, that the browser gives it back, and that a tab which has missed another’s save doesn’t undo it. |
-| A play of your own can be solved, and its hints lead to a solution. | Such a play is shown only as a `Puzzle`, however it came. Every `Puzzle` has a punctuation of its words whose performance grants its wishes, and its draft doesn’t. That holds because the solutions are performed each time that the play is checked. The prompter has no hint only for a script that solves it, and any hint leaves one mark fewer to change to a solution that’s nearest. A play that passes has 3 to 14 words, six actors at most, and one to three different wishes. | That a fair play isn’t refused and that its endings and solutions are counted rightly, which is compared with performing every punctuation of generated plays of eight words. The title’s limit, the reasons, reading what’s typed, and that the page shows the `Puzzle`. The report’s speed was measured by hand, at about 35 ms for the richest draft that a search found. |
+| A play of your own can be solved, and its hints lead to a solution. | Any play that passes the workshop’s check has a punctuation of its words whose performance grants its wishes, and its draft doesn’t. That holds because the solutions are performed each time that the play is checked. The prompter has no hint only for a script that solves it, and any hint leaves one mark fewer to change to the nearest solution that was found. A play that passes has 3 to 14 words, six actors at most, and one to three different wishes. | That a fair play isn’t refused and that its endings and solutions are counted rightly, which is compared with performing every punctuation of generated plays of eight words. The title’s limit, the reasons, reading what’s typed, and that the page shows only a play that has passed, whether it was written, linked or loaded. The report’s speed was measured by hand, at about 35 ms for the richest draft that a search found. |
 | A link gives exactly the play that was shared. | What’s written in a link reads back as the same title, backdrop, draft, opening and wishes, and the check changes none of them. | That the browser carries it, that a link which is cut short is refused, and that a refused link changes nothing. |
 | Nothing done to one play changes another’s progress. | Adding, editing, deleting or playing one of your plays leaves each of the others, and its progress, as it was. An edit keeps the progress if the draft, the opening and the wishes are the same, and otherwise starts it over. A refused edit changes nothing. The page deletes a play or starts it over only after a yes. | That the page saves to the play that’s showing, and never mixes it with the season. That identical plays aren’t kept twice, what tabs do, and that old and damaged saves load. |
 | The reading’s notes are true, and every face shows. | | The notes, as they appear and go. Everyone’s place, for every way to place six actors. That nothing is drawn over the eyes or a held prop, in Chromium, for some full cages, pots and wings. |
@@ -83,7 +83,7 @@ The ticket left these open:
 
 The rulebook could be wrong as well, so these are proved without it. Props never act, nor does anyone in the wings, and a prisoner can only fool someone. Nobody is moved, handed a prop, guarded or made to duck unless the deed says so. A target who’s ducking, or is guarded by someone other than the doers, isn’t moved, and a prop that’s guarded by someone other than the doers doesn’t change hands.
 
-Apart from those about sound and about asking first, which rest on Stet’s experimental model of a page, the proofs stop at the files that have vars or views. They also share a few definitions with the code, so only tests would notice a slip in these: the tables of words.stet, which say what’s plural and what takes a target, and the one-line lookups `place_of`, `holder_of` and `is_ducking`. The tests listen through a fake speaker, so none hears what the real one makes of a tune. If two tabs save within a few milliseconds, the browser may lose one of the changes.
+Apart from those about sound and about asking first, which rest on Stet’s experimental model of a page, the proofs stop at the files that have vars or views. They also share a few definitions with the code, so only tests would notice a slip in these: the tables of words.stet, which say what’s plural and what takes a target, and the one-line lookups `place_of`, `holder_of`, `is_ducking` and `cast`. The tests listen through a fake speaker, so none hears what the real one makes of a tune. If two tabs save within a few milliseconds, the browser may lose one of the changes.
 
 ## Where things are
 
