@@ -5,7 +5,7 @@ A puzzle for a toy theater. The script’s words are fixed, but its punctuation 
     GUARDS COOK DUCK.     The duck goes in the pot.
     GUARDS, COOK DUCK.    The guards and the cook both duck.
 
-Click a gap to step it through comma, period and blank, or drag a mark to another gap. Then press **Perform**. On a keyboard, the arrows go from gap to gap, and `,` `.` and Backspace set the mark. There are five plays of three nights each, a prompter who gives hints, and 52 endings to collect as postcards. Progress is kept in the browser.
+Click a gap to step it through comma, period and blank, or drag a mark to another gap. Then press **Perform**. On a keyboard, the arrows go from gap to gap, and `,` `.` and Backspace set the mark. There are five plays of three nights each, a prompter who gives hints, and 52 endings to collect as postcards, in an album whose rows are all one height. Progress is kept in the browser.
 
 A press on a comma or a period is a tap, and steps that mark once, if the pointer never goes more than 15 px from where it began. A press that goes further is a drag, and never also a tap. Escape calls a drag off.
 
@@ -39,6 +39,23 @@ The owner has settled these:
 - **Guarding** has three exceptions. The bell calls a guarded actor back. A guarded actor can lose a prop that isn’t guarded itself. A guarded prop goes wherever its holder is sent.
 - **Tabs** share one night. A change in one shows in the others, and stops a play that’s running there.
 
+## Pins
+
+Each gap has a pin above it, on any night or play. A click, a tap, or P on the gap puts it in or takes it out, and either resets the stage. A blank can be pinned too.
+
+- A mark never changes while it’s pinned, by a click, a tap, a key or a drag.
+- **Reset** puts back the draft’s marks in the other gaps, and keeps the pins. It’s disabled when it would change nothing.
+- A hint changes an unpinned gap, toward the nearest solution that keeps the pinned marks.
+- Choosing a postcard gives its whole punctuation back, and takes out that play’s pins.
+- Pins are kept with a play’s punctuation. They go when it starts over, and are never in a link.
+
+The ticket left these open:
+
+- If no solution keeps the pinned marks, the prompter says so and points at a pin to take out, on the way to the solution that needs the fewest taken out. Taking it out is left to the player.
+- A try at changing a pinned mark does nothing at all, so a performance or a hint goes on.
+- A mark that’s let go nearest to a pinned gap goes back, and doesn’t land in the gap beside it.
+- Tab goes from gap to gap as before, and passes the pins by. A pin that has been clicked takes its gap’s keys.
+
 ## Plays of your own
 
 **Write a play,** in the Program, opens the workshop. A play has:
@@ -48,7 +65,7 @@ The owner has settled these:
 - An opening: where each actor is, and who has each prop.
 - One to three different wishes.
 
-Only the actors and props that the draft names are offered, and a setting or a wish about a removed word is left out. The workshop reports the play’s endings, the punctuations that grant its wishes, and the fewest marks that must change. **Put it on** is refused if a limit is broken, if no punctuation grants all the wishes, or if the draft already does. Unfinished work is kept.
+Only the actors and props that the draft names are offered, and a setting or a wish about a removed word is left out. The workshop reports the play’s endings, the punctuations that grant its wishes, and the fewest marks that must change. **Put it on** is refused if a limit is broken, if no punctuation grants all the wishes, or if the draft already does. If no punctuation runs to its end, the workshop says so before it says anything about wishes, with the sentence at which the draft stops, and why. Unfinished work is kept.
 
 Such a play is a single night, with its own punctuation, star and postcards. The season’s counts and Next night leave it out. A new title or backdrop keeps its progress, and any other change starts that over, after asking. Deleting asks too, and if the play was showing, every tab goes back to the season.
 
