@@ -25,7 +25,7 @@ pub view Album(on.close) {
         <Postcard
           reading={reading}
           on.choose={
-            house.rewrite(reading.script)
+            house.restore(reading.script)
             on.close()
           }
         />

@@ -72,8 +72,8 @@ pub view Desk() {
       </button>
       <button
         class="small"
-        disabled={house.script == house.play.draft}
-        on.click={house.rewrite(house.play.draft)}
+        disabled={not house.can_reset}
+        on.click={house.reset()}
       >
         <Icon name={icons.rotate_ccw}/>"Reset"
       </button>

@@ -77,6 +77,7 @@ live progress = if @own_id is some(id) { @own_plays[id].progress } else { @seaso
 pub live play = @own_play?.play else plays[@night.play]
 pub live audience = if @own_play is some(own) { guests_at(own) } else { audience_of(@night) }
 pub live script = @progress.script_for(@play)
+pub live can_reset = @progress.can_reset(@play)
 pub live album = @progress.album_of(@play)
 pub live ending_count = @own_play?.ending_count else endings.ending_counts[@night.play]
 pub live has_star = @progress.has_star()
@@ -206,10 +207,16 @@ pub fn delete(id: Str) {
   @shelf.change(it => it.delete(id))
 }
 
-pub fn rewrite(new_script: Script) {
+pub fn restore(postcard: Script) {
   clear_stage()
   tonights_play = copy @play
-  change_progress(it => it.keep_script(tonights_play, new_script))
+  change_progress(it => it.restore(tonights_play, postcard))
+}
+
+pub fn reset() {
+  clear_stage()
+  tonights_play = copy @play
+  change_progress(it => it.reset(tonights_play))
 }
 
 // This edits the script that's saved, which is newer than `script` if the tab has missed a save.

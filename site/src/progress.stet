@@ -13,6 +13,9 @@ pub data Progress {
   // The latest punctuation of each play that has been changed.
   scripts: List<Text> = [],
 
+  // The gaps that are pinned in each play, under the play's words.
+  pins: Map<Text, List<Int>> = Map(),
+
   // For each ending that has been seen, the first script that led to it.
   album: List<Text> = [],
 }
@@ -48,34 +51,75 @@ fn first_script_in(texts: [Text], play: Play) -> Script? {
   script_of(play, try texts.first_where(text => script_of(play, text) is not none))
 }
 
-// The night, the stars, the album and every other play's punctuation are as they were.
+pub fn Progress.pins_for(self, play: Play) -> List<Int> {
+  // Whatever was saved, a pin is in one of the play's gaps.
+  claim every gap in result { play.draft.has_gap(gap) }
+
+  saved = @pins.get(play.draft.bare_text()) else return []
+  saved.filter(gap => play.draft.has_gap(gap))
+}
+
+// The night, the stars, the album and every other play's punctuation and pins are as they were.
 spec fn differs_only_in(play: Play, before: Progress, after: Progress) -> Bool {
-  after == Progress { ..before, scripts: after.scripts } and every other: Play {
-    other.draft.has_words_of(play.draft) or after.script_for(other) == before.script_for(other)
+  after == Progress { ..before, scripts: after.scripts, pins: after.pins } and every other: Play {
+    other.draft.has_words_of(play.draft)
+      or (after.script_for(other) == before.script_for(other)
+        and after.pins_for(other) == before.pins_for(other))
   }
 }
 
-pub fn Progress.keep_script(edit self, play: Play, script: Script) {
+// Every pin is still in, and holds the mark that it held.
+spec fn honors_pins(play: Play, before: Progress, after: Progress) -> Bool {
+  after.pins == before.pins and every gap in before.pins_for(play) {
+    after.script_for(play).tokens[gap].mark == before.script_for(play).tokens[gap].mark
+  }
+}
+
+// This pays no heed to pins, so it's private.
+fn Progress.keep_script(edit self, play: Play, script: Script) {
   require script.has_words_of(play.draft)
-  claim @script_for(play) == script
+  claim @script_for(play) == script and @pins == old @pins
   claim differs_only_in(play, old self, self)
 
   @scripts.retain(text => script_of(play, text) is none)
   @scripts.push(script.text())
 }
 
+pub fn Progress.set_pin(edit self, play: Play, gap: Int, is_in: Bool) {
+  claim every at: Int {
+    @pins_for(play).has(at)
+      == if at == gap and play.draft.has_gap(gap) {
+        is_in
+      } else {
+        (old self).pins_for(play).has(at)
+      }
+  }
+
+  claim @script_for(play) == (old self).script_for(play)
+  claim differs_only_in(play, old self, self)
+
+  var gaps = @pins_for(play).filter(other => other != gap)
+  if is_in { gaps.push(gap) }
+  @pins[play.draft.bare_text()] = gaps
+}
+
+spec fn is_unpinned_gap(progress: Progress, play: Play, gap: Int) -> Bool {
+  play.draft.has_gap(gap) and not progress.pins_for(play).has(gap)
+}
+
 pub fn Progress.set_mark(edit self, play: Play, gap: Int, mark: Mark) {
   claim every at, token in @script_for(play).tokens {
     token.mark
-      == if at == gap and play.draft.has_gap(gap) {
+      == if at == gap and is_unpinned_gap(old self, play, gap) {
         mark
       } else {
         (old self).script_for(play).tokens[at].mark
       }
   }
 
-  claim differs_only_in(play, old self, self)
+  claim honors_pins(play, old self, self) and differs_only_in(play, old self, self)
 
+  if @pins_for(play).has(gap) { return }
   var changed = @script_for(play)
   changed.set_mark(gap, mark)
   @keep_script(play, changed)
@@ -83,16 +127,60 @@ pub fn Progress.set_mark(edit self, play: Play, gap: Int, mark: Mark) {
 
 pub fn Progress.swap_marks(edit self, play: Play, from: Int, to: Int) {
   spec before = (old self).script_for(play).tokens
+  spec can_swap = is_unpinned_gap(old self, play, from) and is_unpinned_gap(old self, play, to)
   claim every at, token in @script_for(play).tokens {
-    is_swapped = play.draft.has_gap(from) and play.draft.has_gap(to) and (at == from or at == to)
-    token.mark == before[if is_swapped { from + to - at } else { at }].mark
+    token.mark
+      == before[if can_swap and (at == from or at == to) { from + to - at } else { at }].mark
   }
 
-  claim differs_only_in(play, old self, self)
+  claim honors_pins(play, old self, self) and differs_only_in(play, old self, self)
 
+  if @pins_for(play).any(gap => gap == from or gap == to) { return }
   var changed = @script_for(play)
   changed.swap_marks(from, to)
   @keep_script(play, changed)
+}
+
+// The draft, but for the marks that are pinned.
+fn Progress.script_after_reset(self, play: Play) -> Script {
+  claim result.has_words_of(play.draft)
+  claim every at, token in result.tokens {
+    token.mark
+      == (if @pins_for(play).has(at) { @script_for(play) } else { play.draft }).tokens[at].mark
+  }
+
+  marked = @script_for(play)
+  var fresh = copy play.draft
+  for gap in @pins_for(play) { fresh.set_mark(gap, marked.tokens[gap].mark) }
+  fresh
+}
+
+pub fn Progress.can_reset(self, play: Play) -> Bool {
+  claim result == any at, token in @script_for(play).tokens {
+    not @pins_for(play).has(at) and token.mark != play.draft.tokens[at].mark
+  }
+
+  @script_after_reset(play) != @script_for(play)
+}
+
+pub fn Progress.reset(edit self, play: Play) {
+  claim every at, token in @script_for(play).tokens {
+    @pins_for(play).has(at) or token.mark == play.draft.tokens[at].mark
+  }
+
+  claim honors_pins(play, old self, self) and differs_only_in(play, old self, self)
+
+  @keep_script(play, @script_after_reset(play))
+}
+
+// Gives a postcard's whole punctuation back, for which the play's pins come out.
+pub fn Progress.restore(edit self, play: Play, script: Script) {
+  require script.has_words_of(play.draft)
+  claim @script_for(play) == script and @pins_for(play).is_empty()
+  claim differs_only_in(play, old self, self)
+
+  _ = @pins.swap_remove(play.draft.bare_text())
+  @keep_script(play, script)
 }
 
 // The endings that have been seen, in the order that they were found.

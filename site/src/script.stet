@@ -79,6 +79,9 @@ pub fn Script.has_words_of(self, other: Script) -> Bool {
   true
 }
 
+// The words without their marks, as in "guards cook duck".
+pub fn Script.bare_text(self) -> Text { @tokens.map(token => token.word.name).join(" ") }
+
 // A gap has the number of the word before it. The last word has no gap, so its period stays put.
 pub fn Script.has_gap(self, gap: Int) -> Bool {
   claim result == (gap >= 0 and gap + 1 < @tokens.size)
