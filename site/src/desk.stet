@@ -84,7 +84,7 @@ pub view Desk() {
 
 fn ask_for_hint() {
   house.ask_prompter()
-  if house.phase is :prompting(some(hint)) { await sightlines.show_hint(hint.gap) }
+  if house.phase is :prompting(some(hint)) { await sightlines.show_hint(hint.gap()) }
 }
 
 view CarriedMark() {
@@ -107,7 +107,7 @@ view Gap(gap: Int, token: Token) {
     id="gap-{gap}"
     class="plain gap"
     class.filled={token.mark != :blank}
-    class.hinted={house.phase is :prompting(some(hint)) and hint.gap == gap}
+    class.hinted={house.phase is :prompting(some(:change(change))) and change.gap == gap}
     class.lifted={carrying.source == some(gap)}
     class.aimed-at={carrying.destination == some(gap)}
     aria-label="After word {gap + 1}, {narration.capitals(token.word)}: {token.mark.name}"

@@ -107,7 +107,17 @@ pub fn one_for_each_ending(readings: [Reading]) -> List<Reading> {
   firsts
 }
 
-pub data Hint { gap: Int, mark: Mark }
+pub data Change { gap: Int, mark: Mark }
+
+// The prompter asks for a pin to come out only if no solution keeps the pinned marks.
+pub type Hint = change(Change) | unpin(gap: Int)
+
+pub fn Hint.gap(self) -> Int {
+  match self {
+    :change(change) => change.gap
+    :unpin(gap) => gap
+  }
+}
 
 pub spec fn wins(reading: Reading, wishes: [Fact]) -> Bool {
   every wish in wishes { stage.set_up(reading.ending).shows(wish) }
@@ -129,7 +139,7 @@ pub spec fn distance(from: Script, to: Script) -> Int {
   range_list(0, to.tokens.size).count(gap => differs_at(from, to, gap))
 }
 
-pub spec fn is_step_toward(from: Script, to: Script, step: Hint) -> Bool {
+pub spec fn is_step_toward(from: Script, to: Script, step: Change) -> Bool {
   differs_at(from, to, step.gap) and step.mark == to.tokens[step.gap].mark
 }
 
@@ -139,53 +149,74 @@ pub proof fn no_distance_means_the_same(from: Script, to: Script) {
 }
 
 // Taking a hint leaves one mark fewer to change, so the hints come to an end.
-pub proof fn a_step_comes_nearer(from: Script, to: Script, step: Hint) {
+pub proof fn a_step_comes_nearer(from: Script, to: Script, step: Change) {
   require from.has_words_of(to) and is_step_toward(from, to, step)
   claim distance(after_taking(from, step), to) == distance(from, to) - 1
 }
 
-fn after_taking(from: Script, step: Hint) -> Script {
+fn after_taking(from: Script, step: Change) -> Script {
   var taken = copy from
   taken.set_mark(step.gap, step.mark)
   taken
 }
 
-// The first change on the shortest way to granting the wishes, or none if the script grants them.
-pub fn hint(script: Script, readings: [Reading], wishes: [Fact]) -> Hint? {
-  claim any goal in readings {
-    wins(goal, wishes)
-      and (every other in readings {
-        if wins(other, wishes) {
-          distance(script, goal.script) <= distance(script, other.script)
+// Going from one script to the other changes no pinned mark.
+pub spec fn keeps_pins(from: Script, to: Script, pins: [Int]) -> Bool {
+  every gap in pins { not differs_at(from, to, gap) }
+}
+
+// The first change on the shortest way to granting the wishes that keeps the pinned marks, or none
+// if the script grants them. If every way has pins in it, it's a pin on the way that has the
+// fewest.
+pub fn hint(script: Script, pins: [Int], readings: [Reading], wishes: [Fact]) -> Hint? {
+  claim if result is not some(:unpin(_)) {
+    any goal in readings {
+      wins(goal, wishes)
+        and keeps_pins(script, goal.script, pins)
+        and (every other in readings {
+          if wins(other, wishes) and keeps_pins(script, other.script, pins) {
+            distance(script, goal.script) <= distance(script, other.script)
+          }
+        })
+        and match result {
+          some(:change(step)) => is_step_toward(script, goal.script, step)
+          else => distance(script, goal.script) == 0
         }
-      })
-      and match result {
-        none => distance(script, goal.script) == 0
-        some(step) => is_step_toward(script, goal.script, step)
-      }
+    }
+  }
+
+  // The player is never told to change a pinned mark, or to give up a pin without need.
+  claim if result is some(:change(step)) { not pins.has(step.gap) }
+  claim if result is some(:unpin(gap)) {
+    pins.has(gap) and every other in readings {
+      not (wins(other, wishes) and keeps_pins(script, other.script, pins))
+    }
   }
 
   winners = readings.filter(reading => reading.grants(wishes))
   routes = winners.map(winner => changes(script, winner.script))
-  shortest = routes.min_by(route => route.size) else panic("nothing grants these wishes")
-  shortest.first()
+  best = routes.min_by(route => (route.count(step => pins.has(step.gap)), route.size))
+    else panic("nothing grants these wishes")
+
+  if best.first_where(step => pins.has(step.gap)) is some(blocked) { return :unpin(blocked.gap) }
+  :change(try best.first())
 }
 
 // The build asks the prompter about each night's solution, which the search has to have found. So
 // every night's hints have a winner to aim at.
 const is_every_solution_found: Bool =
-  nights.all(night => hint(night.solution, readings_by_play[night.play], night.wishes) is none)
+  nights.all(night => hint(night.solution, [], readings_by_play[night.play], night.wishes) is none)
 
 pub proof fn every_night_has_hints() { claim is_every_solution_found }
 
-pub fn changes(from: Script, to: Script) -> List<Hint> {
+pub fn changes(from: Script, to: Script) -> List<Change> {
   claim result.size == distance(from, to)
   claim every step in result { is_step_toward(from, to, step) }
 
-  var hints = List<Hint>()
+  var steps = List<Change>()
   for gap, token in to.tokens {
-    if token.mark != from.tokens[gap].mark { hints.push(Hint { gap, mark: token.mark }) }
+    if token.mark != from.tokens[gap].mark { steps.push(Change { gap, mark: token.mark }) }
   }
 
-  hints
+  steps
 }

@@ -47,7 +47,7 @@ test "from any punctuation, the hints lead to the wished-for ending" (
   var script = play.draft
   for gap, mark in marks { script.set_mark(gap, mark) }
   var hints_taken = 0
-  while hint(script, readings_by_play[night.play], night.wishes) is some(next) {
+  while hint(script, [], readings_by_play[night.play], night.wishes) is some(:change(next)) {
     script.set_mark(next.gap, next.mark)
     hints_taken += 1
     expect hints_taken < script.tokens.size
@@ -56,5 +56,46 @@ test "from any punctuation, the hints lead to the wished-for ending" (
   expect play.perform(script).grants(night.wishes)
 }
 
-expect hint(plays[0].draft, readings_by_play[0], nights[0].wishes)
-  == some(Hint { gap: 0, mark: :comma })
+expect hint(plays[0].draft, [], readings_by_play[0], nights[0].wishes)
+  == some(:change(Change { gap: 0, mark: :comma }))
+
+// How many pinned marks differ between two scripts, and how many marks in all.
+fn differences(from: Script, to: Script, pins: [Int]) -> (Int, Int) {
+  gaps = List
+    .filled_by(from.tokens.size, gap => gap)
+    .filter(gap => from.tokens[gap].mark != to.tokens[gap].mark)
+  (gaps.count(gap => pins.has(gap)), gaps.size)
+}
+
+type Pins = List<u8> where it.size <= 12
+
+test "the hints take out as few pins as can be, and then change as few marks as can be" (
+  night_number: u8,
+  marks: [Mark; 12],
+  pinned: Pins,
+) {
+  night = nights[Int(night_number) % nights.size]
+  (play, readings) = (plays[night.play], readings_by_play[night.play])
+  var script = play.draft
+  for gap, mark in marks { script.set_mark(gap, mark) }
+  var pins = pinned.map(gap => Int(gap) % (script.tokens.size - 1))
+  solutions = readings.filter(it => play.perform(it.script).grants(night.wishes))
+  fewest = solutions.map(solution => differences(script, solution.script, pins)).min()
+  var unpinned = 0, changed = 0
+  while hint(script, pins, readings, night.wishes) is some(next) {
+    match next {
+      :unpin(gap) => {
+        expect pins.has(gap) and changed == 0
+        pins.retain(other => other != gap)
+        unpinned += 1
+      }
+      :change(change) => {
+        expect not pins.has(change.gap) and changed < script.tokens.size
+        script.set_mark(change.gap, change.mark)
+        changed += 1
+      }
+    }
+  }
+
+  expect fewest == some((unpinned, changed)) and play.perform(script).grants(night.wishes)
+}

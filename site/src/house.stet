@@ -77,6 +77,7 @@ live progress = if @own_id is some(id) { @own_plays[id].progress } else { @seaso
 pub live play = @own_play?.play else plays[@night.play]
 pub live audience = if @own_play is some(own) { guests_at(own) } else { audience_of(@night) }
 pub live script = @progress.script_for(@play)
+pub live pins = @progress.pins_for(@play)
 pub live can_reset = @progress.can_reset(@play)
 pub live album = @progress.album_of(@play)
 pub live ending_count = @own_play?.ending_count else endings.ending_counts[@night.play]
@@ -161,8 +162,8 @@ fn clear_stage() {
 pub fn ask_prompter() {
   perform.stop()
   @phase = :prompting(match @own_play {
-    some(own) => own.hint(@script)
-    none => endings.hint(@script, endings.readings_by_play[@night.play], @night.wishes)
+    some(own) => own.hint(@script, @pins)
+    none => endings.hint(@script, @pins, endings.readings_by_play[@night.play], @night.wishes)
   })
 }
 

@@ -174,11 +174,18 @@ fn of_company(facts: [Fact], place: Place) -> Text? {
 }
 
 pub fn of_hint(script: Script, hint: Hint?) -> Text {
-  change = hint else return "Don’t change a thing. Just perform it."
-  (before, after) =
-    (capitals(script.tokens[change.gap].word), capitals(script.tokens[change.gap + 1].word))
-  mark = if change.mark == :blank { "no mark" } else { "a {change.mark.name}" }
-  "Try {mark} between {before} and {after}."
+  match hint {
+    none => "Don’t change a thing. Just perform it."
+    some(:change(change)) => {
+      mark = if change.mark == :blank { "no mark" } else { "a {change.mark.name}" }
+      "Try {mark} {between(script, change.gap)}."
+    }
+    some(:unpin(gap)) => "No solution fits your pins. Take out the one {between(script, gap)}."
+  }
+}
+
+fn between(script: Script, gap: Int) -> Text {
+  "between {capitals(script.tokens[gap].word)} and {capitals(script.tokens[gap + 1].word)}"
 }
 
 pub table meaning(verb: Verb) -> Str {

@@ -198,19 +198,27 @@ pub fn Outline.puzzle(self) -> Puzzle? {
 
 pub fn Outline.is_playable(self) -> Bool { @puzzle() is not none }
 
-pub fn Puzzle.hint(self, script: Script) -> Hint? {
+pub fn Puzzle.hint(self, script: Script, pins: [Int]) -> Hint? {
   require script.has_words_of(@play.draft)
   claim never panics
 
-  // The prompter is content only with a script that solves the play. Any other is one mark nearer
-  // to its nearest solution after the hint, so the hints can't go round in circles.
+  // The prompter is content only with a script that solves the play. After a change, it's one mark
+  // nearer to the nearest solution that keeps the pins, so the hints can't go round in circles.
   claim if result is none { solves(script, @play, @outline.wishes) }
-  claim if result is some(step) {
+  claim if result is some(:change(step)) {
     any goal in @winners {
-      endings.is_step_toward(script, goal.script, step) and every other in @winners {
-        endings.distance(script, goal.script) <= endings.distance(script, other.script)
-      }
+      endings.is_step_toward(script, goal.script, step)
+        and endings.keeps_pins(script, goal.script, pins)
+        and every other in @winners {
+          if endings.keeps_pins(script, other.script, pins) {
+            endings.distance(script, goal.script) <= endings.distance(script, other.script)
+          }
+        }
     }
+  }
+
+  claim if result is some(:unpin(gap)) {
+    pins.has(gap) and every goal in @winners { not endings.keeps_pins(script, goal.script, pins) }
   }
 
   prove every goal in @winners {
@@ -219,5 +227,5 @@ pub fn Puzzle.hint(self, script: Script) -> Hint? {
     endings.no_distance_means_the_same(script, goal.script)
   }
 
-  endings.hint(script, @winners, @outline.wishes)
+  endings.hint(script, pins, @winners, @outline.wishes)
 }

@@ -1,3 +1,4 @@
+import ./endings { Change }
 import ./helpers { for_every_punctuation, jailbreak, jailbreak_solution }
 import ./script { Mark, Token }
 import ./stage { Place }
@@ -18,9 +19,9 @@ fn with_wishes(wishes: [Fact]) -> Outline { Outline { ..jailbreak, wishes } }
 fn with_title(title: Str) -> Outline { Outline { ..jailbreak, title } }
 
 // The hints that are given from a script, and where they lead.
-fn follow_hints(puzzle: Puzzle, from: Script) -> (List<Hint>, Script) {
-  var hints = List<Hint>(), marked = copy from
-  while puzzle.hint(marked) is some(next) and hints.size < most_words {
+fn follow_hints(puzzle: Puzzle, from: Script) -> (List<Change>, Script) {
+  var hints = List<Change>(), marked = copy from
+  while puzzle.hint(marked, []) is some(:change(next)) and hints.size < most_words {
     marked.set_mark(next.gap, next.mark)
     hints.push(next)
   }
@@ -32,7 +33,7 @@ test "Jailbreak has five endings, and four hints solve it" {
   puzzle = vet(jailbreak)
   (hints, solved) = follow_hints(puzzle, puzzle.play.draft)
   expect puzzle.ending_count == 5 and puzzle.winners.size == 2
-  expect hints.size == 4 and hints[0] == Hint { gap: 2, mark: :comma }
+  expect hints.size == 4 and hints[0] == Change { gap: 2, mark: :comma }
   expect solved.text() == jailbreak_solution
 }
 
