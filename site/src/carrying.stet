@@ -28,7 +28,7 @@ pub live pointer = @drag.pointer
 pub fn pick_up(gap: Int, event: PointerEvent) {
   forget_press(event)
   @is_click_spent = false
-  if house.script.tokens[gap].mark == :blank { return }
+  if house.script.tokens[gap].mark == :blank or house.pins.has(gap) { return }
   if not @drag.begin(gap, event.handle, on_handle: true) { return }
   @pressed = Press { gap, pointer_id: event.id, start: point_of(event) }
 
@@ -82,8 +82,10 @@ fn distance(from: Point, to: Point) -> F64 {
 fn aim() {
   if @source is none { return }
   gaps = List.filled_by(house.script.tokens.size - 1, gap => (gap, distance_to(gap, @drag.pointer)))
-  @destination =
-    gaps.filter(((_, away)) => away < reach).min_by(((_, away)) => away).map(((gap, _)) => gap)
+  nearest = gaps.filter(((_, away)) => away < reach).min_by(((_, away)) => away)
+
+  // A mark that's aimed at a pinned gap doesn't stray into the one beside it.
+  @destination = if nearest is some((gap, _)) and not house.pins.has(gap) { gap } else { none }
 }
 
 fn distance_to(gap: Int, point: Point) -> F64 {

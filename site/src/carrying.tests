@@ -1,5 +1,5 @@
 import test_tabs { BrowserTab, css, open_blank_tab, open_tab, wait }
-import ./player { choose_night, gap, save_unheard, shown_script }
+import ./player { choose_night, gap, pin, save_unheard, shown_script }
 import ./progress { Progress }
 import ./season { plays }
 
@@ -279,4 +279,21 @@ test "a right click on a mark, or a press that leaves a blank, changes nothing" 
   tab.right_click(gap(2))
   press(tab, :mouse, 0, [(60, 0)])
   expect shown_script(tab) == draft
+}
+
+test "a mark that's let go at a pinned gap's edge doesn't land in the gap beside it" {
+  tab = open_tab("/")
+  choose_night(tab, 14)
+  tab.click(pin(3))
+  across = (tab.bounding_box(gap(3)).x - tab.bounding_box(gap(2)).x).to_int() else panic("no box")
+  press(tab, each(Hand.mouse, Hand.finger), 2, [(across + 30, 0)])
+  expect shown_script(tab) == plays[4].draft.text()
+}
+
+test "a gap that's pinned in the middle of a drag keeps its mark" {
+  (tab, other) = (open_tab("/"), open_tab("/"))
+  carry(tab, 2, 3)
+  other.press_in(gap(each(2, 3)), "p")
+  tab.pointer_up()
+  expect shown_script(tab) == draft and tab.count(css(".carried")) == 0
 }

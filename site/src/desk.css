@@ -17,7 +17,12 @@
   font: 700 clamp(min(14px, 182px / var(--words)), 100cqw / var(--words) / 6.8, 30px) var(--font-heading);
 }
 
-.cell { display: grid; flex: auto; grid-template-columns: 1fr max(min(25px, 325px / var(--words)), 1.5em); max-width: 8.5em; row-gap: 9px; align-items: center; }
+.cell { display: grid; flex: auto; grid-template-columns: 1fr max(min(25px, 325px / var(--words)), 1.5em); max-width: 8.5em; align-items: center; }
+
+/* A cell has a row for its pin, one for its word and gap, and one for its tracks. */
+.cell { grid-template-rows: 18px 42px auto; }
+.word, .gap, .last-period { grid-row: 2; }
+.cell > :global(.stretch) { grid-row: 3; margin-top: 9px; }
 .cell.current { background: #f7dd90; box-shadow: 0 -6px #f7dd90, 0 6px #f7dd90; }
 .word { padding-inline: 0.18em; color: var(--track-color); cursor: help; letter-spacing: 0.02em; text-align: center; }
 .word.blamed { text-decoration: underline wavy var(--alarm); text-underline-offset: 0.25em; }
@@ -38,6 +43,16 @@
 .gap:hover { border-color: var(--ink); scale: 1.1; }
 .filled { border: 2px solid var(--ink); background: var(--gold); box-shadow: 0 2px var(--ink); }
 .gap.filled { cursor: grab; touch-action: none; }
+.gap.pinned { border: 2px solid var(--ink); background: #e6d9bd; box-shadow: none; cursor: not-allowed; scale: none; touch-action: auto; }
+.gap.pinned.filled { background: #7d1c22; color: var(--paper); }
+
+/* A pin reaches up into the space above its line. It leans until it's put in. */
+.pin { grid-area: 1 / 2; display: grid; place-items: center; align-self: end; width: 100%; height: 24px; min-height: 0; margin-bottom: 2px; padding: 0; border-radius: 6px; color: #8d7848; font-size: 14px; cursor: pointer; }
+.pin:hover { color: var(--ink); }
+.pin :global(svg) { rotate: 40deg; pointer-events: none; transition: rotate 0.12s, translate 0.12s; }
+.pin[aria-pressed="true"] { color: #7d1c22; font-size: 18px; }
+.pin[aria-pressed="true"] :global(svg) { fill: currentColor; rotate: 0deg; translate: 0 5px; }
+
 .hinted { outline: 3px solid var(--alarm); outline-offset: 2px; animation: nudge 0.45s 6 alternate; }
 .lifted { opacity: 0.35; }
 .aimed-at { outline: 3px solid var(--ink); outline-offset: 2px; }

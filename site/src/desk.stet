@@ -53,6 +53,7 @@ pub view Desk() {
           </span>
           if house.script.has_gap(at) {
             <Gap gap={at} token={cell.token}/>
+            <Pin gap={at} token={cell.token}/>
           } else {
             <span class="last-period">"."</span>
           }
@@ -70,11 +71,7 @@ pub view Desk() {
       <button class="small" on.click={await ask_for_hint()}>
         <Icon name={icons.lightbulb}/>"Hint"
       </button>
-      <button
-        class="small"
-        disabled={not house.can_reset}
-        on.click={house.reset()}
-      >
+      <button class="small" disabled={not house.can_reset} on.click={house.reset()}>
         <Icon name={icons.rotate_ccw}/>"Reset"
       </button>
     </footer>
@@ -84,7 +81,7 @@ pub view Desk() {
 
 fn ask_for_hint() {
   house.ask_prompter()
-  if house.phase is :prompting(some(hint)) { await sightlines.show_hint(hint.gap()) }
+  if house.phase is :prompting(some(hint)) { await sightlines.show_hint(hint) }
 }
 
 view CarriedMark() {
@@ -101,16 +98,20 @@ view CarriedMark() {
 }
 
 view Gap(gap: Int, token: Token) {
+  live is_pinned = house.pins.has(gap)
+  live state = if @is_pinned { "{token.mark.name}, pinned" } else { "{token.mark.name}" }
+
   fn step() { house.set_mark(gap, next_mark(token.mark)) }
 
   <button
     id="gap-{gap}"
     class="plain gap"
     class.filled={token.mark != :blank}
+    class.pinned={@is_pinned}
     class.hinted={house.phase is :prompting(some(:change(change))) and change.gap == gap}
     class.lifted={carrying.source == some(gap)}
     class.aimed-at={carrying.destination == some(gap)}
-    aria-label="After word {gap + 1}, {narration.capitals(token.word)}: {token.mark.name}"
+    aria-label="After word {gap + 1}, {narration.capitals(token.word)}: {@state}"
     on.click={if not carrying.is_echo_of_release(event) { step() }}
     on.pointerdown={carrying.pick_up(gap, event)}
     on.pointerup={if carrying.release(event) { step() }}
@@ -121,12 +122,30 @@ view Gap(gap: Int, token: Token) {
   </button>
 }
 
+// Tab passes a pin by, since P on its gap does the same. A click gives it the focus all the same,
+// so it takes its gap's keys.
+view Pin(gap: Int, token: Token) {
+  <button
+    id="pin-{gap}"
+    class="plain pin"
+    class.hinted={house.phase == :prompting(some(:unpin(gap)))}
+    tabindex="-1"
+    aria-label="Pin after word {gap + 1}, {narration.capitals(token.word)}"
+    aria-pressed={house.pins.has(gap)}
+    on.click={house.toggle_pin(gap)}
+    on.keydown={press_key(gap, event)}
+  >
+    <Icon name={icons.pin}/>
+  </button>
+}
+
 fn press_key(gap: Int, key: KeyEvent) {
   if key.ctrl or key.alt or key.meta { return }
   match key.key {
     "," => house.set_mark(gap, :comma)
     "." => house.set_mark(gap, :period)
     "Backspace" | "Delete" => house.set_mark(gap, :blank)
+    "p" | "P" => if not key.repeat { house.toggle_pin(gap) }
     "ArrowLeft" => focus_gap(gap - 1)
     "ArrowRight" => focus_gap(gap + 1)
     else => return

@@ -112,13 +112,6 @@ pub data Change { gap: Int, mark: Mark }
 // The prompter asks for a pin to come out only if no solution keeps the pinned marks.
 pub type Hint = change(Change) | unpin(gap: Int)
 
-pub fn Hint.gap(self) -> Int {
-  match self {
-    :change(change) => change.gap
-    :unpin(gap) => gap
-  }
-}
-
 pub spec fn wins(reading: Reading, wishes: [Fact]) -> Bool {
   every wish in wishes { stage.set_up(reading.ending).shows(wish) }
 }

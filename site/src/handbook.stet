@@ -36,6 +36,11 @@ pub view Handbook(on.close) {
           "impossible action stops the play: a duck in the pot can’t guard anyone, and the guards "
           "can’t cook themselves."
         </p>
+        <p>
+          "When you’re sure of a mark or a blank, click the pin above it, or press " <kbd>"P"</kbd>
+          " on its gap. Until you take the pin out, that gap can’t change, Reset leaves it alone, and "
+          "hints work around it."
+        </p>
         <p class="keys">
           "On a keyboard, " <kbd>"←"</kbd> " and " <kbd>"→"</kbd> " go from gap to gap, and "
           <kbd>","</kbd> " " <kbd>"."</kbd> " and " <kbd>"Backspace"</kbd> " set the mark."

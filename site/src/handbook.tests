@@ -51,3 +51,9 @@ test "on a small phone, each play's handbook can be read to its end" {
   expect leaflet.x >= 0.0 and leaflet.x + leaflet.width <= 320.0
   expect 0.0 <= last.y and last.y + last.height <= min(leaflet.y + leaflet.height, 568.0)
 }
+
+test "the handbook explains pins" {
+  tab = open_tab("/")
+  tab.click("How to play")
+  expect tab.has_text(css("dialog"), "click the pin above it, or press P on its gap.")
+}

@@ -220,14 +220,23 @@ pub fn reset() {
   change_progress(it => it.reset(tonights_play))
 }
 
+pub fn toggle_pin(gap: Int) {
+  clear_stage()
+  (tonights_play, is_in) = (copy @play, not @pins.has(gap))
+  change_progress(it => it.set_pin(tonights_play, gap, is_in))
+}
+
 // This edits the script that's saved, which is newer than `script` if the tab has missed a save.
+// A stray tap on a pinned gap doesn't even clear the stage.
 pub fn set_mark(gap: Int, mark: Mark) {
+  if @pins.has(gap) { return }
   clear_stage()
   tonights_play = copy @play
   change_progress(it => it.set_mark(tonights_play, gap, mark))
 }
 
 pub fn swap_marks(from: Int, to: Int) {
+  if @pins.has(from) or @pins.has(to) { return }
   clear_stage()
   tonights_play = copy @play
   change_progress(it => it.swap_marks(tonights_play, from, to))

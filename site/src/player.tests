@@ -10,6 +10,20 @@ import ./stage { Fact }
 
 pub fn gap(number: Int) -> Text { css("#gap-{number}") }
 
+pub fn pin(number: Int) -> Text { css("#pin-{number}") }
+
+// The gaps that the page shows as pinned, which are also those that a screen reader is told of.
+pub fn shown_pins(tab: BrowserTab) -> List<Int> {
+  gaps = List.filled_by(tab.count(css(".gap")), at => at)
+  pinned = gaps.filter(at => tab.attribute(pin(at), "aria-pressed") == "true")
+  expect tab.count(css(".gap.pinned")) == pinned.size
+  for at in pinned {
+    expect tab.count(css("#gap-{at}.pinned[aria-label$=', pinned']")) == 1
+  }
+
+  pinned
+}
+
 // The script as the page shows it.
 pub fn shown_script(tab: BrowserTab) -> Text {
   marks = tab.texts(css(".gap, .last-period"))

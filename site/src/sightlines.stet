@@ -1,5 +1,6 @@
 // What the player can see, in a window where the script scrolls under the stage.
 import page
+import ./endings { Hint }
 
 fn stage() -> page.Rect {
   page.rect(".auditorium") else panic("the stage is always drawn")
@@ -18,13 +19,20 @@ fn is_wholly_in_sight(box: page.Rect) -> Bool {
   box.y >= top and box.y + box.height <= bottom
 }
 
-// Scrolls to a hinted gap and the prompter's words, unless both are in sight already.
-pub fn show_hint(gap: Int) {
+// Scrolls to the prompter's words and the hinted gap, with its pin if that's to come out, unless
+// they're all in sight already.
+pub fn show_hint(hint: Hint) {
+  ids: List<Text> = match hint {
+    :change(change) => ["gap-{change.gap}"]
+    :unpin(gap) => ["gap-{gap}", "pin-{gap}"]
+  }
+
   await next_draw()
-  (some(box), some(words)) = (page.rect("#gap-{gap}"), page.rect("#narration")) else return
-  if words.y >= 0.0 and is_wholly_in_sight(box) { return }
+  words = page.rect("#narration") else return
+  boxes = ids.filter_map(id => page.rect("#{id}"))
+  if words.y >= 0.0 and boxes.all(box => is_wholly_in_sight(box)) { return }
   Window.scroll_into_view("narration")
-  Window.scroll_into_view("gap-{gap}")
+  for id in ids { Window.scroll_into_view(id) }
 }
 
 // In a short window, Perform may be pressed under a hint while the stage is far above.
