@@ -1,9 +1,10 @@
 import test_tabs { BrowserTab, css, open_blank_tab, open_tab, wait }
 import ./helpers { duck_soup, duck_soup_solution, jailbreak }
 import ./player {
-  choose_night, choose_own_play, gap, open_quietly, open_with, perform_at_once, pin, punctuate,
-  shown_pins, shown_script, surtitle, take_hints,
+  choose_night, choose_own_play, gap, open_quietly, open_with, perform_at_once, pin, plays_key,
+  punctuate, save_unheard, shown_pins, shown_script, standing, surtitle, take_hints,
 }
+import ./progress { Progress }
 import ./puzzle { Outline }
 import ./season { plays }
 
@@ -185,6 +186,57 @@ test "pinning or unpinning in any tab resets the stage, but a tap on a pinned ga
   pinner.click(gap(0))
   wait(1m)
   expect tab.is_visible("Endings 1/5")
+}
+
+test "a tab that has slept through another's pinning can't change the pinned mark" {
+  tab = open_quietly()
+  tab.press_in(gap(3), ",")
+  var theirs = Progress { scripts: [duck_soup_solution] }
+  theirs.set_pin(plays[0], 0, true)
+  save_unheard(tab, theirs)
+  match each("key", "reset", "drag") {
+    "key" => tab.press_in(gap(0), ".")
+    "reset" => tab.click("Reset")
+    else => tab.drag(gap(2), gap(0))
+  }
+
+  tab.reload()
+  expect shown_script(tab) == duck_soup_solution and shown_pins(tab) == [0]
+}
+
+test "two tabs that put in pins without hearing of each other keep them all" {
+  tab = open_quietly()
+  var theirs = Progress {}
+  for at in [1, 4] { theirs.set_pin(plays[0], at, true) }
+  save_unheard(tab, theirs)
+  tab.click(pin(4))
+  tab.click(pin(2))
+  expect shown_pins(tab) == [1, 2, 4]
+}
+
+test "a saved play from before there were pins loads whole, and can be pinned" {
+  tab = open_quietly()
+  tab.store(
+    :local,
+    plays_key,
+    `{"plays":{"0":{"outline":{"title":"Duck Soup","backdrop":"morning","draft":"guards cook duck. king guards crown, duck.","opening":[{"has":["duck","crown"]}],"wishes":[{"is_in":["duck","boards"]}]},"progress":{"night":0,"pleased":[0],"scripts":["guards, cook duck. king guards crown, duck."],"album":["guards, cook duck. king guards crown, duck."]}}},"showing":"0"}`,
+  )
+  tab.reload()
+  tab.click(pin(0))
+  expect standing(tab) == "Duck Soup, Your play, star, Endings 1/2"
+  expect shown_script(tab) == duck_soup_solution and shown_pins(tab) == [0]
+}
+
+test "a finger at the very top of a gap steps its mark, and leaves the pin above it alone" {
+  tab = open_blank_tab()
+  tab.add_touch_screen()
+  tab.visit("/")
+  tab.resize(320, 1400)
+  for mark in [",", "."] {
+    tab.finger_down(gap(0), 15.0, 1.0)
+    tab.finger_up()
+    expect shown_script(tab).starts_with("guards{mark} cook") and shown_pins(tab).is_empty()
+  }
 }
 
 const long_play = Outline {

@@ -14,6 +14,7 @@ pub fn pin(number: Int) -> Text { css("#pin-{number}") }
 
 // The gaps that the page shows as pinned, which are also those that a screen reader is told of.
 pub fn shown_pins(tab: BrowserTab) -> List<Int> {
+  if tab.count(css(".gap.pinned, .pin[aria-pressed=true]")) == 0 { return [] }
   gaps = List.filled_by(tab.count(css(".gap")), at => at)
   pinned = gaps.filter(at => tab.attribute(pin(at), "aria-pressed") == "true")
   expect tab.count(css(".gap.pinned")) == pinned.size
