@@ -226,10 +226,10 @@ pub fn of_refusal(refusal: Refusal) -> Text {
       "The draft names {count} different actors, and the stage holds {most_actors} at most."
     :not_in_the_draft(fact) => "The draft lacks the words to say that {fact_clause(fact)}."
     :muddled_opening => "The opening puts someone or something in two places at once."
+    :no_ending(stop) => "This play has no ending, however it’s punctuated. The draft stops at sentence {stop.line + 1}. {of_reason(stop.reason)}"
     :no_wishes => "The audience needs at least one wish."
     :too_many_wishes => "The audience may have {most_wishes} wishes at most."
     :repeated_wish => "Two of the wishes are the same."
-    :no_ending => "No punctuation lets this play run to its end, so none grants the wishes."
     :ungrantable => "No punctuation grants all that the audience wishes."
     :already_granted => "The draft already grants the wishes, so there’s nothing to solve."
     :no_title => "The play needs a title."

@@ -2,6 +2,7 @@
 import json { Json }
 import unicode
 import ./endings { Hint, Reading }
+import ./performance { Stop }
 import ./script { Script }
 import ./season { Backdrop, Play }
 import ./stage { Fact, Stage }
@@ -68,10 +69,10 @@ pub type Refusal =
   | too_many_actors(Int)
   | not_in_the_draft(Fact)
   | muddled_opening
+  | no_ending(draft_stop: Stop)
   | no_wishes
   | too_many_wishes
   | repeated_wish
-  | no_ending
   | ungrantable
   | already_granted
   | no_title
@@ -182,10 +183,15 @@ pub fn vet(outline: Outline) -> Puzzle {
   }
 
   play = outline.play()
-  check_wishes(play, outline.wishes)
   readings = endings.readings_of(play)
+
+  // No wish could help a play that has no ending, so that's said first.
+  if readings.is_empty() {
+    fail Refusal.no_ending(play.perform(play.draft).stop else panic("the search missed the draft"))
+  }
+
+  check_wishes(play, outline.wishes)
   winners = winners_among(readings, play, outline.wishes)
-  if readings.is_empty() { fail Refusal.no_ending }
   if winners.is_empty() { fail Refusal.ungrantable }
   if play.perform(play.draft).grants(outline.wishes) { fail Refusal.already_granted }
   check_title(outline.title)

@@ -41,7 +41,7 @@ test "a play is refused if it can't be solved, or needs no solving" {
   expect refusal_of(with_wishes([:has(:fools, :crown), :is_in(:fools, :pot)])) == some(:ungrantable)
   expect refusal_of(with_wishes([:has(:duck, :crown)])) == some(:already_granted)
   expect refusal_of(Outline { ..jailbreak, opening: jailbreak.opening + [:is_in(:guards, :cage)] })
-    == some(:no_ending)
+    is some(:no_ending(Stop { line: 0, reason: :impossible(_, :doer_is_stuck(:guards, :cage)) }))
 }
 
 test "a draft has 3 to 14 words, which name six actors at most" {
@@ -129,6 +129,7 @@ test "a play is accepted just when trying every punctuation says so, and its hin
 
   is_fair = not solutions.is_empty() and not solutions.has(bare_play.draft)
   expect (refusal_of(outline) is none) == is_fair
+  expect (refusal_of(Outline { ..outline, wishes: [] }) is some(:no_ending(_))) == seen.is_empty()
   if not is_fair { return }
   puzzle = vet(outline)
   expect puzzle.ending_count == seen.size and puzzle.winners.size == solutions.size

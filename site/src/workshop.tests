@@ -9,6 +9,8 @@ import ./puzzle { Outline }
 
 with test_tabs
 
+const no_ending = "This play has no ending, however it’s punctuated. The draft stops at sentence"
+
 fn in_workshop() -> BrowserTab {
   tab = open_quietly()
   open_workshop(tab)
@@ -62,7 +64,32 @@ test "a play that can't be solved, or needs no solving, is refused" {
   fill_in(tab, jailbreak)
   set_opening(tab, :is_in(:guards, :cage))
   expect figures(tab) == "0 0 –"
-  expect refusal(tab) == "No punctuation lets this play run to its end, so none grants the wishes."
+  expect refusal(tab)
+    == "{no_ending} 1. The guards try to crown the seal, but the guards are in the cage."
+}
+
+test "with or without a wish, a play with no ending is told where its draft stops, and why" {
+  (draft, why) = each(
+    (
+      "GUARDS COOK KING. KING HOUNDS QUEEN",
+      "2. The king tries to hound the queen, but the king is in the pot.",
+    ),
+    ("KING QUEEN KING", "1. QUEEN is only a thing, and an action has to go here."),
+  )
+  tab = in_workshop()
+  tab.type("Draft", draft)
+  expect figures(tab) == "0 – –" and tab.texts(css(".advice")) == ["{no_ending} {why}"]
+  expect refusal(tab) == "{no_ending} {why}"
+  for wish in ["Wish 1", "Wish 2"] {
+    tab.type(wish, "The king is free.")
+    expect tab.texts(css(".advice")) == ["{no_ending} {why}"]
+  }
+}
+
+test "a draft that stops, but could be punctuated to an ending, is asked for a wish" {
+  tab = in_workshop()
+  tab.type("Draft", "GUARDS. COOK DUCK")
+  expect refusal(tab) == "The audience needs at least one wish."
 }
 
 test "each broken limit is refused with its own reason" {
