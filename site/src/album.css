@@ -1,6 +1,9 @@
 .tally { margin: 0 0 0.8rem; }
 .postcards { display: grid; grid-template-columns: repeat(auto-fill, minmax(min(15rem, 100%), 1fr)); gap: 0.8rem; }
 
+/* Every row of the album is as high as its tallest card. */
+.postcards:not(.gallery) { grid-auto-rows: 1fr; }
+
 .postcard {
   display: grid;
   align-content: start;

@@ -1,5 +1,8 @@
-import test_tabs { css, open_tab }
-import ./player { perform_at_once, shown_script }
+import json
+import test_tabs { BrowserTab, css, open_tab, wait }
+import ./player { gap, perform_at_once, pin, shown_pins, shown_script }
+import ./progress { Progress }
+import ./season { plays }
 
 with test_tabs
 
@@ -30,4 +33,36 @@ test "two punctuations with the same ending share a postcard, and each play has 
   expect tab.texts(css("#album")) == ["Endings 1/5"]
   tab.click("The night before")
   expect tab.texts(css("#album")) == ["Endings 0/5"]
+}
+
+// Opens the album, and checks that its cards are all one height, with room for what's on them.
+fn expect_even_album(tab: BrowserTab, count: Int) {
+  tab.click(css("#album"))
+  wait(1s)
+  cards = tab.bounding_boxes(css(".postcard, .unseen"))
+  expect cards.size == count and cards.all(card => (card.height - cards[0].height).abs() < 0.1)
+  for at, caption in tab.bounding_boxes(css(".postcard small")) {
+    expect caption.y + caption.height <= cards[at].y + cards[at].height
+  }
+}
+
+test "night 1's five cards are all one height, and its postcard takes out a pin" {
+  tab = open_tab("/")
+  tab.resize(1280, 800)
+  perform_at_once(tab, plays[0].draft.text())
+  tab.click(gap(0))
+  tab.click(pin(0))
+  expect_even_album(tab, 5)
+  tab.click(css(".postcard"))
+  expect shown_script(tab) == plays[0].draft.text() and shown_pins(tab).is_empty()
+}
+
+test "an album that's taller than the window has cards of one height, however long their captions" {
+  set_time_limit(120s)
+  tab = open_tab("/")
+  seen = endings.one_for_each_ending(endings.readings_by_play[4])[..7]
+  progress = Progress { night: 14, album: seen.map(reading => reading.script.text()) }
+  tab.store(:local, "tonights-ending", json.encode(progress))
+  tab.resize(each(320, 1280), 640)
+  expect_even_album(tab, 16)
 }

@@ -1,8 +1,8 @@
 import test_tabs { BrowserTab, css, open_blank_tab, open_tab, wait }
 import ./helpers { duck_soup, duck_soup_solution, jailbreak }
 import ./player {
-  choose_night, choose_own_play, gap, open_quietly, open_with, perform_at_once, pin, plays_key,
-  punctuate, save_unheard, shown_pins, shown_script, standing, surtitle, take_hints,
+  choose_night, choose_own_play, gap, open_quietly, open_with, pin, plays_key, punctuate,
+  save_unheard, shown_pins, shown_script, standing, surtitle, take_hints,
 }
 import ./progress { Progress }
 import ./puzzle { Outline }
@@ -158,15 +158,6 @@ test "a pin outlasts a reload, and is in every tab and night of its play, and in
   tab.click(pin(4))
   choose_night(tab, 2)
   expect shown_pins(tab) == [0]
-}
-
-test "a postcard gives its whole punctuation back, and takes out the pins" {
-  tab = open_quietly()
-  perform_at_once(tab, plays[0].draft.text())
-  pin_first_comma(tab)
-  tab.click("Endings 1/5")
-  tab.click(css(".postcard"))
-  expect shown_script(tab) == plays[0].draft.text() and shown_pins(tab).is_empty()
 }
 
 test "pinning or unpinning in any tab resets the stage, but a tap on a pinned gap doesn't" {
