@@ -24,7 +24,7 @@ body { background: #1d1016 radial-gradient(ellipse 70% 60% at 40% 25%, #4a2230, 
   --theater-width: clamp(620px, (100dvh - 360px) / 0.48, 1100px);
   max-width: max(1240px, var(--theater-width) + 410px);
   margin-inline: auto;
-  padding: 0 16px 12px;
+  padding: 0 16px 8px;
   background: none;
 }
 

@@ -274,3 +274,11 @@ test "a pin that's to come out is brought into sight, with its gap and the promp
     tab.press_in(gap(at), "p")
   }
 }
+
+test "with its pins, the page still fits a laptop's window" {
+  tab = open_tab("/")
+  for (width, height) in [(1280, 720), (1366, 768)] {
+    tab.resize(width, height)
+    expect tab.bounding_box(css(".house")).height <= F64(height)
+  }
+}
