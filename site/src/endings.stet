@@ -187,12 +187,31 @@ pub fn hint(script: Script, pins: [Int], readings: [Reading], wishes: [Fact]) ->
   }
 
   winners = readings.filter(reading => reading.grants(wishes))
-  routes = winners.map(winner => changes(script, winner.script))
-  best = routes.min_by(route => (route.count(step => pins.has(step.gap)), route.size))
+  best = winners.min_by(winner => effort(script, winner.script, pins))
     else panic("nothing grants these wishes")
 
-  if best.first_where(step => pins.has(step.gap)) is some(blocked) { return :unpin(blocked.gap) }
-  :change(try best.first())
+  if pins_in_the_way(script, best.script, pins).first() is some(gap) { return :unpin(gap) }
+  :change(try changes(script, best.script).first())
+}
+
+// How many pins have to come out, and then how many marks have to change.
+fn effort(from: Script, to: Script, pins: [Int]) -> (Size, Size) {
+  claim (result.0 == 0) == keeps_pins(from, to, pins) and result.1 == distance(from, to)
+
+  (pins_in_the_way(from, to, pins).size, changes(from, to).size)
+}
+
+fn pins_in_the_way(from: Script, to: Script, pins: [Int]) -> List<Int> {
+  claim every gap: Int {
+    result.has(gap) == (pins.has(gap) and differs_at(from, to, gap))
+  }
+
+  var gaps = List<Int>()
+  for gap, token in to.tokens {
+    if pins.has(gap) and token.mark != from.tokens[gap].mark { gaps.push(gap) }
+  }
+
+  gaps
 }
 
 // The build asks the prompter about each night's solution, which the search has to have found. So

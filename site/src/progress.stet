@@ -70,7 +70,7 @@ spec fn differs_only_in(play: Play, before: Progress, after: Progress) -> Bool {
 
 // Every pin is still in, and holds the mark that it held.
 spec fn honors_pins(play: Play, before: Progress, after: Progress) -> Bool {
-  after.pins == before.pins and every gap in before.pins_for(play) {
+  identical(after.pins, before.pins) and every gap in before.pins_for(play) {
     after.script_for(play).tokens[gap].mark == before.script_for(play).tokens[gap].mark
   }
 }
@@ -78,7 +78,7 @@ spec fn honors_pins(play: Play, before: Progress, after: Progress) -> Bool {
 // This pays no heed to pins, so it's private.
 fn Progress.keep_script(edit self, play: Play, script: Script) {
   require script.has_words_of(play.draft)
-  claim @script_for(play) == script and @pins == old @pins
+  claim @script_for(play) == script and identical(@pins, old @pins)
   claim differs_only_in(play, old self, self)
 
   @scripts.retain(text => script_of(play, text) is none)
@@ -97,6 +97,12 @@ pub fn Progress.set_pin(edit self, play: Play, gap: Int, is_in: Bool) {
 
   claim @script_for(play) == (old self).script_for(play)
   claim differs_only_in(play, old self, self)
+
+  prove every other: Play {
+    other.draft.has_words_of(play.draft) or other.draft.bare_text() != play.draft.bare_text()
+  } by {
+    script.bare_text_tells_words_apart(other.draft, play.draft)
+  }
 
   var gaps = @pins_for(play).filter(other => other != gap)
   if is_in { gaps.push(gap) }
@@ -174,13 +180,19 @@ pub fn Progress.reset(edit self, play: Play) {
 }
 
 // Gives a postcard's whole punctuation back, for which the play's pins come out.
-pub fn Progress.restore(edit self, play: Play, script: Script) {
-  require script.has_words_of(play.draft)
-  claim @script_for(play) == script and @pins_for(play).is_empty()
+pub fn Progress.restore(edit self, play: Play, postcard: Script) {
+  require postcard.has_words_of(play.draft)
+  claim @script_for(play) == postcard and @pins_for(play).is_empty()
   claim differs_only_in(play, old self, self)
 
+  prove every other: Play {
+    other.draft.has_words_of(play.draft) or other.draft.bare_text() != play.draft.bare_text()
+  } by {
+    script.bare_text_tells_words_apart(other.draft, play.draft)
+  }
+
   _ = @pins.swap_remove(play.draft.bare_text())
-  @keep_script(play, script)
+  @keep_script(play, postcard)
 }
 
 // The endings that have been seen, in the order that they were found.

@@ -80,7 +80,16 @@ pub fn Script.has_words_of(self, other: Script) -> Bool {
 }
 
 // The words without their marks, as in "guards cook duck".
-pub fn Script.bare_text(self) -> Text { @tokens.map(token => token.word.name).join(" ") }
+pub fn Script.bare_text(self) -> Text {
+  claim result.word_list() == @tokens.map(token => token.word.name.bytes)
+
+  @tokens.map(token => token.word.name).join(" ")
+}
+
+// So what's saved under one play's words is never taken for another's.
+pub proof fn bare_text_tells_words_apart(one: Script, other: Script) {
+  claim if one.bare_text() == other.bare_text() { one.has_words_of(other) }
+}
 
 // A gap has the number of the word before it. The last word has no gap, so its period stays put.
 pub fn Script.has_gap(self, gap: Int) -> Bool {
