@@ -185,12 +185,6 @@ pub fn Progress.restore(edit self, play: Play, postcard: Script) {
   claim @script_for(play) == postcard and @pins_for(play).is_empty()
   claim differs_only_in(play, old self, self)
 
-  prove every other: Play {
-    other.draft.has_words_of(play.draft) or other.draft.bare_text() != play.draft.bare_text()
-  } by {
-    script.bare_text_tells_words_apart(other.draft, play.draft)
-  }
-
   _ = @pins.swap_remove(play.draft.bare_text())
   @keep_script(play, postcard)
 }
