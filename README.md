@@ -5,7 +5,7 @@ A puzzle for a toy theater. The script’s words are fixed, but its punctuation 
     GUARDS COOK DUCK.     The duck goes in the pot.
     GUARDS, COOK DUCK.    The guards and the cook both duck.
 
-Click a gap to step it through comma, period and blank, or drag a mark to another gap. Then press **Perform**. On a keyboard, the arrows go from gap to gap, and `,` `.` and Backspace set the mark. There are five plays of three nights each, a prompter who gives hints, and 52 endings to collect as postcards, in an album whose rows are all one height. Progress is kept in the browser.
+Click a gap to step it through comma, period and blank, or drag a mark to another gap. Then press **Perform**. On a keyboard, the arrows go from gap to gap, `,` `.` and Backspace set the mark, and P pins it. There are five plays of three nights each, a prompter who gives hints, and 52 endings to collect as postcards, in an album whose rows are all one height. Progress is kept in the browser.
 
 A press on a comma or a period is a tap, and steps that mark once, if the pointer never goes more than 15 px from where it began. A press that goes further is a drag, and never also a tap. Escape calls a drag off.
 
@@ -51,7 +51,7 @@ Each gap has a pin above it, on any night or play. A click, a tap, or P on the g
 
 The ticket left these open:
 
-- If no solution keeps the pinned marks, the prompter says so and points at a pin to take out, on the way to the solution that needs the fewest taken out. Taking it out is left to the player.
+- If no solution keeps the pinned marks, the prompter says so and points at a pin to take out, on the way to the solution that needs the fewest taken out, and brings that pin into sight. Taking it out is left to the player.
 - A try at changing a pinned mark does nothing at all, so a performance or a hint goes on.
 - A mark that’s let go nearest to a pinned gap goes back, and doesn’t land in the gap beside it.
 - Tab goes from gap to gap as before, and passes the pins by. A pin that has been clicked takes its gap’s keys.
@@ -90,9 +90,10 @@ The ticket left these open:
 | The actors do only what the sentences say. | A sentence’s deeds are each of its actions in turn, by its doers, to each of its targets in turn, with none added, repeated or left out. The performance that the page asks for starts from the play’s opening, follows those deeds in order, each under its own sentence’s number, and does nothing else. For all ten actions, a deed is foiled just when rulebook.stet says, and changes just the places, props, guardians and crouches that it says. | That the page plays that performance back, which is read at every beat of all fifteen solutions, and the drawing and narration. |
 | An impossible action stops the play with a reason. | A deed is refused just when one of the rulebook’s ten obstacles is in its way, and the reason that’s given is one of those in its way. A refused deed changes nothing. A play stops at the first deed that’s refused or sentence that’s nonsense, and nowhere else, and gives that reason. Working out a performance never panics. | Which reason is given when several are true, its wording, and that it shows in full. |
 | Every requested ending can be reached. | Each night has a solution with the play’s words, which the build performs. The proof fails unless all fifteen run to the end and grant their wishes. A performance is judged a triumph just when it ran to its end and all the wishes hold. | That the solutions can be entered on the page, and that a triumph, and nothing else, earns the night’s star. |
-| The hints and the endings are true. | The search’s quick rehearsal of a sentence ends just as a performance of it does. The build performs every punctuation that the search found, and the proof fails unless each has the ending that was found for it. Every night’s solution is among them, and a hint changes a mark toward the nearest that grants the wishes. The album shows each saved ending of the play once, with a script that leads to it. | That the search misses nothing and counts the endings rightly, which is compared with performing every punctuation of all five plays. That following the hints ends in a triumph, and that a hint is brought into sight. |
+| The hints and the endings are true. | The search’s quick rehearsal of a sentence ends just as a performance of it does. The build performs every punctuation that the search found, and the proof fails unless each has the ending that was found for it. Every night’s solution is among them. A hint changes an unpinned mark toward the nearest that grants the wishes and keeps the pinned marks, and asks for a pin to come out only if none does. The album shows each saved ending of the play once, with a script that leads to it. | That the search misses nothing and counts the endings rightly, which is compared with performing every punctuation of all five plays. That following the hints ends in a triumph, with as few pins taken out as can be, and that a hint is brought into sight. |
+| A mark never changes while it’s pinned. | Setting a mark, moving one and Reset each leave every pin in, and every pinned mark as it was. Reset gives every other gap the draft’s mark, and can be used just when one of them differs. Pinning or unpinning changes that one pin, and no mark. A postcard gives back its whole script, and leaves its play with no pins. None of these changes the marks or pins of a play with other words. | That the page changes a script only in those ways, by mouse, finger and key, and in a tab that has missed a pinning. That pins show, are labeled for a screen reader, reset the stage, outlast a reload, stay out of links, and fit 14 words at 320 px. |
 | Progress isn’t lost. | A script that’s saved loads again with the same marks. Setting or moving a mark changes no other saved mark, in that play or another. Saving an ending gives it a postcard. Saving a script, an ending or a star leaves the rest of the progress as it was. | That the page saves each change and each finished play, that the browser gives it back, and that a tab which has missed another’s save doesn’t undo it. |
-| A play of your own can be solved, and its hints lead to a solution. | Any play that passes the workshop’s check has a punctuation of its words whose performance grants its wishes, and its draft doesn’t. That holds because the solutions are performed each time that the play is checked. The prompter has no hint only for a script that solves it, and any hint leaves one mark fewer to change to the nearest solution that was found. A play that passes has 3 to 14 words, six actors at most, and one to three different wishes. | That a fair play isn’t refused and that its endings and solutions are counted rightly, which is compared with performing every punctuation of generated plays of eight words. The title’s limit, the reasons, reading what’s typed, and that the page shows only a play that has passed, whether it was written, linked or loaded. The report’s speed was measured by hand, at about 35 ms for the richest draft that a search found. |
+| A play of your own can be solved, and its hints lead to a solution. | Any play that passes the workshop’s check has a punctuation of its words whose performance grants its wishes, and its draft doesn’t. That holds because the solutions are performed each time that the play is checked. The prompter has no hint only for a script that solves it, and a hint to change a mark leaves one fewer to change to the nearest solution that was found and keeps the pinned marks. A play that passes has 3 to 14 words, six actors at most, and one to three different wishes. | That a fair play isn’t refused and that its endings and solutions are counted rightly, which is compared with performing every punctuation of generated plays of eight words. The title’s limit, the reasons, including where a draft with no ending stops, reading what’s typed, and that the page shows only a play that has passed, whether it was written, linked or loaded. The report’s speed was measured by hand, at about 35 ms for the richest draft that a search found. |
 | A link gives exactly the play that was shared. | What’s written in a link reads back as the same title, backdrop, draft, opening and wishes, and the check changes none of them. | That the browser carries it, that a link which is cut short is refused, and that a refused link changes nothing. |
 | Nothing done to one play changes another’s progress. | Adding, editing, deleting or playing one of your plays leaves each of the others, and its progress, as it was. An edit keeps the progress if the draft, the opening and the wishes are the same, and otherwise starts it over. A refused edit changes nothing. The page deletes a play or starts it over only after a yes. | That the page saves to the play that’s showing, and never mixes it with the season. That identical plays aren’t kept twice, what tabs do, and that old and damaged saves load. |
 | The reading’s notes are true, and every face shows. | | The notes, as they appear and go. Everyone’s place, for every way to place six actors. That nothing is drawn over the eyes or a held prop, in Chromium, for some full cages, pots and wings. |
@@ -100,7 +101,7 @@ The ticket left these open:
 
 The rulebook could be wrong as well, so these are proved without it. Props never act, nor does anyone in the wings, and a prisoner can only fool someone. Nobody is moved, handed a prop, guarded or made to duck unless the deed says so. A target who’s ducking, or is guarded by someone other than the doers, isn’t moved, and a prop that’s guarded by someone other than the doers doesn’t change hands.
 
-Apart from those about sound and about asking first, which rest on Stet’s experimental model of a page, the proofs stop at the files that have vars or views. They also share a few definitions with the code, so only tests would notice a slip in these: the tables of words.stet, which say what’s plural and what takes a target, and the one-line lookups `place_of`, `holder_of`, `is_ducking` and `cast`. The tests listen through a fake speaker, so none hears what the real one makes of a tune. If two tabs save within a few milliseconds, the browser may lose one of the changes.
+Apart from those about sound and about asking first, which rest on Stet’s experimental model of a page, the proofs stop at the files that have vars or views. They also share a few definitions with the code, so only tests would notice a slip in these: the tables of words.stet, which say what’s plural and what takes a target, and the short lookups `place_of`, `holder_of`, `is_ducking`, `cast` and `pins_for`. The tests listen through a fake speaker, so none hears what the real one makes of a tune. If two tabs save within a few milliseconds, the browser may lose one of the changes.
 
 ## Where things are
 
@@ -108,6 +109,6 @@ All the code is in site/src.
 
 - **The rules,** which have no vars or views: `words`, `script`, `grammar`, `stage`, `performance`, `season`, `endings` and `progress`, and for your own plays `manuscript`, `puzzle`, `repertoire` and `link`. `rulebook` says again what each deed does, for the proofs alone. `narration` puts them into English, and `blocking` says where the cutouts stand.
 - **The state:** `house`, with `carrying` for a tap or a drag, `sightlines` for what’s scrolled into sight, `band` for sound, and `workbench` for unfinished plays.
-- **The views:** `app`, the `theater` with its `scenery`, `sign`, `cutouts` and `flourishes`, the `desk` with its `tracks`, the `surtitle`, `request` and `reading` around the stage, and five `leaflet`s: `handbook`, `album`, `program`, the `workshop` with its `worksheets`, and `sharing`, which also opens links.
+- **The views:** `app`, the `theater` with its `scenery`, `sign`, `cutouts` and `flourishes`, the `desk` with its pins and its `tracks`, the `surtitle`, `request` and `reading` around the stage, and five `leaflet`s: `handbook`, `album`, `program`, the `workshop` with its `worksheets`, and `sharing`, which also opens links.
 
 The page uses Stet’s look, icons, dialog, toasts and tooltips, and the drag helper from extra/sortable. It leaves that package’s lists, because a mark trades places with another and nothing shifts along, and widgets/shortcuts, because its few keys belong to the gap that has the focus. It leaves widgets/combobox too, because a draft repeats its words and has marks between them, and the workshop’s other choices are few enough for plain selects.
