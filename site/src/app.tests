@@ -1,9 +1,11 @@
 import json
 import test_tabs { css, open_tab, wait }
 import ./endings { Ending }
-import ./player { gap, perform_at_once, punctuate, save_unheard, shown_script, surtitle }
+import ./player {
+  gap, perform_at_once, pin, punctuate, save_unheard, shown_pins, shown_script, surtitle,
+}
 import ./progress { Progress }
-import ./script { Mark }
+import ./script { Mark, Script }
 import ./season { nights, plays }
 
 with test_tabs
@@ -198,6 +200,7 @@ test "nothing that's clicked at random breaks the page" {
 // `enter` types in a punctuation that runs to its end, which random marks seldom do.
 type Move =
   | mark(gap: u8, Mark)
+  | pin(gap: u8)
   | enter(reading: u8)
   | solve
   | reset
@@ -209,12 +212,19 @@ type Move =
 
 type Moves = List<Move> where it.size <= 10
 
+// What's wanted, but for the gaps that are pinned.
+fn around_pins(wanted: Script, before: Script, pins: Set<Int>) -> Script {
+  var after = copy wanted
+  for at in pins { after.set_mark(at, before.tokens[at].mark) }
+  after
+}
+
 test "two tabs agree with a plain record of the scripts, the stars and the endings" (moves: Moves) {
   set_time_limit(120s)
   tabs = [open_tab("/"), open_tab("/")]
   tabs[0].click("Turn sound off")
   var in_front = 0, tonight = 0, scripts = plays.map(play => play.draft)
-  var pleased = Set<Int>(), seen = Set<(Int, Ending)>()
+  var pleased = Set<Int>(), seen = Set<(Int, Ending)>(), pins = plays.map(_ => Set<Int>())
   for move in moves {
     (tab, night) = (tabs[in_front], nights[tonight])
     (number, play) = (night.play, plays[night.play])
@@ -222,20 +232,31 @@ test "two tabs agree with a plain record of the scripts, the stars and the endin
       :mark(at, mark) => {
         chosen = Int(at) % (play.draft.tokens.size - 1)
         tab.press_in(gap(chosen), if mark == :blank { "delete" } else { mark.symbol })
-        scripts[number].set_mark(chosen, mark)
+        if not pins[number].has(chosen) { scripts[number].set_mark(chosen, mark) }
+      }
+      :pin(at) => {
+        chosen = Int(at) % (play.draft.tokens.size - 1)
+        tab.click(pin(chosen))
+        if pins[number].has(chosen) {
+          _ = pins[number].swap_remove(chosen)
+        } else {
+          pins[number].add(chosen)
+        }
       }
       :enter(at) => {
         readings = endings.readings_by_play[number]
-        scripts[number] = readings[Int(at) % readings.size].script
-        punctuate(tab, scripts[number].text())
+        entered = readings[Int(at) % readings.size].script
+        scripts[number] = around_pins(entered, scripts[number], pins[number])
+        punctuate(tab, entered.text())
       }
       :solve => {
-        scripts[number] = night.solution
+        scripts[number] = around_pins(night.solution, scripts[number], pins[number])
         punctuate(tab, night.solution.text())
       }
       :reset => {
-        if scripts[number] != play.draft { tab.click("Reset") }
-        scripts[number] = play.draft
+        fresh = around_pins(play.draft, scripts[number], pins[number])
+        if scripts[number] == fresh { expect tab.is_disabled("Reset") } else { tab.click("Reset") }
+        scripts[number] = fresh
       }
       :go_to(at) => {
         tonight = Int(at) % nights.size
@@ -267,6 +288,7 @@ test "two tabs agree with a plain record of the scripts, the stars and the endin
     for each_tab in tabs {
       expect each_tab.texts(css(".night")) == ["Night {tonight + 1} of 15"]
       expect shown_script(each_tab) == scripts[showing].text()
+      expect Set.of(shown_pins(each_tab)) == pins[showing]
       expect (each_tab.count(css(".star")) == 1) == pleased.has(tonight)
       expect each_tab.texts(css("#album"))
         == ["Endings {postcards}/{endings.ending_counts[showing]}"]
