@@ -83,25 +83,79 @@ The ticket left these open:
 
 ## The rules, and how they’re kept
 
-| Rule | Proved | Only tested |
-|-|-|-|
-| The words never change order. | Setting or moving a mark leaves the words as they were. Setting one changes just that mark, and moving one swaps just those two. Whatever the browser has saved, the script that’s loaded has the play’s words in the play’s order. | That the page shows that script, and that a tap, a key or a drag changes just the gap that it’s aimed at, once. Telling a tap from a drag is tried with a mouse and a finger, from a mark’s middle and its edges. |
-| Each word belongs to exactly one sentence. | Laid end to end, the sentences are the script, and they break just at its periods. A sentence that can be read uses each of its words once, in order, and changes track just at its blanks. A sentence is nonsense just when one of its words has a flaw that `has_flaw` lists, and the word that’s blamed has the flaw that’s named. | Which word is blamed when several could be, and the drawing of the tracks. |
-| The actors do only what the sentences say. | A sentence’s deeds are each of its actions in turn, by its doers, to each of its targets in turn, with none added, repeated or left out. The performance that the page asks for starts from the play’s opening, follows those deeds in order, each under its own sentence’s number, and does nothing else. For all ten actions, a deed is foiled just when rulebook.stet says, and changes just the places, props, guardians and crouches that it says. | That the page plays that performance back, which is read at every beat of all fifteen solutions, and the drawing and narration. |
-| An impossible action stops the play with a reason. | A deed is refused just when one of the rulebook’s ten obstacles is in its way, and the reason that’s given is one of those in its way. A refused deed changes nothing. A play stops at the first deed that’s refused or sentence that’s nonsense, and nowhere else, and gives that reason. Working out a performance never panics. | Which reason is given when several are true, its wording, and that it shows in full. |
-| Every requested ending can be reached. | Each night has a solution with the play’s words, which the build performs. The proof fails unless all fifteen run to the end and grant their wishes. A performance is judged a triumph just when it ran to its end and all the wishes hold. | That the solutions can be entered on the page, and that a triumph, and nothing else, earns the night’s star. |
-| The hints and the endings are true. | The search’s quick rehearsal of a sentence ends just as a performance of it does. The build performs every punctuation that the search found, and the proof fails unless each has the ending that was found for it. Every night’s solution is among them. A hint changes an unpinned mark toward the nearest that grants the wishes and keeps the pinned marks, and asks for a pin to come out only if none does. The album shows each saved ending of the play once, with a script that leads to it. | That the search misses nothing and counts the endings rightly, which is compared with performing every punctuation of all five plays. That following the hints ends in a triumph, with as few pins taken out as can be, and that a hint is brought into sight. |
-| A mark never changes while it’s pinned. | Setting a mark, moving one and Reset each leave every pin in, and every pinned mark as it was. Reset gives every other gap the draft’s mark, and can be used just when one of them differs. Pinning or unpinning changes that one pin, and no mark. A postcard gives back its whole script, and leaves its play with no pins. None of these changes the marks or pins of a play with other words. | That the page changes a script only in those ways, by mouse, finger and key, and in a tab that has missed a pinning. That pins show, are labeled for a screen reader, reset the stage, outlast a reload, stay out of links, and fit 14 words at 320 px. |
-| Progress isn’t lost. | A script that’s saved loads again with the same marks. Setting or moving a mark changes no other saved mark, in that play or another. Saving an ending gives it a postcard. Saving a script, an ending or a star leaves the rest of the progress as it was. | That the page saves each change and each finished play, that the browser gives it back, and that a tab which has missed another’s save doesn’t undo it. |
-| A play of your own can be solved, and its hints lead to a solution. | Any play that passes the workshop’s check has a punctuation of its words whose performance grants its wishes, and its draft doesn’t. That holds because the solutions are performed each time that the play is checked. The prompter has no hint only for a script that solves it, and a hint to change a mark leaves one fewer to change to the nearest solution that was found and keeps the pinned marks. A play that passes has 3 to 14 words, six actors at most, and one to three different wishes. | That a fair play isn’t refused and that its endings and solutions are counted rightly, which is compared with performing every punctuation of generated plays of eight words. The title’s limit, the reasons, including where a draft with no ending stops, reading what’s typed, and that the page shows only a play that has passed, whether it was written, linked or loaded. The report’s speed was measured by hand, at about 35 ms for the richest draft that a search found. |
-| A link gives exactly the play that was shared. | What’s written in a link reads back as the same title, backdrop, draft, opening and wishes, and the check changes none of them. | That the browser carries it, that a link which is cut short is refused, and that a refused link changes nothing. |
-| Nothing done to one play changes another’s progress. | Adding, editing, deleting or playing one of your plays leaves each of the others, and its progress, as it was. An edit keeps the progress if the draft, the opening and the wishes are the same, and otherwise starts it over. A refused edit changes nothing. The page deletes a play or starts it over only after a yes. | That the page saves to the play that’s showing, and never mixes it with the season. That identical plays aren’t kept twice, what tabs do, and that old and damaged saves load. |
-| The reading’s notes are true, and every face shows. | | The notes, as they appear and go. Everyone’s place, for every way to place six actors. That nothing is drawn over the eyes or a held prop, in Chromium, for some full cages, pots and wings. |
-| With the sound off, the page is silent. | No tune is sent to the speaker while the sound is off. The build refuses any use of the browser’s audio outside band.stet. | That with the sound on, each deed and each verdict has its tune, and that turning it off, in any tab, cuts off a tune that’s playing. |
+The proofs cover the game’s rules, and not the page around them. So for every rule below, it’s only tested that the page acts on the right click, tap, key or drag, that it shows, narrates and saves the result, and that tabs agree. The two exceptions, about asking first and about sound, rest on Stet’s experimental model of a page. REVIEWS.md has what a reviewer found wrong.
 
-The rulebook could be wrong as well, so these are proved without it. Props never act, nor does anyone in the wings, and a prisoner can only fool someone. Nobody is moved, handed a prop, guarded or made to duck unless the deed says so. A target who’s ducking, or is guarded by someone other than the doers, isn’t moved, and a prop that’s guarded by someone other than the doers doesn’t change hands.
+**The words never change order.**
 
-Apart from those about sound and about asking first, which rest on Stet’s experimental model of a page, the proofs stop at the files that have vars or views. They also share a few definitions with the code, so only tests would notice a slip in these: the tables of words.stet, which say what’s plural and what takes a target, and the short lookups `place_of`, `holder_of`, `is_ducking`, `cast` and `pins_for`. The tests listen through a fake speaker, so none hears what the real one makes of a tune. If two tabs save within a few milliseconds, the browser may lose one of the changes.
+- Proved: Setting a mark changes just that mark, moving one swaps just those two, and neither touches a word. Whatever the browser has saved, the script that’s loaded has the play’s words in the play’s order.
+- Only tested: Telling a tap from a drag, by mouse and by finger.
+
+**Each word belongs to exactly one sentence.**
+
+- Proved: The sentences make up the whole script, and break just at its periods. A sentence that can be read uses each word once, in order, and changes track just at its blanks. Any other sentence breaks a rule of the grammar, and the word that’s blamed really has the flaw that’s named.
+- Only tested: Which word is blamed when several could be.
+
+**The actors do only what the sentences say.**
+
+- Proved: A performance starts from the play’s opening, and does each sentence’s actions in turn, to each target in turn. No deed is added, repeated or left out. Each deed is blocked, misses or takes effect exactly as the rulebook says. (That’s rulebook.stet, which states the ten actions a second time, for the proofs.)
+- Proved without the rulebook, in case that’s wrong too:
+  - Props never act, nor does anyone in the wings, and a prisoner can only fool someone.
+  - Nobody is moved, guarded or made to duck unless the deed says so.
+  - A prop changes hands only by a crowning, a bearing or a fooling, and goes to someone whom that deed names.
+  - A deed doesn’t move a target who’s ducking.
+  - While a guardian is free and isn’t one of the doers, a deed that’s aimed at the guarded actor doesn’t move them, and a guarded prop doesn’t change hands.
+
+**An impossible action stops the play with a reason.**
+
+- Proved: A play stops at the first sentence that’s nonsense or deed that the rulebook forbids, and nowhere else. That deed changes nothing, and the reason that’s given is true. Working out a performance never crashes.
+- Only tested: Which reason is given when several are true, and its wording.
+
+**Every requested ending can be reached.**
+
+- Proved: Each of the fifteen nights has a punctuation that runs to the end and grants its wishes. A performance is a triumph just when it does both.
+- Only tested: That a triumph, and nothing else, earns the night’s star.
+
+**The hints and the endings are true.** Both come from a search of the play’s punctuations.
+
+- Proved: In the season’s plays, each punctuation that the search finds really has the ending that was found for it, and every night’s solution is found. In any play, a hint changes an unpinned mark, which brings the script one step nearer to the nearest found solution that keeps the pinned marks. It asks for a pin to come out only if no found solution keeps them. The album has each saved ending once, with a script that leads to it.
+- Only tested: That the search misses nothing, and so that its counts are right and no solution is nearer. It’s compared with every punctuation of the five plays, and of generated plays of eight words. Also that the pin which a hint names is really in the way, that as few come out as can be, and that following the hints ends in a triumph.
+
+**A mark never changes while it’s pinned.**
+
+- Proved: Setting a mark, moving one and Reset leave every pin in, and every pinned mark as it was. Reset gives the other gaps the draft’s marks, and can be used just when one of them differs. Pinning or unpinning changes that one pin, and no mark. A postcard gives back its whole script, and takes out its play’s pins. None of these touches another play’s marks or pins.
+- Only tested: That pins reset the stage, stay out of links, are labeled for a screen reader, and fit 14 words at 320 px.
+
+**Progress isn’t lost.**
+
+- Proved: A script reads back from its saved text with the same marks. Saving an ending gives it a postcard. Saving a mark, an ending or a star leaves the rest of the progress as it was.
+- Only tested: That the browser gives a save back, that old and damaged saves load, and that a tab which has missed another’s save doesn’t undo it.
+- Not kept: If two tabs save within about a tenth of a second, one of the changes may be lost. So opening several links at once can lose some of their plays.
+
+**A play of your own can be solved, and its hints lead to a solution.**
+
+- Proved: A play that passes the workshop’s check has a solution, and its draft isn’t one. That holds because the check performs the solutions each time. The play has 3 to 14 words, six actors at most, and one to three different wishes. The prompter says to change nothing only if the script solves it.
+- Only tested: That a fair play isn’t refused, and that only a play which has passed is shown, whether it was written, linked or loaded. Also the title’s limit, reading what’s typed, and the reasons for a refusal, including where a draft with no ending stops. The report’s speed was measured by hand, at about 35 ms for the richest draft that a search found.
+
+**A link gives exactly the play that was shared.**
+
+- Proved: A link reads back as the same title, backdrop, draft, opening and wishes, and the workshop’s check changes none of them.
+- Only tested: That a link which is cut short is refused, and that a refused link changes nothing.
+
+**Nothing done to one play changes another’s progress.**
+
+- Proved: Adding, editing, deleting or playing one of your plays leaves your others, and their progress, as they were. An edit keeps the progress if the draft, the opening and the wishes are the same, and otherwise starts it over. A refused edit changes nothing. The page deletes a play or starts it over only after a yes.
+- Only tested: That your plays’ progress never mixes with the season’s, and that identical plays aren’t kept twice.
+
+**The reading’s notes are true, and every face shows.**
+
+- Only tested: The notes, everyone’s place for every way to place six actors, and that nothing covers the eyes or a held prop in some full cages, pots and wings.
+
+**With the sound off, the page is silent.**
+
+- Proved: No tune begins while the sound is off. The build refuses any use of the browser’s audio outside band.stet.
+- Only tested: That each deed and verdict has its tune, and that turning the sound off, in any tab, cuts a tune short. The tests use a fake speaker, so none hears the real one.
+
+The proofs take a few definitions from the code, so only tests would notice a slip in them: which words are plural or take a target (words.stet), and the short lookups `place_of`, `holder_of`, `is_ducking`, `cast` and `pins_for`.
 
 ## Where things are
 
