@@ -1,5 +1,5 @@
 import test_tabs { BrowserTab, css, open_blank_tab, open_tab, wait }
-import ./player { choose_night, gap, pin, save_unheard, shown_script }
+import ./player { Hand, choose_night, gap, pin, save_unheard, shown_script }
 import ./progress { Progress }
 import ./season { plays }
 
@@ -141,8 +141,6 @@ test "wherever a mark is carried, it's aimed only at a gap that's in sight" {
     tab.click("Hint")
   }
 }
-
-type Hand = mouse | finger
 
 // Presses a gap, at a point that's measured from its middle, moves to each point of `path`, which
 // are measured from there, and lets go.

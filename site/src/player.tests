@@ -1,6 +1,6 @@
 // What the page tests do and read, as a player would.
 import json
-import test_tabs { BrowserTab, css, open_tab }
+import test_tabs { BrowserTab, css, open_tab, wait }
 import ./helpers { written }
 import ./narration
 import ./progress { Progress }
@@ -30,6 +30,43 @@ pub fn shown_script(tab: BrowserTab) -> Text {
   marks = tab.texts(css(".gap, .last-period"))
   words = tab.texts(css(".script .word"))
   List.filled_by(words.size, at => words[at].lower_ascii() + marks[at]).join(" ")
+}
+
+pub type Hand = mouse | finger
+
+// The selector of the question, the leaflet or else the page, whichever is in front.
+pub fn foremost(tab: BrowserTab) -> Text {
+  layers: List<Text> = ["dialog.confirm", "dialog.leaflet"]
+  layers.first_where(layer => tab.count(css(layer)) > 0) else "html"
+}
+
+fn tap_at(tab: BrowserTab, x: F64, y: F64) {
+  layer = css(foremost(tab))
+  corner = tab.bounding_box(layer)
+  tab.finger_down(layer, x - corner.x, y - corner.y)
+  tab.finger_up()
+}
+
+fn click_at(tab: BrowserTab, x: F64, y: F64, is_double: Bool) {
+  layer = css(foremost(tab))
+  corner = tab.bounding_box(layer)
+  tab.point_at(layer, x - corner.x, y - corner.y)
+  if is_double { return tab.double_click(layer) }
+  tab.pointer_down()
+  tab.pointer_up()
+}
+
+// Clicks or taps, once or twice, whatever is at a point of the window, and then lets a second pass.
+pub fn press_at(tab: BrowserTab, hand: Hand, x: F64, y: F64, is_double: Bool) {
+  match hand {
+    :mouse => click_at(tab, x, y, is_double)
+    :finger => {
+      tap_at(tab, x, y)
+      if is_double { tap_at(tab, x + 2.0, y + 2.0) }
+    }
+  }
+
+  wait(1s)
 }
 
 // Nights are numbered from 0.
