@@ -1,0 +1,140 @@
+import json
+import random
+import test_tabs { BoundingBox, BrowserTab, css, open_blank_tab, open_tab, wait }
+import ./endings
+import ./helpers { duck_soup, jailbreak }
+import ./player {
+  Hand, choose_night, foremost, gap, open_workshop, pin, plays_key, press_at, save_of, shown_pins,
+  shown_script,
+}
+import ./progress { Progress }
+import ./season { plays }
+
+with test_tabs
+
+fn middle_of(box: BoundingBox) -> (F64, F64) { (box.x + box.width / 2.0, box.y + box.height / 2.0) }
+
+fn press(tab: BrowserTab, hand: Hand, target: Str, is_double: Bool = false) {
+  (x, y) = middle_of(tab.bounding_box(target))
+  press_at(tab, hand, x, y, is_double)
+}
+
+// Every gap has a mark, there are postcards and plays of your own, and the workshop has a draft.
+fn busy_tab(browser: Str, width: Int, height: Int) -> BrowserTab {
+  var script = plays[4].draft
+  for at in 0..12 { script.set_mark(at, :comma) }
+  seen = endings.one_for_each_ending(endings.readings_by_play[4]).map(it => it.script.text())
+  tab = open_blank_tab(browser: browser)
+  tab.store(:local, "tonights-ending-muted", "true")
+  tab.store(:local, "tonights-ending", json.encode(Progress {
+    night: 14,
+    scripts: [script.text()],
+    album: seen,
+  }))
+
+  tab.store(:local, plays_key, save_of([jailbreak, duck_soup]))
+  tab.visit("/")
+  tab.resize(width, height)
+  tab.set_reduced_motion(true)
+  choose_night(tab, 14)
+  open_workshop(tab)
+  tab.type("Draft", "GUARDS COOK")
+  tab.click("Close")
+  tab
+}
+
+fn all_that_is_saved(tab: BrowserTab) -> List<Text?> {
+  tab.stored_keys(:local).map(key => tab.stored(:local, key))
+}
+
+// The buttons that lead to each leaflet and question.
+const routes: List<List<Text>> = [
+  ["Endings 16/16"],
+  ["How to play"],
+  ["Program"],
+  ["Program", "Share Jailbreak"],
+  ["Program", "Delete Jailbreak"],
+  ["Program", "Write a play"],
+  ["Program", "Write a play", "Start afresh"],
+]
+
+test "wherever it lands in a leaflet or a question, a double press does what a single one does" {
+  set_time_limit(240s)
+  (hand, width, height) = each((Hand.mouse, 1280, 720), (Hand.finger, 390, 844))
+  route = routes[each(0..routes.size)]
+  var dice = random.new(1)
+  for round in 0..4 {
+    tabs = ["single", "double"].map(name => busy_tab("{name} {round}", width, height))
+    for tab in tabs {
+      for button in route { tab.click(button) }
+    }
+
+    // The press is aimed at a button that's in front, or else it's over a mark that's behind.
+    wait(1s)
+    aims = if round % 2 == 0 { "{foremost(tabs[0])} button" } else { ".gap" }
+    points =
+      tabs[0].bounding_boxes(css(aims)).map(middle_of).filter(((_, y)) => 0.0 < y < F64(height))
+    (x, y) = points[dice.below(points.size)]
+    for at, tab in tabs { press_at(tab, hand, x, y, is_double: at == 1) }
+    expect tabs[1].screen() == tabs[0].screen()
+    expect all_that_is_saved(tabs[1]) == all_that_is_saved(tabs[0])
+    for tab in tabs { tab.close() }
+  }
+}
+
+test "a double press on Hint doesn't change the mark that it scrolls under the pointer" {
+  hand = each(Hand.mouse, Hand.finger)
+  tab = open_tab("/")
+  choose_night(tab, 14)
+  tab.resize(390, 664)
+  tab.scroll_by(css("html"), 0.0, 2000.0)
+  wait(1s)
+  hint = tab.bounding_box("Hint")
+  spot = BoundingBox { x: hint.x + hint.width - 6.0, y: hint.y + 6.0, width: 1.0, height: 1.0 }
+  press_at(tab, hand, spot.x, spot.y, is_double: true)
+  expect tab.bounding_box(gap(8)).overlaps(spot) and shown_script(tab) == plays[4].draft.text()
+}
+
+test "a double press on a word of the vocabulary, or on Take back, counts once" {
+  hand = each(Hand.mouse, Hand.finger)
+  tab = open_tab("/")
+  open_workshop(tab)
+  wait(1s)
+  for word in ["GUARDS", "DUCK", "DUCK"] { press(tab, hand, word, is_double: true) }
+  expect tab.value("Draft") == "GUARDS DUCK DUCK"
+  press(tab, hand, "Take back", is_double: true)
+  expect tab.value("Draft") == "GUARDS DUCK"
+}
+
+test "two quick presses on a gap step it twice" {
+  hand = each(Hand.mouse, Hand.finger)
+  tab = open_tab("/")
+  for at in [0, 5] { press(tab, hand, gap(at), is_double: true) }
+  expect shown_script(tab) == "guards. cook duck. king guards crown duck."
+}
+
+test "quick taps on two neighbors both count" {
+  tab = open_tab("/")
+  tab.finger_down(gap(0), 15.0, 8.0)
+  tab.finger_up()
+  tab.tap(pin(0))
+  expect shown_script(tab).starts_with("guards, cook") and shown_pins(tab) == [0]
+  open_workshop(tab)
+  wait(1s)
+  width = tab.bounding_box("DUCK").width
+  tab.finger_down("COOK", width - 6.0, 15.0)
+  tab.finger_up()
+  tab.finger_down("DUCK", 6.0, 15.0)
+  tab.finger_up()
+  expect tab.value("Draft") == "COOK DUCK"
+}
+
+test "once a leaflet has closed, a press of its own on the mark that was behind counts" {
+  hand = each(Hand.mouse, Hand.finger)
+  tab = open_tab("/")
+  tab.resize(1366, 768)
+  tab.click("Program")
+  wait(1s)
+  for is_double in [true, false] { press_at(tab, hand, 920.0, 589.0, is_double) }
+  expect shown_script(tab).contains("fools. queen")
+}
