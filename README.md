@@ -9,6 +9,8 @@ Click a gap to step it through comma, period and blank, or drag a mark to anothe
 
 A press on a comma or a period is a tap, and steps that mark once, if the pointer never goes more than 15 px from where it began. A press that goes further is a drag, and never also a tap. Escape calls a drag off.
 
+A double click or tap in a leaflet or a question does what a single one does, and nothing to the page behind. That goes for the workshop’s words and Take back too, though text can still be selected. Anywhere else, its second half counts only on the control that the first half pressed, so two quick clicks on a gap step it twice. Two taps make a double tap if they’re within half a second and 40 px, unless they’re on two neighbors that have stayed put.
+
 After a hint, the whole of its gap is in sight below the stage, and so are the prompter’s words. The page scrolls only if one of them isn’t, and never for a hint to change nothing. In a short window, where the stage scrolls away, the prompter’s words stay at the top for as long as the hint lasts, and Perform goes back to the stage.
 
 Under each sentence, the reading notes each deed that was blocked or that missed, and why the play stopped, if it stopped there. A note appears as its deed lands, or on skipping, and stays until the stage is reset. With up to six in the cage, the pot or the wings, every face and held prop shows.
@@ -162,7 +164,7 @@ The proofs take a few definitions from the code, so only tests would notice a sl
 All the code is in site/src.
 
 - **The rules,** which have no vars or views: `words`, `script`, `grammar`, `stage`, `performance`, `season`, `endings` and `progress`, and for your own plays `manuscript`, `puzzle`, `repertoire` and `link`. `rulebook` says again what each deed does, for the proofs alone. `narration` puts them into English, and `blocking` says where the cutouts stand.
-- **The state:** `house`, with `carrying` for a tap or a drag, `sightlines` for what’s scrolled into sight, `band` for sound, and `workbench` for unfinished plays.
+- **The state:** `house`, with `carrying` for a tap or a drag, `presses` for a double click or tap, `sightlines` for what’s scrolled into sight, `band` for sound, and `workbench` for unfinished plays.
 - **The views:** `app`, the `theater` with its `scenery`, `sign`, `cutouts` and `flourishes`, the `desk` with its pins and its `tracks`, the `surtitle`, `request` and `reading` around the stage, and five `leaflet`s: `handbook`, `album`, `program`, the `workshop` with its `worksheets`, and `sharing`, which also opens links.
 
 The page uses Stet’s look, icons, dialog, toasts and tooltips, and the drag helper from extra/sortable. It leaves that package’s lists, because a mark trades places with another and nothing shifts along, and widgets/shortcuts, because its few keys belong to the gap that has the focus. It leaves widgets/combobox too, because a draft repeats its words and has marks between them, and the workshop’s other choices are few enough for plain selects.

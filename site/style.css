@@ -55,6 +55,9 @@ main {
 .sheet { padding: 0.8rem 1rem; border-radius: 6px; background: var(--paper); color: var(--ink); box-shadow: 0 3px 14px #0007; }
 .sheet h2 { color: var(--faded-ink); font: 700 0.72rem var(--font-sans); letter-spacing: 0.09em; text-transform: uppercase; }
 
+/* A disabled button hears no press, so the page can't stop a stray one from highlighting it. */
+button:disabled { user-select: none; }
+
 /* The workshop grows as it's filled in, and would move under the pointer if it were centered. */
 dialog:has(.worksheets) { margin-top: 1rem; }
 

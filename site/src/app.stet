@@ -10,6 +10,7 @@ import ./carrying
 import ./desk { Desk }
 import ./handbook { Handbook }
 import ./house
+import ./presses
 import ./program { Program }
 import ./puzzle { Outline }
 import ./reading { Reading }
@@ -41,6 +42,8 @@ task open_links {
 
   if sharing.open_link() { @leaflet = none }
 }
+
+task drop_stray_presses { presses.drop_strays() }
 
 view Page() {
   <div class="house light" on.keydown.escape={carrying.call_off()}>

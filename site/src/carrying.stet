@@ -58,6 +58,8 @@ pub fn forget_press(event: PointerEvent) {
   if press_by(event) is not none { @pressed = none }
 }
 
+pub fn forget_any_press() { @pressed = none }
+
 // The browser may follow a release with a click, which mustn't count too. A key's has no count.
 pub fn is_echo_of_release(click: PointerEvent) -> Bool {
   replace(edit @is_click_spent, false) and click.click_count > 0

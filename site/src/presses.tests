@@ -1,11 +1,11 @@
 import json
 import random
-import test_tabs { BoundingBox, BrowserTab, css, open_blank_tab, open_tab, wait }
+import test_tabs { BoundingBox, BrowserTab, css, open_tab, wait }
 import ./endings
 import ./helpers { duck_soup, jailbreak }
 import ./player {
-  Hand, choose_night, foremost, gap, open_workshop, pin, plays_key, press_at, save_of, shown_pins,
-  shown_script,
+  Hand, choose_night, foremost, gap, open_quietly, open_workshop, pin, plays_key, press_at, save_of,
+  shown_pins, shown_script,
 }
 import ./progress { Progress }
 import ./season { plays }
@@ -19,32 +19,25 @@ fn press(tab: BrowserTab, hand: Hand, target: Str, is_double: Bool = false) {
   press_at(tab, hand, x, y, is_double)
 }
 
-// Every gap has a mark, there are postcards and plays of your own, and the workshop has a draft.
-fn busy_tab(browser: Str, width: Int, height: Int) -> BrowserTab {
+// Starts again on night 15, with a mark in every gap, postcards, plays of your own and a draft in
+// the workshop.
+fn start_busy(tab: BrowserTab) {
   var script = plays[4].draft
   for at in 0..12 { script.set_mark(at, :comma) }
   seen = endings.one_for_each_ending(endings.readings_by_play[4]).map(it => it.script.text())
-  tab = open_blank_tab(browser: browser)
-  tab.store(:local, "tonights-ending-muted", "true")
   tab.store(:local, "tonights-ending", json.encode(Progress {
     night: 14,
     scripts: [script.text()],
     album: seen,
   }))
 
-  tab.store(:local, plays_key, save_of([jailbreak, duck_soup]))
-  tab.visit("/")
-  tab.resize(width, height)
-  tab.set_reduced_motion(true)
-  choose_night(tab, 14)
-  open_workshop(tab)
-  tab.type("Draft", "GUARDS COOK")
-  tab.click("Close")
-  tab
-}
-
-fn all_that_is_saved(tab: BrowserTab) -> List<Text?> {
-  tab.stored_keys(:local).map(key => tab.stored(:local, key))
+  tab.store(
+    :local,
+    plays_key,
+    save_of([jailbreak, duck_soup]).replace(`"showing":"0"`, `"showing":null`),
+  )
+  tab.store(:local, "tonights-ending-workshop", `{"new_play":{"draft":"GUARDS COOK"}}`)
+  tab.reload()
 }
 
 // The buttons that lead to each leaflet and question.
@@ -62,23 +55,24 @@ test "wherever it lands in a leaflet or a question, a double press does what a s
   set_time_limit(240s)
   (hand, width, height) = each((Hand.mouse, 1280, 720), (Hand.finger, 390, 844))
   route = routes[each(0..routes.size)]
+  tab = open_quietly()
+  tab.resize(width, height)
+  tab.set_reduced_motion(true)
   var dice = random.new(1)
-  for round in 0..4 {
-    tabs = ["single", "double"].map(name => busy_tab("{name} {round}", width, height))
-    for tab in tabs {
+  for is_over_a_mark in [true, false, true, false] {
+    roll = dice.below(1000)
+    var outcomes = List<(Text, List<Text?>)>()
+    for is_double in [false, true] {
+      start_busy(tab)
       for button in route { tab.click(button) }
+      aims = tab.bounding_boxes(css(if is_over_a_mark { ".gap" } else { "{foremost(tab)} button" }))
+      points = aims.map(middle_of).filter(((_, y)) => 0.0 < y < F64(height))
+      (x, y) = points[roll % points.size]
+      press_at(tab, hand, x, y, is_double)
+      outcomes.push((tab.screen(), tab.stored_keys(:local).map(key => tab.stored(:local, key))))
     }
 
-    // The press is aimed at a button that's in front, or else it's over a mark that's behind.
-    wait(1s)
-    aims = if round % 2 == 0 { "{foremost(tabs[0])} button" } else { ".gap" }
-    points =
-      tabs[0].bounding_boxes(css(aims)).map(middle_of).filter(((_, y)) => 0.0 < y < F64(height))
-    (x, y) = points[dice.below(points.size)]
-    for at, tab in tabs { press_at(tab, hand, x, y, is_double: at == 1) }
-    expect tabs[1].screen() == tabs[0].screen()
-    expect all_that_is_saved(tabs[1]) == all_that_is_saved(tabs[0])
-    for tab in tabs { tab.close() }
+    expect outcomes[1] == outcomes[0]
   }
 }
 
