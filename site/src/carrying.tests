@@ -295,3 +295,29 @@ test "a gap that's pinned in the middle of a drag keeps its mark" {
   tab.pointer_up()
   expect shown_script(tab) == draft and tab.count(css(".carried")) == 0
 }
+
+// Presses just left of the period after word 3, and drags over the next two words.
+fn miss_the_period(tab: BrowserTab) {
+  word = css(".cell:nth-child(3) .word")
+  tab.point_at(word, tab.bounding_box(word).width - 6.0, 15.0)
+  tab.pointer_down()
+  for to in [3, 4] { tab.point_at(gap(to), 15.0, 20.0) }
+  tab.pointer_up()
+}
+
+test "after a drag just misses a mark, the mark can be dragged" {
+  tab = open_tab("/")
+  tab.resize(1280, 720)
+  miss_the_period(tab)
+  expect shown_script(tab) == draft
+  across = (tab.bounding_box(gap(4)).x - tab.bounding_box(gap(2)).x).to_int() else panic("no box")
+  press(tab, :mouse, 2, [(8, 0), (40, 0), (across, 0)])
+  expect shown_script(tab) == "guards cook duck king guards. crown, duck."
+}
+
+test "after Ctrl+A, a click that slips a little still steps its mark" {
+  tab = open_tab("/")
+  tab.press("ctrl+a")
+  press(tab, :mouse, 5, [(8, 0)])
+  expect shown_script(tab) == "guards cook duck. king guards crown. duck."
+}
