@@ -132,3 +132,33 @@ test "once a leaflet has closed, a press of its own on the mark that was behind 
   for is_double in [true, false] { press_at(tab, hand, 920.0, 589.0, is_double) }
   expect shown_script(tab).contains("fools. queen")
 }
+
+test "a press on a gap, a pin or a button does the same when everything is highlighted" {
+  set_time_limit(240s)
+
+  // The longer slip is a drag, which takes a mark to the next gap.
+  slip = each(8.0, 90.0)
+  route = each(List<Text>(), ["Program"])
+  tab = open_quietly()
+  tab.set_reduced_motion(true)
+  start_busy(tab)
+  for button in route { tab.click(button) }
+  layer = css(foremost(tab))
+  buttons = tab.bounding_boxes(css("{foremost(tab)} button")).filter(box => box.y < 760.0)
+  for at in 1..buttons.size by 5 {
+    var outcomes = List<Text>()
+    for is_highlighted in [false, true] {
+      start_busy(tab)
+      for button in route { tab.click(button) }
+      if is_highlighted { tab.press("ctrl+a") }
+      ((x, y), corner) = (middle_of(buttons[at]), tab.bounding_box(layer))
+      tab.point_at(layer, x - corner.x, y - corner.y)
+      tab.pointer_down()
+      for across in [6.0, 7.0, slip] { tab.point_at(layer, x + across - corner.x, y - corner.y) }
+      tab.pointer_up()
+      outcomes.push(tab.screen())
+    }
+
+    expect outcomes[1] == outcomes[0]
+  }
+}
