@@ -7,7 +7,7 @@ A puzzle for a toy theater. The script’s words are fixed, but its punctuation 
 
 Click a gap to step it through comma, period and blank, or drag a mark to another gap. Then press **Perform**. On a keyboard, the arrows go from gap to gap, `,` `.` and Backspace set the mark, and P pins it. There are five plays of three nights each, a prompter who gives hints, and 52 endings to collect as postcards, in an album whose rows are all one height. Progress is kept in the browser.
 
-A press on a comma or a period is a tap, and steps that mark once, if the pointer never goes more than 15 px from where it began. A press that goes further is a drag, and never also a tap. Escape calls a drag off.
+A press on a comma or a period is a tap, and steps that mark once, if the pointer never goes more than 15 px from where it began. A press that goes further is a drag, and never also a tap. Escape calls a drag off. Highlighted words make no difference, since text can’t be dragged except in a field.
 
 A double click or tap in a leaflet or a question does what a single one does, and nothing to the page behind. That goes for the workshop’s words and Take back too, though text can still be selected. Anywhere else, its second half counts only on the control that the first half pressed, so two quick clicks on a gap step it twice. Two taps make a double tap if they’re within half a second and 40 px, unless they’re on two neighbors that have stayed put.
 
@@ -164,7 +164,7 @@ The proofs take a few definitions from the code, so only tests would notice a sl
 All the code is in site/src.
 
 - **The rules,** which have no vars or views: `words`, `script`, `grammar`, `stage`, `performance`, `season`, `endings` and `progress`, and for your own plays `manuscript`, `puzzle`, `repertoire` and `link`. `rulebook` says again what each deed does, for the proofs alone. `narration` puts them into English, and `blocking` says where the cutouts stand.
-- **The state:** `house`, with `carrying` for a tap or a drag, `presses` for a double click or tap, `sightlines` for what’s scrolled into sight, `band` for sound, and `workbench` for unfinished plays.
+- **The state:** `house`, with `carrying` for a tap or a drag, `presses` for double clicks and highlighted text, `sightlines` for what’s scrolled into sight, `band` for sound, and `workbench` for unfinished plays.
 - **The views:** `app`, the `theater` with its `scenery`, `sign`, `cutouts` and `flourishes`, the `desk` with its pins and its `tracks`, the `surtitle`, `request` and `reading` around the stage, and five `leaflet`s: `handbook`, `album`, `program`, the `workshop` with its `worksheets`, and `sharing`, which also opens links.
 
 The page uses Stet’s look, icons, dialog, toasts and tooltips, and the drag helper from extra/sortable. It leaves that package’s lists, because a mark trades places with another and nothing shifts along, and widgets/shortcuts, because its few keys belong to the gap that has the focus. It leaves widgets/combobox too, because a draft repeats its words and has marks between them, and the workshop’s other choices are few enough for plain selects.

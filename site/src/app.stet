@@ -43,7 +43,10 @@ task open_links {
   if sharing.open_link() { @leaflet = none }
 }
 
-task drop_stray_presses { presses.drop_strays() }
+task watch_presses {
+  presses.drop_strays()
+  presses.forbid_dragging_text()
+}
 
 view Page() {
   <div class="house light" on.keydown.escape={carrying.call_off()}>

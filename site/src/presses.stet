@@ -1,6 +1,4 @@
-// Drops the second half of a double click or tap, if it would act on something that wasn't aimed
-// at, or would press a button of a leaflet or a question again. Stet drops some such clicks itself,
-// but a mark is stepped sooner than that, as the pointer is released.
+// Sees that a click or a tap acts on what it was aimed at, and on nothing else.
 import browser
 import ./carrying
 
@@ -21,6 +19,16 @@ var first: Press? = none
 // Whether the latest press is being dropped.
 var is_stray = false
 
+// A press that moves on highlighted text would be canceled, for the browser to drag the text.
+pub fn forbid_dragging_text() {
+  window.on_dragstart(event => {
+    if event.target_element?.closest("input, textarea") is none { event.prevent_default() }
+  })
+}
+
+// Drops the second half of a double click or tap, if it would act on something that wasn't aimed
+// at, or would press a button of a leaflet or a question again. Stet drops some such clicks itself,
+// but a mark is stepped sooner than that, as the pointer is released.
 pub fn drop_strays() {
   window.on_pointerdown(event => {
     @is_stray = false
