@@ -1,7 +1,7 @@
-import test_tabs { BrowserTab, css, open_blank_tab, open_tab, wait }
+import test_tabs { BrowserTab, css, open_blank_tab, open_tab, role, wait }
 import ./helpers { duck_soup, duck_soup_solution, jailbreak }
 import ./player {
-  choose_night, choose_own_play, gap, open_quietly, open_with, pin, plays_key, punctuate,
+  press_at, choose_night, choose_own_play, gap, open_quietly, open_with, pin, plays_key, punctuate,
   save_unheard, shown_pins, shown_script, standing, surtitle, take_hints,
 }
 import ./progress { Progress }
@@ -281,4 +281,16 @@ test "with its pins, the page still fits a laptop's window" {
     tab.resize(width, height)
     expect tab.bounding_box(css(".house")).height <= F64(height)
   }
+}
+
+test "the first click on a pin counts, though a word's tooltip was showing over it" {
+  tab = open_tab("/")
+  tab.resize(1280, 720)
+  tab.click(gap(0))
+  tab.hover(css(".cell:nth-child(1) .word"))
+  wait(1s)
+  (tip, box) = (tab.bounding_box(role(:tooltip)), tab.bounding_box(pin(0)))
+  expect tip.overlaps(box) and tab.has_text(role(:tooltip), "As a thing: the guards.")
+  press_at(tab, :mouse, box.x + box.width / 2.0, box.y + box.height / 2.0, is_double: false)
+  expect shown_pins(tab) == [0] and tab.is_disabled("Reset")
 }
