@@ -1,6 +1,6 @@
 import json
 import random
-import test_tabs { BoundingBox, BrowserTab, css, open_tab, wait }
+import test_tabs { BoundingBox, BrowserTab, css, open_tab, role, wait }
 import ./endings
 import ./helpers { duck_soup, jailbreak }
 import ./player {
@@ -13,6 +13,8 @@ import ./season { plays }
 with test_tabs
 
 fn middle_of(box: BoundingBox) -> (F64, F64) { (box.x + box.width / 2.0, box.y + box.height / 2.0) }
+
+fn dot_at(x: F64, y: F64) -> BoundingBox { BoundingBox { x, y, width: 1.0, height: 1.0 } }
 
 fn press(tab: BrowserTab, hand: Hand, target: Str, is_double: Bool = false) {
   (x, y) = middle_of(tab.bounding_box(target))
@@ -84,7 +86,7 @@ test "a double press on Hint doesn't change the mark that it scrolls under the p
   tab.scroll_by(css("html"), 0.0, 2000.0)
   wait(1s)
   hint = tab.bounding_box("Hint")
-  spot = BoundingBox { x: hint.x + hint.width - 6.0, y: hint.y + 6.0, width: 1.0, height: 1.0 }
+  spot = dot_at(hint.x + hint.width - 6.0, hint.y + 6.0)
   press_at(tab, hand, spot.x, spot.y, is_double: true)
   expect tab.bounding_box(gap(8)).overlaps(spot) and shown_script(tab) == plays[4].draft.text()
 }
@@ -161,4 +163,32 @@ test "a press on a gap, a pin or a button does the same when everything is highl
 
     expect outcomes[1] == outcomes[0]
   }
+}
+
+test "no word's tooltip, in the script or in the workshop, keeps the pointer from a button" {
+  set_time_limit(120s)
+  (width, height) = each((1280, 720), (390, 1400))
+  (route, words, buttons) = each(
+    (List<Text>(), ".script .word", ".script button"),
+    (["Program", "Write a play"], ".vocabulary [data-tip]", ".vocabulary button"),
+  )
+  tab = open_tab("/")
+  tab.resize(width, height)
+  tab.set_reduced_motion(true)
+  choose_night(tab, 14)
+  for button in route { tab.click(button) }
+  layer = css(foremost(tab))
+  (corner, boxes) = (tab.bounding_box(layer), tab.bounding_boxes(css(buttons)))
+  var tries = 0
+  for (word_x, word_y) in tab.bounding_boxes(css(words)).map(middle_of) {
+    tab.point_at(layer, word_x - corner.x, word_y - corner.y)
+    wait(1s)
+    tip = tab.bounding_box(role(:tooltip))
+    (x, y) = boxes.map(middle_of).first_where(((x, y)) => tip.overlaps(dot_at(x, y))) else continue
+    tab.point_at(layer, x - corner.x, y - corner.y)
+    expect tab.count(css("{buttons}:hover")) == 1
+    tries += 1
+  }
+
+  expect tries > 0
 }
