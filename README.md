@@ -11,6 +11,8 @@ A press on a comma or a period is a tap, and steps that mark once, if the pointe
 
 A double click or tap in a leaflet or a question does what a single one does, and nothing to the page behind. That goes for the workshop’s words and Take back too, though text can still be selected. Anywhere else, its second half counts only on the control that the first half pressed, so two quick clicks on a gap step it twice. Two taps make a double tap if they’re within half a second and 40 px, unless they’re on two neighbors that have stayed put.
 
+Resting on a word shows what it means. The pointer passes through that tooltip, to any pin or gap under it.
+
 After a hint, the whole of its gap is in sight below the stage, and so are the prompter’s words. The page scrolls only if one of them isn’t, and never for a hint to change nothing. In a short window, where the stage scrolls away, the prompter’s words stay at the top for as long as the hint lasts, and Perform goes back to the stage.
 
 Under each sentence, the reading notes each deed that was blocked or that missed, and why the play stopped, if it stopped there. A note appears as its deed lands, or on skipping, and stays until the stage is reset. With up to six in the cage, the pot or the wings, every face and held prop shows.

@@ -61,6 +61,9 @@ button:disabled { user-select: none; }
 /* The workshop grows as it's filled in, and would move under the pointer if it were centered. */
 dialog:has(.worksheets) { margin-top: 1rem; }
 
+/* A word's tooltip lies over the pins beside it, or over other words in the workshop. */
+.word-tip { pointer-events: none; }
+
 /* A notice keeps clear of Hint and Reset. */
 .toasts { --toasts-inset: auto auto 1rem 1rem; }
 

@@ -83,7 +83,10 @@ view Page() {
     }
     <toasts.ToastList/>
     <dialog.ConfirmDialog/>
-    <tooltips.Tooltips placement={floating.Placement { side: :top, align: :center }}/>
+    <tooltips.Tooltips
+      popup_class="word-tip"
+      placement={floating.Placement { side: :top, align: :center }}
+    />
   </div>
 }
 
