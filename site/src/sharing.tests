@@ -75,6 +75,67 @@ fn all_that_is_saved(tab: BrowserTab) -> List<(Text, Text?)> {
   tab.stored_keys(:local).sorted().map(key => (key, tab.stored(:local, key)))
 }
 
+const soup = Outline { ..duck_soup, title: "Soup" }
+
+// Tabs that hear of each other's saves only when they `catch_up`. Each is in a browser of its own.
+data SlowTabs { tabs: List<BrowserTab>, agreed: Map<Text, Text?> = Map() }
+
+fn slow_tabs(count: Size) -> SlowTabs {
+  tabs = List.filled_by(count, at => open_tab("/", browser: "slow {at}"))
+  tabs[0].click("Turn sound off")
+  var slow = SlowTabs { tabs }
+  slow.catch_up()
+  slow
+}
+
+// Where several have saved under one key, the save of the tab at `winner` or just before it stands.
+fn SlowTabs.catch_up(edit self, winner: Int = 0) {
+  before = copy @agreed
+  for turn in 1..=@tabs.size {
+    tab = @tabs[(winner + turn) % @tabs.size]
+    for key in before.keys() + tab.stored_keys(:local) {
+      saved = tab.stored(:local, key)
+      if saved != (before.get(key) else none) { @agreed[key] = saved }
+    }
+  }
+
+  for tab in @tabs {
+    for key, saved in @agreed {
+      if tab.stored(:local, key) != saved { tab.store(:local, key, saved) }
+    }
+  }
+}
+
+fn SlowTabs.expect_plays(self, titles: [Text]) {
+  for tab in @tabs {
+    expect own_titles(tab).sorted() == titles
+    tab.reload()
+    expect own_titles(tab).sorted() == titles
+  }
+}
+
+fn delete_play(tab: BrowserTab, title: Str) {
+  for button in ["Program", "Delete {title}", "Delete it", "Close"] { tab.click(button) }
+}
+
+test "two links that are opened at once both add their plays, and one that's deleted stays so" {
+  var slow = slow_tabs(2)
+  for at, outline in [jailbreak, soup] { slow.tabs[at].visit(address_of(outline)) }
+  slow.catch_up(winner: each(0, 1))
+  for tab in slow.tabs { expect own_titles(tab).sorted() == ["Jailbreak", "Soup"] }
+  if each(false, true) { slow.expect_plays(["Jailbreak", "Soup"]) }
+  delete_play(slow.tabs[each(0, 1)], "Soup")
+  slow.catch_up()
+  slow.expect_plays(["Jailbreak"])
+}
+
+test "a link that's opened in two tabs at once adds its play once" {
+  var slow = slow_tabs(2)
+  for tab in slow.tabs { tab.visit(address_of(jailbreak)) }
+  slow.catch_up(winner: each(0, 1))
+  slow.expect_plays(["Jailbreak"])
+}
+
 test "a link that's cut short, or whose play is refused, says why and changes nothing" {
   whole = address_of(jailbreak)
   (address, reason) = each(
