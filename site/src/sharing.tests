@@ -1,8 +1,8 @@
 import test_tabs { BrowserTab, css, open_tab, wait }
 import ./helpers { duck_soup, duck_soup_solution, jailbreak, jailbreak_solution }
 import ./player {
-  choose_night, open_quietly, open_with, open_workshop, own_titles, perform_at_once, shown_script,
-  standing, surtitle,
+  choose_night, choose_own_play, open_quietly, open_with, open_workshop, own_titles,
+  perform_at_once, shown_script, standing, surtitle,
 }
 
 with test_tabs
@@ -134,6 +134,67 @@ test "a link that's opened in two tabs at once adds its play once" {
   for tab in slow.tabs { tab.visit(address_of(jailbreak)) }
   slow.catch_up(winner: each(0, 1))
   slow.expect_plays(["Jailbreak"])
+}
+
+const soups: List<Outline> = ["A", "B", "C"].map(title => Outline { ..duck_soup, title })
+
+// Only the first tab solves or deletes a play, since two such saves at once may still lose one.
+type Errand = rest | solve(play: u8) | delete(play: u8) | all_go_to_season
+
+// Each tab may open one of `soups`, and the errand follows, all before any hears of the others.
+data Rush { links: [u8?; 3], errand: Errand, winner: u8 }
+
+type Rushes = List<Rush> where it.size <= 3
+
+test "whatever tabs do at once, a link adds its play once, and undoes no star or deletion" (
+  rushes: Rushes,
+) {
+  set_time_limit(120s)
+  var slow = slow_tabs(3)
+  var has_star = Map<Text, Bool>()
+  for rush in rushes {
+    opened = rush.links.map(link => link.map(number => soups[Int(number) % soups.size]))
+    for at, link in opened {
+      outline = link else continue
+      slow.tabs[at].visit(address_of(outline))
+      expect slow.tabs[at].texts(css(".theater .title")) == [outline.title]
+      _ = has_star.get_or_insert(outline.title, false)
+    }
+
+    (tab, listed) = (slow.tabs[0], own_titles(slow.tabs[0]))
+    match rush.errand {
+      :solve(play) if not listed.is_empty() => {
+        at = Int(play) % listed.size
+        choose_own_play(tab, at)
+        perform_at_once(tab, duck_soup_solution)
+        has_star[listed[at]] = true
+      }
+      :delete(play) if not listed.is_empty() => {
+        title = listed[Int(play) % listed.size]
+
+        // It can't be said whether another tab's link to the same play came before or after.
+        if not opened[1..].any(link => link?.title == some(title)) {
+          delete_play(tab, title)
+          _ = has_star.swap_remove(title)
+        }
+      }
+      :all_go_to_season => for each_tab in slow.tabs { choose_night(each_tab, 0) }
+      else => {}
+    }
+
+    slow.catch_up(winner: Int(rush.winner))
+    for each_tab in slow.tabs {
+      expect standing(each_tab) == standing(tab)
+      each_tab.click("Program")
+      expect each_tab.texts(css(".own-plays b")).sorted() == has_star.keys().sorted()
+      expect each_tab.texts(css(".own-plays .pleased b")).sorted()
+        == has_star.keys().filter(title => has_star[title]).sorted()
+      each_tab.click("Close")
+    }
+  }
+
+  slow.tabs[0].reload()
+  expect own_titles(slow.tabs[0]).sorted() == has_star.keys().sorted()
 }
 
 test "a link that's cut short, or whose play is refused, says why and changes nothing" {
