@@ -73,7 +73,7 @@ Only the actors and props that the draft names are offered, and a setting or a w
 
 Such a play is a single night, with its own punctuation, star and postcards. The season’s counts and Next night leave it out. A new title or backdrop keeps its progress, and any other change starts that over, after asking. Deleting asks too, and if the play was showing, every tab goes back to the season.
 
-**Share** gives a link that holds the whole play, and no solution or progress. Opening it adds the play, once. Opening or putting on a play that’s identical to one of yours goes to that one, and an edit that would make two identical is refused. A link that can’t be read, or whose play the workshop would refuse, says so and changes nothing.
+**Share** gives a link that holds the whole play, and no solution or progress. Opening it adds the play, once, even if other links are opened at the same moment, and then any of their plays may be the one that shows. A play that’s deleted stays deleted until its link is opened again. Opening or putting on a play that’s identical to one of yours goes to that one, and an edit that would make two identical is refused. A link that can’t be read, or whose play the workshop would refuse, says so and changes nothing.
 
 The ticket left these open:
 
@@ -133,7 +133,7 @@ The proofs cover the game’s rules, and not the page around them. So for every 
 
 - Proved: A script reads back from its saved text with the same marks. Saving an ending gives it a postcard. Saving a mark, an ending or a star leaves the rest of the progress as it was.
 - Only tested: That the browser gives a save back, that old and damaged saves load, and that a tab which has missed another’s save doesn’t undo it.
-- Not kept: If two tabs save within about a tenth of a second, one of the changes may be lost. So opening several links at once can lose some of their plays.
+- Not kept: Apart from links, if two tabs save within about a tenth of a second, one of the changes may be lost.
 
 **A play of your own can be solved, and its hints lead to a solution.**
 
@@ -144,6 +144,11 @@ The proofs cover the game’s rules, and not the page around them. So for every 
 
 - Proved: A link reads back as the same title, backdrop, draft, opening and wishes, and the workshop’s check changes none of them.
 - Only tested: That a link which is cut short is refused, and that a refused link changes nothing.
+
+**While there’s room to save, every link that’s accepted adds its play, once.** Opening a link saves a record under a key of its own, and leaves the list of plays alone. Every tab adds the new records to the list that it reads.
+
+- Proved: Once the new records are added, each has a play in the list, its own or an identical one. No play or progress that was there is lost or changed, and nothing else is added. A record that the list has taken in adds nothing again, so it can’t bring back a deleted play.
+- Only tested: Saving and finding the records, that two links to one play add it once, that tabs which save before hearing of each other come to agree, and that a deleted play’s records go with it.
 
 **Nothing done to one play changes another’s progress.**
 
@@ -166,7 +171,7 @@ The proofs take a few definitions from the code, so only tests would notice a sl
 All the code is in site/src.
 
 - **The rules,** which have no vars or views: `words`, `script`, `grammar`, `stage`, `performance`, `season`, `endings` and `progress`, and for your own plays `manuscript`, `puzzle`, `repertoire` and `link`. `rulebook` says again what each deed does, for the proofs alone. `narration` puts them into English, and `blocking` says where the cutouts stand.
-- **The state:** `house`, with `carrying` for a tap or a drag, `presses` for double clicks and highlighted text, `sightlines` for what’s scrolled into sight, `band` for sound, and `workbench` for unfinished plays.
+- **The state:** `house`, with `carrying` for a tap or a drag, `presses` for double clicks and highlighted text, `sightlines` for what’s scrolled into sight, `band` for sound, `workbench` for unfinished plays, and `stage_door` for the records of opened links.
 - **The views:** `app`, the `theater` with its `scenery`, `sign`, `cutouts` and `flourishes`, the `desk` with its pins and its `tracks`, the `surtitle`, `request` and `reading` around the stage, and five `leaflet`s: `handbook`, `album`, `program`, the `workshop` with its `worksheets`, and `sharing`, which also opens links.
 
 The page uses Stet’s look, icons, dialog, toasts and tooltips, and the drag helper from extra/sortable. It leaves that package’s lists, because a mark trades places with another and nothing shifts along, and widgets/shortcuts, because its few keys belong to the gap that has the focus. It leaves widgets/combobox too, because a draft repeats its words and has marks between them, and the workshop’s other choices are few enough for plain selects.

@@ -8,10 +8,11 @@ import ./endings { Hint }
 import ./performance { Beat, Stop, Verdict }
 import ./progress { Progress }
 import ./puzzle { Puzzle }
-import ./repertoire { Repertoire }
+import ./repertoire { Arrival, Repertoire }
 import ./script { Mark, Script }
 import ./season { Night, nights, plays }
 import ./stage { Effect, Fact }
+import ./stage_door
 
 const time_to_take_places = 700ms
 const time_to_approach = 800ms
@@ -53,24 +54,33 @@ live shelf = storage.slot(
   "tonights-ending-plays",
   Repertoire {},
   from_text: repertoire.salvage,
-  on.outside_change: clear_stage(),
+  on.outside_change: {
+    clear_stage()
+    look_for_arrivals()
+  },
 )
+
+// Opening a link saves nothing on the shelf, where it could undo another tab's save, or be undone.
+// Its play is put there by the next change, and until then it's added to what's read.
+var arrivals = stage_door.arrivals()
+live doorbell = storage.watch(stage_door.key_prefix, on.outside_change: look_for_arrivals())
+live stock = with_arrivals(@shelf.value, @arrivals)
 
 live muted = storage.slot("tonights-ending-muted", false)
 
 pub live is_muted = @muted.value
 pub live season_progress = @saved.value
-pub live own_plays = @shelf.value.plays
+pub live own_plays = @stock.plays
 pub live are_own_plays_saved = not @shelf.has_failed
 pub live night_number = @season_progress.tonight()
 live night = nights[@night_number]
 
-live own_entry = @own_plays.get(try @shelf.value.showing)
+live own_entry = @own_plays.get(try @stock.showing)
 live own_outline = @own_entry?.outline
 
 // These two are none while the season is showing.
 live own_play: Puzzle? = (try @own_outline).puzzle()
-pub live own_id: Text? = if @own_play is none { none } else { @shelf.value.showing }
+pub live own_id: Text? = if @own_play is none { none } else { @stock.showing }
 
 live progress = if @own_id is some(id) { @own_plays[id].progress } else { @season_progress }
 
@@ -151,7 +161,28 @@ fn finish() {
 // Changes the progress of the play that's showing, and of no other.
 fn change_progress(change: pure fn(edit Progress)) {
   (some(id), some(outline)) = (copy @own_id, copy @own_outline) else return @saved.change(change)
-  @shelf.change(it => it.change_progress(id, outline, change))
+  change_shelf(it => it.change_progress(id, outline, change))
+}
+
+fn change_shelf<E>(change: pure fn(edit Repertoire) fails E) fails E {
+  look_for_arrivals()
+  seen = copy @arrivals
+  @shelf.change(it => {
+    it.admit(seen)
+    change(edit it)
+  })
+}
+
+fn with_arrivals(take saved_plays: Repertoire, seen: [Arrival]) -> Repertoire {
+  saved_plays.admit(seen)
+  saved_plays
+}
+
+fn look_for_arrivals() {
+  latest = stage_door.arrivals()
+  if latest == @arrivals { return }
+  clear_stage()
+  @arrivals = latest
 }
 
 fn clear_stage() {
@@ -183,29 +214,42 @@ pub fn go_to_night(number: Int) {
 
 pub fn go_to_season() {
   clear_stage()
-  @shelf.change(it => it.showing = none)
+  change_shelf(it => it.showing = none)
 }
 
 pub fn go_to_own_play(id: Str) {
   clear_stage()
-  @shelf.change(it => it.showing = id)
+  change_shelf(it => it.showing = id)
 }
 
 pub fn add_play(puzzle: Puzzle) {
   clear_stage()
   id = page.uuid()
-  @shelf.change(it => it.add(id, puzzle))
+  change_shelf(it => it.add(id, puzzle))
+}
+
+pub fn add_linked_play(puzzle: Puzzle) {
+  // If there's no room for it, the shelf says so, and holds it until a reload.
+  if not stage_door.announce(puzzle) { return add_play(puzzle) }
+  @shelf.read_again()
+  look_for_arrivals()
 }
 
 // Fails with a Snag if the edit can't be made.
 pub fn revise(id: Str, puzzle: Puzzle, may_start_over: Bool = false) {
-  @shelf.change(it => it.put_on(id, puzzle, may_start_over))
+  change_shelf(it => it.put_on(id, puzzle, may_start_over))
   clear_stage()
 }
 
 pub fn delete(id: Str) {
   if @own_id == some(id) { clear_stage() }
-  @shelf.change(it => it.delete(id))
+  change_shelf(it => it.delete(id))
+
+  // An arrival is kept for as long as its play, in case a save that missed it is yet to land.
+  for spent in @arrivals.filter(arrival => not @stock.has_play_of(arrival)) {
+    stage_door.forget(spent)
+    @arrivals.retain(arrival => arrival != spent)
+  }
 }
 
 pub fn restore(postcard: Script) {

@@ -9,12 +9,21 @@ pub data Entry { outline: Outline, progress: Progress = Progress {} }
 
 pub Entry is Json
 
+// The opening of a link, which is saved apart from the Repertoire. Its play takes its `id`. A later
+// one has a higher `turn`, unless the two were opened at once.
+pub data Arrival { id: Text, turn: Int, outline: Outline }
+
+pub Arrival is Json { is_saved = true }
+
 pub data Repertoire {
   // Each play has an id that outlasts its edits.
   plays: Map<Text, Entry> = Map(),
 
   // The season shows unless this is the id of a play that can be played.
   showing: Text? = none,
+
+  // The ids of the arrivals that have had their effect on the rest.
+  admitted: List<Text> = [],
 }
 
 // `salvage` reads this by hand, so Stet has to be told that it's saved. Links hold an Outline too.
@@ -31,11 +40,16 @@ pub fn salvage(text: Str) -> Repertoire? {
     plays[member.name] = Entry { outline, progress }
   }
 
-  Repertoire { plays, showing: saved.at("showing").as_text() }
+  admitted = saved.at("admitted").decode<List<Text>>() catch _ { [] }
+  Repertoire { plays, showing: saved.at("showing").as_text(), admitted }
 }
 
 // The id of a play other than `id` that's identical to the outline.
 fn Repertoire.twin_of(self, id: Str, outline: Outline) -> Text? {
+  claim if result is some(twin) {
+    @plays.get(twin) is some(entry) and entry.outline.is_identical_to(outline)
+  }
+
   for other, entry in @plays {
     if other != id and entry.outline.is_identical_to(outline) and entry.outline.is_playable() {
       return other
@@ -107,6 +121,51 @@ pub fn Repertoire.add(edit self, suggested: Str, puzzle: Puzzle) {
   var id = Text(suggested)
   while @plays.has(id) { id.add("+") }
   @put_on(id, puzzle) catch _ { panic("only an edit meets a snag") }
+}
+
+spec fn holds(plays: Map<Text, Entry>, arrival: Arrival) -> Bool {
+  plays.has(arrival.id) or any id: Text {
+    plays.get(id) is some(entry) and entry.outline.is_identical_to(arrival.outline)
+  }
+}
+
+// Adds each play that has arrived since this was saved, unless it's there already, and goes to the
+// last. If a save is replaced by one that missed an arrival, that's simply admitted again.
+pub fn Repertoire.admit(edit self, arrivals: [Arrival]) {
+  // No play is lost or changed, and nor is its progress.
+  claim every id, entry in old @plays { @plays.get(id) == some(entry) }
+
+  // Each new arrival's play is there.
+  claim every arrival in arrivals { (old @admitted).has(arrival.id) or holds(@plays, arrival) }
+
+  // No other play is added, and no arrival is new twice, so a deleted play stays deleted.
+  claim every id, entry in @plays {
+    (old @plays).has(id) or any arrival in arrivals {
+      not (old @admitted).has(arrival.id)
+        and arrival.id == id
+        and entry == Entry { outline: arrival.outline }
+    }
+  }
+
+  claim every arrival in arrivals { @admitted.has(arrival.id) }
+
+  for at, arrival in arrivals {
+    invariant every earlier in arrivals[..at] {
+      @admitted.has(earlier.id) or holds(@plays, earlier)
+    }
+
+    if @admitted.has(arrival.id) or @plays.has(arrival.id) { continue }
+    twin = @twin_of(arrival.id, arrival.outline)
+    if twin is none { @plays[arrival.id] = Entry { outline: arrival.outline } }
+    @showing = twin else arrival.id
+  }
+
+  @admitted = arrivals.map(arrival => arrival.id)
+}
+
+// Whether the play that it brought is here, even if edited, or else one that's identical.
+pub fn Repertoire.has_play_of(self, arrival: Arrival) -> Bool {
+  @plays.has(arrival.id) or @plays.any((_, entry) => entry.outline.is_identical_to(arrival.outline))
 }
 
 pub fn Repertoire.delete(edit self, id: Str) {

@@ -98,6 +98,21 @@ test "a damaged copy of a play doesn't stand in for it" {
   expect repertoire.showing == some("new")
 }
 
+test "an arrival has its effect once, whatever then becomes of its play" {
+  arrivals = [
+    Arrival { id: "link", turn: 0, outline: restyled[0] },
+    Arrival { id: "twin", turn: 1, outline: reordered },
+  ]
+  var repertoire = two_plays()
+  repertoire.admit(arrivals)
+  expect repertoire.plays.keys() == ["jail", "soup", "link"] and repertoire.showing == some("jail")
+  repertoire.put_on("link", puzzle.vet(restyled[1]))
+  repertoire.delete("jail")
+  before = copy repertoire
+  repertoire.admit(arrivals)
+  expect repertoire == before and arrivals.map(it => repertoire.has_play_of(it)) == [true, false]
+}
+
 test "a save reads back whole" (repertoire: Repertoire) {
   expect salvage(json.encode(repertoire)) == some(repertoire)
 }

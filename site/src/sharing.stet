@@ -24,7 +24,7 @@ pub fn open_link() -> Bool {
     return turn_away("This link’s play can’t be put on. {narration.of_refusal(refusal)}")
   }
 
-  house.add_play(sent)
+  house.add_linked_play(sent)
   true
 }
 

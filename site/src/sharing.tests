@@ -1,8 +1,9 @@
-import test_tabs { BrowserTab, css, open_tab, wait }
+import clock { FakeRandom }
+import test_tabs { BrowserTab, css, open_tab, role, wait }
 import ./helpers { duck_soup, duck_soup_solution, jailbreak, jailbreak_solution }
 import ./player {
   choose_night, choose_own_play, open_quietly, open_with, open_workshop, own_titles,
-  perform_at_once, shown_script, standing, surtitle,
+  perform_at_once, plays_key, punctuate, save_of, shown_script, standing, surtitle,
 }
 
 with test_tabs
@@ -136,6 +137,50 @@ test "a link that's opened in two tabs at once adds its play once" {
   slow.expect_plays(["Jailbreak"])
 }
 
+test "links' plays are listed as they came, and deleting them leaves nothing of them saved" {
+  tab = open_quietly()
+  titles: List<Text> = ["E", "B", "D", "A", "C"]
+  for title in titles + ["B"] { tab.visit(address_of(Outline { ..duck_soup, title })) }
+  tab.reload()
+  expect own_titles(tab) == titles and tab.texts(css(".theater .title")) == ["B"]
+  for title in titles { delete_play(tab, title) }
+  expect not all_that_is_saved(tab).any(((_, saved)) => saved?.contains("guards") else false)
+  tab.visit(address_of(Outline { ..duck_soup, title: "B" }))
+  expect own_titles(tab) == ["B"]
+}
+
+test "a link stops a performance in another tab, which goes to its play" {
+  tab = open_quietly()
+  punctuate(tab, duck_soup_solution)
+  tab.click("Perform")
+  wait(3s)
+  _ = open_tab(address_of(soup))
+  wait(1m)
+  expect standing(tab) == "Soup, Your play, no star, Endings 0/2" and tab.is_visible("Perform")
+}
+
+test "with storage full, a link's play can be played until a reload, and the page says so" {
+  tab = open_quietly()
+  tab.set_storage_full(true)
+  tab.visit(address_of(soup))
+  expect tab.count(role(:alert)) == 1
+  perform_at_once(tab, duck_soup_solution)
+  expect standing(tab) == "Soup, Your play, star, Endings 1/2"
+  tab.set_storage_full(false)
+  tab.visit(address_of(jailbreak))
+  expect own_titles(tab) == ["Soup", "Jailbreak"]
+  tab.reload()
+  expect own_titles(tab) == ["Jailbreak"]
+}
+
+test "a tab that has slept through a play's deletion adds it afresh from its link" {
+  tab = open_with([soup])
+  perform_at_once(tab, duck_soup_solution)
+  tab.store(:local, plays_key, save_of([]), is_heard: false)
+  tab.visit(address_of(soup))
+  expect standing(tab) == "Soup, Your play, no star, Endings 0/2"
+}
+
 const soups: List<Outline> = ["A", "B", "C"].map(title => Outline { ..duck_soup, title })
 
 // Only the first tab solves or deletes a play, since two such saves at once may still lose one.
@@ -146,9 +191,10 @@ data Rush { links: [u8?; 3], errand: Errand, winner: u8 }
 
 type Rushes = List<Rush> where it.size <= 3
 
+// A generated run draws its random numbers too, and would give two tabs the same UUID.
 test "whatever tabs do at once, a link adds its play once, and undoes no star or deletion" (
   rushes: Rushes,
-) {
+) with Random = FakeRandom() {
   set_time_limit(120s)
   var slow = slow_tabs(3)
   var has_star = Map<Text, Bool>()
