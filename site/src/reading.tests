@@ -1,4 +1,4 @@
-import test_tabs { BrowserTab, css, open_tab, wait }
+import test_tabs { BoundingBox, BrowserTab, css, open_tab, wait }
 import ./player { choose_night, gap, perform_at_once, punctuate }
 
 with test_tabs
@@ -62,4 +62,22 @@ test "a stop is noted under its sentence once the play gets there" {
   ]
   perform_at_once(tab, "guards cook duck. king guards crown duck.")
   expect notes(tab) == [[], ["The play stopped here, because this sentence is nonsense."]]
+}
+
+fn is_inside(inner: BoundingBox, outer: BoundingBox) -> Bool {
+  inner.y > outer.y - 1.0 and inner.y + inner.height < outer.y + outer.height + 1.0
+}
+
+test "in a narrow laptop window, the sentence that stops the play is in view, with its note" {
+  tab = open_night(15)
+  tab.resize(1024, 768)
+  tab.press_in(gap(11), ".")
+  gaps = tab.bounding_boxes(css(".gap"))
+  tab.click("Perform")
+  if each(false, true) { tab.click("Skip to the end") } else { wait(20s) }
+  expect notes(tab)[3] == ["The play stopped here, because this sentence is nonsense."]
+  sentence = tab.bounding_box(css(".reading li:nth-child(4)"))
+  expect is_inside(sentence, tab.bounding_box(css(".reading ol")))
+  expect is_inside(sentence, BoundingBox { x: 0.0, y: 0.0, width: 1024.0, height: 768.0 })
+  expect tab.bounding_boxes(css(".gap")) == gaps
 }
