@@ -53,6 +53,11 @@ class Tab:
             assert time.monotonic() < deadline, f"never true: {code}"
             time.sleep(0.02)
 
+    def load(self, saves):
+        self.ask(f"Object.assign(localStorage, {json.dumps(saves)}); window.isOld = true")
+        self.call("Page.reload")
+        self.wait_until("!window.isOld && document.querySelector('.gap') != null")
+
     def settle(self):
         self.ask("new Promise(done => requestAnimationFrame(() => requestAnimationFrame(done)))")
 

@@ -1,5 +1,7 @@
 #!/usr/bin/env -S python3 -B
 """Checks that the reading can be read when the browser's font is large."""
+import json
+
 from chromium import open_tab
 
 # The sentences of which every line of text, notes included, can be scrolled into sight.
@@ -17,6 +19,27 @@ READABLE_SENTENCES = """[...document.querySelectorAll('.reading li')].filter(sen
     })
   })
 }).map(sentence => sentence.textContent)"""
+
+# Whether the sentence that's lit is in the list's box, or else starts at its top and fills it.
+IS_LIT_SENTENCE_IN_VIEW = """(() => {
+  const [list, lit] = ['.reading ol', '.reading .current'].map(
+    selector => document.querySelector(selector).getBoundingClientRect())
+  return lit.top > list.top - 1 && (lit.bottom < list.bottom + 1 || lit.top < list.top + 1)
+})()"""
+
+GAPS = "[...document.querySelectorAll('.gap')].map(gap => gap.getBoundingClientRect().toJSON())"
+
+WINDOWS = [
+    (320, 256), (320, 640), (390, 844), (667, 375), (959, 700), (960, 300), (1024, 768),
+    (1280, 720), (1366, 625), (1920, 1080),
+]
+
+# These stop at a late sentence, at the first of thirteen, and at a deed that has a long note.
+SCRIPTS = [
+    (14, "queen bears rings. duck rings. bears crown seal. fools, queen, hounds seal. duck."),
+    (14, "queen. bears. rings. duck. rings. bears. crown. seal. fools. queen. hounds. seal. duck."),
+    (0, "guards cook duck, king, guards. crown, duck."),
+]
 
 
 def open_night_15(tab):
@@ -39,4 +62,21 @@ def night_15_can_be_read_on_a_laptop():
         assert sentences[3].startswith("The fools, the queen and the hounds seal the duck in the cage.")
 
 
+def every_sentence_can_be_read(font_size):
+    with open_tab(font_size) as tab:
+        for night, script in SCRIPTS:
+            tab.load({"tonights-ending": json.dumps({"night": night, "scripts": [script]})})
+            for window in WINDOWS:
+                case = (font_size, window, script)
+                tab.resize(*window)
+                tab.ask("scrollTo(0, 0); document.querySelector('.reading ol').scrollTo(0, 0)")
+                gaps = tab.ask(GAPS)
+                perform_at_once(tab)
+                assert tab.ask("document.querySelector('.note') != null"), case
+                assert tab.ask(IS_LIT_SENTENCE_IN_VIEW) and tab.ask(GAPS) == gaps, case
+                assert len(tab.ask(READABLE_SENTENCES)) == script.count("."), case
+
+
 night_15_can_be_read_on_a_laptop()
+for size in [16, 20, 24]:
+    every_sentence_can_be_read(size)

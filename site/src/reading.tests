@@ -1,5 +1,6 @@
 import test_tabs { BoundingBox, BrowserTab, css, open_tab, wait }
 import ./player { choose_night, gap, perform_at_once, punctuate }
+import ./season { nights }
 
 with test_tabs
 
@@ -80,4 +81,47 @@ test "in a narrow laptop window, the sentence that stops the play is in view, wi
   expect is_inside(sentence, tab.bounding_box(css(".reading ol")))
   expect is_inside(sentence, BoundingBox { x: 0.0, y: 0.0, width: 1024.0, height: 768.0 })
   expect tab.bounding_boxes(css(".gap")) == gaps
+}
+
+// The sentence that's lit is in the list's box, or else it starts at the top and fills it.
+fn is_lit_sentence_in_view(tab: BrowserTab) -> Bool {
+  (list, lit) = (tab.bounding_box(css(".reading ol")), tab.bounding_box(css(".reading .current")))
+  is_inside(lit, list) or ((lit.y - list.y).abs() < 1.0 and lit.height > list.height)
+}
+
+test "the reading follows every deed and note of a performance, and nothing else moves" {
+  set_time_limit(120s)
+  (width, height) = each((960, 300), (1024, 768))
+  (night, text) = each(
+    (15, nights[14].solution.text()),
+    (15, "queen bears rings. duck rings. bears crown seal. fools, queen, hounds seal. duck."),
+    (9, Text(blocked_cooking)),
+  )
+  tab = open_night(night)
+  tab.set_reduced_motion(true)
+  punctuate(tab, text)
+  tab.resize(width, height)
+
+  // The second performance starts with the list scrolled to its end.
+  for _ in 0..2 {
+    tab.click("Perform")
+    gaps = tab.bounding_boxes(css(".gap"))
+    wait(1s)
+    while tab.count(css(".reading .current")) == 1 {
+      expect is_lit_sentence_in_view(tab) and tab.bounding_boxes(css(".gap")) == gaps
+      if tab.is_visible("Perform") { break }
+      wait(1100ms)
+    }
+  }
+}
+
+test "the sentence that stopped the play stays in view when the window shrinks" {
+  tab = open_night(15)
+  tab.resize(1920, 1080)
+  tab.press_in(gap(11), ".")
+  tab.click("Perform")
+  tab.click("Skip to the end")
+  tab.resize(1024, 768)
+  wait(1s)
+  expect is_lit_sentence_in_view(tab)
 }
