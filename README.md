@@ -15,13 +15,16 @@ Resting on a word shows what it means. The pointer passes through that tooltip, 
 
 After a hint, the whole of its gap is in sight below the stage, and so are the prompter’s words. The page scrolls only if one of them isn’t, and never for a hint to change nothing. In a short window, where the stage scrolls away, the prompter’s words stay at the top for as long as the hint lasts, and Perform goes back to the stage.
 
-Under each sentence, the reading notes each deed that was blocked or that missed, and why the play stopped, if it stopped there. A note appears as its deed lands, or on skipping, and stays until the stage is reset. With up to six in the cage, the pot or the wings, every face and held prop shows.
+Under each sentence, the reading notes each deed that was blocked or that missed, and why the play stopped, if it stopped there. A note appears as its deed lands, or on skipping, and stays until the stage is reset. With up to six in the cage, the pot or the wings, every face and held prop shows, unless a long verdict covers it.
+
+At font sizes up to 24 px, in any window, every sentence and note shows or can be scrolled to. Where the reading scrolls in its own box, it keeps the sentence that’s being acted, or that stopped the play, in view with its notes. If they don’t all fit, the sentence’s start shows. That never scrolls the page or moves the gaps. The box is at least 88 px high, and if the audience’s request leaves less room than that, the stage and the script stand lower.
 
 It’s written in Stet, whose pages are experimental. It has been tried only in Chromium.
 
-    stet run --watch    # serves it at http://127.0.0.1:8080
-    stet prove          # proves the claims
-    stet test           # runs the tests, some of them in Chromium
+    stet run --watch     # serves it at http://127.0.0.1:8080
+    stet prove           # proves the claims
+    stet test            # runs the tests, some of them in Chromium
+    stet test --scripts  # also tries large fonts, which needs Python 3.10 or later
 
 ## How a script is read
 
@@ -157,7 +160,7 @@ The proofs cover the game’s rules, and not the page around them. So for every 
 
 **The reading’s notes are true, and every face shows.**
 
-- Only tested: The notes, everyone’s place for every way to place six actors, and that nothing covers the eyes or a held prop in some full cages, pots and wings.
+- Only tested: The notes, everyone’s place for every way to place six actors, and that nothing covers the eyes or a held prop in some full cages, pots and wings. Also that the reading can be reached, at three font sizes in ten windows, and that it follows the play.
 
 **With the sound off, the page is silent.**
 

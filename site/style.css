@@ -49,8 +49,12 @@ main {
 .star svg { fill: currentColor; }
 .no-star { opacity: 0.35; }
 
-/* The papers take their height from the theater, so the gaps never move under the pointer. */
-.papers { display: flex; flex-direction: column; gap: 12px; contain: size; }
+.papers { display: flex; flex-direction: column; gap: 12px; }
+
+/* If a large font makes the papers taller than the theater, the stage stays next to the script. */
+@media (width >= 960px) {
+  .auditorium { align-self: end; }
+}
 
 .sheet { padding: 0.8rem 1rem; border-radius: 6px; background: var(--paper); color: var(--ink); box-shadow: 0 3px 14px #0007; }
 .sheet h2 { color: var(--faded-ink); font: 700 0.72rem var(--font-sans); letter-spacing: 0.09em; text-transform: uppercase; }

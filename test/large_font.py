@@ -77,6 +77,22 @@ def every_sentence_can_be_read(font_size):
                 assert len(tab.ask(READABLE_SENTENCES)) == script.count("."), case
 
 
+def tall_papers_move_no_gap_and_hide_no_hint():
+    with open_tab(font_size=24) as tab:
+        for window in [(960, 500), (1024, 768), (1366, 625)]:
+            tab.load({"tonights-ending": json.dumps({"night": 14})})
+            tab.resize(*window)
+            gaps = tab.ask(GAPS)
+            perform_at_once(tab)
+            assert tab.ask("document.querySelector('.denied') != null") and tab.ask(GAPS) == gaps
+            tab.click(".desk footer button")
+            assert tab.ask("""['#narration', '.hinted'].every(selector => {
+              const box = document.querySelector(selector).getBoundingClientRect()
+              return box.top >= 0 && box.bottom <= innerHeight
+            })"""), window
+
+
 night_15_can_be_read_on_a_laptop()
+tall_papers_move_no_gap_and_hide_no_hint()
 for size in [16, 20, 24]:
     every_sentence_can_be_read(size)

@@ -1,4 +1,4 @@
-.reading { display: flex; flex: 1; flex-direction: column; min-height: 0; }
+.reading { display: flex; flex: 1; flex-direction: column; }
 ol { margin: 0.35rem -0.4rem 0; padding: 0; overflow-y: auto; list-style: none; counter-reset: line; }
 
 li {
@@ -16,3 +16,9 @@ li::before { content: counter(line); color: var(--faded-ink); font-weight: 700; 
 .nonsense { color: var(--alarm); font-style: italic; }
 .current { background: #f7dd90; }
 .note { grid-column: 2; margin: 0; padding-left: 0.45rem; border-left: 3px solid var(--alarm); color: var(--ink); font: 0.84rem/1.25 var(--font-sans); }
+
+/* Beside the theater, the list takes the room that's left, but always enough for a sentence and a
+   note. What's in it doesn't count, so the gaps never move under the pointer. */
+@media (width >= 960px) {
+  ol { flex: auto; height: 88px; }
+}

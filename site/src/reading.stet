@@ -3,6 +3,7 @@ import ./grammar
 import ./house
 import ./narration
 import ./script { Sentence }
+import ./sightlines
 
 // Returns the sentence's meaning, or else what's wrong with it, and which of those that is.
 fn gloss(sentence: Sentence) -> (Text, Bool) {
@@ -21,6 +22,17 @@ fn notes_under(line: Int) -> List<Text> {
 }
 
 pub view Reading() {
+  task follow_the_play {
+    run while house.current_line is not none
+    restart on house.phase
+
+    await next_draw()
+    loop {
+      sightlines.show_current_sentence()
+      await Window.wait_for(["resize"])
+    }
+  }
+
   <section class="reading sheet">
     <h2>"The actors read it as"</h2>
     <ol tabindex="0" aria-label="The script’s sentences">

@@ -1,4 +1,5 @@
-// What the player can see, in a window where the script scrolls under the stage.
+// What the player can see, where the script scrolls under the stage or the reading in its box.
+import browser
 import page
 import ./endings { Hint }
 
@@ -40,4 +41,14 @@ pub fn show_stage() {
   if page.rect(".desk") is some(desk) and stage().overlaps(desk) {
     Window.scroll_into_view("auditorium")
   }
+}
+
+// Scrolls the reading's list, and never the page, as far as it takes to show the sentence that's
+// lit. If that doesn't fit with its notes, its start shows.
+pub fn show_current_sentence() {
+  list = page.rect(".reading ol") else panic("the reading is always drawn")
+  sentence = page.rect(".reading .current") else return
+  hidden_below = max(sentence.y + sentence.height - (list.y + list.height), 0.0)
+  pixels = min(hidden_below.ceil(), (sentence.y - list.y).floor())
+  document.element(".reading ol").scroll_by(0, pixels)
 }
