@@ -88,14 +88,27 @@ The ticket left these open:
 - A saved play that the workshop would refuse isn’t listed or shown. Damage inside one saved play loses no other, and the season is saved apart from them all.
 - The cage and the pot stretch to hold more than two. One actor leans in from the wings, and for more they’re opened up at the side of the stage.
 
+## Limits
+
+- A mark that’s let go after scrolling, before the pointer moves again, lands where it was last aimed.
+- On a very small screen or with a large font, a long verdict can cover faces and props.
+- With storage full, a link’s play lasts only until a reload.
+- The tracks are faint with forced colors.
+- Start it over drops what another tab typed into that play while the question was up.
+- Apart from links, two tabs that save at the same moment may lose a change.
+
 ## The rules, and how they’re kept
 
-The proofs cover the game’s rules, and not the page around them. So for every rule below, it’s only tested that the page acts on the right click, tap, key or drag, that it shows, narrates and saves the result, and that tabs agree. The two exceptions, about asking first and about sound, rest on Stet’s experimental model of a page. REVIEWS.md has what a reviewer found wrong.
+The proofs cover the game’s rules, and not the page around them. So for every rule below, it’s only tested that the page acts on the right click, tap, key or drag, that it shows, narrates and saves the result, and that tabs agree. The two exceptions, about asking first and about sound, rest on Stet’s experimental model of a page. REVIEWS.md has what each review found wrong, and what’s left of that is under Limits.
 
 **The words never change order.**
 
 - Proved: Setting a mark changes just that mark, moving one swaps just those two, and neither touches a word. Whatever the browser has saved, the script that’s loaded has the play’s words in the play’s order.
 - Only tested: Telling a tap from a drag, by mouse and by finger.
+
+**A click or a tap acts on what it was aimed at, and on nothing else.**
+
+- Only tested: That a double press does what a single one does, at points drawn from every leaflet and two of the questions. That highlighting changes no press, and that no tooltip takes one.
 
 **Each word belongs to exactly one sentence.**
 
