@@ -163,7 +163,7 @@ The proofs cover the game’s rules, and not the page around them. So for every 
 
 **While there’s room to save, every link that’s accepted adds its play, once.** Opening a link saves a record under a key of its own, and leaves the list of plays alone. Every tab adds the new records to the list that it reads.
 
-- Proved: Once the new records are added, each has a play in the list, its own or an identical one. No play or progress that was there is lost or changed, and nothing else is added. A record that the list has taken in adds nothing again, so it can’t bring back a deleted play.
+- Proved: A link’s record holds its play, and is new to the list that the tab has read. Once the new records are added, each has a play in the list, under its id or identical to its own. No play or progress that was there is lost or changed, and nothing else is added. A record that the list has taken in adds nothing again, so it can’t bring back a deleted play.
 - Only tested: Saving and finding the records, that two links to one play add it once, that tabs which save before hearing of each other come to agree, and that a deleted play’s records go with it.
 
 **Nothing done to one play changes another’s progress.**

@@ -229,10 +229,11 @@ pub fn add_play(puzzle: Puzzle) {
 }
 
 pub fn add_linked_play(puzzle: Puzzle) {
-  // If there's no room for it, the shelf says so, and holds it until a reload.
-  if not stage_door.announce(puzzle) { return add_play(puzzle) }
   @shelf.read_again()
-  look_for_arrivals()
+  arrival = @shelf.value.next_arrival(stage_door.arrivals(), page.uuid(), puzzle)
+
+  // If there's no room for it, the shelf says so, and holds it until a reload.
+  if stage_door.keep(arrival) { look_for_arrivals() } else { add_play(puzzle) }
 }
 
 // Fails with a Snag if the edit can't be made.

@@ -123,6 +123,22 @@ pub fn Repertoire.add(edit self, suggested: Str, puzzle: Puzzle) {
   @put_on(id, puzzle) catch _ { panic("only an edit meets a snag") }
 }
 
+// An arrival to follow `earlier`, under an id like `suggested` that nothing else has.
+pub fn Repertoire.next_arrival(
+  self,
+  earlier: [Arrival],
+  suggested: Str,
+  puzzle: Puzzle,
+) -> Arrival {
+  claim result.outline == puzzle.outline
+  claim not @plays.has(result.id) and not @admitted.has(result.id)
+  claim every other in earlier { other.id != result.id }
+
+  var id = Text(suggested)
+  while @plays.has(id) or @admitted.has(id) or earlier.any(other => other.id == id) { id.add("+") }
+  Arrival { id, turn: earlier.last()?.turn.checked_add(1) else 0, outline: puzzle.outline }
+}
+
 spec fn holds(plays: Map<Text, Entry>, arrival: Arrival) -> Bool {
   plays.has(arrival.id) or any id: Text {
     plays.get(id) is some(entry) and entry.outline.is_identical_to(arrival.outline)

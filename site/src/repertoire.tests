@@ -113,6 +113,17 @@ test "an arrival has its effect once, whatever then becomes of its play" {
   expect repertoire == before and arrivals.map(it => repertoire.has_play_of(it)) == [true, false]
 }
 
+test "a link adds its play even if the id that's suggested has been used" {
+  var repertoire = two_plays(), arrivals = List<Arrival>()
+  for outline in [restyled[0], jailbreak, restyled[1]] {
+    arrivals.push(repertoire.next_arrival(arrivals, "jail", puzzle.vet(outline)))
+    repertoire.admit(arrivals)
+    expect repertoire.plays[repertoire.showing else ""].outline == outline
+  }
+
+  expect repertoire.plays.size == 4 and arrivals.map(it => it.turn) == [0, 1, 2]
+}
+
 test "a save reads back whole" (repertoire: Repertoire) {
   expect salvage(json.encode(repertoire)) == some(repertoire)
 }

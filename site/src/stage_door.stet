@@ -1,8 +1,6 @@
 // Where the plays that links bring are saved. A browser has no lock on its storage, so each has a
 // key to itself, which no other tab's save can replace.
 import json
-import page
-import ./puzzle { Puzzle }
 import ./repertoire { Arrival }
 
 pub const key_prefix = "tonights-ending-link/"
@@ -15,9 +13,7 @@ pub fn arrivals() -> List<Arrival> {
 }
 
 // Returns false if the browser wouldn't save it.
-pub fn announce(puzzle: Puzzle) -> Bool {
-  turn = arrivals().last()?.turn.checked_add(1) else 0
-  arrival = Arrival { id: page.uuid(), turn, outline: puzzle.outline }
+pub fn keep(arrival: Arrival) -> Bool {
   Storage.set(:local, "{key_prefix}{arrival.id}", json.encode(arrival))
 }
 
