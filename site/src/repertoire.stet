@@ -59,9 +59,9 @@ fn Repertoire.twin_of(self, id: Str, outline: Outline) -> Text? {
   none
 }
 
-// Every other play, and its progress, is as it was.
+// Every other play, and its progress, is as it was, and no arrival has become new again.
 spec fn differs_only_in(id: Str, before: Repertoire, after: Repertoire) -> Bool {
-  every other: Text {
+  after.admitted == before.admitted and every other: Text {
     other == id or after.plays.get(other) == before.plays.get(other)
   }
 }
@@ -117,6 +117,7 @@ pub fn Repertoire.put_on(edit self, id: Str, puzzle: Puzzle, may_start_over: Boo
 // Puts on a new play, under an id like `suggested` that no other has.
 pub fn Repertoire.add(edit self, suggested: Str, puzzle: Puzzle) {
   claim every id, entry in old @plays { @plays.get(id) == some(entry) }
+  claim @admitted == old @admitted
 
   var id = Text(suggested)
   while @plays.has(id) { id.add("+") }
