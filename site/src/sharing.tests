@@ -181,6 +181,16 @@ test "a tab that has slept through a play's deletion adds it afresh from its lin
   expect standing(tab) == "Soup, Your play, no star, Endings 0/2"
 }
 
+test "a link goes to its play a second time, even if a new tab draws the same UUID" {
+  for _ in 0..2 {
+    with Random = FakeRandom() {
+      tab = open_tab(address_of(soup))
+      expect standing(tab) == "Soup, Your play, no star, Endings 0/2"
+      choose_night(tab, 0)
+    }
+  }
+}
+
 const soups: List<Outline> = ["A", "B", "C"].map(title => Outline { ..duck_soup, title })
 
 // Only the first tab solves or deletes a play, since two such saves at once may still lose one.
