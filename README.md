@@ -9,7 +9,7 @@ Click a gap to step it through comma, period and blank, or drag a mark to anothe
 
 A press on a comma or a period is a tap, and steps that mark once, if the pointer never goes more than 15 px from where it began. A press that goes further is a drag, and never also a tap. Escape calls a drag off. Highlighted words make no difference, since text can’t be dragged except in a field.
 
-A double click or tap in a leaflet or a question does what a single one does, and nothing to the page behind. That goes for the workshop’s words and Take back too, though text can still be selected. Anywhere else, its second half counts only on the control that the first half pressed, so two quick clicks on a gap step it twice. Two taps make a double tap if they’re within half a second and 40 px, unless they’re on two neighbors that have stayed put.
+A double click or tap in a leaflet or a question does what a single one does, and nothing to the page behind. That goes for the workshop’s words and Take back too, though text can still be selected. A double click on a button under the stage counts once. Anywhere else, its second half counts only on the control that the first half pressed, so two quick clicks on a gap step it twice. Two taps make a double tap if they’re within half a second and 40 px, unless they’re on two neighbors that have stayed put.
 
 Resting on a word shows what it means. The pointer passes through that tooltip, to any pin or gap under it.
 
@@ -93,6 +93,7 @@ The ticket left these open:
 - A mark that’s let go after scrolling, before the pointer moves again, lands where it was last aimed.
 - On a very small screen or with a large font, a long verdict can cover faces and props.
 - With storage full, a link’s play lasts only until a reload.
+- At a 24 px font, the page can scroll sideways in windows about 960 to 1024 px wide.
 - The tracks are faint with forced colors.
 - Start it over drops what another tab typed into that play while the question was up.
 - Apart from links, two tabs that save at the same moment may lose a change.
