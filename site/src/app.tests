@@ -2,7 +2,8 @@ import json
 import test_tabs { css, open_tab, wait }
 import ./endings { Ending }
 import ./player {
-  gap, perform_at_once, pin, punctuate, save_unheard, shown_pins, shown_script, surtitle,
+  choose_night, gap, open_quietly, perform_at_once, pin, punctuate, save_unheard, shown_pins,
+  shown_script, surtitle,
 }
 import ./progress { Progress }
 import ./script { Mark, Script }
@@ -12,10 +13,7 @@ with test_tabs
 
 test "a whole season can be played, from the first night to the bow" {
   set_time_limit(120s)
-  tab = open_tab("/")
-
-  // Sound needs Chromium, which is slower than the simulated browser.
-  tab.click("Turn sound off")
+  tab = open_quietly()
   for number, night in nights {
     expect tab.texts(css(".night")) == ["Night {number + 1} of 15"]
     perform_at_once(tab, night.solution.text())
@@ -49,8 +47,7 @@ test "an ending counts only for the audience that saw it to the end" {
   tab.click(gap(0))
   tab.click("Perform")
   wait(3s)
-  tab.click("Program")
-  tab.click(css("#night-4"))
+  choose_night(tab, 4)
   wait(30s)
   expect tab.texts(css(".wish")) == ["The cook is free.", "The duck has the crown."]
   expect tab.count(css(".actor-cook.in-cage")) == 1
@@ -110,8 +107,7 @@ test "the prompter points at one gap at a time, until there's nothing left to ch
 
 test "doing as the prompter says pleases every audience" {
   set_time_limit(120s)
-  tab = open_tab("/")
-  tab.click("Turn sound off")
+  tab = open_quietly()
   for number, night in nights {
     tab.click("Hint")
     for _ in plays[night.play].draft.tokens {
@@ -148,8 +144,7 @@ test "the handbook lists tonight's words, and a word's tooltip gives both its me
 
 test "the longest script fits a phone, and the stage stays in sight above it" {
   tab = open_tab("/")
-  tab.click("Program")
-  tab.click(css("#night-15"))
+  choose_night(tab, 15)
   tab.resize(360, 740)
   expect not tab.overflows_horizontally(css("html"))
   tab.click("Hint")
@@ -221,8 +216,7 @@ fn around_pins(wanted: Script, before: Script, pins: Set<Int>) -> Script {
 
 test "two tabs agree with a plain record of the scripts, the stars and the endings" (moves: Moves) {
   set_time_limit(120s)
-  tabs = [open_tab("/"), open_tab("/")]
-  tabs[0].click("Turn sound off")
+  tabs = [open_quietly(), open_tab("/")]
   var in_front = 0, tonight = 0, scripts = plays.map(play => play.draft)
   var pleased = Set<Int>(), seen = Set<(Int, Ending)>(), pins = plays.map(_ => Set<Int>())
   for move in moves {
@@ -260,8 +254,7 @@ test "two tabs agree with a plain record of the scripts, the stars and the endin
       }
       :go_to(at) => {
         tonight = Int(at) % nights.size
-        tab.click("Program")
-        tab.click(css("#night-{tonight + 1}"))
+        choose_night(tab, tonight + 1)
       }
       :perform => {
         tab.click("Perform")

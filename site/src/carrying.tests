@@ -98,7 +98,7 @@ test "a finger taps a mark to change it, and slides it to move it" {
 
 test "on a phone, a mark that's let go on the stage doesn't land in a gap that's hidden under it" {
   tab = open_tab("/")
-  choose_night(tab, 14)
+  choose_night(tab, 15)
   tab.resize(360, 740)
   tab.click("Hint")
   tab.point_at(gap(9), 15.0, 20.0)
@@ -116,7 +116,7 @@ test "on a phone, a mark that's let go on the stage doesn't land in a gap that's
 test "wherever a mark is carried, it's aimed only at a gap that's in sight" {
   set_time_limit(120s)
   tab = open_tab("/")
-  choose_night(tab, 14)
+  choose_night(tab, 15)
   tab.resize(360, 740)
 
   // The later gaps start below the window, and the earlier ones end up under the stage.
@@ -281,7 +281,7 @@ test "a right click on a mark, or a press that leaves a blank, changes nothing" 
 
 test "a mark that's let go at a pinned gap's edge doesn't land in the gap beside it" {
   tab = open_tab("/")
-  choose_night(tab, 14)
+  choose_night(tab, 15)
   tab.click(pin(3))
   across = (tab.bounding_box(gap(3)).x - tab.bounding_box(gap(2)).x).to_int() else panic("no box")
   press(tab, each(Hand.mouse, Hand.finger), 2, [(across + 30, 0)])

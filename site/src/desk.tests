@@ -71,7 +71,7 @@ test "in a small window, Tab doesn't take the focus to a gap that's under the st
 test "in any window where the stage stays put, what has the focus is below it if it fits" {
   set_time_limit(120s)
   tab = open_tab("/")
-  choose_night(tab, 14)
+  choose_night(tab, 15)
 
   // Every sentence is nonsense, which makes the page as long as it can be.
   for at in 0..12 { tab.press_in(gap(at), ".") }
@@ -131,7 +131,7 @@ fn are_in_sight(tab: BrowserTab, at: Int, window_height: Int) -> Bool {
 test "on a phone, a hint brings its gap out from under the stage" {
   (width, height) = each((360, 740), (390, 664))
   tab = open_tab("/")
-  choose_night(tab, 11)
+  choose_night(tab, 12)
   tab.resize(width, height)
   tab.click("Hint")
   expect surtitle(tab) == "The prompter whispers: “Try a comma between COOK and FOOLS.”"
@@ -154,7 +154,7 @@ test "in any window, a hint puts its gap and its words in sight, and scrolls onl
   (width, height) =
     each((320, 640), (390, 844), (619, 621), (320, 568), (667, 375), (959, 500), (1280, 400))
   tab = open_tab("/")
-  choose_night(tab, 14)
+  choose_night(tab, 15)
   punctuate(tab, nights[14].solution.text())
   tab.resize(width, height)
 
@@ -191,7 +191,7 @@ test "in a large window, a hint doesn't scroll the page" {
 
 test "in a short window, Perform goes back from the prompter's words to the stage" {
   tab = open_tab("/")
-  choose_night(tab, 14)
+  choose_night(tab, 15)
   punctuate(tab, nights[14].solution.text())
   tab.resize(320, 568)
   tab.click("Hint")
@@ -203,7 +203,7 @@ test "in a short window, Perform goes back from the prompter's words to the stag
 test "a hint scrolls for a gap that's barely under the stage, and not for one that's barely clear" {
   clearance = each(-2.0, 2.0)
   tab = open_tab("/")
-  choose_night(tab, 11)
+  choose_night(tab, 12)
   tab.resize(360, 740)
   tab.focus("Hint")
   scroll_down(tab, 2000.0)

@@ -1,13 +1,11 @@
 import test_tabs { css, open_tab, wait }
-import ./player { choose_night, punctuate, surtitle }
+import ./player { choose_night, first_night_of, open_night, punctuate, surtitle }
 import ./season { nights, plays }
 
 with test_tabs
 
 test "the ducking cook loses the crown on night 10, and the handbook says that he can" {
-  tab = open_tab("/")
-  tab.click("Turn sound off")
-  choose_night(tab, 9)
+  tab = open_night(10)
   punctuate(tab, "cook fools seal, king. guards, cook duck. fools crown seal. guards duck.")
   tab.click("Perform")
   (theater, ducking_cook) = (css(".theater"), css(".actor-cook .ducking"))
@@ -40,7 +38,7 @@ test "the tips on DUCK and GUARDS promise protection only from what's aimed at s
 test "on a small phone, each play's handbook can be read to its end" {
   number = each(0..plays.size)
   tab = open_tab("/")
-  choose_night(tab, nights.find_where(night => night.play == number) else panic("no night"))
+  choose_night(tab, first_night_of(number))
   tab.resize(320, 568)
   tab.click("How to play")
   expect not tab.overflows_horizontally(css("dialog, dialog section, dialog li"))

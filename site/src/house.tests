@@ -1,7 +1,9 @@
 import json
 import test_tabs { BrowserTab, css, open_tab, wait }
 import ./narration
-import ./player { gap, perform_at_once, punctuate, save_unheard, surtitle }
+import ./player {
+  choose_night, gap, open_quietly, perform_at_once, punctuate, save_unheard, surtitle,
+}
 import ./words
 
 with test_tabs
@@ -51,8 +53,7 @@ fn expect_drawn(tab: BrowserTab, tonights_play: season.Play, expected: stage.Sta
 
 test "every night's solution is played back beat for beat, as it was worked out" {
   set_time_limit(120s)
-  tab = open_tab("/")
-  tab.click("Turn sound off")
+  tab = open_quietly()
   for tonight in nights {
     tonights_play = plays[tonight.play]
     expected = tonights_play.perform(tonight.solution)
@@ -140,8 +141,7 @@ test "the crown is drawn on whoever has it, and the duck is drawn in the pot" {
 
 test "the rings hang from a thread until they're borne, and go their own way from the crown" {
   tab = open_tab("/")
-  tab.click("Program")
-  tab.click(css("#night-15"))
+  choose_night(tab, 15)
   expect tab.count(css(".thread")) == 1
   perform_at_once(tab, nights[14].solution.text())
   wait(2s)
@@ -195,8 +195,7 @@ test "whatever a tab does after missing another's save, it changes only what it 
     album: [nights[won].solution.text()],
   }
 
-  tab = open_tab("/")
-  tab.click("Turn sound off")
+  tab = open_quietly()
   tab.press_in(gap(0), ",")
   save_unheard(tab, theirs)
   match errand {
@@ -213,10 +212,7 @@ test "whatever a tab does after missing another's save, it changes only what it 
       tab.click("Perform")
       wait(1m)
     }
-    :go_to(at) => {
-      tab.click("Program")
-      tab.click(css("#night-{Int(at) % nights.size + 1}"))
-    }
+    :go_to(at) => { choose_night(tab, Int(at) % nights.size + 1) }
     :ask_for_a_hint => tab.click("Hint")
   }
 

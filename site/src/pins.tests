@@ -1,8 +1,8 @@
 import test_tabs { BrowserTab, css, open_blank_tab, open_tab, role, wait }
 import ./helpers { duck_soup, duck_soup_solution, jailbreak }
 import ./player {
-  press_at, choose_night, choose_own_play, gap, open_quietly, open_with, pin, plays_key, punctuate,
-  save_unheard, shown_pins, shown_script, standing, surtitle, take_hints,
+  choose_night, choose_own_play, gap, open_night, open_quietly, open_with, pin, plays_key, press_at,
+  punctuate, save_unheard, shown_pins, shown_script, standing, surtitle, take_hints,
 }
 import ./progress { Progress }
 import ./puzzle { Outline }
@@ -73,8 +73,7 @@ test "P works in either case, and on a pin that has been clicked, but not with C
 }
 
 test "Reset keeps what's pinned on night 13, and two hints finish it" {
-  tab = open_quietly()
-  choose_night(tab, 12)
+  tab = open_night(13)
   for (at, mark) in [(7, ","), (8, ".")] {
     tab.press_in(gap(at), mark)
     tab.click(pin(at))
@@ -94,8 +93,7 @@ test "on night 4, the hint is for whichever comma isn't pinned" {
     (3, "gap-4 The prompter whispers: “Try a period between KING and SEAL.”"),
     (4, "gap-3 The prompter whispers: “Try a period between COOK and KING.”"),
   )
-  tab = open_quietly()
-  choose_night(tab, 3)
+  tab = open_night(4)
   punctuate(tab, "duck guards crown, cook, king, seal, duck free cook.")
   tab.click(pin(pinned))
   expect take_hints(tab) == [expected] and is_triumph(tab)
@@ -145,18 +143,18 @@ test "Jailbreak's pinned blank steers its hints, is in no link, and goes when it
 
 test "a pin outlasts a reload, and is in every tab and night of its play, and in no other play" {
   tab = open_with([duck_soup])
-  choose_night(tab, 0)
+  choose_night(tab, 1)
   pin_first_comma(tab)
   tab.reload()
   expect shown_pins(tab) == [0] and shown_pins(open_tab("/")) == [0]
-  choose_night(tab, 1)
+  choose_night(tab, 2)
   expect shown_pins(tab) == [0] and shown_script(tab) == duck_soup_solution
-  choose_night(tab, 3)
+  choose_night(tab, 4)
   expect shown_pins(tab).is_empty()
-  choose_own_play(tab, 0)
+  choose_own_play(tab, 1)
   expect shown_pins(tab).is_empty()
   tab.click(pin(4))
-  choose_night(tab, 2)
+  choose_night(tab, 3)
   expect shown_pins(tab) == [0]
 }
 
@@ -260,7 +258,7 @@ test "a pin that's to come out is brought into sight, with its gap and the promp
   set_time_limit(120s)
   (width, height) = each((320, 640), (320, 568), (667, 375), (1280, 400))
   tab = open_tab("/")
-  choose_night(tab, 14)
+  choose_night(tab, 15)
   tab.resize(width, height)
   for (at, scroll) in [(0, 2000.0), (11, -2000.0)] {
     for key in [".", "p"] { tab.press_in(gap(at), key) }

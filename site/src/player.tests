@@ -1,4 +1,5 @@
-// What the page tests do and read, as a player would.
+// What the page tests do and read, as a player would. Nights and your own plays are numbered from
+// 1, as a player counts them. Gaps and pins are numbered from 0, as their ids are.
 import json
 import test_tabs { BrowserTab, css, open_tab, wait }
 import ./helpers { written }
@@ -6,6 +7,7 @@ import ./narration
 import ./progress { Progress }
 import ./puzzle { Outline }
 import ./repertoire { Entry, Repertoire }
+import ./season { nights }
 import ./stage { Fact }
 
 pub fn gap(number: Int) -> Text { css("#gap-{number}") }
@@ -69,10 +71,14 @@ pub fn press_at(tab: BrowserTab, hand: Hand, x: F64, y: F64, is_double: Bool) {
   wait(1s)
 }
 
-// Nights are numbered from 0.
 pub fn choose_night(tab: BrowserTab, number: Int) {
   tab.click("Program")
-  tab.click(css("#night-{number + 1}"))
+  tab.click(css("#night-{number}"))
+}
+
+// The first night of `season.plays[at]`.
+pub fn first_night_of(at: Int) -> Int {
+  1 + (nights.find_where(night => night.play == at) else panic("no night"))
 }
 
 // Types each mark of `text` into its gap.
@@ -105,9 +111,16 @@ pub fn save_of(outlines: [Outline]) -> Text {
   json.encode(saved)
 }
 
+// Sound needs Chromium, which is slower than the simulated browser.
 pub fn open_quietly() -> BrowserTab {
   tab = open_tab("/")
   tab.click("Turn sound off")
+  tab
+}
+
+pub fn open_night(number: Int) -> BrowserTab {
+  tab = open_quietly()
+  choose_night(tab, number)
   tab
 }
 
@@ -117,10 +130,9 @@ pub fn open_with(outlines: [Outline]) -> BrowserTab {
   tab
 }
 
-// Your plays are numbered from 0.
 pub fn choose_own_play(tab: BrowserTab, number: Int) {
   tab.click("Program")
-  tab.click(css(".own-plays li:nth-child({number + 1}) .ticket"))
+  tab.click(css(".own-plays li:nth-child({number}) .ticket"))
 }
 
 pub fn own_titles(tab: BrowserTab) -> List<Text> {

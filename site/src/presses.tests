@@ -81,7 +81,7 @@ test "wherever it lands in a leaflet or a question, a double press does what a s
 test "a double press on Hint doesn't change the mark that it scrolls under the pointer" {
   hand = each(Hand.mouse, Hand.finger)
   tab = open_tab("/")
-  choose_night(tab, 14)
+  choose_night(tab, 15)
   tab.resize(390, 664)
   tab.scroll_by(css("html"), 0.0, 2000.0)
   wait(1s)
@@ -175,7 +175,7 @@ test "no word's tooltip, in the script or in the workshop, keeps the pointer fro
   tab = open_tab("/")
   tab.resize(width, height)
   tab.set_reduced_motion(true)
-  choose_night(tab, 14)
+  choose_night(tab, 15)
   for button in route { tab.click(button) }
   layer = css(foremost(tab))
   (corner, boxes) = (tab.bounding_box(layer), tab.bounding_boxes(css(buttons)))

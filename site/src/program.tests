@@ -31,8 +31,8 @@ test "a play of your own is a single night, which the season doesn't count" {
 
 test "leaving a play of your own goes back to the night that was left, and Next night passes it by" {
   tab = open_with([duck_soup])
-  choose_night(tab, 14)
-  choose_own_play(tab, 0)
+  choose_night(tab, 15)
+  choose_own_play(tab, 1)
   perform_at_once(tab, duck_soup_solution)
   tab.click(each("Back to the season", "Leave this play for the season"))
   expect tab.is_visible("Night 15 of 15")
@@ -44,14 +44,14 @@ test "leaving a play of your own goes back to the night that was left, and Next 
 test "plays with the same words and title keep their own marks, stars and postcards" {
   tab = open_with([duck_soup, Outline { ..duck_soup, backdrop: :forest }])
   perform_at_once(tab, duck_soup_solution)
-  choose_own_play(tab, 1)
+  choose_own_play(tab, 2)
   expect standing(tab) == "Duck Soup, Your play, no star, Endings 0/2"
   expect shown_script(tab) == duck_soup.draft
-  choose_night(tab, 0)
+  choose_night(tab, 1)
   expect standing(tab) == "Duck Soup, Night 1 of 15, no star, Endings 0/5"
   expect shown_script(tab) == duck_soup.draft
   perform_at_once(tab, "guards cook duck, king. guards crown duck.")
-  choose_own_play(tab, 0)
+  choose_own_play(tab, 1)
   expect standing(tab) == "Duck Soup, Your play, star, Endings 1/2"
   expect shown_script(tab) == duck_soup_solution
 }
@@ -65,7 +65,7 @@ test "tabs share a play of your own, and a change in one stops it in the other" 
   wait(20s)
   expect shown_script(one) == "guards, cook duck. king, guards crown, duck."
   expect standing(one) == "Duck Soup, Your play, no star, Endings 0/2"
-  choose_night(other, 3)
+  choose_night(other, 4)
   expect one.is_visible("Night 4 of 15")
 }
 
@@ -85,7 +85,7 @@ test "a saved play that can't be solved is neither shown nor listed, and the oth
   expect standing(tab) == "Duck Soup, Night 1 of 15, no star, Endings 0/5"
   perform_at_once(tab, duck_soup_solution)
   expect own_titles(tab) == ["Duck Soup"]
-  choose_own_play(tab, 0)
+  choose_own_play(tab, 1)
   expect standing(tab) == "Duck Soup, Your play, no star, Endings 0/2"
 }
 
@@ -210,10 +210,10 @@ test "two tabs agree with a plain record of each play's marks, star and postcard
       }
       :choose(play) if records.size > 1 => {
         showing = 1 + Int(play) % (records.size - 1)
-        choose_own_play(tab, showing - 1)
+        choose_own_play(tab, showing)
       }
       :go_to_season => {
-        choose_night(tab, 0)
+        choose_night(tab, 1)
         showing = 0
       }
       :solve => {

@@ -1,5 +1,5 @@
-import test_tabs { BoundingBox, BrowserTab, css, open_tab, wait }
-import ./player { choose_night, gap, perform_at_once, punctuate }
+import test_tabs { BoundingBox, BrowserTab, css, wait }
+import ./player { gap, open_night, perform_at_once, punctuate }
 import ./season { nights }
 
 with test_tabs
@@ -12,13 +12,6 @@ fn notes(tab: BrowserTab) -> List<List<Text>> {
     tab.count(css(".reading li")),
     line => tab.texts(css(".reading li:nth-child({line + 1}) .note")),
   )
-}
-
-fn open_night(number: Int) -> BrowserTab {
-  tab = open_tab("/")
-  tab.click("Turn sound off")
-  choose_night(tab, number - 1)
-  tab
 }
 
 test "a blocked deed is noted under its sentence, until the stage is reset" {

@@ -36,7 +36,7 @@ test "a link takes the play to a friend, once, and without its progress" {
   expect friend.screen() == unsolved and friend.count(css(".cloth-courtyard")) == 1
   expect standing(friend) == "Jailbreak, Your play, no star, Endings 0/5"
   perform_at_once(friend, jailbreak_solution)
-  choose_night(friend, 2)
+  choose_night(friend, 3)
   friend.visit(address_in(sent))
   expect standing(friend) == "Jailbreak, Your play, star, Endings 1/5"
   expect own_titles(friend) == ["Jailbreak"]
@@ -51,7 +51,7 @@ test "a link takes the play to a friend, once, and without its progress" {
 test "a link to a play that's there, with its wishes in another order, goes to that one" {
   tab = open_with([jailbreak, duck_soup])
   perform_at_once(tab, jailbreak_solution)
-  choose_night(tab, 0)
+  choose_night(tab, 1)
   other = open_tab(address_of(Outline { ..jailbreak, wishes: jailbreak.wishes.reversed() }))
   for each_tab in [tab, other] {
     expect standing(each_tab) == "Jailbreak, Your play, star, Endings 1/5"
@@ -186,7 +186,7 @@ test "a link goes to its play a second time, even if a new tab draws the same UU
     with Random = FakeRandom() {
       tab = open_tab(address_of(soup))
       expect standing(tab) == "Soup, Your play, no star, Endings 0/2"
-      choose_night(tab, 0)
+      choose_night(tab, 1)
     }
   }
 }
@@ -221,7 +221,7 @@ test "whatever tabs do at once, a link adds its play once, and undoes no star or
     match rush.errand {
       :solve(play) if not listed.is_empty() => {
         at = Int(play) % listed.size
-        choose_own_play(tab, at)
+        choose_own_play(tab, at + 1)
         perform_at_once(tab, duck_soup_solution)
         has_star[listed[at]] = true
       }
@@ -234,7 +234,7 @@ test "whatever tabs do at once, a link adds its play once, and undoes no star or
           _ = has_star.swap_remove(title)
         }
       }
-      :all_go_to_season => for each_tab in slow.tabs { choose_night(each_tab, 0) }
+      :all_go_to_season => for each_tab in slow.tabs { choose_night(each_tab, 1) }
       else => {}
     }
 
@@ -267,7 +267,7 @@ test "a link that's cut short, or whose play is refused, says why and changes no
     ),
   )
   first = open_with([duck_soup])
-  choose_night(first, 0)
+  choose_night(first, 1)
   before = all_that_is_saved(first)
   tab = open_tab(address)
   wait(1m)

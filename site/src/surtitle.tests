@@ -1,6 +1,6 @@
 import test_tabs { BrowserTab, css, open_tab, wait }
 import ./helpers { for_every_punctuation }
-import ./player { choose_night, perform_at_once, surtitle }
+import ./player { choose_night, first_night_of, perform_at_once, surtitle }
 import ./season { Play, nights, plays }
 
 with test_tabs
@@ -17,7 +17,7 @@ fn is_cut_off(tab: BrowserTab) -> Bool {
 test "on a small phone, the reason for a stop can be read to its end" {
   tab = open_tab("/")
   tab.resize(320, 640)
-  choose_night(tab, 9)
+  choose_night(tab, 10)
   perform_at_once(tab, "cook fools seal. king, guards, cook, duck, fools, crown seal guards, duck.")
   expect surtitle(tab).ends_with("but the cook is in the pot.")
   expect not is_cut_off(tab)
@@ -43,7 +43,7 @@ test "the longest that can be said after each play shows in full, clear of the s
   set_time_limit(120s)
   tab = open_tab("/")
   for number, play in plays {
-    choose_night(tab, nights.find_where(night => night.play == number) else panic("no night"))
+    choose_night(tab, first_night_of(number))
     for script in wordiest_scripts(play) {
       perform_at_once(tab, script)
 

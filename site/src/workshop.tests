@@ -184,7 +184,7 @@ test "putting on a play that's there already goes to it, and keeps its progress"
   tab = open_quietly()
   write_play(tab, duck_soup)
   perform_at_once(tab, duck_soup_solution)
-  choose_night(tab, 5)
+  choose_night(tab, 6)
   write_play(tab, duck_soup)
   expect standing(tab) == "Duck Soup, Your play, star, Endings 1/2"
   expect own_titles(tab) == ["Duck Soup"]
@@ -217,7 +217,7 @@ test "a second Duck Soup keeps its star through a new name, and starts over for 
   tab.click("Put it on")
   perform_at_once(tab, duck_soup_solution)
   expect standing(tab) == "Duck Soup, Your play, star, Endings 1/2"
-  choose_night(tab, 0)
+  choose_night(tab, 1)
   expect standing(tab) == "Duck Soup, Night 1 of 15, no star, Endings 0/5"
   expect shown_script(tab) == duck_soup.draft
 
@@ -317,7 +317,7 @@ test "every ending is pictured as the play is edited, and none earns a postcard"
   expect tab.count(css(".gallery li")) == 5
   tab.click("Put it on")
   expect standing(tab) == "Duck Soup, Your play, no star, Endings 0/5"
-  choose_night(tab, 0)
+  choose_night(tab, 1)
   expect standing(tab) == "Duck Soup, Night 1 of 15, no star, Endings 0/5"
 }
 
