@@ -1,7 +1,7 @@
 import json
 import test_tabs { BrowserTab, css, open_tab, wait }
 import ./player {
-  Hand, gap, open_quietly, perform_at_once, pin, press_at, shown_pins, shown_script,
+  Hand, gap, open_quietly, perform_at_once, pin, press_at, season_key, shown_pins, shown_script,
 }
 import ./progress { Progress }
 import ./season { plays }
@@ -64,7 +64,7 @@ test "an album that's taller than the window has cards of one height, however lo
   tab = open_tab("/")
   seen = endings.one_for_each_ending(endings.readings_by_play[4])[..7]
   progress = Progress { night: 14, album: seen.map(reading => reading.script.text()) }
-  tab.store(:local, "tonights-ending", json.encode(progress))
+  tab.store(:local, season_key, json.encode(progress))
   tab.resize(each(320, 1280), 640)
   expect_even_album(tab, 16)
 }

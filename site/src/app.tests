@@ -2,8 +2,8 @@ import json
 import test_tabs { css, open_tab, wait }
 import ./endings { Ending }
 import ./player {
-  choose_night, gap, open_quietly, perform_at_once, pin, punctuate, save_unheard, shown_pins,
-  shown_script, surtitle,
+  choose_night, gap, open_quietly, perform_at_once, pin, punctuate, save_unheard, season_key,
+  shown_pins, shown_script, surtitle, take_hints, type_mark,
 }
 import ./progress { Progress }
 import ./script { Mark, Script }
@@ -109,22 +109,7 @@ test "doing as the prompter says pleases every audience" {
   set_time_limit(120s)
   tab = open_quietly()
   for number, night in nights {
-    tab.click("Hint")
-    for _ in plays[night.play].draft.tokens {
-      if tab.count(css(".hinted")) == 0 { break }
-      advice = surtitle(tab)
-      key = if advice.contains("comma") {
-        ","
-      } else if advice.contains("period") {
-        "."
-      } else {
-        "delete"
-      }
-
-      tab.press_in(css(".hinted"), key)
-      tab.click("Hint")
-    }
-
+    _ = take_hints(tab)
     tab.click("Perform")
     tab.click("Skip to the end")
     expect surtitle(tab) == "Bravo! “{night.review}”"
@@ -169,7 +154,7 @@ test "a verdict and a star move no control, and the arrows are in the same place
     first_arrows = tab.bounding_boxes(arrows)
     for number, night in nights {
       progress = Progress { night: number, scripts: [night.solution.text()] }
-      tab.store(:local, "tonights-ending", json.encode(progress))
+      tab.store(:local, season_key, json.encode(progress))
       expect tab.bounding_boxes(arrows) == first_arrows
       before = tab.bounding_boxes(controls)
       tab.press_in("Perform", "enter")
@@ -225,7 +210,7 @@ test "two tabs agree with a plain record of the scripts, the stars and the endin
     match move {
       :mark(at, mark) => {
         chosen = Int(at) % (play.draft.tokens.size - 1)
-        tab.press_in(gap(chosen), if mark == :blank { "delete" } else { mark.symbol })
+        type_mark(tab, chosen, mark)
         if not pins[number].has(chosen) { scripts[number].set_mark(chosen, mark) }
       }
       :pin(at) => {

@@ -144,7 +144,7 @@ test "wherever a mark is carried, it's aimed only at a gap that's in sight" {
 
 // Presses a gap, at a point that's measured from its middle, moves to each point of `path`, which
 // are measured from there, and lets go.
-fn press(
+fn press_and_slide(
   tab: BrowserTab,
   hand: Hand,
   at: Int,
@@ -174,10 +174,10 @@ fn press(
 test "a tap that slips a little still steps its mark" {
   hand = each(Hand.mouse, Hand.finger)
   tab = open_tab("/")
-  press(tab, hand, 5, [(7, 0)])
+  press_and_slide(tab, hand, 5, [(7, 0)])
   expect shown_script(tab) == "guards cook duck. king guards crown. duck."
   tab.click("Reset")
-  press(tab, hand, 2, [(0, 12)])
+  press_and_slide(tab, hand, 2, [(0, 12)])
   expect shown_script(tab) == "guards cook duck king guards crown, duck."
 }
 
@@ -199,7 +199,7 @@ test "a press steps its mark once if it never goes over 15 pixels, and otherwise
         expected.set_mark(1, :comma)
       }
 
-      press(tab, hand, 1, path, off_center: off_center)
+      press_and_slide(tab, hand, 1, path, off_center: off_center)
       if is_tap {
         expected.set_mark(1, if expected.tokens[1].mark == :comma { :period } else { :blank })
       }
@@ -225,11 +225,11 @@ test "a mark isn't lifted until the press has gone over 15 pixels" {
 test "after a slipped tap or a drag, a key and a tap on a blank each still count once" {
   hand = each(Hand.mouse, Hand.finger)
   tab = open_tab("/")
-  press(tab, hand, 5, [(12, 0)])
+  press_and_slide(tab, hand, 5, [(12, 0)])
   tab.press_in(gap(0), "enter")
   expect shown_script(tab) == "guards, cook duck. king guards crown. duck."
-  press(tab, hand, 2, [(140, 0), (0, 0)])
-  press(tab, hand, 1, [])
+  press_and_slide(tab, hand, 2, [(140, 0), (0, 0)])
+  press_and_slide(tab, hand, 1, [])
   expect shown_script(tab) == "guards, cook, duck. king guards crown. duck."
 }
 
@@ -275,7 +275,7 @@ test "a drag that's called off is no tap, even if Escape comes before it has gon
 test "a right click on a mark, or a press that leaves a blank, changes nothing" {
   tab = open_tab("/")
   tab.right_click(gap(2))
-  press(tab, :mouse, 0, [(60, 0)])
+  press_and_slide(tab, :mouse, 0, [(60, 0)])
   expect shown_script(tab) == draft
 }
 
@@ -284,7 +284,7 @@ test "a mark that's let go at a pinned gap's edge doesn't land in the gap beside
   choose_night(tab, 15)
   tab.click(pin(3))
   across = (tab.bounding_box(gap(3)).x - tab.bounding_box(gap(2)).x).to_int() else panic("no box")
-  press(tab, each(Hand.mouse, Hand.finger), 2, [(across + 30, 0)])
+  press_and_slide(tab, each(Hand.mouse, Hand.finger), 2, [(across + 30, 0)])
   expect shown_script(tab) == plays[4].draft.text()
 }
 
@@ -311,13 +311,13 @@ test "after a drag just misses a mark, the mark can be dragged" {
   miss_the_period(tab)
   expect shown_script(tab) == draft
   across = (tab.bounding_box(gap(4)).x - tab.bounding_box(gap(2)).x).to_int() else panic("no box")
-  press(tab, :mouse, 2, [(8, 0), (40, 0), (across, 0)])
+  press_and_slide(tab, :mouse, 2, [(8, 0), (40, 0), (across, 0)])
   expect shown_script(tab) == "guards cook duck king guards. crown, duck."
 }
 
 test "after Ctrl+A, a click that slips a little still steps its mark" {
   tab = open_tab("/")
   tab.press("ctrl+a")
-  press(tab, :mouse, 5, [(8, 0)])
+  press_and_slide(tab, :mouse, 5, [(8, 0)])
   expect shown_script(tab) == "guards cook duck. king guards crown. duck."
 }

@@ -1,6 +1,6 @@
 import test_tabs { BrowserTab, css, open_tab, wait }
-import ./helpers { duck_soup }
-import ./player { choose_night, gap, open_with, punctuate, shown_script, surtitle }
+import ./helpers { duck_soup, fourteen_words }
+import ./player { choose_night, gap, open_with, punctuate, shown_script, surtitle, type_mark }
 import ./puzzle { Outline }
 import ./season { nights, plays }
 
@@ -57,6 +57,13 @@ test "the arrow keys go from gap to gap, and stop at the ends" {
   expect shown_script(tab) == "guards cook duck. king guards crown. duck."
 }
 
+test "Backspace and Delete each clear a mark" {
+  tab = open_tab("/")
+  tab.press_in(gap(2), "backspace")
+  tab.press_in(gap(5), "delete")
+  expect shown_script(tab) == "guards cook duck king guards crown duck."
+}
+
 fn is_focus_under_stage(tab: BrowserTab) -> Bool {
   tab.bounding_box(css(":focus")).overlaps(tab.bounding_box(css(".auditorium")))
 }
@@ -90,10 +97,7 @@ test "in any window where the stage stays put, what has the focus is below it if
 
 test "the shortest and the longest plays of your own fit a phone, and take one line on a laptop" {
   set_time_limit(120s)
-  draft = each(
-    "guards cook duck.",
-    "cook guards duck seal hounds fools duck guards seal crown hounds cook guards duck.",
-  )
+  draft = each("guards cook duck.", fourteen_words)
   tab = open_with([Outline { ..duck_soup, draft, opening: [] }])
   words = tab.bounding_boxes(css(".script .word"))
   expect shown_script(tab) == draft and words.all(word => word.y == words[0].y)
@@ -170,8 +174,7 @@ test "in any window, a hint puts its gap and its words in sight, and scrolls onl
       if were_in_sight { expect scrolled(tab) == before }
     }
 
-    mark = nights[14].solution.tokens[at].mark
-    tab.press_in(gap(at), if mark == :blank { "delete" } else { mark.symbol })
+    type_mark(tab, at, nights[14].solution.tokens[at].mark)
   }
 
   tab.focus("Hint")

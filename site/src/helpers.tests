@@ -22,6 +22,10 @@ pub const duck_soup = Outline {
 
 pub const duck_soup_solution = "guards, cook duck. king guards crown, duck."
 
+// A draft that's as long as any may be.
+pub const fourteen_words =
+  "cook guards duck seal hounds fools duck guards seal crown hounds cook guards duck."
+
 pub fn written(text: Str) -> Script { script.parse(text) else panic("not a script: {text}") }
 
 // Tries every mark in every gap, by counting in base 3.

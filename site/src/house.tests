@@ -2,7 +2,8 @@ import json
 import test_tabs { BrowserTab, css, open_tab, wait }
 import ./narration
 import ./player {
-  choose_night, gap, open_quietly, perform_at_once, punctuate, save_unheard, surtitle,
+  choose_night, gap, middle_of, open_quietly, perform_at_once, punctuate, save_unheard, season_key,
+  surtitle, type_mark,
 }
 import ./words
 
@@ -123,20 +124,18 @@ test "a second performance starts from the opening, and a skipped one stays over
   expect stage_label(tab) == "The stage. The king has the crown."
 }
 
-fn middle_of(tab: BrowserTab, selector: Str) -> F64 {
-  box = tab.bounding_box(css("{selector} .ink"))
-  box.x + box.width / 2.0
-}
+// How far across the window the middle of a cutout is.
+fn x_of(tab: BrowserTab, cutout: Str) -> F64 { middle_of(tab.bounding_box(css("{cutout} .ink"))).0 }
 
 test "the crown is drawn on whoever has it, and the duck is drawn in the pot" {
   tab = open_tab("/")
-  expect (middle_of(tab, ".prop-crown") - middle_of(tab, ".actor-king")).abs() < 10.0
+  expect (x_of(tab, ".prop-crown") - x_of(tab, ".actor-king")).abs() < 10.0
   perform_at_once(tab, "guards cook duck. king, guards crown duck.")
   wait(2s)
   theater = tab.bounding_box(css(".theater"))
   pot = theater.x + theater.width * 0.846
-  expect (middle_of(tab, ".actor-duck") - pot).abs() < 10.0
-  expect (middle_of(tab, ".prop-crown") - pot).abs() < 20.0
+  expect (x_of(tab, ".actor-duck") - pot).abs() < 10.0
+  expect (x_of(tab, ".prop-crown") - pot).abs() < 20.0
 }
 
 test "the rings hang from a thread until they're borne, and go their own way from the crown" {
@@ -146,9 +145,9 @@ test "the rings hang from a thread until they're borne, and go their own way fro
   perform_at_once(tab, nights[14].solution.text())
   wait(2s)
   expect tab.count(css(".thread")) == 0
-  expect (middle_of(tab, ".prop-crown") - middle_of(tab, ".actor-duck")).abs() < 30.0
-  expect (middle_of(tab, ".prop-rings") - middle_of(tab, ".actor-seal")).abs() < 30.0
-  expect (middle_of(tab, ".actor-duck") - middle_of(tab, ".actor-seal")).abs() > 60.0
+  expect (x_of(tab, ".prop-crown") - x_of(tab, ".actor-duck")).abs() < 30.0
+  expect (x_of(tab, ".prop-rings") - x_of(tab, ".actor-seal")).abs() < 30.0
+  expect (x_of(tab, ".actor-duck") - x_of(tab, ".actor-seal")).abs() > 60.0
 }
 
 test "the line at which the play stopped is lit, in the script and in its reading" {
@@ -201,7 +200,7 @@ test "whatever a tab does after missing another's save, it changes only what it 
   match errand {
     :mark(at, mark) => {
       chosen = Int(at) % (plays[0].draft.tokens.size - 1)
-      tab.press_in(gap(chosen), if mark == :blank { "delete" } else { mark.symbol })
+      type_mark(tab, chosen, mark)
       scripts[0].set_mark(chosen, mark)
     }
     :reset => {
@@ -216,7 +215,7 @@ test "whatever a tab does after missing another's save, it changes only what it 
     :ask_for_a_hint => tab.click("Hint")
   }
 
-  kept = json.decode<Progress>(tab.stored(:local, "tonights-ending") else "")
+  kept = json.decode<Progress>(tab.stored(:local, season_key) else "")
   expect plays.map(it => kept.script_for(it).text()) == scripts.map(it => it.text())
   expect kept.pleased.has(won) and kept.album.has(theirs.album[0])
 }

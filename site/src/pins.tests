@@ -1,8 +1,9 @@
 import test_tabs { BrowserTab, css, open_blank_tab, open_tab, role, wait }
-import ./helpers { duck_soup, duck_soup_solution, jailbreak }
+import ./helpers { duck_soup, duck_soup_solution, fourteen_words, jailbreak }
 import ./player {
-  choose_night, choose_own_play, gap, open_night, open_quietly, open_with, pin, plays_key, press_at,
-  punctuate, save_unheard, shown_pins, shown_script, standing, surtitle, take_hints,
+  choose_night, choose_own_play, edit_play, gap, open_night, open_quietly, open_with, pin,
+  plays_key, press, punctuate, save_unheard, share, shown_pins, shown_script, standing, surtitle,
+  take_hints,
 }
 import ./progress { Progress }
 import ./puzzle { Outline }
@@ -110,31 +111,22 @@ test "if the pins rule out every solution, the prompter points at the one that's
   expect take_hints(tab).size == 1 and is_triumph(tab)
 }
 
-fn link_to_play(tab: BrowserTab) -> Text {
-  tab.click("Share")
-  shown = tab.value("Link")
-  tab.click("Close")
-  shown
-}
-
 test "Jailbreak's pinned blank steers its hints, is in no link, and goes when it starts over" {
   set_time_limit(120s)
   tab = open_with([jailbreak])
-  unpinned_link = link_to_play(tab)
+  unpinned_link = share(tab, "Share")
   tab.press_in(gap(6), "backspace")
   tab.click(pin(6))
   expect take_hints(tab).size == 5
   expect shown_script(tab) == "guards crown seal, duck, fools. seal, cook duck, free queen."
-  expect link_to_play(tab) == unpinned_link
+  expect share(tab, "Share") == unpinned_link
 
-  tab.click("Program")
-  tab.click("Edit Jailbreak")
+  edit_play(tab, "Jailbreak")
   tab.type("Title", "Breakout")
   tab.click("Put it on")
   expect shown_pins(tab) == [6]
 
-  tab.click("Program")
-  tab.click("Edit Breakout")
+  edit_play(tab, "Breakout")
   tab.type("Wish 2", "No wish")
   tab.click("Put it on")
   tab.click("Start it over")
@@ -228,11 +220,7 @@ test "a finger at the very top of a gap steps its mark, and leaves the pin above
   }
 }
 
-const long_play = Outline {
-  ..duck_soup,
-  draft: "cook guards duck seal hounds fools duck guards seal crown hounds cook guards duck.",
-  opening: [],
-}
+const long_play = Outline { ..duck_soup, draft: fourteen_words, opening: [] }
 
 test "the pins of fourteen words fit any window, clear of the gaps, and move nothing as they go in" {
   set_time_limit(120s)
@@ -289,6 +277,6 @@ test "the first click on a pin counts, though a word's tooltip was showing over 
   wait(1s)
   (tip, box) = (tab.bounding_box(role(:tooltip)), tab.bounding_box(pin(0)))
   expect tip.overlaps(box) and tab.has_text(role(:tooltip), "As a thing: the guards.")
-  press_at(tab, :mouse, box.x + box.width / 2.0, box.y + box.height / 2.0, is_double: false)
+  press(tab, :mouse, pin(0))
   expect shown_pins(tab) == [0] and tab.is_disabled("Reset")
 }

@@ -1,12 +1,14 @@
 // What the page tests do and read, as a player would. Nights and your own plays are numbered from
 // 1, as a player counts them. Gaps and pins are numbered from 0, as their ids are.
 import json
-import test_tabs { BrowserTab, css, open_tab, wait }
+import test_tabs { BoundingBox, BrowserTab, css, open_tab, wait }
 import ./helpers { written }
+import ./link
 import ./narration
 import ./progress { Progress }
 import ./puzzle { Outline }
 import ./repertoire { Entry, Repertoire }
+import ./script { Mark }
 import ./season { nights }
 import ./stage { Fact }
 
@@ -32,6 +34,10 @@ pub fn shown_script(tab: BrowserTab) -> Text {
   marks = tab.texts(css(".gap, .last-period"))
   words = tab.texts(css(".script .word"))
   List.filled_by(words.size, at => words[at].lower_ascii() + marks[at]).join(" ")
+}
+
+pub fn middle_of(box: BoundingBox) -> (F64, F64) {
+  (box.x + box.width / 2.0, box.y + box.height / 2.0)
 }
 
 pub type Hand = mouse | finger
@@ -71,6 +77,11 @@ pub fn press_at(tab: BrowserTab, hand: Hand, x: F64, y: F64, is_double: Bool) {
   wait(1s)
 }
 
+pub fn press(tab: BrowserTab, hand: Hand, target: Str, is_double: Bool = false) {
+  (x, y) = middle_of(tab.bounding_box(target))
+  press_at(tab, hand, x, y, is_double)
+}
+
 pub fn choose_night(tab: BrowserTab, number: Int) {
   tab.click("Program")
   tab.click(css("#night-{number}"))
@@ -81,12 +92,14 @@ pub fn first_night_of(at: Int) -> Int {
   1 + (nights.find_where(night => night.play == at) else panic("no night"))
 }
 
+pub fn type_mark(tab: BrowserTab, at: Int, mark: Mark) {
+  tab.press_in(gap(at), if mark == :blank { "backspace" } else { mark.symbol })
+}
+
 // Types each mark of `text` into its gap.
 pub fn punctuate(tab: BrowserTab, text: Str) {
   tokens = written(text).tokens
-  for at, token in tokens[..tokens.size - 1] {
-    tab.press_in(gap(at), if token.mark == :blank { "backspace" } else { token.mark.symbol })
-  }
+  for at, token in tokens[..tokens.size - 1] { type_mark(tab, at, token.mark) }
 }
 
 pub fn surtitle(tab: BrowserTab) -> Text { tab.texts(css(".surtitle p")).join("") }
@@ -97,12 +110,13 @@ pub fn perform_at_once(tab: BrowserTab, text: Str) {
   tab.click("Skip to the end")
 }
 
+pub const season_key = "tonights-ending"
+pub const plays_key = "tonights-ending-plays"
+
 // Saves as another tab would while this one is frozen, or is in the back/forward cache.
 pub fn save_unheard(tab: BrowserTab, progress: Progress) {
-  tab.store(:local, "tonights-ending", json.encode(progress), is_heard: false)
+  tab.store(:local, season_key, json.encode(progress), is_heard: false)
 }
-
-pub const plays_key = "tonights-ending-plays"
 
 // The plays have the ids "0", "1" and so on, and the first is showing.
 pub fn save_of(outlines: [Outline]) -> Text {
@@ -181,22 +195,37 @@ pub fn write_play(tab: BrowserTab, outline: Outline) {
   tab.click("Put it on")
 }
 
+pub fn edit_play(tab: BrowserTab, title: Str) {
+  tab.click("Program")
+  tab.click("Edit {title}")
+}
+
+pub fn delete_play(tab: BrowserTab, title: Str) {
+  for button in ["Program", "Delete {title}", "Delete it", "Close"] { tab.click(button) }
+}
+
+pub fn address_of(outline: Outline) -> Text { "/#{link.fragment_for(outline)}" }
+
+// Presses a Share button, and returns the whole link, which is both shown and copied.
+pub fn share(tab: BrowserTab, button: Str) -> Text {
+  tab.set_clipboard("")
+  tab.click(button)
+  shown = tab.value("Link")
+  expect tab.copied() == some(shown) and tab.is_visible("The link is copied.")
+  tab.click("Close")
+  shown
+}
+
 // Does as the prompter says until there's nothing to change, and returns the hints.
 pub fn take_hints(tab: BrowserTab) -> List<Text> {
   var hints = List<Text>()
   tab.click("Hint")
   while tab.count(css(".hinted")) == 1 and hints.size < 14 {
     advice = surtitle(tab)
-    hints.push("{tab.attribute(css(".hinted"), "id") else ""} {advice}")
-    key = if advice.contains("comma") {
-      ","
-    } else if advice.contains("period") {
-      "."
-    } else {
-      "delete"
-    }
-
-    tab.press_in(css(".hinted"), key)
+    id = tab.attribute(css(".hinted"), "id") else ""
+    hints.push("{id} {advice}")
+    at = id.strip_prefix("gap-")?.to_int() else panic("the hint isn't for a gap")
+    type_mark(tab, at, Mark.all.first_where(mark => advice.contains("a {mark.name}")) else :blank)
     tab.click("Hint")
   }
 

@@ -4,22 +4,15 @@ import test_tabs { BoundingBox, BrowserTab, css, open_tab, role, wait }
 import ./endings
 import ./helpers { duck_soup, jailbreak }
 import ./player {
-  Hand, choose_night, foremost, gap, open_quietly, open_workshop, pin, plays_key, press_at, save_of,
-  shown_pins, shown_script,
+  Hand, choose_night, foremost, gap, middle_of, open_quietly, open_workshop, pin, plays_key, press,
+  press_at, save_of, season_key, shown_pins, shown_script,
 }
 import ./progress { Progress }
 import ./season { plays }
 
 with test_tabs
 
-fn middle_of(box: BoundingBox) -> (F64, F64) { (box.x + box.width / 2.0, box.y + box.height / 2.0) }
-
 fn dot_at(x: F64, y: F64) -> BoundingBox { BoundingBox { x, y, width: 1.0, height: 1.0 } }
-
-fn press(tab: BrowserTab, hand: Hand, target: Str, is_double: Bool = false) {
-  (x, y) = middle_of(tab.bounding_box(target))
-  press_at(tab, hand, x, y, is_double)
-}
 
 // Starts again on night 15, with a mark in every gap, postcards, plays of your own and a draft in
 // the workshop.
@@ -27,7 +20,7 @@ fn start_busy(tab: BrowserTab) {
   var script = plays[4].draft
   for at in 0..12 { script.set_mark(at, :comma) }
   seen = endings.one_for_each_ending(endings.readings_by_play[4]).map(it => it.script.text())
-  tab.store(:local, "tonights-ending", json.encode(Progress {
+  tab.store(:local, season_key, json.encode(Progress {
     night: 14,
     scripts: [script.text()],
     album: seen,

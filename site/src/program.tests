@@ -1,9 +1,8 @@
 import test_tabs { css, open_blank_tab, open_tab, wait }
 import ./helpers { duck_soup, duck_soup_solution, jailbreak, jailbreak_solution }
-import ./link
 import ./player {
-  Hand, choose_night, choose_own_play, gap, press_at, open_with, own_titles, perform_at_once,
-  plays_key, save_of, shown_script, standing, surtitle,
+  Hand, address_of, choose_night, choose_own_play, delete_play, gap, open_with, own_titles,
+  perform_at_once, plays_key, press_at, save_of, season_key, shown_script, standing, surtitle,
 }
 import ./puzzle { Outline }
 
@@ -93,7 +92,7 @@ test "a save from before there were plays of your own loads whole, whatever is s
   tab = open_blank_tab()
   tab.store(
     :local,
-    "tonights-ending",
+    season_key,
     `{"night":1,"pleased":[0,1],"scripts":["guards, cook duck. king, guards crown duck."],"album":["guards, cook duck. king guards crown, duck.","guards, cook duck. king, guards crown duck."]}`,
   )
   if each(true, false) { tab.store(:local, plays_key, `{"plays":{"0":`) }
@@ -124,10 +123,7 @@ test "deleting a play asks first, and takes every tab back to the season if it w
 test "deleting another play leaves the one that's showing as it was" {
   tab = open_with([duck_soup, jailbreak])
   perform_at_once(tab, duck_soup_solution)
-  tab.click("Program")
-  tab.click("Delete Jailbreak")
-  tab.click("Delete it")
-  tab.click("Close")
+  delete_play(tab, "Jailbreak")
   expect standing(tab) == "Duck Soup, Your play, star, Endings 1/2"
   expect surtitle(tab).starts_with("Bravo!")
 }
@@ -175,7 +171,7 @@ test "two tabs agree with a plain record of each play's marks, star and postcard
     match move {
       :open(version) => {
         outline = versions[Int(version) % versions.size]
-        tab.visit("/#{link.fragment_for(outline)}")
+        tab.visit(address_of(outline))
         if not records[1..].any(it => it.outline == outline) { records.push(Record { outline }) }
         showing =
           1 + (records[1..].find_where(it => it.outline == outline) else panic("just added"))

@@ -1,5 +1,5 @@
 import ./endings { Change }
-import ./helpers { for_every_punctuation, jailbreak, jailbreak_solution }
+import ./helpers { for_every_punctuation, fourteen_words, jailbreak, jailbreak_solution }
 import ./script { Mark, Token }
 import ./stage { Place }
 import ./words { Word }
@@ -45,11 +45,10 @@ test "a play is refused if it can't be solved, or needs no solving" {
 }
 
 test "a draft has 3 to 14 words, which name six actors at most" {
-  longest = "cook guards duck seal hounds fools duck guards seal crown hounds cook guards duck."
   expect refusal_of(with_draft("guards duck.")) == some(:too_few_words(2))
   expect refusal_of(with_draft("guards cook duck.")) is none
-  expect refusal_of(with_draft(longest)) is none
-  expect refusal_of(with_draft("cook {longest}")) == some(:too_many_words(15))
+  expect refusal_of(with_draft(fourteen_words)) is none
+  expect refusal_of(with_draft("cook {fourteen_words}")) == some(:too_many_words(15))
   expect refusal_of(with_draft("guards crown cook. duck fools king. seal, duck free queen."))
     == some(:too_many_actors(7))
   expect refusal_of(with_draft("guards cook goose.")) == some(:unreadable_draft)

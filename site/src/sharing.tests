@@ -2,25 +2,14 @@ import clock { FakeRandom }
 import test_tabs { BrowserTab, css, open_tab, role, wait }
 import ./helpers { duck_soup, duck_soup_solution, jailbreak, jailbreak_solution }
 import ./player {
-  choose_night, choose_own_play, open_quietly, open_with, open_workshop, own_titles,
-  perform_at_once, plays_key, punctuate, save_of, shown_script, standing, surtitle,
+  address_of, choose_night, choose_own_play, delete_play, open_quietly, open_with, open_workshop,
+  own_titles, perform_at_once, plays_key, punctuate, save_of, share, shown_script, standing,
+  surtitle,
 }
 
 with test_tabs
 
-// Presses a Share button, and returns the whole link, which is both shown and copied.
-fn share(tab: BrowserTab, button: Str) -> Text {
-  tab.set_clipboard("")
-  tab.click(button)
-  shown = tab.value("Link")
-  expect tab.copied() == some(shown) and tab.is_visible("The link is copied.")
-  tab.click("Close")
-  shown
-}
-
 fn address_in(whole_link: Str) -> Text { "/#{whole_link.cut('#').1 else panic("no fragment")}" }
-
-fn address_of(outline: Outline) -> Text { "/#{link.fragment_for(outline)}" }
 
 test "a link takes the play to a friend, once, and without its progress" {
   set_time_limit(120s)
@@ -41,9 +30,7 @@ test "a link takes the play to a friend, once, and without its progress" {
   expect standing(friend) == "Jailbreak, Your play, star, Endings 1/5"
   expect own_titles(friend) == ["Jailbreak"]
 
-  friend.click("Program")
-  friend.click("Delete Jailbreak")
-  friend.click("Delete it")
+  delete_play(friend, "Jailbreak")
   friend.reload()
   expect own_titles(friend).is_empty() and friend.is_visible("Night 3 of 15")
 }
@@ -113,10 +100,6 @@ fn SlowTabs.expect_plays(self, titles: [Text]) {
     tab.reload()
     expect own_titles(tab).sorted() == titles
   }
-}
-
-fn delete_play(tab: BrowserTab, title: Str) {
-  for button in ["Program", "Delete {title}", "Delete it", "Close"] { tab.click(button) }
 }
 
 test "two links that are opened at once both add their plays, and one that's deleted stays so" {

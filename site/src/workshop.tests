@@ -1,9 +1,11 @@
 import test_tabs { BrowserTab, css, open_tab, role, wait }
-import ./helpers { duck_soup, duck_soup_solution, jailbreak, jailbreak_solution }
+import ./helpers {
+  duck_soup, duck_soup_solution, fourteen_words, jailbreak, jailbreak_solution, written,
+}
 import ./player {
-  choose_night, fill_in, gap, open_quietly, open_with, open_workshop, own_titles, perform_at_once,
-  plays_key, punctuate, save_of, set_opening, shown_script, standing, surtitle, take_hints,
-  write_play,
+  choose_night, delete_play, edit_play, fill_in, gap, open_quietly, open_with, open_workshop,
+  own_titles, perform_at_once, plays_key, punctuate, save_of, set_opening, shown_script, standing,
+  surtitle, take_hints, write_play,
 }
 import ./puzzle { Outline }
 
@@ -113,10 +115,9 @@ test "each broken limit is refused with its own reason" {
 
 test "a draft of fourteen words with no marks is put on, and a fifteenth is refused" {
   set_time_limit(120s)
-  words = "cook guards duck seal hounds fools duck guards seal crown hounds cook guards duck"
   tab = in_workshop()
   tab.type("Title", "The Long Night")
-  tab.type("Draft", words)
+  tab.type("Draft", written(fourteen_words).bare_text())
   tab.type("Wish 1", "The guards are in the pot.")
   tab.type("Wish 2", "The fools are free.")
   expect figures(tab) == "22 1 7"
@@ -204,11 +205,6 @@ test "two tabs each add a play, and writing in one doesn't stop the performance 
   expect own_titles(one) == ["Duck Soup", "Jailbreak"]
 }
 
-fn edit_play(tab: BrowserTab, title: Str) {
-  tab.click("Program")
-  tab.click("Edit {title}")
-}
-
 test "a second Duck Soup keeps its star through a new name, and starts over for a new wish" {
   set_time_limit(120s)
   tab = in_workshop()
@@ -288,9 +284,7 @@ test "the workshop closes when another tab deletes its play" {
   edit_play(tab, "Jailbreak")
   tab.type("Wish 2", "No wish")
   tab.click("Put it on")
-  other.click("Program")
-  other.click("Delete Jailbreak")
-  other.click("Delete it")
+  delete_play(other, "Jailbreak")
   wait(1s)
   expect tab.count(css("dialog")) == 0 and own_titles(tab).is_empty()
 }
@@ -349,10 +343,7 @@ test "the workshop fits any window, and its vocabulary stays put as it's tapped"
   tab.type("Title", "W".repeat(30))
   wait(1s)
   before = tab.bounding_box("Take back")
-  for word in "COOK GUARDS DUCK SEAL HOUNDS FOOLS DUCK GUARDS SEAL CROWN HOUNDS COOK GUARDS DUCK".words() {
-    tab.click(word)
-  }
-
+  for word in written(fourteen_words).bare_text().upper_ascii().words() { tab.click(word) }
   expect tab.bounding_box("Take back") == before
   boxes = css("html, dialog, dialog > div, dialog section")
   tab.click("Picture every ending")
