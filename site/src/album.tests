@@ -1,8 +1,6 @@
 import json
 import test_tabs { BrowserTab, css, open_tab, wait }
-import ./player {
-  Hand, gap, open_quietly, perform_at_once, pin, press_at, season_key, shown_pins, shown_script,
-}
+import ./player { gap, perform_at_once, pin, season_key, shown_pins, shown_script }
 import ./progress { Progress }
 import ./season { plays }
 
@@ -67,21 +65,4 @@ test "an album that's taller than the window has cards of one height, however lo
   tab.store(:local, season_key, json.encode(progress))
   tab.resize(each(320, 1280), 640)
   expect_even_album(tab, 16)
-}
-
-test "a double click or tap on a postcard gives just its punctuation back" {
-  set_time_limit(120s)
-  fourth = "guards, cook duck. king, guards crown duck."
-  tab = open_quietly()
-  tab.resize(1280, 720)
-  perform_at_once(tab, "guards cook duck. king guards crown, duck.")
-  perform_at_once(tab, "guards, cook duck. king guards crown, duck.")
-  perform_at_once(tab, "guards cook duck, king. guards crown duck.")
-  perform_at_once(tab, fourth)
-  tab.click(css("#album"))
-  wait(1s)
-  press_at(tab, each(Hand.mouse, Hand.finger), 283.0, 538.0, is_double: true)
-  expect tab.count(css("dialog")) == 0 and shown_script(tab) == fourth
-  tab.reload()
-  expect shown_script(tab) == fourth
 }

@@ -75,3 +75,11 @@ test "whenever a tab turns the sound off, every tab is hushed until it's turned 
   wait(20s)
   expect tunes_heard().size == heard + 4 and Speaker.hush.calls.size == tabs.size
 }
+
+test "the sound stays off once it's turned off" {
+  tab = open_tab("/")
+  tab.click("Turn sound off")
+  tab.reload()
+  tab.click("Turn sound on")
+  expect tab.is_visible("Turn sound off")
+}

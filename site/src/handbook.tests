@@ -4,6 +4,16 @@ import ./season { nights, plays }
 
 with test_tabs
 
+test "the handbook lists tonight's words, and a word's tooltip gives both its meanings" {
+  tab = open_tab("/")
+  expect tab.attribute(css(".word", text: "COOK"), "data-tip")
+    == "As a thing: the cook. As an action: Puts someone in the pot."
+  tab.click("How to play")
+  expect tab.texts(css("dialog li b")) == ["KING", "COOK", "DUCK", "GUARDS", "CROWN"]
+  tab.press("escape")
+  expect tab.count(css("dialog")) == 0
+}
+
 test "the ducking cook loses the crown on night 10, and the handbook says that he can" {
   tab = open_night(10)
   punctuate(tab, "cook fools seal, king. guards, cook duck. fools crown seal. guards duck.")

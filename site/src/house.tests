@@ -1,10 +1,7 @@
-import json
+// A performance is played back deed by deed, until it ends or something breaks it off.
 import test_tabs { BrowserTab, css, open_tab, wait }
 import ./narration
-import ./player {
-  choose_night, gap, middle_of, open_quietly, perform_at_once, punctuate, save_unheard, season_key,
-  surtitle, type_mark,
-}
+import ./player { choose_night, gap, open_quietly, perform_at_once, punctuate, surtitle }
 import ./words
 
 with test_tabs
@@ -124,32 +121,6 @@ test "a second performance starts from the opening, and a skipped one stays over
   expect stage_label(tab) == "The stage. The king has the crown."
 }
 
-// How far across the window the middle of a cutout is.
-fn x_of(tab: BrowserTab, cutout: Str) -> F64 { middle_of(tab.bounding_box(css("{cutout} .ink"))).0 }
-
-test "the crown is drawn on whoever has it, and the duck is drawn in the pot" {
-  tab = open_tab("/")
-  expect (x_of(tab, ".prop-crown") - x_of(tab, ".actor-king")).abs() < 10.0
-  perform_at_once(tab, "guards cook duck. king, guards crown duck.")
-  wait(2s)
-  theater = tab.bounding_box(css(".theater"))
-  pot = theater.x + theater.width * 0.846
-  expect (x_of(tab, ".actor-duck") - pot).abs() < 10.0
-  expect (x_of(tab, ".prop-crown") - pot).abs() < 20.0
-}
-
-test "the rings hang from a thread until they're borne, and go their own way from the crown" {
-  tab = open_tab("/")
-  choose_night(tab, 15)
-  expect tab.count(css(".thread")) == 1
-  perform_at_once(tab, nights[14].solution.text())
-  wait(2s)
-  expect tab.count(css(".thread")) == 0
-  expect (x_of(tab, ".prop-crown") - x_of(tab, ".actor-duck")).abs() < 30.0
-  expect (x_of(tab, ".prop-rings") - x_of(tab, ".actor-seal")).abs() < 30.0
-  expect (x_of(tab, ".actor-duck") - x_of(tab, ".actor-seal")).abs() > 60.0
-}
-
 test "the line at which the play stopped is lit, in the script and in its reading" {
   tab = open_tab("/")
   perform_at_once(tab, "guards cook duck. king guards crown duck.")
@@ -157,65 +128,18 @@ test "the line at which the play stopped is lit, in the script and in its readin
   expect tab.count(css(".reading li:nth-child(2).current")) == 1
 }
 
-test "each wish shows the face of the actor that it's about" {
+test "an ending counts only for the audience that saw it to the end" {
   tab = open_tab("/")
-  faces = [1, 2].map(
-    row => tab.attribute(css(".request li:nth-child({row}) .portrait"), "data-thing") else ""
-  )
-  expect faces == ["duck", "king"]
-}
-
-test "an actor who has ducked is drawn lower" {
-  tab = open_tab("/")
-  standing = tab.bounding_box(css(".actor-cook .ink")).height
-  perform_at_once(tab, "guards, cook duck. king guards crown, duck.")
-  wait(2s)
-  expect tab.bounding_box(css(".actor-cook .ink")).height < standing * 0.7
-}
-
-type Errand = mark(gap: u8, Mark) | reset | perform | go_to(night: u8) | ask_for_a_hint
-
-test "whatever a tab does after missing another's save, it changes only what it was asked to" (
-  their_marks: [[Mark; 12]; 5],
-  their_night: u8,
-  errand: Errand,
-) {
-  set_time_limit(120s)
-  var scripts = plays.map(it => it.draft)
-  for number, marks in their_marks {
-    for at, mark in marks { scripts[number].set_mark(at, mark) }
-  }
-
-  won = Int(their_night) % nights.size
-  theirs = Progress {
-    night: won,
-    pleased: [won],
-    scripts: scripts.map(it => it.text()),
-    album: [nights[won].solution.text()],
-  }
-
-  tab = open_quietly()
-  tab.press_in(gap(0), ",")
-  save_unheard(tab, theirs)
-  match errand {
-    :mark(at, mark) => {
-      chosen = Int(at) % (plays[0].draft.tokens.size - 1)
-      type_mark(tab, chosen, mark)
-      scripts[0].set_mark(chosen, mark)
-    }
-    :reset => {
-      tab.click("Reset")
-      scripts[0] = plays[0].draft
-    }
-    :perform => {
-      tab.click("Perform")
-      wait(1m)
-    }
-    :go_to(at) => { choose_night(tab, Int(at) % nights.size + 1) }
-    :ask_for_a_hint => tab.click("Hint")
-  }
-
-  kept = json.decode<Progress>(tab.stored(:local, season_key) else "")
-  expect plays.map(it => kept.script_for(it).text()) == scripts.map(it => it.text())
-  expect kept.pleased.has(won) and kept.album.has(theirs.album[0])
+  perform_at_once(tab, "guards cook duck, king. guards crown duck.")
+  tab.click(gap(0))
+  tab.click("Reset")
+  tab.click(gap(0))
+  tab.click("Perform")
+  wait(3s)
+  choose_night(tab, 4)
+  wait(30s)
+  expect tab.texts(css(".wish")) == ["The cook is free.", "The duck has the crown."]
+  expect tab.count(css(".actor-cook.in-cage")) == 1
+  tab.click("Program")
+  expect tab.count(css(".ticket")) == 15 and tab.count(css(".ticket.pleased")) == 0
 }

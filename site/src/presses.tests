@@ -1,11 +1,12 @@
+// Double presses, wherever they land, and whatever else could keep a press from what it's aimed at.
 import json
 import random
 import test_tabs { BoundingBox, BrowserTab, css, open_tab, role, wait }
 import ./endings
 import ./helpers { duck_soup, jailbreak }
 import ./player {
-  Hand, choose_night, foremost, gap, middle_of, open_quietly, open_workshop, pin, plays_key, press,
-  press_at, save_of, season_key, shown_pins, shown_script,
+  Hand, choose_night, foremost, gap, middle_of, open_quietly, open_workshop, perform_at_once, pin,
+  plays_key, press, press_at, save_of, season_key, shown_pins, shown_script, surtitle,
 }
 import ./progress { Progress }
 import ./season { plays }
@@ -69,6 +70,39 @@ test "wherever it lands in a leaflet or a question, a double press does what a s
 
     expect outcomes[1] == outcomes[0]
   }
+}
+
+test "a double click or tap on a postcard gives just its punctuation back" {
+  set_time_limit(120s)
+  fourth = "guards, cook duck. king, guards crown duck."
+  tab = open_quietly()
+  tab.resize(1280, 720)
+  perform_at_once(tab, "guards cook duck. king guards crown, duck.")
+  perform_at_once(tab, "guards, cook duck. king guards crown, duck.")
+  perform_at_once(tab, "guards cook duck, king. guards crown duck.")
+  perform_at_once(tab, fourth)
+  tab.click(css("#album"))
+  wait(1s)
+  press_at(tab, each(Hand.mouse, Hand.finger), 283.0, 538.0, is_double: true)
+  expect tab.count(css("dialog")) == 0 and shown_script(tab) == fourth
+  tab.reload()
+  expect shown_script(tab) == fourth
+}
+
+test "a double click or tap on a night's ticket opens that night with its draft" {
+  tab = open_tab("/")
+  tab.resize(1366, 768)
+  tab.click("Program")
+  wait(1s)
+  press_at(tab, each(Hand.mouse, Hand.finger), 920.0, 589.0, is_double: true)
+  expect shown_script(tab)
+    == "queen bears rings. duck rings. bears crown seal. fools, queen, hounds seal duck."
+}
+
+test "a double click on Perform doesn't skip the play" {
+  tab = open_tab("/")
+  tab.double_click("Perform")
+  expect surtitle(tab) == "Places, everyone…"
 }
 
 test "a double press on Hint doesn't change the mark that it scrolls under the pointer" {

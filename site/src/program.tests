@@ -1,8 +1,8 @@
 import test_tabs { css, open_blank_tab, open_tab, wait }
 import ./helpers { duck_soup, duck_soup_solution, jailbreak, jailbreak_solution }
 import ./player {
-  Hand, address_of, choose_night, choose_own_play, delete_play, gap, open_with, own_titles,
-  perform_at_once, plays_key, press_at, save_of, season_key, shown_script, standing, surtitle,
+  address_of, choose_night, choose_own_play, delete_play, gap, open_with, own_titles,
+  perform_at_once, plays_key, save_of, season_key, shown_script, standing, surtitle,
 }
 import ./puzzle { Outline }
 
@@ -126,16 +126,6 @@ test "deleting another play leaves the one that's showing as it was" {
   delete_play(tab, "Jailbreak")
   expect standing(tab) == "Duck Soup, Your play, star, Endings 1/2"
   expect surtitle(tab).starts_with("Bravo!")
-}
-
-test "a double click or tap on a night's ticket opens that night with its draft" {
-  tab = open_tab("/")
-  tab.resize(1366, 768)
-  tab.click("Program")
-  wait(1s)
-  press_at(tab, each(Hand.mouse, Hand.finger), 920.0, 589.0, is_double: true)
-  expect shown_script(tab)
-    == "queen bears rings. duck rings. bears crown seal. fools, queen, hounds seal duck."
 }
 
 // All of these have night 1's words. `open` and `rewrite` take one of `versions`.

@@ -1,7 +1,10 @@
-import test_tabs { BrowserTab, css, wait }
+import test_tabs { BrowserTab, css, open_tab, wait }
 import ./helpers { jailbreak }
-import ./player { open_quietly, open_with, open_workshop, perform_at_once, set_opening }
+import ./player {
+  choose_night, middle_of, open_quietly, open_with, open_workshop, perform_at_once, set_opening,
+}
 import ./puzzle { Outline }
+import ./season { nights }
 import ./stage { Fact, Place }
 
 with test_tabs
@@ -102,4 +105,38 @@ test "every face in a full cage shows when its owner bears a shield" {
   perform_at_once(tab, "king guards cook, guards, fools, hounds, bears.")
   expect tab.count(css(".in-cage .shield")) == 5
   expect_all_to_show(tab, ".theater", caged, [])
+}
+
+// How far across the window the middle of a cutout is.
+fn x_of(tab: BrowserTab, cutout: Str) -> F64 { middle_of(tab.bounding_box(css("{cutout} .ink"))).0 }
+
+test "the crown is drawn on whoever has it, and the duck is drawn in the pot" {
+  tab = open_tab("/")
+  expect (x_of(tab, ".prop-crown") - x_of(tab, ".actor-king")).abs() < 10.0
+  perform_at_once(tab, "guards cook duck. king, guards crown duck.")
+  wait(2s)
+  theater = tab.bounding_box(css(".theater"))
+  pot = theater.x + theater.width * 0.846
+  expect (x_of(tab, ".actor-duck") - pot).abs() < 10.0
+  expect (x_of(tab, ".prop-crown") - pot).abs() < 20.0
+}
+
+test "the rings hang from a thread until they're borne, and go their own way from the crown" {
+  tab = open_tab("/")
+  choose_night(tab, 15)
+  expect tab.count(css(".thread")) == 1
+  perform_at_once(tab, nights[14].solution.text())
+  wait(2s)
+  expect tab.count(css(".thread")) == 0
+  expect (x_of(tab, ".prop-crown") - x_of(tab, ".actor-duck")).abs() < 30.0
+  expect (x_of(tab, ".prop-rings") - x_of(tab, ".actor-seal")).abs() < 30.0
+  expect (x_of(tab, ".actor-duck") - x_of(tab, ".actor-seal")).abs() > 60.0
+}
+
+test "an actor who has ducked is drawn lower" {
+  tab = open_tab("/")
+  standing = tab.bounding_box(css(".actor-cook .ink")).height
+  perform_at_once(tab, "guards, cook duck. king guards crown, duck.")
+  wait(2s)
+  expect tab.bounding_box(css(".actor-cook .ink")).height < standing * 0.7
 }
