@@ -118,6 +118,10 @@ pub fn save_unheard(tab: BrowserTab, progress: Progress) {
   tab.store(:local, season_key, json.encode(progress), is_heard: false)
 }
 
+pub fn all_that_is_saved(tab: BrowserTab) -> List<(Text, Text?)> {
+  tab.stored_keys(:local).sorted().map(key => (key, tab.stored(:local, key)))
+}
+
 // The plays have the ids "0", "1" and so on, and the first is showing.
 pub fn save_of(outlines: [Outline]) -> Text {
   var saved = Repertoire { showing: "0" }
