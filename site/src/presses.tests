@@ -5,11 +5,13 @@ import test_tabs { BoundingBox, BrowserTab, css, open_tab, role, wait }
 import ./endings
 import ./helpers { duck_soup, jailbreak }
 import ./player {
-  Hand, choose_night, foremost, gap, middle_of, open_quietly, open_workshop, perform_at_once, pin,
-  plays_key, press, press_at, save_of, season_key, shown_pins, shown_script, surtitle,
+  Hand, address_of, choose_night, foremost, gap, middle_of, open_quietly, open_workshop,
+  perform_at_once, pin, plays_key, press, press_at, save_of, season_key, shown_pins, shown_script,
+  surtitle,
 }
 import ./progress { Progress }
-import ./season { plays }
+import ./puzzle { Outline }
+import ./season { nights, plays }
 
 with test_tabs
 
@@ -105,6 +107,36 @@ test "a double click on Perform doesn't skip the play" {
   expect surtitle(tab) == "Places, everyone…"
 }
 
+fn open_on_a_laptop() -> BrowserTab {
+  tab = open_quietly()
+  tab.resize(1280, 720)
+  tab
+}
+
+test "a double click on a button under the stage counts once" {
+  tab = open_on_a_laptop()
+  tab.click("Perform")
+  wait(1s)
+  press(tab, :mouse, "Skip to the end", is_double: true)
+  expect surtitle(tab)
+    == "Not the ending they wanted. The duck is in the pot. The king has the crown."
+  perform_at_once(tab, nights[0].solution.text())
+  wait(1s)
+  press(tab, :mouse, "Next night", is_double: true)
+  expect tab.is_visible("Night 2 of 15") and surtitle(tab) == plays[0].blurb
+}
+
+test "both halves of a double click count on a pin or an arrow, and Program stays open" {
+  tab = open_on_a_laptop()
+  press(tab, :mouse, pin(0), is_double: true)
+  expect shown_pins(tab).is_empty()
+  press(tab, :mouse, "Program", is_double: true)
+  expect tab.is_visible("This season’s program")
+  tab.click("Close")
+  press(tab, :mouse, "The night after", is_double: true)
+  expect tab.is_visible("Night 3 of 15")
+}
+
 test "a double press on Hint doesn't change the mark that it scrolls under the pointer" {
   hand = each(Hand.mouse, Hand.finger)
   tab = open_tab("/")
@@ -127,6 +159,53 @@ test "a double press on a word of the vocabulary, or on Take back, counts once" 
   expect tab.value("Draft") == "GUARDS DUCK DUCK"
   press(tab, hand, "Take back", is_double: true)
   expect tab.value("Draft") == "GUARDS DUCK"
+}
+
+test "four quick taps on Take back count as two, and four presses of Enter as four" {
+  tab = open_on_a_laptop()
+  open_workshop(tab)
+  tab.type("Draft", "KING GUARDS DUCK SEAL COOK")
+  wait(1s)
+  for _ in 0..4 {
+    tab.tap("Take back")
+    wait(250ms)
+  }
+
+  expect tab.value("Draft") == "KING GUARDS DUCK"
+  tab.type("Draft", "KING GUARDS DUCK SEAL COOK")
+  for _ in 0..4 { tab.press_in("Take back", "enter") }
+  expect tab.value("Draft") == "KING"
+}
+
+test "two taps are a double tap only within half a second" {
+  (pause, expected) = each((400ms, "DUCK"), (600ms, "DUCK DUCK"))
+  tab = open_on_a_laptop()
+  open_workshop(tab)
+  wait(1s)
+  tab.tap("DUCK")
+  wait(pause)
+  tab.tap("DUCK")
+  expect tab.value("Draft") == expected
+}
+
+test "text in a leaflet's fields can still be selected, by keys or by a double click" {
+  tab = open_on_a_laptop()
+  tab.visit(address_of(Outline { ..duck_soup, title: "Soup" }))
+  tab.click("Share")
+  whole_link = tab.value("Link")
+  tab.set_clipboard("")
+  tab.click("Link")
+  for key in ["ctrl+a", "ctrl+c"] { tab.press(key) }
+  tab.click("Close")
+  open_workshop(tab)
+  tab.press_in("Draft", "ctrl+v")
+  expect tab.value("Draft") == whole_link
+
+  tab.type("Title", "W".repeat(30))
+  wait(1s)
+  press(tab, :mouse, "Title", is_double: true)
+  tab.press("x")
+  expect tab.value("Title") == "x"
 }
 
 test "two quick presses on a gap step it twice" {
