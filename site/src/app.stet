@@ -44,7 +44,7 @@ task open_links {
 }
 
 task watch_presses {
-  presses.drop_strays()
+  presses.drop_second_halves()
   presses.forbid_dragging_text()
 }
 

@@ -1,8 +1,10 @@
 // The state of a mark that's being pressed, which is either a tap or a drag to another gap.
+// This is only about single presses. Double ones are left to presses.stet.
 import browser
 import page
 import extra/sortable/dragging { Point }
 import ./house
+import ./presses { distance }
 import ./sightlines
 
 // How far a tap may slip from where it began, in pixels. A press that goes further is a drag.
@@ -11,12 +13,13 @@ const slip = 15.0
 // How near to a gap's middle a mark has to be let go, in pixels.
 const reach = 70.0
 
-data Press { gap: Int, pointer_id: Int, start: Point, is_drag: Bool = false }
+// A pointer's hold on a mark, from when it goes down until it's released.
+data Grip { gap: Int, pointer_id: Int, start: Point, is_drag: Bool = false }
 
 pub var source: Int? = none
 pub var destination: Int? = none
 
-var pressed: Press? = none
+var grip: Grip? = none
 var is_click_spent = false
 
 // The helper would lift a mark sooner than `slip` allows, so `follow` does the lifting.
@@ -26,20 +29,20 @@ live drag =
 pub live pointer = @drag.pointer
 
 pub fn pick_up(gap: Int, event: PointerEvent) {
-  forget_press(event)
+  lose_grip(event)
   @is_click_spent = false
   if house.script.tokens[gap].mark == :blank or house.pins.has(gap) { return }
   if not @drag.begin(gap, event.handle, on_handle: true) { return }
-  @pressed = Press { gap, pointer_id: event.id, start: point_of(event) }
+  @grip = Grip { gap, pointer_id: event.id, start: point_of(event) }
 
   // The gap has to hear the rest of the press, even if the pointer slips off it.
   document.element("#gap-{gap}").set_pointer_capture(event.id)
 }
 
 pub fn follow(event: PointerEvent) {
-  held = press_by(event) else return
-  if held.is_drag or is_near_start(held, event) { return }
-  @pressed = Press { ..held, is_drag: true }
+  held = grip_of(event) else return
+  if held.is_drag or is_near_start(held, event) or presses.has_mouse_strayed() { return }
+  @grip = Grip { ..held, is_drag: true }
 
   // Escape may have called the drag off before it began.
   if @drag.is_pressed { @source = held.gap }
@@ -48,38 +51,33 @@ pub fn follow(event: PointerEvent) {
 
 // Ends the pointer's press on a mark, and returns whether it was a tap.
 pub fn release(event: PointerEvent) -> Bool {
-  held = press_by(event) else return false
-  @pressed = none
+  held = grip_of(event) else return false
+  @grip = none
+  if presses.has_mouse_strayed() { return false }
   @is_click_spent = true
   not held.is_drag and is_near_start(held, event)
 }
 
-pub fn forget_press(event: PointerEvent) {
-  if press_by(event) is not none { @pressed = none }
+pub fn lose_grip(event: PointerEvent) {
+  if grip_of(event) is not none { @grip = none }
 }
 
-pub fn forget_any_press() { @pressed = none }
-
-// The browser may follow a release with a click, which mustn't count too. A key's has no count.
+// A tap steps its mark on release, since one that slips may bring no click. If the browser does
+// follow with a click, that's the same press over again. A key's click has no count.
 pub fn is_echo_of_release(click: PointerEvent) -> Bool {
   replace(edit @is_click_spent, false) and click.click_count > 0
 }
 
-fn press_by(event: PointerEvent) -> Press? {
-  held = try @pressed
+fn grip_of(event: PointerEvent) -> Grip? {
+  held = try @grip
   if held.pointer_id == event.id { held } else { none }
 }
 
-fn is_near_start(held: Press, event: PointerEvent) -> Bool {
+fn is_near_start(held: Grip, event: PointerEvent) -> Bool {
   distance(held.start, point_of(event)) <= slip
 }
 
 fn point_of(event: PointerEvent) -> Point { Point { x: event.client_x, y: event.client_y } }
-
-fn distance(from: Point, to: Point) -> F64 {
-  (across, down) = (to.x - from.x, to.y - from.y)
-  (across * across + down * down).sqrt()
-}
 
 fn aim() {
   if @source is none { return }

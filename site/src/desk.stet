@@ -115,7 +115,7 @@ view Gap(gap: Int, token: Token) {
     on.click={if not carrying.is_echo_of_release(event) { step() }}
     on.pointerdown={carrying.pick_up(gap, event)}
     on.pointerup={if carrying.release(event) { step() }}
-    on.pointercancel={carrying.forget_press(event)}
+    on.pointercancel={carrying.lose_grip(event)}
     on.keydown={press_key(gap, event)}
   >
     {token.mark.symbol}

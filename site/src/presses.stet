@@ -1,6 +1,19 @@
 // Sees that a click or a tap acts on what it was aimed at, and on nothing else.
+//
+// This file decides what comes of every double press, for the whole page, so a new button needs no
+// guard of its own. Where the button stands decides what a second press on it does:
+//
+// - In a leaflet or a question, the second is dropped, and a third begins another pair.
+// - Under the stage, every click after the first is dropped, by the browser's count. The buttons
+//   there change under the pointer, as Perform does into Skip to the end.
+// - Anywhere else it counts, so two quick clicks on a gap step it twice.
+//
+// A second half that lands on another control has strayed, and is dropped wherever it is.
 import browser
-import ./carrying
+import extra/sortable/dragging { Point }
+
+const buttons_in_dialogs = "dialog button"
+const buttons_under_the_stage = ".surtitle button"
 
 // The browser counts a finger's taps only after their release. So two make a double tap if they're
 // within this time, and this many pixels.
@@ -8,16 +21,18 @@ const double_tap_time = 500ms
 const double_tap_reach = 40.0
 
 // `under` is what was at the point, which may be just beside the control that the finger pressed.
-data Touch { x: F64, y: F64, under: Element? }
+data Tap { point: Point, under: Element? }
 
-// `touch` is none for a mouse.
-data Press { control: Element, touch: Touch? }
+// A pen counts as a finger.
+type Hand = mouse | finger(Tap)
 
-// The last press that counted, if it could be the first half of a double one.
-var first: Press? = none
+// A finished press, with which the next may make a double one.
+data FirstHalf { control: Element, hand: Hand }
 
-// Whether the latest press is being dropped.
-var is_stray = false
+// Where the latest press stands. In the last two cases, it's being dropped.
+type Pairing = unpaired | after(FirstHalf) | strayed(from: FirstHalf) | repeated
+
+var pairing = Pairing.unpaired
 
 // A press that moves on highlighted text would be canceled, for the browser to drag the text.
 pub fn forbid_dragging_text() {
@@ -26,80 +41,102 @@ pub fn forbid_dragging_text() {
   })
 }
 
-// Drops the second half of a double click or tap, if it would act on something that wasn't aimed
-// at, or would press a button of a leaflet or a question again. Stet drops some such clicks itself,
-// but a mark is stepped sooner than that, as the pointer is released.
-pub fn drop_strays() {
+// Stet drops some such clicks itself, but a mark is stepped sooner than that, as the pointer is
+// released.
+pub fn drop_second_halves() {
+  // A finger is judged as it lands, before any control hears of it.
   window.on_pointerdown(event => {
-    @is_stray = false
-    if event.pointer_type != "mouse" { judge_tap(event) }
-    if @is_stray { event.stop_propagation() }
+    @pairing = @pairing.on_pointer_down(event)
+    if @pairing.is_dropped() { event.stop_propagation() }
   }, capture: true)
 
+  // A mouse is judged a moment later, when the browser has counted its clicks.
   window.on_mousedown(event => {
-    judge_click(event)
-    if @is_stray { drop(event) }
+    @pairing = @pairing.on_mouse_down(event)
+    if @pairing.is_dropped() { drop(event) }
   }, capture: true)
 
-  window.on_pointerup(event => if not @is_stray { remember(event) }, capture: true)
+  window.on_pointerup(event => {
+    @pairing = @pairing.on_pointer_up(event)
+    if not is_mouse(event) and not @pairing.is_dropped() { double_tap_timer() }
+  }, capture: true)
 
-  // A key's click has no count.
-  window.on_click(event => if @is_stray and event.detail > 0 { drop(event) }, capture: true)
+  window.on_click(event => if @pairing.drops_click(event) { drop(event) }, capture: true)
 }
+
+// A control that acts on a pointer's own events, and not on its click, has to ask this. It hears a
+// mouse go down before that has been judged.
+pub fn has_mouse_strayed() -> Bool { @pairing is :strayed(first) and first.hand is :mouse }
+
+pub fn distance(from: Point, to: Point) -> F64 { (to.x - from.x).hypot(to.y - from.y) }
+
+fn Pairing.is_dropped(self) -> Bool { self is :strayed(_) | :repeated }
+
+fn Pairing.on_pointer_down(self, event: browser.PointerEvent) -> Pairing {
+  (:after(first) | :strayed(first)) = self else return :unpaired
+  if first.hand is :finger(tap) and is_double_tap(tap, event) {
+    // If the page hasn't changed under the finger, a quick tap on a neighbor is meant.
+    under = document.element_from_point(tap.point.x, tap.point.y)
+    return judge(first, event, is_aimed: under?.is_same_node(tap.under) else false)
+  }
+
+  :after(first)
+}
+
+fn Pairing.on_mouse_down(self, event: MouseEvent) -> Pairing {
+  if self is :after(first) and first.hand is :mouse and event.detail > 1 {
+    return judge(first, event, is_aimed: false)
+  }
+
+  self
+}
+
+fn Pairing.on_pointer_up(self, event: browser.PointerEvent) -> Pairing {
+  if @is_dropped() { return self }
+  control = control_of(event) else return :unpaired
+  :after(FirstHalf { control, hand: hand_of(event) })
+}
+
+// A key's click has a count of 0, and is never dropped.
+fn Pairing.drops_click(self, click: MouseEvent) -> Bool {
+  if click.detail > 0 and @is_dropped() { return true }
+  click.detail > 1 and (control_of(click)?.matches(buttons_under_the_stage) else false)
+}
+
+fn judge(first: FirstHalf, second_half: Event, is_aimed: Bool) -> Pairing {
+  if first.control.is_same_node(control_of(second_half)) {
+    if first.control.matches(buttons_in_dialogs) { :repeated } else { :after(first) }
+  } else {
+    if is_aimed { :after(first) } else { :strayed(first) }
+  }
+}
+
+// This is a timer, and not a look at the clock, since a busy page hears of a tap late.
+action double_tap_timer() {
+  restart if running
+
+  await sleep(double_tap_time)
+}
+
+fn is_double_tap(first: Tap, event: browser.PointerEvent) -> Bool {
+  not is_mouse(event)
+    and double_tap_timer.running
+    and distance(first.point, point_of(event)) <= double_tap_reach
+}
+
+fn hand_of(event: browser.PointerEvent) -> Hand {
+  if is_mouse(event) { return :mouse }
+  point = point_of(event)
+  :finger(Tap { point, under: document.element_from_point(point.x, point.y) })
+}
+
+fn is_mouse(event: browser.PointerEvent) -> Bool { event.pointer_type == "mouse" }
+
+fn point_of(event: MouseEvent) -> Point { Point { x: event.client_x, y: event.client_y } }
+
+fn control_of(event: Event) -> Element? { (try event.target_element).closest("button, dialog") }
 
 fn drop(event: Event) {
   event.prevent_default()
   event.stop_propagation()
-}
-
-fn control_of(event: Event) -> Element? { (try event.target_element).closest("button, dialog") }
-
-fn remember(event: browser.PointerEvent) {
-  @first = none
-  control = control_of(event) else return
-  var touch: Touch? = none
-  if event.pointer_type != "mouse" {
-    (x, y) = (event.client_x, event.client_y)
-    touch = Touch { x, y, under: document.element_from_point(x, y) }
-    forget_tap_soon()
-  }
-
-  @first = Press { control, touch }
-}
-
-action forget_tap_soon() {
-  restart if running
-
-  await sleep(double_tap_time)
-  if @first?.touch is not none { @first = none }
-}
-
-fn judge_click(event: MouseEvent) {
-  press = @first else return
-  if press.touch is not none or event.detail < 2 { return }
-  judge_second_half(press, event, is_aimed: false)
-
-  // A mark hears a mouse's press before its count is known.
-  if @is_stray { carrying.forget_any_press() }
-}
-
-fn judge_tap(event: browser.PointerEvent) {
-  press = @first else return
-  touch = press.touch else return
-  if (event.client_x - touch.x).hypot(event.client_y - touch.y) > double_tap_reach { return }
-
-  // If the page hasn't changed under the finger, a quick tap on a neighbor is meant.
-  under = document.element_from_point(touch.x, touch.y)
-  judge_second_half(press, event, is_aimed: under?.is_same_node(touch.under) else false)
-}
-
-fn judge_second_half(press: Press, event: Event, is_aimed: Bool) {
-  if not press.control.is_same_node(control_of(event)) {
-    @is_stray = not is_aimed
-  } else if press.control.matches("dialog button") {
-    @is_stray = true
-
-    // A third press begins another pair.
-    @first = none
-  }
 }

@@ -27,27 +27,18 @@ pub view Surtitle(on.end_of_season) {
 
     if @is_triumph {
       if house.own_id is not none {
-        <button class="call" on.click={if is_single(event) { go_back_to_season() }}>
-          "Back to the season"
-        </button>
+        <button class="call" on.click={go_back_to_season()}>"Back to the season"</button>
       } else if house.season_progress.next_night() is some(next) {
-        <button class="call" on.click={if is_single(event) { go_on_to(next) }}>
+        <button class="call" on.click={go_on_to(next)}>
           "Next night"<Icon name={icons.arrow_right}/>
         </button>
       } else {
-        <button class="call" on.click={if is_single(event) { on.end_of_season() }}>
-          "Take a bow"
-        </button>
+        <button class="call" on.click={on.end_of_season()}>"Take a bow"</button>
       }
     }
 
     // This is one button throughout, so that it keeps the focus.
-    <button
-      id="perform"
-      class="call"
-      class.encore={@is_triumph}
-      on.click={if is_single(event) { perform_or_skip() }}
-    >
+    <button id="perform" class="call" class.encore={@is_triumph} on.click={perform_or_skip()}>
       if house.is_playing {
         <Icon name={icons.fast_forward}/>"Skip to the end"
       } else {
@@ -56,9 +47,6 @@ pub view Surtitle(on.end_of_season) {
     </button>
   </div>
 }
-
-// The buttons change under the pointer, so the second half of a double click would press another.
-fn is_single(click: PointerEvent) -> Bool { click.click_count <= 1 }
 
 fn perform_or_skip() {
   if house.phase is :prompting(_) { sightlines.show_stage() }
