@@ -1,6 +1,6 @@
 // A postcard of each ending of tonight's play that the player has seen.
 import ./blocking { Scene }
-import ./endings { Reading }
+import ./endings { RunThrough }
 import ./house
 import ./leaflet { Leaflet }
 import ./narration
@@ -21,11 +21,11 @@ pub view Album(on.close) {
       }
     </p>
     <div class="postcards">
-      for at, reading in house.album key at {
+      for at, run in house.album key at {
         <Postcard
-          reading={reading}
+          run={run}
           on.choose={
-            house.restore(reading.script)
+            house.restore(run.script)
             on.close()
           }
         />
@@ -37,10 +37,10 @@ pub view Album(on.close) {
   </Leaflet>
 }
 
-view Postcard(reading: Reading, on.choose) {
+view Postcard(run: RunThrough, on.choose) {
   <button class="plain postcard" on.click={on.choose()}>
     <Picture
-      reading={reading}
+      run={run}
       backdrop={house.play.backdrop}
       cast={house.play.cast()}
       props={house.play.props()}
@@ -49,22 +49,22 @@ view Postcard(reading: Reading, on.choose) {
 }
 
 // The workshop's pictures of a play's endings, which are only to look at.
-pub view Gallery(readings: [Reading], backdrop: Backdrop, cast: [Actor], props: [Prop]) {
+pub view Gallery(runs: [RunThrough], backdrop: Backdrop, cast: [Actor], props: [Prop]) {
   <ul class="postcards gallery" aria-label="Every ending">
-    for at, reading in readings key at {
+    for at, run in runs key at {
       <li class="postcard">
-        <Picture reading={reading} backdrop={backdrop} cast={cast} props={props}/>
+        <Picture run={run} backdrop={backdrop} cast={cast} props={props}/>
       </li>
     }
   </ul>
 }
 
-view Picture(reading: Reading, backdrop: Backdrop, cast: [Actor], props: [Prop]) {
-  scene = Scene { cast, stage: stage.set_up(reading.ending) }
+view Picture(run: RunThrough, backdrop: Backdrop, cast: [Actor], props: [Prop]) {
+  scene = Scene { cast, stage: stage.set_up(run.ending) }
 
   <svg viewBox="50 60 900 350" aria-hidden="true">
     <Tableau backdrop={backdrop} props={props} scene={scene}/><scenery.Curtains/>
   </svg>
-  <b>{narration.of_ending(reading.ending)}</b>
-  <small>{reading.script.text().upper_ascii()}</small>
+  <b>{narration.of_facts(run.ending)}</b>
+  <small>{run.script.text().upper_ascii()}</small>
 }

@@ -60,8 +60,8 @@ test "night 1's five cards are all one height, and its postcard takes out a pin"
 test "an album that's taller than the window has cards of one height, however long their captions" {
   set_time_limit(120s)
   tab = open_tab("/")
-  seen = endings.one_for_each_ending(endings.readings_by_play[4])[..7]
-  progress = Progress { night: 14, album: seen.map(reading => reading.script.text()) }
+  seen = endings.one_for_each_ending(endings.run_throughs_by_play[4])[..7]
+  progress = Progress { night: 14, album: seen.map(run => run.script.text()) }
   tab.store(:local, season_key, json.encode(progress))
   tab.resize(each(320, 1280), 640)
   expect_even_album(tab, 16)

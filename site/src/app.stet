@@ -33,9 +33,9 @@ claim before house.revise(_, _, may_start_over) {
   not may_start_over or dialog.confirm returned true
 }
 
-type Leaflet = program | handbook | album | workshop(id: Text?) | share(Outline)
+type OpenLeaflet = program | handbook | album | workshop(id: Text?) | share(Outline)
 
-var leaflet: Leaflet? = none
+var leaflet: OpenLeaflet? = none
 
 task open_links {
   restart on router.fragment()

@@ -94,10 +94,10 @@ test "every way through a long play of your own can be staged and narrated" {
     )
   )
   play = season.Play { ..plays[0], opening: [:has(:duck, :crown)], draft }
-  readings = endings.readings_of(play)
-  expect not readings.is_empty()
-  for reading in readings {
-    for beat in play.perform(reading.script).beats {
+  runs = endings.run_throughs_of(play)
+  expect not runs.is_empty()
+  for run in runs {
+    for beat in play.perform(run.script).beats {
       scene = Scene { cast: play.cast(), stage: beat.after, beat }
       expect scene.cast.all(actor => is_in_its_place(scene, actor))
       expect (narration.of_foil(beat) is not none) == (beat.effect is :blocked(_, _) | :missed(_))

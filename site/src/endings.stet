@@ -8,23 +8,11 @@ import ./words { Actor, Prop }
 // Who isn't free when the curtain falls, and who has the props.
 pub type Ending = List<Fact>
 
-pub fn ending_of(stage: Stage) -> Ending {
-  claim every fact: Fact {
-    result.has(fact) == (stage.shows(fact) and fact is not :is_in(_, :boards))
-  }
-
-  places = Actor.all
-    .filter(actor => stage.place_of(actor) != :boards)
-    .map(actor => Fact.is_in(actor, stage.place_of(actor)))
-  props = Prop.all.filter_map(prop => stage.holder_of(prop).map(holder => Fact.has(holder, prop)))
-  places + props
-}
-
 // A postcard and a hint both set a stage up again from an ending, which loses nothing.
 pub proof fn endings_keep_every_fact(last_stage: Stage, fact: Fact) {
-  claim stage.set_up(ending_of(last_stage)).shows(fact) == last_stage.shows(fact)
+  claim stage.set_up(stage.facts_of(last_stage)).shows(fact) == last_stage.shows(fact)
 
-  ending = ending_of(last_stage)
+  ending = stage.facts_of(last_stage)
   again = stage.set_up(ending)
   prove every kept in ending { last_stage.shows(kept) }
   prove every kept in ending { again.shows(kept) }
@@ -35,46 +23,49 @@ pub proof fn endings_keep_every_fact(last_stage: Stage, fact: Fact) {
 }
 
 // A punctuation with which the play runs to its end.
-pub data Reading { script: Script, ending: Ending }
+pub data RunThrough { script: Script, ending: Ending }
 
-pub fn reading_of(play: Play, script: Script) -> Reading? {
+pub fn run_through(play: Play, script: Script) -> RunThrough? {
   claim (result is none) == (play.perform(script).stop is not none)
-  claim if result is some(reading) {
-    reading.script == script and reading.ending == ending_of(play.perform(script).last_stage())
+  claim if result is some(run) {
+    run.script == script and run.ending == stage.facts_of(play.perform(script).last_stage())
   }
 
   show = play.perform(script)
-  if show.stop is none { Reading { script, ending: ending_of(show.last_stage()) } } else { none }
+  if show.stop is none {
+    RunThrough { script, ending: stage.facts_of(show.last_stage()) }
+  } else {
+    none
+  }
 }
 
 // The build does the searching.
-pub const readings_by_play = plays.map(readings_of)
+pub const run_throughs_by_play = plays.map(run_throughs_of)
 
-pub const ending_counts = readings_by_play.map(readings => one_for_each_ending(readings).size)
+pub const ending_counts = run_throughs_by_play.map(runs => one_for_each_ending(runs).size)
 
-// The build also performs each reading that it found, as the page would.
-const is_every_reading_true: Bool = List.filled_by(plays.size, are_readings_true).all(it => it)
+// The build also performs each run-through that it found, as the page would.
+const is_every_run_true: Bool = List.filled_by(plays.size, are_runs_true).all(it => it)
 
-fn are_readings_true(number: Int) -> Bool {
+fn are_runs_true(number: Int) -> Bool {
   play = plays[number]
-  readings_by_play[number].all(
-    reading => reading.script.has_words_of(play.draft)
-      and reading_of(play, reading.script) == some(reading)
+  run_throughs_by_play[number].all(
+    run => run.script.has_words_of(play.draft) and run_through(play, run.script) == some(run)
   )
 }
 
-pub proof fn every_ending_can_be_reached() { claim is_every_reading_true }
+pub proof fn every_ending_can_be_reached() { claim is_every_run_true }
 
-pub fn readings_of(play: Play) -> List<Reading> {
-  var script = copy play.draft, found = List<Reading>()
+pub fn run_throughs_of(play: Play) -> List<RunThrough> {
+  var script = copy play.draft, found = List<RunThrough>()
   search(edit script, 0, stage.set_up(play.opening), edit found)
   found
 }
 
 // The words before `start` have been punctuated and performed, and have left the stage as `before`.
-fn search(edit script: Script, start: Int, before: Stage, edit found: List<Reading>) {
+fn search(edit script: Script, start: Int, before: Stage, edit found: List<RunThrough>) {
   if start == script.tokens.size {
-    found.push(Reading { script, ending: ending_of(before) })
+    found.push(RunThrough { script, ending: stage.facts_of(before) })
     return
   }
 
@@ -97,11 +88,11 @@ fn punctuate(edit script: Script, start: Int, actions: Int, targets: Int, end: I
   script.set_mark(end - 1, :period)
 }
 
-// The first reading with each ending.
-pub fn one_for_each_ending(readings: [Reading]) -> List<Reading> {
-  var firsts = List<Reading>()
-  for reading in readings {
-    if not firsts.any(it => it.ending == reading.ending) { firsts.push(reading) }
+// The first run-through with each ending.
+pub fn one_for_each_ending(runs: [RunThrough]) -> List<RunThrough> {
+  var firsts = List<RunThrough>()
+  for run in runs {
+    if not firsts.any(it => it.ending == run.ending) { firsts.push(run) }
   }
 
   firsts
@@ -112,11 +103,11 @@ pub data Change { gap: Int, mark: Mark }
 // The prompter asks for a pin to come out only if no solution keeps the pinned marks.
 pub type Hint = change(Change) | unpin(gap: Int)
 
-pub spec fn wins(reading: Reading, wishes: [Fact]) -> Bool {
-  every wish in wishes { stage.set_up(reading.ending).shows(wish) }
+pub spec fn wins(run: RunThrough, wishes: [Fact]) -> Bool {
+  every wish in wishes { stage.set_up(run.ending).shows(wish) }
 }
 
-pub fn Reading.grants(self, wishes: [Fact]) -> Bool {
+pub fn RunThrough.grants(self, wishes: [Fact]) -> Bool {
   claim result == wins(self, wishes)
 
   last_stage = stage.set_up(@ending)
@@ -161,12 +152,12 @@ pub spec fn keeps_pins(from: Script, to: Script, pins: [Int]) -> Bool {
 // The first change on the shortest way to granting the wishes that keeps the pinned marks, or none
 // if the script grants them. If every way has pins in it, it's a pin on the way that has the
 // fewest.
-pub fn hint(script: Script, pins: [Int], readings: [Reading], wishes: [Fact]) -> Hint? {
+pub fn hint(script: Script, pins: [Int], runs: [RunThrough], wishes: [Fact]) -> Hint? {
   claim if result is not some(:unpin(_)) {
-    any goal in readings {
+    any goal in runs {
       wins(goal, wishes)
         and keeps_pins(script, goal.script, pins)
-        and (every other in readings {
+        and (every other in runs {
           if wins(other, wishes) and keeps_pins(script, other.script, pins) {
             distance(script, goal.script) <= distance(script, other.script)
           }
@@ -181,12 +172,12 @@ pub fn hint(script: Script, pins: [Int], readings: [Reading], wishes: [Fact]) ->
   // The player is never told to change a pinned mark, or to give up a pin without need.
   claim if result is some(:change(step)) { not pins.has(step.gap) }
   claim if result is some(:unpin(gap)) {
-    pins.has(gap) and every other in readings {
+    pins.has(gap) and every other in runs {
       not (wins(other, wishes) and keeps_pins(script, other.script, pins))
     }
   }
 
-  winners = readings.filter(reading => reading.grants(wishes))
+  winners = runs.filter(run => run.grants(wishes))
   best = winners.min_by(winner => effort(script, winner.script, pins))
     else panic("nothing grants these wishes")
 
@@ -216,8 +207,9 @@ fn pins_in_the_way(from: Script, to: Script, pins: [Int]) -> List<Int> {
 
 // The build asks the prompter about each night's solution, which the search has to have found. So
 // every night's hints have a winner to aim at.
-const is_every_solution_found: Bool =
-  nights.all(night => hint(night.solution, [], readings_by_play[night.play], night.wishes) is none)
+const is_every_solution_found: Bool = nights.all(
+  night => hint(night.solution, [], run_throughs_by_play[night.play], night.wishes) is none
+)
 
 pub proof fn every_night_has_hints() { claim is_every_solution_found }
 

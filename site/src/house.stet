@@ -194,7 +194,7 @@ pub fn ask_prompter() {
   perform.stop()
   @phase = :prompting(match @own_play {
     some(own) => own.hint(@script, @pins)
-    none => endings.hint(@script, @pins, endings.readings_by_play[@night.play], @night.wishes)
+    none => endings.hint(@script, @pins, endings.run_throughs_by_play[@night.play], @night.wishes)
   })
 }
 

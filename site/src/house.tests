@@ -33,7 +33,7 @@ test "the actors perform each deed in turn, and nothing happens before its time"
 
 // Checks where each actor is drawn, who crouches, and every shield.
 fn expect_drawn(tab: BrowserTab, tonights_play: season.Play, expected: stage.Stage) {
-  expect stage_label(tab) == "The stage. {narration.of_ending(endings.ending_of(expected))}"
+  expect stage_label(tab) == "The stage. {narration.of_facts(stage.facts_of(expected))}"
   for actor in tonights_play.cast() {
     expect tab.count(css(".actor-{actor.name}.in-{expected.place_of(actor).name}")) == 1
     expect (tab.count(css(".actor-{actor.name} .ducking")) == 1) == expected.is_ducking(actor)

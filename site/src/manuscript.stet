@@ -1,7 +1,7 @@
 // A play as it stands in the workshop, where anything may be typed, and the report on it.
 import json { Json }
 import unicode
-import ./endings { Reading }
+import ./endings { RunThrough }
 import ./puzzle { Outline }
 import ./script { Mark, Token }
 import ./season { Backdrop }
@@ -85,7 +85,7 @@ pub fn Manuscript.outline(self) -> Outline {
     title: @tidy_title(),
     backdrop: @backdrop,
     draft: script.spell(@tokens()),
-    opening: endings.ending_of(@stage()),
+    opening: stage.facts_of(@stage()),
     wishes: @wishes.filter_map(wish => wish).filter(wish => @is_named(wish)),
   }
 }
@@ -117,20 +117,20 @@ pub fn Manuscript.take_back(edit self) {
   @draft = unicode.trim(typed.first_bytes(typed.size - last_size))
 }
 
-// `endings` has a reading for each ending. `winners` and `fewest_changes` are none until there's a
-// wish, and the second is also none if nothing grants the wishes.
-pub data Report { endings: List<Reading>, winners: Int?, fewest_changes: Int? }
+// `endings` has a run-through for each ending. `winners` and `fewest_changes` are none until
+// there's a wish, and the second is also none if nothing grants the wishes.
+pub data Report { endings: List<RunThrough>, winners: Int?, fewest_changes: Int? }
 
 // There's no report on a draft that breaks a limit.
 pub fn report_on(outline: Outline) -> Report? {
   play = outline.play() catch _ { return none }
-  readings = endings.readings_of(play)
-  found = endings.one_for_each_ending(readings)
+  runs = endings.run_throughs_of(play)
+  found = endings.one_for_each_ending(runs)
   if outline.wishes.is_empty() {
     return Report { endings: found, winners: none, fewest_changes: none }
   }
 
-  winners = puzzle.winners_among(readings, play, outline.wishes)
+  winners = puzzle.winners_among(runs, play, outline.wishes)
   Report {
     endings: found,
     winners: winners.size,

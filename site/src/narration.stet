@@ -157,7 +157,7 @@ fn fact_clause(fact: Fact) -> Text {
 
 pub fn of_fact(fact: Fact) -> Text { sentence(fact_clause(fact)) }
 
-pub fn of_ending(facts: [Fact]) -> Text {
+pub fn of_facts(facts: [Fact]) -> Text {
   if facts.is_empty() { return "Everyone is free and empty-handed." }
   places = Place.all.filter_map(place => of_company(facts, place))
   (places + facts.filter(fact => fact is :has(_, _)).map(of_fact)).join(" ")

@@ -82,9 +82,9 @@ test "each other action has its own words" {
     == "The seal tries to fool the queen, but the king is guarding the rings."
 }
 
-expect of_ending([]) == "Everyone is free and empty-handed."
+expect of_facts([]) == "Everyone is free and empty-handed."
 
-expect of_ending([:is_in(:guards, :cage), :has(:duck, :crown)])
+expect of_facts([:is_in(:guards, :cage), :has(:duck, :crown)])
   == "The guards are in the cage. The duck has the crown."
 
 fn foils(text: Str) -> List<Text> {

@@ -22,7 +22,7 @@ fn dot_at(x: F64, y: F64) -> BoundingBox { BoundingBox { x, y, width: 1.0, heigh
 fn start_busy(tab: BrowserTab) {
   var script = plays[4].draft
   for at in 0..12 { script.set_mark(at, :comma) }
-  seen = endings.one_for_each_ending(endings.readings_by_play[4]).map(it => it.script.text())
+  seen = endings.one_for_each_ending(endings.run_throughs_by_play[4]).map(it => it.script.text())
   tab.store(:local, season_key, json.encode(Progress {
     night: 14,
     scripts: [script.text()],

@@ -1,6 +1,6 @@
 // What the browser keeps between visits. It may have been edited by hand, so none of it is trusted.
 import json { Json }
-import ./endings { Reading }
+import ./endings { RunThrough }
 import ./script { Mark, Script }
 import ./season { Play, nights }
 
@@ -190,11 +190,10 @@ pub fn Progress.restore(edit self, play: Play, postcard: Script) {
 }
 
 // The endings that have been seen, in the order that they were found.
-pub fn Progress.album_of(self, play: Play) -> List<Reading> {
+pub fn Progress.album_of(self, play: Play) -> List<RunThrough> {
   // Whatever was saved, each postcard has the play's words and their true ending, and no two match.
-  claim every reading in result {
-    reading.script.has_words_of(play.draft)
-      and endings.reading_of(play, reading.script) == some(reading)
+  claim every run in result {
+    run.script.has_words_of(play.draft) and endings.run_through(play, run.script) == some(run)
   }
 
   claim every later in 0..result.size {
@@ -203,15 +202,15 @@ pub fn Progress.album_of(self, play: Play) -> List<Reading> {
 
   // No ending that was saved is left out.
   claim every text in @album {
-    if script_of(play, text) is some(saved) and endings.reading_of(play, saved) is some(reading) {
-      any shown in result { shown.ending == reading.ending }
+    if script_of(play, text) is some(saved) and endings.run_through(play, saved) is some(run) {
+      any shown in result { shown.ending == run.ending }
     }
   }
 
-  var album = List<Reading>()
+  var album = List<RunThrough>()
   for text in @album {
-    reading = endings.reading_of(play, script_of(play, text) else continue) else continue
-    if not album.any(it => it.ending == reading.ending) { album.push(reading) }
+    run = endings.run_through(play, script_of(play, text) else continue) else continue
+    if not album.any(it => it.ending == run.ending) { album.push(run) }
   }
 
   album
@@ -221,14 +220,14 @@ pub fn Progress.add_to_album(edit self, play: Play, script: Script) {
   require script.has_words_of(play.draft)
 
   // A play that runs to its end has a postcard afterward, and nothing that was saved is lost.
-  claim if endings.reading_of(play, script) is some(reading) and @album_of(play) returns album {
-    any shown in album { shown.ending == reading.ending }
+  claim if endings.run_through(play, script) is some(run) and @album_of(play) returns album {
+    any shown in album { shown.ending == run.ending }
   }
 
   claim (old @album).is_prefix_of(@album) and self == Progress { ..old self, album: @album }
 
-  reading = endings.reading_of(play, script) else return
-  if not @album_of(play).any(it => it.ending == reading.ending) { @album.push(script.text()) }
+  run = endings.run_through(play, script) else return
+  if not @album_of(play).any(it => it.ending == run.ending) { @album.push(script.text()) }
 }
 
 pub fn Progress.please(edit self, night: Int) {

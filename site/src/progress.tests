@@ -30,9 +30,9 @@ test "the next night is the next that hasn't been pleased" {
 test "every ending of every play gets one postcard, however often it's seen" {
   var progress = Progress { album: ["?", "guards duck."] }
   for number, play in plays {
-    for reading in endings.readings_by_play[number] {
-      progress.add_to_album(play, reading.script)
-      progress.add_to_album(play, reading.script)
+    for run in endings.run_throughs_by_play[number] {
+      progress.add_to_album(play, run.script)
+      progress.add_to_album(play, run.script)
     }
   }
 
@@ -43,7 +43,7 @@ test "every ending of every play gets one postcard, however often it's seen" {
 test "a postcard that was saved twice, or whose play stops, isn't shown" {
   (draft, nonsense) = (plays[0].draft.text(), "guards cook duck king guards crown duck.")
   progress = Progress { album: [nonsense, draft, draft] }
-  expect progress.album_of(plays[0]).map(reading => reading.script.text()) == [draft]
+  expect progress.album_of(plays[0]).map(run => run.script.text()) == [draft]
 }
 
 // The first play, with a pinned comma after its first word and a pinned blank after its second.

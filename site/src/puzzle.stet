@@ -1,7 +1,7 @@
 // A play of the player's own, and the checks that stand between writing one and playing it.
 import json { Json }
 import unicode
-import ./endings { Hint, Reading }
+import ./endings { Hint, RunThrough }
 import ./performance { Stop }
 import ./script { Script }
 import ./season { Backdrop, Play }
@@ -143,16 +143,17 @@ spec fn solves(script: Script, play: Play, wishes: [Fact]) -> Bool {
   script.has_words_of(play.draft) and play.perform(script).grants(wishes)
 }
 
-// The readings that grant the wishes. Each is performed, so this doesn't take the search's word.
-pub fn winners_among(readings: [Reading], play: Play, wishes: [Fact]) -> List<Reading> {
+// The run-throughs that grant the wishes. Each is performed, so this doesn't take the search's
+// word.
+pub fn winners_among(runs: [RunThrough], play: Play, wishes: [Fact]) -> List<RunThrough> {
   claim every winner in result {
     endings.wins(winner, wishes) and solves(winner.script, play, wishes)
   }
 
-  readings.filter(
-    reading => reading.grants(wishes)
-      and reading.script.has_words_of(play.draft)
-      and play.perform(reading.script).grants(wishes)
+  runs.filter(
+    run => run.grants(wishes)
+      and run.script.has_words_of(play.draft)
+      and play.perform(run.script).grants(wishes)
   )
 }
 
@@ -161,7 +162,7 @@ pub type Puzzle {
   pub readonly outline: Outline,
   pub readonly play: Play,
   pub readonly ending_count: Int,
-  winners: List<Reading>,
+  winners: List<RunThrough>,
 }
   claim is_staging_of(@play, @outline)
   // Some punctuation solves it, but the draft doesn't.
@@ -183,19 +184,19 @@ pub fn vet(outline: Outline) -> Puzzle {
   }
 
   play = outline.play()
-  readings = endings.readings_of(play)
+  runs = endings.run_throughs_of(play)
 
   // No wish could help a play that has no ending, so that's said first.
-  if readings.is_empty() {
+  if runs.is_empty() {
     fail Refusal.no_ending(play.perform(play.draft).stop else panic("the search missed the draft"))
   }
 
   check_wishes(play, outline.wishes)
-  winners = winners_among(readings, play, outline.wishes)
+  winners = winners_among(runs, play, outline.wishes)
   if winners.is_empty() { fail Refusal.ungrantable }
   if play.perform(play.draft).grants(outline.wishes) { fail Refusal.already_granted }
   check_title(outline.title)
-  Puzzle { outline, play, ending_count: endings.one_for_each_ending(readings).size, winners }
+  Puzzle { outline, play, ending_count: endings.one_for_each_ending(runs).size, winners }
 }
 
 pub fn Outline.puzzle(self) -> Puzzle? {

@@ -118,11 +118,11 @@ test "a play is accepted just when trying every punctuation says so, and its hin
   }
 
   set = stage.set_up(opening.map(setting => fact_in(bare_play, setting)))
-  outline = Outline { ..bare, opening: endings.ending_of(set), wishes: [fact_in(bare_play, wish)] }
+  outline = Outline { ..bare, opening: stage.facts_of(set), wishes: [fact_in(bare_play, wish)] }
   var seen = Set<endings.Ending>(), solutions = List<Script>()
   for_every_punctuation(bare_play.draft, tried => {
     show = performance.perform(set, tried)
-    if show.stop is none { seen.add(endings.ending_of(show.last_stage())) }
+    if show.stop is none { seen.add(stage.facts_of(show.last_stage())) }
     if show.grants(outline.wishes) { solutions.push(tried) }
   })
 

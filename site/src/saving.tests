@@ -9,6 +9,7 @@ import ./player {
 import ./progress { Progress }
 import ./script { Mark, Script }
 import ./season { nights, plays }
+import ./stage
 
 with test_tabs
 
@@ -105,7 +106,7 @@ test "whatever a tab does after missing another's save, it changes only what it 
 type Move =
   | mark(gap: u8, Mark)
   | pin(gap: u8)
-  | enter(reading: u8)
+  | enter(run: u8)
   | solve
   | reset
   | go_to(night: u8)
@@ -147,8 +148,8 @@ test "two tabs agree with a plain record of the scripts, the stars and the endin
         }
       }
       :enter(at) => {
-        readings = endings.readings_by_play[number]
-        entered = readings[Int(at) % readings.size].script
+        runs = endings.run_throughs_by_play[number]
+        entered = runs[Int(at) % runs.size].script
         scripts[number] = around_pins(entered, scripts[number], pins[number])
         punctuate(tab, entered.text())
       }
@@ -169,7 +170,7 @@ test "two tabs agree with a plain record of the scripts, the stars and the endin
         tab.click("Perform")
         wait(1m)
         show = play.perform(scripts[number])
-        if show.stop is none { seen.add((number, endings.ending_of(show.last_stage()))) }
+        if show.stop is none { seen.add((number, stage.facts_of(show.last_stage()))) }
         if show.grants(night.wishes) { pleased.add(tonight) }
         expect surtitle(tab).starts_with("Bravo!") == show.grants(night.wishes)
         expect surtitle(tab).starts_with("The play stops.") == (show.stop is not none)

@@ -92,6 +92,19 @@ pub fn set_up(facts: [Fact]) -> Stage {
   stage
 }
 
+// Who isn't free, and who has the props, which is all that an opening or an ending says.
+pub fn facts_of(stage: Stage) -> List<Fact> {
+  claim every fact: Fact {
+    result.has(fact) == (stage.shows(fact) and fact is not :is_in(_, :boards))
+  }
+
+  places = Actor.all
+    .filter(actor => stage.place_of(actor) != :boards)
+    .map(actor => Fact.is_in(actor, stage.place_of(actor)))
+  props = Prop.all.filter_map(prop => stage.holder_of(prop).map(holder => Fact.has(holder, prop)))
+  places + props
+}
+
 pub fn Stage.place_of(self, actor: Actor) -> Place { @places.get(actor) else :boards }
 
 pub fn Stage.holder_of(self, prop: Prop) -> Actor? { @holders.get(prop) }

@@ -1,10 +1,10 @@
 // The strip under the stage, which says what's happening and has the button for what comes next.
 import icons { Icon }
-import ./endings
 import ./house
 import ./narration
 import ./performance { Verdict }
 import ./sightlines
+import ./stage
 
 pub view Surtitle(on.end_of_season) {
   live is_triumph = house.verdict is some(:triumph)
@@ -68,7 +68,7 @@ view Outcome(verdict: Verdict) {
     :triumph => { <strong>"Bravo!"</strong> " “{house.audience.review}”" }
     :wrong_ending => {
       <strong class="flop">"Not the ending they wanted."</strong>
-      " {narration.of_ending(endings.ending_of(house.scene.stage))}"
+      " {narration.of_facts(stage.facts_of(house.scene.stage))}"
     }
     :stopped(reason) => {
       <strong class="flop">"The play stops."</strong> " {narration.of_reason(reason)}"

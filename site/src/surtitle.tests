@@ -30,7 +30,7 @@ fn wordiest_scripts(play: Play) -> List<Text> {
     show = play.perform(script)
     (kind, text) = match show.stop {
       some(stop) => (0, narration.of_reason(stop.reason))
-      none => (1, narration.of_ending(endings.ending_of(show.last_stage())))
+      none => (1, narration.of_facts(stage.facts_of(show.last_stage())))
     }
 
     if text.size > longest[kind].0 { longest[kind] = (text.size, script.text()) }

@@ -1,7 +1,6 @@
 // Draws a scene in the toy theater.
 import ./blocking { Pose, Scene }
 import ./cutouts { Spot }
-import ./endings
 import ./flourishes
 import ./narration
 import ./performance { Verdict }
@@ -16,7 +15,7 @@ pub view Theater(play: Play, scene: Scene, effect: Effect?, verdict: Verdict?) {
     class="theater"
     viewBox="0 0 1000 480"
     role="img"
-    aria-label="The stage. {narration.of_ending(endings.ending_of(scene.stage))}"
+    aria-label="The stage. {narration.of_facts(stage.facts_of(scene.stage))}"
   >
     <Tableau
       backdrop={play.backdrop}

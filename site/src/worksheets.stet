@@ -2,7 +2,6 @@
 import icons { Icon }
 import ./blocking { Scene }
 import ./cutouts { Portrait }
-import ./endings
 import ./manuscript { Manuscript }
 import ./narration
 import ./puzzle { fewest_words, longest_title, most_actors, most_wishes, most_words }
@@ -101,7 +100,7 @@ pub view Opening(id: Text?, work: Manuscript) {
       class="model"
       viewBox="0 0 1000 430"
       role="img"
-      aria-label="The opening. {narration.of_ending(endings.ending_of(@scene.stage))}"
+      aria-label="The opening. {narration.of_facts(stage.facts_of(@scene.stage))}"
     >
       <Tableau backdrop={work.backdrop} props={work.props()} scene={@scene}/>
       <scenery.Curtains/>

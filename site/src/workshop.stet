@@ -2,7 +2,7 @@
 import icons { Icon }
 import widgets/dialog
 import ./album { Gallery }
-import ./endings { Reading }
+import ./endings { RunThrough }
 import ./house
 import ./leaflet { Leaflet }
 import ./manuscript { Manuscript, Report, Typo }
@@ -121,11 +121,11 @@ pub view Workshop(id: Text?, on.close) {
         </div>
       </section>
     </div>
-    <Endings work={@work} readings={@report?.endings else []}/>
+    <Endings work={@work} runs={@report?.endings else []}/>
   </Leaflet>
 }
 
-view Endings(work: Manuscript, readings: [Reading]) {
+view Endings(work: Manuscript, runs: [RunThrough]) {
   var is_open = false
 
   live cast = work.cast()
@@ -143,10 +143,10 @@ view Endings(work: Manuscript, readings: [Reading]) {
       <Icon name={icons.images}/>"Picture every ending"
       <Icon name={if @is_open { icons.chevron_up } else { icons.chevron_down }}/>
     </button>
-    if @is_open and readings.is_empty() {
+    if @is_open and runs.is_empty() {
       <p>"There are no endings to picture yet."</p>
     } else if @is_open {
-      <Gallery readings={readings} backdrop={work.backdrop} cast={@cast} props={@props}/>
+      <Gallery runs={runs} backdrop={work.backdrop} cast={@cast} props={@props}/>
     }
   </section>
 }
