@@ -10,8 +10,7 @@ pub table Mark | symbol: Str {
 // A word, and the mark that follows it.
 pub data Token { word: Word, mark: Mark }
 
-// `start` is the position of the sentence's first word in its script.
-pub data Sentence { start: Size, tokens: List<Token> }
+pub data Sentence { tokens: List<Token> }
 
 pub type Script { pub readonly tokens: List<Token> }
   claim @tokens.size > 0 and @tokens[@tokens.size - 1].mark == :period
@@ -135,10 +134,6 @@ pub fn Script.sentences(self) -> List<Sentence> {
   // Laid end to end, the sentences are the script. So each word is in exactly one, in its order.
   claim result.flat_map(sentence => sentence.tokens) == @tokens
   claim every sentence in result { is_sentence(sentence.tokens) }
-  claim every line, sentence in result {
-    sentence.start == result[..line].sum(earlier => earlier.tokens.size)
-  }
-
   claim never panics
 
   var sentences = List<Sentence>(), start = 0
@@ -148,7 +143,7 @@ pub fn Script.sentences(self) -> List<Sentence> {
     invariant every between in start..at { @tokens[between].mark != :period }
 
     if token.mark == :period {
-      sentences.push(Sentence { start, tokens: @tokens[start..at + 1] })
+      sentences.push(Sentence { tokens: @tokens[start..at + 1] })
       start = at + 1
     }
   }

@@ -8,7 +8,6 @@ expect parse("geese duck.") is none
 test "periods split a script into sentences, and commas don't" {
   sentences = written("guards, cook duck. king. seal rings.").sentences()
   expect sentences.map(it => spell(it.tokens)) == ["guards, cook duck.", "king.", "seal rings."]
-  expect sentences.map(it => it.start) == [0, 3, 4]
 }
 
 test "a mark that's carried to another gap trades places with what was there" {
