@@ -2,7 +2,7 @@
 import json { Json }
 import unicode
 import ./endings { RunThrough }
-import ./puzzle { Outline }
+import ./puzzle { Outline, Puzzle, Refusal, Survey, most_wishes }
 import ./script { Mark, Token }
 import ./season { Backdrop }
 import ./stage { Fact, Place, Stage }
@@ -15,18 +15,20 @@ pub data Manuscript {
   backdrop: Backdrop = :morning,
   draft: Text = "",
   opening: List<Fact> = [],
-  wishes: [Fact?; 3] = [none, none, none],
+  wishes: [Fact?; most_wishes] = [none; most_wishes],
 }
 
 pub Manuscript is Json
 
 pub fn of(outline: Outline) -> Manuscript {
+  var wishes: [Fact?; most_wishes] = [none; most_wishes]
+  for at in 0..most_wishes { wishes[at] = outline.wishes.get(at) }
   Manuscript {
     title: outline.title,
     backdrop: outline.backdrop,
     draft: outline.draft.upper_ascii(),
     opening: outline.opening,
-    wishes: [outline.wishes.get(0), outline.wishes.get(1), outline.wishes.get(2)],
+    wishes,
   }
 }
 
@@ -121,19 +123,35 @@ pub fn Manuscript.take_back(edit self) {
 // there's a wish, and the second is also none if nothing grants the wishes.
 pub data Report { endings: List<RunThrough>, winners: Int?, fewest_changes: Int? }
 
-// There's no report on a draft that breaks a limit.
-pub fn report_on(outline: Outline) -> Report? {
-  play = outline.play() catch _ { return none }
-  runs = endings.run_throughs_of(play)
-  found = endings.one_for_each_ending(runs)
-  if outline.wishes.is_empty() {
+fn report_on(survey: Survey) -> Report {
+  (play, wishes) = (survey.play, survey.outline.wishes)
+  found = endings.one_for_each_ending(survey.runs)
+  if wishes.is_empty() {
     return Report { endings: found, winners: none, fewest_changes: none }
   }
 
-  winners = puzzle.winners_among(runs, play, outline.wishes)
+  winners = puzzle.winners_among(survey.runs, play, wishes)
   Report {
     endings: found,
     winners: winners.size,
     fewest_changes: winners.map(winner => endings.changes(play.draft, winner.script).size).min(),
   }
+}
+
+// Why a manuscript can't be put on. A twin is only found when the play is saved.
+pub type Objection = typo(Typo) | refusal(Refusal) | twin
+
+pub type Ruling = ready(Puzzle) | refused(Objection)
+
+// There's no report on a draft that can't be read, or that breaks a limit.
+pub data Assessment { ruling: Ruling, report: Report? = none }
+
+pub fn Manuscript.assess(self) -> Assessment {
+  outline = @outline() catch typo { return Assessment { ruling: :refused(:typo(typo)) } }
+  survey = outline.survey() catch refusal {
+    return Assessment { ruling: :refused(:refusal(refusal)) }
+  }
+
+  ruling = Ruling.ready(survey.vet()) catch refusal { Ruling.refused(:refusal(refusal)) }
+  Assessment { ruling, report: report_on(survey) }
 }

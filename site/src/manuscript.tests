@@ -66,7 +66,7 @@ test "a setting or a wish about a removed word is left out, until the word is ba
 }
 
 fn figures(outline: Outline) -> (Int, Int?, Int?)? {
-  report = try report_on(outline)
+  report = try of(outline).assess().report
   (report.endings.size, report.winners, report.fewest_changes)
 }
 

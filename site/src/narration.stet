@@ -1,7 +1,7 @@
 // Puts the rules' values into plain English.
 import ./endings { Hint }
 import ./grammar { Clause, Deed, Nonsense }
-import ./manuscript { Typo }
+import ./manuscript { Objection, Typo }
 import ./performance { Beat, Reason }
 import ./puzzle { Refusal, fewest_words, longest_title, most_actors, most_wishes, most_words }
 import ./script { Script }
@@ -207,7 +207,15 @@ pub fn of_word(word: Word) -> Text {
   "{as_thing} {as_action}"
 }
 
-pub fn of_typo(typo: Typo) -> Text {
+pub fn of_objection(objection: Objection) -> Text {
+  match objection {
+    :typo(typo) => of_typo(typo)
+    :refusal(refusal) => of_refusal(refusal)
+    :twin => "Another of your plays is exactly the same."
+  }
+}
+
+fn of_typo(typo: Typo) -> Text {
   match typo {
     :no_words => "The draft has no words yet."
     :unknown_word(word) => "{word} isn’t in the theater’s vocabulary."

@@ -86,7 +86,7 @@ spec fn is_staging_of(play: Play, outline: Outline) -> Bool {
 }
 
 // The play without its wishes, if it's within the limits.
-pub fn Outline.play(self) -> Play {
+fn Outline.play(self) -> Play {
   claim if succeeds { is_staging_of(result, self) }
   claim if succeeds {
     3 <= result.draft.tokens.size <= 14 and result.cast().size <= 6
@@ -157,7 +157,24 @@ pub fn winners_among(runs: [RunThrough], play: Play, wishes: [Fact]) -> List<Run
   )
 }
 
-// A play that may be put on. Only `vet` makes one.
+// An outline whose draft is within the limits, with all that the search finds in it. The search is
+// slow, so the workshop's report and its check share one.
+pub type Survey {
+  pub readonly outline: Outline,
+  pub readonly play: Play,
+  pub readonly runs: List<RunThrough>,
+}
+  claim is_staging_of(@play, @outline)
+  claim 3 <= @play.draft.tokens.size <= 14 and @play.cast().size <= 6
+
+pub fn Outline.survey(self) -> Survey {
+  claim if succeeds { result.outline == self }
+
+  play = @play()
+  Survey { outline: self, play, runs: endings.run_throughs_of(play) }
+}
+
+// A play that may be put on. Only `Survey.vet` makes one.
 pub type Puzzle {
   pub readonly outline: Outline,
   pub readonly play: Play,
@@ -165,6 +182,9 @@ pub type Puzzle {
   winners: List<RunThrough>,
 }
   claim is_staging_of(@play, @outline)
+  claim 3 <= @play.draft.tokens.size <= 14 and @play.cast().size <= 6
+  claim 1 <= @outline.wishes.size <= 3
+  claim every at, wish in @outline.wishes { not @outline.wishes[..at].has(wish) }
   // Some punctuation solves it, but the draft doesn't.
   claim @winners.size > 0
   claim every winner in @winners {
@@ -172,31 +192,29 @@ pub type Puzzle {
   }
   claim not solves(@play.draft, @play, @outline.wishes)
 
-pub fn vet(outline: Outline) -> Puzzle {
-  claim if succeeds { result.outline == outline }
-  claim if succeeds {
-    3 <= result.play.draft.tokens.size <= 14 and result.play.cast().size <= 6
-  }
-
-  claim if succeeds { 1 <= outline.wishes.size <= 3 }
-  claim if succeeds {
-    every at, wish in outline.wishes { not outline.wishes[..at].has(wish) }
-  }
-
-  play = outline.play()
-  runs = endings.run_throughs_of(play)
+pub fn Survey.vet(self) -> Puzzle {
+  claim if succeeds { result.outline == @outline }
 
   // No wish could help a play that has no ending, so that's said first.
-  if runs.is_empty() {
-    fail Refusal.no_ending(play.perform(play.draft).stop else panic("the search missed the draft"))
+  if @runs.is_empty() {
+    fail Refusal.no_ending(
+      @play.perform(@play.draft).stop else panic("the search missed the draft")
+    )
   }
 
-  check_wishes(play, outline.wishes)
-  winners = winners_among(runs, play, outline.wishes)
+  check_wishes(@play, @outline.wishes)
+  winners = winners_among(@runs, @play, @outline.wishes)
   if winners.is_empty() { fail Refusal.ungrantable }
-  if play.perform(play.draft).grants(outline.wishes) { fail Refusal.already_granted }
-  check_title(outline.title)
-  Puzzle { outline, play, ending_count: endings.one_for_each_ending(runs).size, winners }
+  if @play.perform(@play.draft).grants(@outline.wishes) { fail Refusal.already_granted }
+  check_title(@outline.title)
+  ending_count = endings.one_for_each_ending(@runs).size
+  Puzzle { outline: @outline, play: @play, ending_count, winners }
+}
+
+pub fn vet(outline: Outline) -> Puzzle {
+  claim if succeeds { result.outline == outline }
+
+  outline.survey().vet()
 }
 
 pub fn Outline.puzzle(self) -> Puzzle? {

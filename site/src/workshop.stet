@@ -5,23 +5,11 @@ import ./album { Gallery }
 import ./endings { RunThrough }
 import ./house
 import ./leaflet { Leaflet }
-import ./manuscript { Manuscript, Report, Typo }
+import ./manuscript { Manuscript, Objection, Report }
 import ./narration
-import ./puzzle { Outline, Puzzle }
-import ./repertoire { Snag }
+import ./puzzle { Puzzle }
 import ./workbench
 import ./worksheets { Draft, Opening, Wishes }
-
-fn outline_of(work: Manuscript) -> Outline? {
-  work.outline() catch _ { return none }
-}
-
-// Why the play can't be put on, if it can't.
-fn objection_to(work: Manuscript) -> Text? {
-  outline = work.outline() catch typo { return narration.of_typo(typo) }
-  _ = puzzle.vet(outline) catch refusal { return narration.of_refusal(refusal) }
-  none
-}
 
 // Returns false if the playwright would rather keep the play's progress. It fails if the play has a
 // twin.
@@ -50,32 +38,28 @@ fn save(id: Text?, finished: Puzzle) -> Bool {
 // `id` is the play that's being edited, or none for a new one.
 pub view Workshop(id: Text?, on.close) {
   // The manuscript that was last refused, and why.
-  var refused: (Manuscript, Text)? = none
+  var refused: (Manuscript, Objection)? = none
 
   live work = workbench.manuscript_for(id)
-  live report = manuscript.report_on(try outline_of(@work))
-  live objection = objection_to(@work)
+  live assessment = @work.assess()
 
   action put_on() {
     skip if running
 
-    if @objection is some(reason) {
-      @refused = (@work, reason)
-      return
+    finished = match @assessment.ruling {
+      :ready(puzzle) => puzzle
+      :refused(objection) => return refuse(objection)
     }
 
-    finished = outline_of(@work)?.puzzle() else panic("there was no objection")
-    is_on = (await save(id, finished)) catch _ {
-      @refused = (@work, "Another of your plays is exactly the same.")
-      return
-    }
-
+    is_on = (await save(id, finished)) catch :has_a_twin { return refuse(:twin) }
     if is_on {
       // If the browser had no room for the play, the manuscript is all that will outlast a reload.
       if house.are_own_plays_saved { workbench.discard(id) }
       await on.close()
     }
   }
+
+  fn refuse(objection: Objection) { @refused = (@work, objection) }
 
   task close_if_deleted_elsewhere {
     run while id is some(key) and not house.own_plays.has(key)
@@ -106,11 +90,18 @@ pub view Workshop(id: Text?, on.close) {
       <section class="report">
         <h3>"The stage manager’s report"</h3>
         <div class="findings" role="status">
-          <Figures report={@report}/>
-          if @refused is some((tried, reason)) and tried == @work {
-            <p class="refusal" role="alert"><b>"It can’t be put on."</b> " {reason}"</p>
+          <Figures report={@assessment.report}/>
+          if @refused is some((tried, objection)) and tried == @work {
+            <p class="refusal" role="alert">
+              <b>"It can’t be put on."</b> " {narration.of_objection(objection)}"
+            </p>
           } else {
-            <p class="advice">{@objection else "It’s ready for an audience."}</p>
+            <p class="advice">
+              match @assessment.ruling {
+                :ready(_) => "It’s ready for an audience."
+                :refused(objection) => "{narration.of_objection(objection)}"
+              }
+            </p>
           }
         </div>
         <div class="buttons">
@@ -121,7 +112,7 @@ pub view Workshop(id: Text?, on.close) {
         </div>
       </section>
     </div>
-    <Endings work={@work} runs={@report?.endings else []}/>
+    <Endings work={@work} runs={@assessment.report?.endings else []}/>
   </Leaflet>
 }
 

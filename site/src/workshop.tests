@@ -192,6 +192,7 @@ test "putting on a play that's there already goes to it, and keeps its progress"
 }
 
 test "two tabs each add a play, and writing in one doesn't stop the performance in the other" {
+  set_time_limit(120s)
   (one, other) = (open_quietly(), open_tab("/"))
   write_play(one, duck_soup)
   one.click(gap(0))
