@@ -10,6 +10,7 @@ import ./carrying
 import ./desk { Desk }
 import ./handbook { Handbook }
 import ./house
+import ./playback
 import ./presses
 import ./program { Program }
 import ./puzzle { Outline }
@@ -24,7 +25,7 @@ import ./workshop { Workshop }
 with Speaker = WebAudio {}
 
 // No tune begins while the sound is off.
-claim before Speaker.play(_) { not house.is_muted }
+claim before Speaker.play(_) { not band.is_muted }
 
 // A play is deleted, or starts over, only once the player has said yes.
 claim before house.delete(_) { dialog.confirm returned true }
@@ -51,15 +52,15 @@ task watch_presses {
 view Page() {
   <div class="house light" on.keydown.escape={carrying.call_off()}>
     <Masthead/>
-    <main class.prompting={house.phase is :prompting(_)}>
+    <main class.prompting={playback.phase is :prompting(_)}>
       <div id="auditorium" class="auditorium">
         // A new key draws the curtains back again for each night.
         <Theater
           key={house.own_id else "{house.night_number}"}
           play={house.play}
-          scene={house.scene}
-          effect={house.effect}
-          verdict={house.verdict}
+          scene={playback.scene}
+          effect={playback.effect}
+          verdict={playback.verdict}
         />
         <Surtitle on.end_of_season={@leaflet = :program}/>
       </div>
@@ -134,10 +135,10 @@ view Masthead() {
       </button>
       <button
         class="ghost icon"
-        aria-label={if house.is_muted { "Turn sound on" } else { "Turn sound off" }}
-        on.click={house.toggle_sound()}
+        aria-label={if band.is_muted { "Turn sound on" } else { "Turn sound off" }}
+        on.click={band.toggle_sound()}
       >
-        if house.is_muted { <Icon name={icons.volume_x}/> } else { <Icon name={icons.volume_2}/> }
+        if band.is_muted { <Icon name={icons.volume_x}/> } else { <Icon name={icons.volume_2}/> }
       </button>
     </div>
   </header>

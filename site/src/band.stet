@@ -1,5 +1,6 @@
-// The pit band, which plays a few notes for each effect and verdict.
+// The pit band, which plays a few notes for each effect and verdict, unless the sound is off.
 import browser
+import storage
 import ./performance { Verdict }
 import ./stage { Effect }
 
@@ -13,11 +14,23 @@ pub port Speaker {
   hush()
 }
 
+live saved_mute = storage.slot("tonights-ending-muted", false)
+pub live is_muted = @saved_mute.value
+
 // A browser allows sound only after a click, so this is made for the first note.
 var audio: AudioContext? = none
 
 // Every note goes out through this, so that they can all be cut off at once.
 var plug: GainNode? = none
+
+pub fn toggle_sound() { @saved_mute.set(not @is_muted) }
+
+// Another tab may be the one that turns the sound off.
+task hush_when_muted {
+  run while @is_muted
+
+  Speaker.hush()
+}
 
 // A tune's notes are in semitones from concert A.
 fn tune_of(effect: Effect) -> List<Int> {
@@ -36,14 +49,18 @@ fn tune_of(effect: Effect) -> List<Int> {
   }
 }
 
-pub fn play_effect(effect: Effect) { Speaker.play(tune_of(effect)) }
+pub fn play_effect(effect: Effect) { strike_up(tune_of(effect)) }
 
 pub fn play_verdict(verdict: Verdict) {
   match verdict {
-    :triumph => Speaker.play([-2, 3, 7, 10, 10, 7, 10, 15, 15, 15])
-    :wrong_ending => Speaker.play([-5, -5, -6, -6, -7, -7, -8, -8])
-    :stopped(_) => Speaker.play([-9, -15])
+    :triumph => strike_up([-2, 3, 7, 10, 10, 7, 10, 15, 15, 15])
+    :wrong_ending => strike_up([-5, -5, -6, -6, -7, -7, -8, -8])
+    :stopped(_) => strike_up([-9, -15])
   }
+}
+
+fn strike_up(tune: [Int]) {
+  if not @is_muted { Speaker.play(tune) }
 }
 
 pub data WebAudio {}

@@ -4,6 +4,7 @@ import ./carrying
 import ./grammar { Track }
 import ./house
 import ./narration
+import ./playback
 import ./script { Mark, Sentence, Token }
 import ./sightlines
 import ./tracks
@@ -42,7 +43,7 @@ pub view Desk() {
     // A gap that heard moves itself would hold on to the pointer even when it's blank.
     <div class="script" style.--words={@cells.size} on.pointermove={carrying.follow(event)}>
       for at, cell in @cells key at {
-        <div class="cell" class.current={house.current_line == some(cell.line)}>
+        <div class="cell" class.current={playback.current_line == some(cell.line)}>
           <span
             class="word"
             class.blamed={cell.is_blamed}
@@ -80,8 +81,8 @@ pub view Desk() {
 }
 
 fn ask_for_hint() {
-  house.ask_prompter()
-  if house.phase is :prompting(some(hint)) { await sightlines.show_hint(hint) }
+  playback.ask_prompter()
+  if playback.phase is :prompting(some(hint)) { await sightlines.show_hint(hint) }
 }
 
 view CarriedMark() {
@@ -108,7 +109,7 @@ view Gap(gap: Int, token: Token) {
     class="plain gap"
     class.filled={token.mark != :blank}
     class.pinned={@is_pinned}
-    class.hinted={house.phase is :prompting(some(:change(change))) and change.gap == gap}
+    class.hinted={playback.phase is :prompting(some(:change(change))) and change.gap == gap}
     class.lifted={carrying.source == some(gap)}
     class.aimed-at={carrying.destination == some(gap)}
     aria-label="After word {gap + 1}, {narration.capitals(token.word)}: {@state}"
@@ -128,7 +129,7 @@ view Pin(gap: Int, token: Token) {
   <button
     id="pin-{gap}"
     class="plain pin"
-    class.hinted={house.phase == :prompting(some(:unpin(gap)))}
+    class.hinted={playback.phase == :prompting(some(:unpin(gap)))}
     tabindex="-1"
     aria-label="Pin after word {gap + 1}, {narration.capitals(token.word)}"
     aria-pressed={house.pins.has(gap)}

@@ -2,6 +2,7 @@
 import ./grammar
 import ./house
 import ./narration
+import ./playback
 import ./script { Sentence }
 import ./sightlines
 
@@ -16,15 +17,18 @@ fn gloss(sentence: Sentence) -> (Text, Bool) {
 
 // What hasn't gone as a sentence says, so far.
 fn notes_under(line: Int) -> List<Text> {
-  var notes = house.landed_beats.filter(beat => beat.line == line).filter_map(narration.of_foil)
-  if house.stop is some(stop) and stop.line == line { notes.push(narration.of_stop(stop.reason)) }
+  var notes = playback.landed_beats.filter(beat => beat.line == line).filter_map(narration.of_foil)
+  if playback.stop is some(stop) and stop.line == line {
+    notes.push(narration.of_stop(stop.reason))
+  }
+
   notes
 }
 
 pub view Reading() {
   task follow_the_play {
-    run while house.current_line is not none
-    restart on house.phase
+    run while playback.current_line is not none
+    restart on playback.phase
 
     await next_draw()
     loop {
@@ -38,7 +42,7 @@ pub view Reading() {
     <ol tabindex="0" aria-label="The script’s sentences">
       for line, sentence in house.script.sentences() key line {
         (text, is_nonsense) = gloss(sentence)
-        <li class.nonsense={is_nonsense} class.current={house.current_line == some(line)}>
+        <li class.nonsense={is_nonsense} class.current={playback.current_line == some(line)}>
           {text}
           for at, note in notes_under(line) key at { <p class="note">{note}</p> }
         </li>

@@ -3,6 +3,7 @@ import icons { Icon }
 import ./cutouts { Portrait }
 import ./house
 import ./narration
+import ./playback
 import ./puzzle { Outline }
 import ./stage { Fact }
 
@@ -24,13 +25,13 @@ pub view Request(on.share: Outline) {
 
 view Wish(wish: Fact) {
   (:is_in(actor, _) | :has(actor, _)) = wish
-  is_judged = house.verdict is some(:triumph | :wrong_ending)
+  is_judged = playback.verdict is some(:triumph | :wrong_ending)
 
   <li>
     <span class="face"><Portrait thing={:actor(actor)}/></span>
     <span class="wish">{narration.of_fact(wish)}</span>
     if is_judged {
-      if house.scene.stage.shows(wish) {
+      if playback.scene.stage.shows(wish) {
         <span class="granted"><Icon name={icons.check}/>"Yes"</span>
       } else {
         <span class="denied"><Icon name={icons.x}/>"No"</span>

@@ -3,22 +3,23 @@ import icons { Icon }
 import ./house
 import ./narration
 import ./performance { Verdict }
+import ./playback
 import ./sightlines
 import ./stage
 
 pub view Surtitle(on.end_of_season) {
-  live is_triumph = house.verdict is some(:triumph)
+  live is_triumph = playback.verdict is some(:triumph)
 
   <div class="surtitle">
     <p id="narration" role="status">
-      if house.verdict is some(verdict) {
+      if playback.verdict is some(verdict) {
         <Outcome verdict={verdict}/>
-      } else if house.beat is some(beat) {
+      } else if playback.beat is some(beat) {
         {narration.of_beat(beat)}
-      } else if house.phase is :prompting(hint) {
+      } else if playback.phase is :prompting(hint) {
         <strong>"The prompter whispers:"</strong>
         " “{narration.of_hint(house.script, hint)}”"
-      } else if house.is_playing {
+      } else if playback.is_playing {
         "Places, everyone…"
       } else {
         {house.play.blurb}
@@ -39,7 +40,7 @@ pub view Surtitle(on.end_of_season) {
 
     // This is one button throughout, so that it keeps the focus.
     <button id="perform" class="call" class.encore={@is_triumph} on.click={perform_or_skip()}>
-      if house.is_playing {
+      if playback.is_playing {
         <Icon name={icons.fast_forward}/>"Skip to the end"
       } else {
         <Icon name={icons.play}/><span class.sr-only={@is_triumph}>"Perform"</span>
@@ -49,8 +50,8 @@ pub view Surtitle(on.end_of_season) {
 }
 
 fn perform_or_skip() {
-  if house.phase is :prompting(_) { sightlines.show_stage() }
-  if house.is_playing { house.skip_to_end() } else { house.perform() }
+  if playback.phase is :prompting(_) { sightlines.show_stage() }
+  if playback.is_playing { playback.skip_to_end() } else { playback.perform() }
 }
 
 fn go_on_to(night: Int) {
@@ -68,7 +69,7 @@ view Outcome(verdict: Verdict) {
     :triumph => { <strong>"Bravo!"</strong> " “{house.audience.review}”" }
     :wrong_ending => {
       <strong class="flop">"Not the ending they wanted."</strong>
-      " {narration.of_facts(stage.facts_of(house.scene.stage))}"
+      " {narration.of_facts(stage.facts_of(playback.scene.stage))}"
     }
     :stopped(reason) => {
       <strong class="flop">"The play stops."</strong> " {narration.of_reason(reason)}"

@@ -2,6 +2,7 @@
 import test_tabs { BrowserTab, css, open_tab, wait }
 import ./narration
 import ./player { choose_night, gap, open_quietly, perform_at_once, punctuate, surtitle }
+import ./season { nights, plays }
 import ./words
 
 with test_tabs
