@@ -10,12 +10,14 @@ import ./carrying
 import ./desk { Desk }
 import ./handbook { Handbook }
 import ./house
+import ./own_plays
 import ./playback
 import ./presses
 import ./program { Program }
 import ./puzzle { Outline }
 import ./reading { Reading }
 import ./request { Request }
+import ./saved_season
 import ./season { nights }
 import ./sharing { Share }
 import ./surtitle { Surtitle }
@@ -28,9 +30,9 @@ with Speaker = WebAudio {}
 claim before Speaker.play(_) { not band.is_muted }
 
 // A play is deleted, or starts over, only once the player has said yes.
-claim before house.delete(_) { dialog.confirm returned true }
+claim before own_plays.delete(_) { dialog.confirm returned true }
 
-claim before house.revise(_, _, may_start_over) {
+claim before own_plays.revise(_, _, may_start_over) {
   not may_start_over or dialog.confirm returned true
 }
 
@@ -56,7 +58,7 @@ view Page() {
       <div id="auditorium" class="auditorium">
         // A new key draws the curtains back again for each night.
         <Theater
-          key={house.own_id else "{house.night_number}"}
+          key={house.own_id else "{saved_season.night_number}"}
           play={house.play}
           scene={playback.scene}
           effect={playback.effect}
@@ -92,7 +94,7 @@ view Page() {
 }
 
 view Masthead() {
-  live tonight = house.night_number
+  live tonight = saved_season.night_number
   live is_season = house.own_id is none
 
   <header class="masthead">

@@ -1,4 +1,5 @@
 import ./puzzle { Outline }
+import ./repertoire { Repertoire }
 import ./script { Mark, Script }
 
 pub const jailbreak = Outline {
@@ -36,4 +37,22 @@ pub fn for_every_punctuation(draft: Script, visit: fn(Script)) {
     for gap in 0..gaps { script.set_mark(gap, Mark.all[number / 3.pow(gap) % 3]) }
     visit(script)
   }
+}
+
+pub const reordered = Outline { ..jailbreak, wishes: jailbreak.wishes.reversed() }
+
+pub const restyled: List<Outline> = [
+  Outline { ..jailbreak, title: "Jailbreak II" },
+  Outline { ..jailbreak, backdrop: :forest },
+]
+
+// Jailbreak and Duck Soup, each with its star. Duck Soup is showing.
+pub fn two_plays() -> Repertoire {
+  var repertoire = Repertoire {}
+  for (id, outline) in [("jail", jailbreak), ("soup", duck_soup)] {
+    repertoire.put_on(id, puzzle.vet(outline))
+    repertoire.change_progress(id, outline, it => it.please(0))
+  }
+
+  repertoire
 }

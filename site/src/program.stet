@@ -3,14 +3,16 @@ import icons { Icon }
 import widgets/dialog
 import ./house
 import ./leaflet { Leaflet }
+import ./own_plays
 import ./puzzle { Outline }
 import ./repertoire { Entry }
+import ./saved_season
 import ./season { Night, nights, plays }
 import ./workbench
 
 // `on.write` asks for the workshop, with the id of the play to edit, or none for a new one.
 pub view Program(on.close, on.write: Text?, on.share: Outline) {
-  live pleased = house.season_progress.pleased_count()
+  live pleased = saved_season.progress.pleased_count()
 
   <Leaflet title="This season’s program" on.close={on.close()}>
     <p class="tally">
@@ -41,7 +43,7 @@ pub view Program(on.close, on.write: Text?, on.share: Outline) {
 }
 
 view OwnPlays(on.choose, on.write: Text?, on.share: Outline) {
-  live ids = house.own_plays.keys().filter(id => house.own_plays[id].outline.is_playable())
+  live ids = own_plays.entries.keys().filter(id => own_plays.entries[id].outline.is_playable())
 
   action delete(id: Text, title: Text) {
     skip if running
@@ -52,7 +54,7 @@ view OwnPlays(on.choose, on.write: Text?, on.share: Outline) {
       accept: "Delete it",
       is_destructive: true,
     ) {
-      house.delete(id)
+      own_plays.delete(id)
       workbench.discard(id)
       Window.focus("write-a-play")
     }
@@ -70,14 +72,14 @@ view OwnPlays(on.choose, on.write: Text?, on.share: Outline) {
     }
     <ul class="tickets">
       for id in @ids {
-        entry = house.own_plays[id]
+        entry = own_plays.entries[id]
         title = entry.outline.title
         <li>
           <OwnTicket
             id={id}
             entry={entry}
             on.choose={
-              house.go_to_own_play(id)
+              own_plays.go_to(id)
               on.choose()
             }
           />
@@ -122,13 +124,13 @@ view OwnTicket(id: Str, entry: Entry, on.choose) {
 }
 
 view Ticket(number: Int, night: Night, on.choose) {
-  is_pleased = house.season_progress.pleased.has(number)
+  is_pleased = saved_season.progress.pleased.has(number)
 
   <button
     id="night-{number + 1}"
     class="plain ticket"
     class.pleased={is_pleased}
-    aria-current={house.own_id is none and number == house.night_number}
+    aria-current={house.own_id is none and number == saved_season.night_number}
     on.click={on.choose()}
   >
     <span class="stub">{number + 1}</span>

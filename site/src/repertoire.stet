@@ -9,12 +9,6 @@ pub data Entry { outline: Outline, progress: Progress = Progress {} }
 
 pub Entry is Json
 
-// The opening of a link, which is saved apart from the Repertoire. Its play takes its `id`. A later
-// one has a higher `turn`, unless the two were opened at once.
-pub data Arrival { id: Text, turn: Int, outline: Outline }
-
-pub Arrival is Json { is_saved = true }
-
 pub data Repertoire {
   // Each play has an id that outlasts its edits.
   plays: Map<Text, Entry> = Map(),
@@ -22,7 +16,7 @@ pub data Repertoire {
   // The season shows unless this is the id of a play that can be played.
   showing: Text? = none,
 
-  // The ids of the arrivals that have had their effect on the rest.
+  // The ids of the links' records that have had their effect on the rest (see link_records.stet).
   admitted: List<Text> = [],
 }
 
@@ -45,7 +39,7 @@ pub fn salvage(text: Str) -> Repertoire? {
 }
 
 // The id of a play other than `id` that's identical to the outline.
-fn Repertoire.twin_of(self, id: Str, outline: Outline) -> Text? {
+pub fn Repertoire.twin_of(self, id: Str, outline: Outline) -> Text? {
   claim if result is some(twin) {
     @plays.get(twin) is some(entry) and entry.outline.is_identical_to(outline)
   }
@@ -59,7 +53,7 @@ fn Repertoire.twin_of(self, id: Str, outline: Outline) -> Text? {
   none
 }
 
-// Every other play, and its progress, is as it was, and no arrival has become new again.
+// Every other play, and its progress, is as it was, and no link's record has become new again.
 spec fn differs_only_in(id: Str, before: Repertoire, after: Repertoire) -> Bool {
   after.admitted == before.admitted and every other: Text {
     other == id or after.plays.get(other) == before.plays.get(other)
@@ -119,70 +113,19 @@ pub fn Repertoire.add(edit self, suggested: Str, puzzle: Puzzle) {
   claim every id, entry in old @plays { @plays.get(id) == some(entry) }
   claim @admitted == old @admitted
 
-  var id = Text(suggested)
-  while @plays.has(id) { id.add("+") }
-  @put_on(id, puzzle) catch _ { panic("only an edit meets a snag") }
+  @put_on(unused_id(suggested, @plays.keys()), puzzle) catch _ {
+    panic("only an edit meets a snag")
+  }
 }
 
-// An arrival to follow `earlier`, under an id like `suggested` that nothing else has.
-pub fn Repertoire.next_arrival(
-  self,
-  earlier: [Arrival],
-  suggested: Str,
-  puzzle: Puzzle,
-) -> Arrival {
-  claim result.outline == puzzle.outline
-  claim not @plays.has(result.id) and not @admitted.has(result.id)
-  claim every other in earlier { other.id != result.id }
+// Adds "+" to `suggested` until it isn't taken. Callers suggest a UUID, which a browser won't draw
+// twice. But the proofs that no play is replaced can't assume that, and a test's UUIDs do repeat.
+pub fn unused_id(suggested: Str, taken: [Text]) -> Text {
+  claim not taken.has(result)
 
   var id = Text(suggested)
-  while @plays.has(id) or @admitted.has(id) or earlier.any(other => other.id == id) { id.add("+") }
-  Arrival { id, turn: earlier.last()?.turn.checked_add(1) else 0, outline: puzzle.outline }
-}
-
-spec fn holds(plays: Map<Text, Entry>, arrival: Arrival) -> Bool {
-  plays.has(arrival.id) or any id: Text {
-    plays.get(id) is some(entry) and entry.outline.is_identical_to(arrival.outline)
-  }
-}
-
-// Adds each play that has arrived since this was saved, unless it's there already, and goes to the
-// last. If a save is replaced by one that missed an arrival, that's simply admitted again.
-pub fn Repertoire.admit(edit self, arrivals: [Arrival]) {
-  // No play is lost or changed, and nor is its progress.
-  claim every id, entry in old @plays { @plays.get(id) == some(entry) }
-
-  // Each new arrival's play is there.
-  claim every arrival in arrivals { (old @admitted).has(arrival.id) or holds(@plays, arrival) }
-
-  // No other play is added, and no arrival is new twice, so a deleted play stays deleted.
-  claim every id, entry in @plays {
-    (old @plays).has(id) or any arrival in arrivals {
-      not (old @admitted).has(arrival.id)
-        and arrival.id == id
-        and entry == Entry { outline: arrival.outline }
-    }
-  }
-
-  claim every arrival in arrivals { @admitted.has(arrival.id) }
-
-  for at, arrival in arrivals {
-    invariant every earlier in arrivals[..at] {
-      @admitted.has(earlier.id) or holds(@plays, earlier)
-    }
-
-    if @admitted.has(arrival.id) or @plays.has(arrival.id) { continue }
-    twin = @twin_of(arrival.id, arrival.outline)
-    if twin is none { @plays[arrival.id] = Entry { outline: arrival.outline } }
-    @showing = twin else arrival.id
-  }
-
-  @admitted = arrivals.map(arrival => arrival.id)
-}
-
-// Whether the play that it brought is here, even if edited, or else one that's identical.
-pub fn Repertoire.has_play_of(self, arrival: Arrival) -> Bool {
-  @plays.has(arrival.id) or @plays.any((_, entry) => entry.outline.is_identical_to(arrival.outline))
+  while taken.has(id) { id.add("+") }
+  id
 }
 
 pub fn Repertoire.delete(edit self, id: Str) {

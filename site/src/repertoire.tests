@@ -1,31 +1,13 @@
-import ./helpers { duck_soup, jailbreak }
+import ./helpers { duck_soup, jailbreak, reordered, restyled, two_plays }
 import ./stage { Fact }
 
 const starred = Progress { pleased: [0] }
-
-// Jailbreak and Duck Soup, each with its star. Duck Soup is showing.
-fn two_plays() -> Repertoire {
-  var repertoire = Repertoire {}
-  for (id, outline) in [("jail", jailbreak), ("soup", duck_soup)] {
-    repertoire.put_on(id, puzzle.vet(outline))
-    repertoire.change_progress(id, outline, it => it.please(0))
-  }
-
-  repertoire
-}
-
-const reordered = Outline { ..jailbreak, wishes: jailbreak.wishes.reversed() }
 
 test "a new play that's identical to an old one goes to that, with its wishes in any order" {
   var repertoire = two_plays()
   repertoire.put_on("new", puzzle.vet(each(jailbreak, reordered)))
   expect repertoire == Repertoire { ..two_plays(), showing: "jail" }
 }
-
-const restyled: List<Outline> = [
-  Outline { ..jailbreak, title: "Jailbreak II" },
-  Outline { ..jailbreak, backdrop: :forest },
-]
 
 const rewritten: List<Outline> = [
   Outline { ..jailbreak, draft: "guards crown seal. duck, fools seal. cook, duck free queen." },
@@ -96,32 +78,6 @@ test "a damaged copy of a play doesn't stand in for it" {
 
   repertoire.put_on("new", puzzle.vet(jailbreak))
   expect repertoire.showing == some("new")
-}
-
-test "an arrival has its effect once, whatever then becomes of its play" {
-  arrivals = [
-    Arrival { id: "link", turn: 0, outline: restyled[0] },
-    Arrival { id: "twin", turn: 1, outline: reordered },
-  ]
-  var repertoire = two_plays()
-  repertoire.admit(arrivals)
-  expect repertoire.plays.keys() == ["jail", "soup", "link"] and repertoire.showing == some("jail")
-  repertoire.put_on("link", puzzle.vet(restyled[1]))
-  repertoire.delete("jail")
-  before = copy repertoire
-  repertoire.admit(arrivals)
-  expect repertoire == before and arrivals.map(it => repertoire.has_play_of(it)) == [true, false]
-}
-
-test "a link adds its play even if the id that's suggested has been used" {
-  var repertoire = two_plays(), arrivals = List<Arrival>()
-  for outline in [restyled[0], jailbreak, restyled[1]] {
-    arrivals.push(repertoire.next_arrival(arrivals, "jail", puzzle.vet(outline)))
-    repertoire.admit(arrivals)
-    expect repertoire.plays[repertoire.showing else ""].outline == outline
-  }
-
-  expect repertoire.plays.size == 4 and arrivals.map(it => it.turn) == [0, 1, 2]
 }
 
 test "a save reads back whole" (repertoire: Repertoire) {

@@ -3,6 +3,7 @@ import icons { Icon }
 import ./cutouts { Portrait }
 import ./house
 import ./narration
+import ./own_plays
 import ./playback
 import ./puzzle { Outline }
 import ./stage { Fact }
@@ -10,7 +11,7 @@ import ./stage { Fact }
 pub view Request(on.share: Outline) {
   <section class="request sheet">
     if house.own_id is some(id) {
-      <button class="small" on.click={on.share(house.own_plays[id].outline)}>
+      <button class="small" on.click={on.share(own_plays.entries[id].outline)}>
         <Icon name={icons.link}/>"Share"
       </button>
     }

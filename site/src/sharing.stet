@@ -3,10 +3,10 @@ import browser
 import icons { Icon }
 import router
 import widgets/toasts
-import ./house
 import ./leaflet { Leaflet }
 import ./link
 import ./narration
+import ./own_plays
 import ./puzzle { Outline }
 
 // Adds the play that's in the page's address, if there is one, and returns whether it's now
@@ -24,7 +24,7 @@ pub fn open_link() -> Bool {
     return turn_away("This link’s play can’t be put on. {narration.of_refusal(refusal)}")
   }
 
-  house.add_linked_play(sent)
+  own_plays.add_from_link(sent)
   true
 }
 

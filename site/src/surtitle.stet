@@ -4,6 +4,7 @@ import ./house
 import ./narration
 import ./performance { Verdict }
 import ./playback
+import ./saved_season
 import ./sightlines
 import ./stage
 
@@ -29,7 +30,7 @@ pub view Surtitle(on.end_of_season) {
     if @is_triumph {
       if house.own_id is not none {
         <button class="call" on.click={go_back_to_season()}>"Back to the season"</button>
-      } else if house.season_progress.next_night() is some(next) {
+      } else if saved_season.progress.next_night() is some(next) {
         <button class="call" on.click={go_on_to(next)}>
           "Next night"<Icon name={icons.arrow_right}/>
         </button>

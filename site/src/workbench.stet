@@ -1,8 +1,8 @@
 // The workshop's unfinished work: one new play, and any changes to each of the player's own.
 import json { Json }
 import storage
-import ./house
 import ./manuscript { Manuscript }
+import ./own_plays
 
 // `revisions` goes by the plays' ids.
 data Unfinished { new_play: Manuscript = Manuscript {}, revisions: Map<Text, Manuscript> = Map() }
@@ -19,7 +19,7 @@ pub fn manuscript_for(id: Text?) -> Manuscript {
 }
 
 pub fn unchanged(id: Text?) -> Manuscript {
-  if id is some(key) and house.own_plays.get(key) is some(entry) {
+  if id is some(key) and own_plays.entries.get(key) is some(entry) {
     manuscript.of(entry.outline)
   } else {
     Manuscript {}

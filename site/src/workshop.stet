@@ -3,10 +3,10 @@ import icons { Icon }
 import widgets/dialog
 import ./album { Gallery }
 import ./endings { RunThrough }
-import ./house
 import ./leaflet { Leaflet }
 import ./manuscript { Manuscript, Objection, Report }
 import ./narration
+import ./own_plays
 import ./puzzle { Puzzle }
 import ./workbench
 import ./worksheets { Draft, Opening, Wishes }
@@ -15,11 +15,11 @@ import ./worksheets { Draft, Opening, Wishes }
 // twin.
 fn save(id: Text?, finished: Puzzle) -> Bool {
   edited = id else {
-    house.add_play(finished)
+    own_plays.add(finished)
     return true
   }
 
-  house.revise(edited, finished) catch :would_start_over {
+  own_plays.revise(edited, finished) catch :would_start_over {
     if not await dialog.confirm(
       "Start this play over?",
       detail: "With these changes it’s a new puzzle, so it loses its punctuation, its star and its postcards.",
@@ -29,7 +29,7 @@ fn save(id: Text?, finished: Puzzle) -> Bool {
       return false
     }
 
-    house.revise(edited, finished, may_start_over: true)
+    own_plays.revise(edited, finished, may_start_over: true)
   }
 
   true
@@ -54,7 +54,7 @@ pub view Workshop(id: Text?, on.close) {
     is_on = (await save(id, finished)) catch :has_a_twin { return refuse(:twin) }
     if is_on {
       // If the browser had no room for the play, the manuscript is all that will outlast a reload.
-      if house.are_own_plays_saved { workbench.discard(id) }
+      if own_plays.are_saved { workbench.discard(id) }
       await on.close()
     }
   }
@@ -62,7 +62,7 @@ pub view Workshop(id: Text?, on.close) {
   fn refuse(objection: Objection) { @refused = (@work, objection) }
 
   task close_if_deleted_elsewhere {
-    run while id is some(key) and not house.own_plays.has(key)
+    run while id is some(key) and not own_plays.entries.has(key)
 
     put_on.stop()
     start_afresh.stop()
