@@ -13,7 +13,7 @@ import ./words { Actor, Prop }
 pub view Album(on.close) {
   <Leaflet title="The endings of {house.play.title}" on.close={on.close()}>
     <p class="tally">
-      "You’ve seen {house.album.size} of {house.ending_count}. "
+      "You’ve seen {house.album.size} of {house.bill.ending_count}. "
       if house.album.is_empty() {
         "Any performance that runs to its end earns a postcard, even if it’s booed."
       } else {
@@ -30,7 +30,7 @@ pub view Album(on.close) {
           }
         />
       }
-      for _ in house.album.size..house.ending_count {
+      for _ in house.album.size..house.bill.ending_count {
         <div class="unseen" role="img" aria-label="An ending that you haven’t seen">"?"</div>
       }
     </div>

@@ -130,7 +130,7 @@ view Masthead() {
         <Icon name={icons.book_open}/>"How to play"
       </button>
       <button id="album" class="ghost" on.click={@leaflet = :album}>
-        <Icon name={icons.images}/>"Endings {house.album.size}/{house.ending_count}"
+        <Icon name={icons.images}/>"Endings {house.album.size}/{house.bill.ending_count}"
       </button>
       <button class="ghost" on.click={@leaflet = :program}>
         <Icon name={icons.ticket}/>"Program"

@@ -7,7 +7,7 @@ import ./link_records { LinkRecord }
 import ./playback
 import ./progress { Progress }
 import ./puzzle { Outline, Puzzle }
-import ./repertoire { Repertoire }
+import ./repertoire { OwnPlay, Repertoire }
 
 const record_prefix = "tonights-ending-link/"
 
@@ -33,8 +33,6 @@ live whole_list = with_records(@saved_list.value, @records)
 
 pub live entries = @whole_list.plays
 pub live are_saved = not @saved_list.has_failed
-
-pub data OwnPlay { id: Text, puzzle: Puzzle }
 
 // Vetting is slow, so this stands between it and the list, which changes with every mark.
 live chosen: (Text, Outline)? = outline_chosen_in(@whole_list)

@@ -27,7 +27,7 @@ pub live show = house.play.perform(house.script)
 pub live is_playing = @phase is :taking_places | :approaching(_) | :landing(_)
 
 pub live verdict: Verdict? = if @phase == :over {
-  @show.verdict(house.audience.wishes)
+  @show.verdict(house.bill.audience.wishes)
 } else {
   none
 }
@@ -95,5 +95,5 @@ pub fn clear_stage() {
 
 pub fn ask_prompter() {
   perform.stop()
-  @phase = :prompting(house.hint())
+  @phase = :prompting(house.bill.hint(house.script, house.pins))
 }

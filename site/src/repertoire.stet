@@ -9,6 +9,9 @@ pub data Entry { outline: Outline, progress: Progress = Progress {} }
 
 pub Entry is Json
 
+// One of the plays, once it has been vetted.
+pub data OwnPlay { id: Text, puzzle: Puzzle }
+
 pub data Repertoire {
   // Each play has an id that outlasts its edits.
   plays: Map<Text, Entry> = Map(),

@@ -16,10 +16,10 @@ pub view Request(on.share: Outline) {
       </button>
     }
     <h2>"In the audience tonight"</h2>
-    <h3>{house.audience.name}</h3>
-    <blockquote>"“{house.audience.request}”"</blockquote>
+    <h3>{house.bill.audience.name}</h3>
+    <blockquote>"“{house.bill.audience.request}”"</blockquote>
     <ul aria-label="The ending that they want">
-      for at, wish in house.audience.wishes key at { <Wish wish={wish}/> }
+      for at, wish in house.bill.audience.wishes key at { <Wish wish={wish}/> }
     </ul>
   </section>
 }

@@ -67,7 +67,7 @@ fn go_back_to_season() {
 
 view Outcome(verdict: Verdict) {
   match verdict {
-    :triumph => { <strong>"Bravo!"</strong> " “{house.audience.review}”" }
+    :triumph => { <strong>"Bravo!"</strong> " “{house.bill.audience.review}”" }
     :wrong_ending => {
       <strong class="flop">"Not the ending they wanted."</strong>
       " {narration.of_facts(stage.facts_of(playback.scene.stage))}"
