@@ -1,4 +1,4 @@
-// Plays a performance back on the stage, beat by beat. Nothing here is saved.
+// Plays a performance back on the stage, beat by beat.
 import ./band
 import ./blocking { Scene }
 import ./endings { Hint }
